@@ -1,0 +1,27 @@
+// The values that every stage shares. The two recorders are called left and right.
+
+// Something that a recorder saw, at a time on its own clock. No kind at all counts as one kind.
+pub data Event { time: Duration, kind: Text = "" }
+
+// One event as both recorders saw it: its position in each list, and its segment's position.
+pub data Pair { left: Size, right: Size, segment: Size = 0 }
+
+// How far apart a pair's times may be, once they're on the same clock.
+pub type Tolerance = Duration where it >= 0s
+
+// A part of each list. The ends aren't included.
+pub data Region { left_start: Size, left_end: Size, right_start: Size, right_end: Size }
+
+pub fn Pair.precedes(self, later: Pair) -> Bool { @left < later.left and @right < later.right }
+
+pub fn Region.whole(left_size: Size, right_size: Size) -> Region {
+  Region { left_start: 0, left_end: left_size, right_start: 0, right_end: right_size }
+}
+
+pub fn Region.before(self, pair: Pair) -> Region {
+  Region { ..self, left_end: pair.left, right_end: pair.right }
+}
+
+pub fn Region.after(self, pair: Pair) -> Region {
+  Region { ..self, left_start: pair.left + 1, right_start: pair.right + 1 }
+}
