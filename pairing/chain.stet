@@ -28,6 +28,38 @@ pub fn best_chain(candidates: [Candidate]) -> List<Candidate> {
   chain
 }
 
+// Replaces the end of a chain with the end of one that overlaps it, at the place that scores best.
+pub fn splice(edit chain: List<Candidate>, next: [Candidate]) {
+  claim if is_chain(old chain) and is_chain(next) { is_chain(chain) }
+  claim every chosen in chain { (old chain).has(chosen) or next.has(chosen) }
+
+  chain.truncate(best_cut(chain, next))
+  for candidate in next {
+    if can_follow(chain, candidate) { chain.push(candidate) }
+  }
+}
+
+// How much of `chain` to keep, if it's then followed by all of `next` that can follow it.
+fn best_cut(chain: [Candidate], next: [Candidate]) -> Size {
+  var best = chain.size, best_gain = 0, gain = 0, next_from = next.size
+  for kept in reverse 0..=chain.size {
+    while next_from > 0 and can_follow(chain[..kept], next[next_from - 1]) {
+      next_from -= 1
+      gain += next[next_from].score
+    }
+
+    if gain > best_gain {
+      best = kept
+      best_gain = gain
+    }
+
+    if next_from == 0 { break }
+    gain -= chain[kept - 1].score
+  }
+
+  best
+}
+
 fn can_follow(chain: [Candidate], next: Candidate) -> Bool {
   chain.is_empty() or chain[chain.size - 1].pair.precedes(next.pair)
 }
