@@ -1,0 +1,96 @@
+// Turns rough pairs, which only have to show where each segment lies, into the final ones.
+
+import ../events { Event, Pair, Region, Tolerance }
+import ../mapping/fit { Fit, MaxDrift }
+import ../mapping/line { Line }
+import ./candidates { is_allowed }
+import ./chain { Candidate, best_chain, is_chain, splice }
+
+// How many pairs a segment may win from each of its neighbors in one pass.
+const boundary_reach = 32
+
+// Some line goes through any two pairs, so it takes a third to show that there's a segment.
+const fewest_segment_pairs = 3
+
+// A pair's `segment` is the position of its line.
+pub data Pairing { lines: List<Line>, pairs: List<Pair> }
+
+pub spec fn is_in_order(pairs: [Pair]) -> Bool {
+  every later in 0..pairs.size {
+    every earlier in 0..later {
+      pairs[earlier].left < pairs[later].left and pairs[earlier].right < pairs[later].right
+    }
+  }
+}
+
+pub spec fn Pairing.is_sound(self, left: [Event], right: [Event], tolerance: Tolerance) -> Bool {
+  is_in_order(@pairs) and every pair in @pairs {
+    pair.segment < @lines.size and is_allowed(left, right, @lines[pair.segment], tolerance, pair)
+  }
+}
+
+// Fits each segment's line and pairs the events along it. That's done at least twice, since a rough
+// pair may be on the wrong side of a jump, and would pull the first line off.
+pub fn settle(
+  left: [Event],
+  right: [Event],
+  take rough: List<List<Pair>>,
+  tolerance: Tolerance,
+  max_drift: MaxDrift,
+) -> Pairing {
+  claim result.is_sound(left, right, tolerance)
+
+  var segments = rough, is_refitted = false
+  loop {
+    pairing = pair_once(left, right, segments, tolerance, max_drift)
+    segments = lasting_segments(pairing.pairs)
+    if is_refitted and segments.size == pairing.lines.size { return pairing }
+    is_refitted = true
+  }
+}
+
+fn pair_once(
+  left: [Event],
+  right: [Event],
+  segments: [List<Pair>],
+  tolerance: Tolerance,
+  max_drift: MaxDrift,
+) -> Pairing {
+  claim result.is_sound(left, right, tolerance)
+
+  lines = segments.map(pairs => line_through(left, right, pairs, max_drift))
+  var chosen = List<Candidate>()
+  for segment, line in lines {
+    region = reach_of(segments, segment, Region.whole(left.size, right.size))
+    splice(edit chosen, best_chain(candidates.along(left, right, region, line, segment, tolerance)))
+  }
+
+  Pairing { lines, pairs: chosen.map(candidate => candidate.pair) }
+}
+
+fn line_through(left: [Event], right: [Event], pairs: [Pair], max_drift: MaxDrift) -> Line {
+  var fit = Fit.new(max_drift)
+  for pair in pairs { fit.add(left[pair.left].time, right[pair.right].time) }
+  fit.line()
+}
+
+// The events that a segment may pair: its own, and a little way into its neighbors'.
+fn reach_of(segments: [List<Pair>], segment: Size, whole: Region) -> Region {
+  var region = whole
+  if segments.get(segment - 1) is some(previous) {
+    region = region.after(previous[max(previous.size - boundary_reach, 0)])
+  }
+
+  if segments.get(segment + 1) is some(next) {
+    region = region.before(next[min(boundary_reach, next.size - 1)])
+  }
+
+  region
+}
+
+// Groups pairs by segment, and drops the segments that are too small to be told from chance.
+fn lasting_segments(pairs: [Pair]) -> List<List<Pair>> {
+  groups = pairs.chunks_by(pair => pair.segment)
+  lasting = groups.filter(group => group.size >= fewest_segment_pairs or groups.size == 1)
+  lasting.map(group => copy group)
+}

@@ -1,0 +1,19 @@
+fn at_seconds(seconds: [Int]) -> List<Event> { seconds.map(second => Event { time: second * 1s }) }
+
+fn diagonal(start: Size, end: Size, segment: Size = 0) -> List<Pair> {
+  List.filled_by(end - start, at => Pair { left: start + at, right: start + at, segment })
+}
+
+test "a few rough pairs are enough to pair every event, on the correct side of a jump" {
+  left = at_seconds([0, 3, 7, 12, 20, 26, 35, 46])
+  right = at_seconds([100, 103, 107, 112, 520, 526, 535, 546])
+  pairing = settle(left, right, [diagonal(1, 2), diagonal(6, 8)], 10ms, 0.01)
+  expect pairing.pairs == diagonal(0, 4) + diagonal(4, 8, 1)
+  expect pairing.lines == [Line { left: 0s, right: 100s }, Line { left: 20s, right: 520s }]
+}
+
+test "a segment that its neighbor explains as well is dropped" {
+  left = at_seconds([0, 3, 7, 12, 20, 26, 35, 46])
+  pairing = settle(left, left, [diagonal(0, 4), diagonal(4, 8)], 10ms, 0.01)
+  expect pairing.pairs == diagonal(0, 8) and pairing.lines.size == 1
+}
