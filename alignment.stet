@@ -1,0 +1,122 @@
+// The result of lining up two recordings, and the conversions that it offers.
+
+import ./events { Event, Pair }
+import ./mapping/line { Line, distance }
+import ./pairing/pairing { Pairing }
+
+// A stretch of time on one clock. Both ends are included.
+pub data Span { first: Duration, last: Duration }
+
+// A stretch in which neither clock jumped. Its spans run from its earliest pair to its latest.
+pub type Segment {
+  pub readonly left: Span,
+  pub readonly right: Span,
+  pub readonly pair_count: Size,
+  line: Line,
+}
+
+// Pairs and segments are in the order of the recordings. The unmatched lists hold positions.
+pub type Alignment {
+  pub readonly pairs: List<Pair>,
+  pub readonly unmatched_left: List<Size>,
+  pub readonly unmatched_right: List<Size>,
+  pub readonly segments: List<Segment>,
+} where not segments.is_empty()
+
+// A clock showed this time on both sides of a jump, so it has an answer in each of these segments.
+pub data RepeatedTime { time: Duration, segments: List<Size> }
+
+RepeatedTime is Shown {
+  fn text(self) -> Text {
+    "the clock showed {@time} in each of the segments {@segments}"
+  }
+}
+
+pub fn Span.covers(self, time: Duration) -> Bool { @first <= time <= @last }
+
+fn Span.at(time: Duration) -> Span { Span { first: time, last: time } }
+
+fn Span.including(self, time: Duration) -> Span {
+  Span { first: min(@first, time), last: max(@last, time) }
+}
+
+// How far the right clock is ahead of the left one at the segment's start.
+pub fn Segment.offset(self) -> Duration { @to_right(@left.first) - @left.first }
+
+// The seconds that the right clock gains in each second of the left one.
+pub fn Segment.drift(self) -> F64 { @line.drift() }
+
+// These two convert any time as though it were in this segment.
+pub fn Segment.to_right(self, time: Duration) -> Duration { @line.to_right(time) }
+pub fn Segment.to_left(self, time: Duration) -> Duration { @line.to_left(time) }
+
+// Converts a time on the left clock, by the segment that covers it or else by the nearest one.
+pub fn Alignment.to_right(self, time: Duration) -> Duration fails RepeatedTime {
+  @segments[segment_for(@segments, time, segment => segment.left)].to_right(time)
+}
+
+// Converts a time on the right clock, by the segment that covers it or else by the nearest one.
+pub fn Alignment.to_left(self, time: Duration) -> Duration fails RepeatedTime {
+  @segments[segment_for(@segments, time, segment => segment.right)].to_left(time)
+}
+
+fn segment_for(segments: [Segment], time: Duration, span_of: pure fn(Segment) -> Span) -> Size {
+  var covering = List<Size>()
+  for at, segment in segments {
+    if span_of(segment).covers(time) { covering.push(at) }
+  }
+
+  if covering.size > 1 { fail RepeatedTime { time, segments: covering } }
+  if covering is [only] { return only }
+
+  nearest = segments.find_min_by(segment => {
+    min(distance(span_of(segment).first, time), distance(span_of(segment).last, time))
+  })
+
+  nearest else panic("an alignment has a segment")
+}
+
+pub fn assemble(left: [Event], right: [Event], pairing: Pairing) -> Alignment {
+  require not pairing.pairs.is_empty()
+
+  Alignment {
+    pairs: pairing.pairs,
+    unmatched_left: positions_except(left.size, pairing.pairs.map(pair => pair.left)),
+    unmatched_right: positions_except(right.size, pairing.pairs.map(pair => pair.right)),
+    segments: segments_of(left, right, pairing),
+  }
+}
+
+fn segments_of(left: [Event], right: [Event], pairing: Pairing) -> List<Segment> {
+  var segments = List<Segment>()
+  for pair in pairing.pairs {
+    left_time = left[pair.left].time
+    right_time = right[pair.right].time
+    if pair.segment == segments.size {
+      line = pairing.lines[pair.segment]
+      segments.push(Segment {
+        left: Span.at(left_time),
+        right: Span.at(right_time),
+        pair_count: 0,
+        line,
+      })
+    }
+
+    edit segment = segments[pair.segment]
+    segment.left = segment.left.including(left_time)
+    segment.right = segment.right.including(right_time)
+    segment.pair_count += 1
+  }
+
+  segments
+}
+
+fn positions_except(size: Size, taken: [Size]) -> List<Size> {
+  var is_taken = List.filled(size, false), positions = List<Size>()
+  for position in taken { is_taken[position] = true }
+  for position in 0..size {
+    if not is_taken[position] { positions.push(position) }
+  }
+
+  positions
+}
