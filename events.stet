@@ -25,3 +25,6 @@ pub fn Region.before(self, pair: Pair) -> Region {
 pub fn Region.after(self, pair: Pair) -> Region {
   Region { ..self, left_start: pair.left + 1, right_start: pair.right + 1 }
 }
+
+pub fn Region.left_size(self) -> Int { @left_end - @left_start }
+pub fn Region.right_size(self) -> Int { @right_end - @right_start }

@@ -1,0 +1,76 @@
+// Says how much a run of pairs is worth, given how easily these recordings agree by chance.
+// That worth is called support, and is counted in pairs.
+
+import ../events { Pair, Region, Tolerance }
+import ../mapping/line { distance }
+import ./view { Sighting, View }
+
+// Real events have habits, such as round times, so they coincide more than random ones would.
+const least_chance = 0.01
+
+// A recorder that's paused misses many events at one stroke, so that costs no more than this many.
+const pause_misses = 4.0
+
+pub type Odds {
+  // How many right events of a typical left event's kind there are in a microsecond.
+  density: F64,
+  // The chance that an event finds a partner at a wrong offset.
+  chance: F64,
+  // The share of the right events that the left recorder can be expected to have.
+  left_share: F64,
+}
+
+pub fn Odds.new(view: View, tolerance: Tolerance) -> Odds {
+  var density = 0.0, left_density = 0.0
+  for kind, sightings in view.left.by_kind {
+    if sightings.is_empty() { continue }
+    weight = F64(sightings.size) / F64(view.left.marks.size)
+    density += weight * typical_density(view.right.by_kind[kind])
+    left_density += weight * typical_density(sightings)
+  }
+
+  Odds {
+    density,
+    chance: max(least_chance, chance_within(F64(tolerance.micros()), density)),
+    left_share: if left_density < density { left_density / density } else { 1.0 },
+  }
+}
+
+// What `next` adds to a run that ended with `last`: one pair, less the events that it skips.
+pub fn Odds.step_support(self, last: Pair, next: Pair) -> F64 {
+  left = F64(next.left - last.left - 1)
+  right = F64(next.right - last.right - 1) * @left_share
+  1.0 - @miss_cost() * (min(left, right) + min((left - right).abs() / 2.0, pause_misses))
+}
+
+// What a pair loses if it was looked for this many microseconds beyond the tolerance.
+pub fn Odds.doubt(self, leeway: F64) -> F64 { chance_within(leeway, @density) }
+
+// The support that chance is unlikely to reach anywhere in a region. Two pairs come free, since an
+// offset and a drift can be chosen to suit them.
+pub fn Odds.evident_support(self, region: Region) -> F64 {
+  safety_factor = 10.0
+  tries = F64(region.left_size()) * F64(region.right_size())
+  break_even = @miss_cost() / (1.0 + @miss_cost())
+  if @chance >= break_even { return F64.infinity() }
+  2.0 + (1.0 + safety_factor * tries).ln() / (break_even / @chance).ln()
+}
+
+// A run gains support while over about 40% of its events are paired, or more if chance pairs many.
+fn Odds.miss_cost(self) -> F64 { 0.7 + 2.5 * @chance }
+
+// The chance that random events put one within so many microseconds of a given time.
+fn chance_within(micros: F64, density: F64) -> F64 { 1.0 - (-2.0 * micros * density).exp() }
+
+// Events in a microsecond. It goes by the median length of a few gaps in a row, which neither
+// jumps, silences nor echoes affect much.
+fn typical_density(sightings: [Sighting]) -> F64 {
+  gaps = min(4, sightings.size - 1)
+  if gaps < 1 { return 0.0 }
+  var lengths = List.filled_by(
+    sightings.size - gaps,
+    at => distance(sightings[at].time, sightings[at + gaps].time),
+  )
+  lengths.sort()
+  F64(gaps) / F64(lengths[lengths.size / 2] + 1)
+}
