@@ -1,0 +1,27 @@
+// What every step of the search needs to know.
+
+import ../events { Event, Tolerance }
+import ../mapping/fit { MaxDrift }
+import ./odds { Odds }
+import ./view { View }
+
+pub data Scene {
+  forward: View,
+  backward: View,
+  odds: Odds,
+  // In microseconds, with one added for the rounding of the times themselves.
+  tolerance: F64,
+  max_drift: MaxDrift,
+}
+
+pub fn Scene.new(
+  left: [Event],
+  right: [Event],
+  tolerance: Tolerance,
+  max_drift: MaxDrift,
+) -> Scene {
+  forward = View.new(left, right)
+  backward = forward.mirrored()
+  odds = Odds.new(forward, tolerance)
+  Scene { forward, backward, odds, tolerance: F64(tolerance.micros() + 1), max_drift }
+}
