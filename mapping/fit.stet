@@ -50,6 +50,22 @@ pub fn Fit.line(self) -> Line {
   }
 }
 
+// How much later the right time is than the line puts it.
+pub fn Fit.residual(self, left: Duration, right: Duration) -> F64 {
+  @gain(left, right) - @mean_gain - @drift() * (@elapsed(left) - @mean_elapsed)
+}
+
+// Where a left time should fall on the right clock, and how far off that may be if each pair so far
+// may be off by `noise`. A drift that the noise could explain is left out, since real ones are
+// mostly tiny, and a false one would grow into a large error over a long silence.
+pub fn Fit.predict(self, left: Duration, noise: F64) -> (Duration, F64) {
+  drift_error = noise / @spread.sqrt()
+  drift = if @drift().abs() > drift_error { @drift() } else { 0.0 }
+  reach = @elapsed(left) - @mean_elapsed
+  time = @first_right + (left - @first_left) + rounded(@mean_gain + drift * reach) * 1us
+  (time, noise / @count.sqrt() + min(2.0 * drift_error, @max_drift) * reach.abs())
+}
+
 fn Fit.elapsed(self, left: Duration) -> F64 { F64(left.micros() - @first_left.micros()) }
 
 fn Fit.gain(self, left: Duration, right: Duration) -> F64 {

@@ -23,3 +23,9 @@ test "the drift stops at its limit" {
   expect fit_of([(0s, 0s), (1s, 2s)]).drift() == 0.01
   expect fit_of([(0s, 0s), (1s, 0s)]).drift() == -0.01
 }
+
+test "a prediction allows for any drift at first, and narrows as pairs come in" {
+  expect fit_of([(0s, 5s)]).predict(100s, 1000.0) == (105s, 1_001_000.0)
+  (time, error) = fit_of([(0s, 5s), (50s, 55.1s), (90s, 95.18s)]).predict(100s, 1000.0)
+  expect time == 105.2s and error < 3000.0
+}

@@ -43,8 +43,9 @@ pub fn Odds.step_support(self, last: Pair, next: Pair) -> F64 {
   1.0 - @miss_cost() * (min(left, right) + min((left - right).abs() / 2.0, pause_misses))
 }
 
-// What a pair loses if it was looked for this many microseconds beyond the tolerance.
-pub fn Odds.doubt(self, leeway: F64) -> F64 { chance_within(leeway, @density) }
+// What a pair loses if it was looked for this many microseconds beyond the tolerance. One that was
+// bound to be found loses more than it's worth, so that only later pairs can vouch for it.
+pub fn Odds.doubt(self, leeway: F64) -> F64 { 2.0 * chance_within(leeway, @density) }
 
 // The support that chance is unlikely to reach anywhere in a region. Two pairs come free, since an
 // offset and a drift can be chosen to suit them.

@@ -1,7 +1,7 @@
 // What every step of the search needs to know.
 
-import ../events { Event, Tolerance }
-import ../mapping/fit { MaxDrift }
+import ../events { Event, Pair, Tolerance }
+import ../mapping/fit { Fit, MaxDrift }
 import ./odds { Odds }
 import ./view { View }
 
@@ -24,4 +24,19 @@ pub fn Scene.new(
   backward = forward.mirrored()
   odds = Odds.new(forward, tolerance)
   Scene { forward, backward, odds, tolerance: F64(tolerance.micros() + 1), max_drift }
+}
+
+pub fn Scene.fit(self, view: View, pairs: [Pair]) -> Fit {
+  var fit = Fit.new(@max_drift)
+  for pair in pairs {
+    (left, right) = view.times(pair)
+    fit.add(left, right)
+  }
+
+  fit
+}
+
+pub fn Scene.agrees(self, fit: Fit, pair: Pair) -> Bool {
+  (left, right) = @forward.times(pair)
+  fit.residual(left, right).abs() <= @tolerance
 }

@@ -1,0 +1,96 @@
+// Follows an offset outward from one pair, fitting the drift on the way, until it stops working.
+
+import ../events { Pair, Region }
+import ../mapping/fit { Fit }
+import ../mapping/line { distance }
+import ./odds { Odds }
+import ./scene { Scene }
+import ./view { View }
+
+// A walk ends once its support has fallen this far from its peak.
+const hopeless_fall = 12.0
+
+// A walk may pass this many left events in a row without a pair, or as many as it has paired.
+const least_patience = 24
+
+// A run of pairs along one line.
+pub data Track { pairs: List<Pair>, fit: Fit, support: F64 } where not pairs.is_empty()
+
+pub fn Track.first(self) -> Pair { @pairs[0] }
+pub fn Track.last(self) -> Pair { @pairs[@pairs.size - 1] }
+
+// The first pair that's at or after a left position, or else the last one.
+pub fn Track.pair_near(self, left: Size) -> Pair {
+  @pairs[min(@pairs.partition_point(pair => pair.left < left), @pairs.size - 1)]
+}
+
+// Returns none if no pair that was reached is within the tolerance of the line through them all.
+pub fn follow(scene: Scene, region: Region, seed: Pair) -> Track? {
+  view = scene.forward
+  var pairs = walk(scene, view, region, [seed])
+  pairs = mirror(view, walk(scene, scene.backward, view.mirror_region(region), mirror(view, pairs)))
+
+  // The drift is better known now, so a second try may get further.
+  pairs = walk(scene, view, region, pairs)
+
+  fit = scene.fit(view, pairs)
+  pairs.retain(pair => scene.agrees(fit, pair))
+  (run, support) = strongest_run(scene.odds, pairs)
+  if run.is_empty() { return none }
+  Track { pairs: run, fit: scene.fit(view, run), support }
+}
+
+// Adds pairs at the end, as far as the place where their support peaks.
+fn walk(scene: Scene, view: View, region: Region, take pairs: List<Pair>) -> List<Pair> {
+  var last = pairs.last() else return pairs
+  var fit = scene.fit(view, pairs), support = 0.0, peak = 0.0, size_at_peak = pairs.size
+  for position in last.left + 1..region.left_end {
+    if position - last.left > max(least_patience, pairs.size) { break }
+
+    mark = view.left.marks[position]
+    (expected, leeway) = fit.predict(mark.time, scene.tolerance / 2.0)
+    seen = view.nearest_right(mark.kind, expected, last.right) else continue
+    if seen.position >= region.right_end { continue }
+    if F64(distance(seen.time, expected)) > scene.tolerance + leeway { continue }
+
+    next = Pair { left: position, right: seen.position }
+    support += scene.odds.step_support(last, next) - scene.odds.doubt(leeway)
+    if support < peak - hopeless_fall { break }
+
+    pairs.push(next)
+    fit.add(mark.time, seen.time)
+    last = next
+    if support > peak {
+      peak = support
+      size_at_peak = pairs.size
+    }
+  }
+
+  pairs.truncate(size_at_peak)
+  pairs
+}
+
+fn mirror(view: View, take pairs: List<Pair>) -> List<Pair> {
+  pairs.reverse()
+  for edit pair in pairs { pair = view.mirror_pair(pair) }
+  pairs
+}
+
+// The consecutive pairs that have the most support, and that support.
+fn strongest_run(odds: Odds, pairs: [Pair]) -> ([Pair], F64) {
+  var best = pairs[..0], best_support = 0.0, start = 0, support = 0.0
+  for at, pair in pairs {
+    if at > 0 { support += odds.step_support(pairs[at - 1], pair) }
+    if support < 1.0 {
+      start = at
+      support = 1.0
+    }
+
+    if support > best_support {
+      best = pairs[start..at + 1]
+      best_support = support
+    }
+  }
+
+  (best, best_support)
+}
