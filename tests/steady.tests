@@ -1,0 +1,57 @@
+// Clocks that differ by an offset and a drift, and don't jump.
+
+import lineup { Event, NoMatch, Pair, align }
+import ./trial { Recorder, Trial, random_events }
+
+fn at_times(times: [Duration]) -> List<Event> { times.map(time => Event { time }) }
+
+test "each recorder missed an event" {
+  found = align(at_times([1s, 4s, 9s, 11s, 20s]), at_times([61s, 69s, 71s, 75s, 80s]), 10ms)
+  expect found.pairs.map(pair => (pair.left, pair.right)) == [(0, 0), (2, 1), (3, 2), (4, 4)]
+  expect found.unmatched_left == [1] and found.unmatched_right == [3]
+  expect found.to_right(4s) == 64s and found.to_left(75s) == 15s
+}
+
+test "the offset and drift are recovered from noisy times" {
+  seed = each(0..5)
+  drift = each(0.0, 0.00005, -0.001, 0.009)
+  right = Recorder { offset: 1_800_000_000s, drift }
+  trial = Trial.new(seed, random_events(seed, 500, each(1, 4)), Recorder {}, right)
+  found = trial.align()
+  expect found.segments.size == 1 and trial.accuracy(found) >= 0.99
+  expect (found.segments[0].drift() - drift).abs() < 0.000005
+  expect ((found.to_right(200s) - right.offset).float_seconds() - 200.0 * (1.0 + drift)).abs()
+    < 0.001
+}
+
+test "one event on each side gives an offset" {
+  found = align(at_times([5s]), at_times([7s]), 0s)
+  expect found.pairs == [Pair { left: 0, right: 0 }] and found.to_right(0s) == 2s
+}
+
+test "recordings that only overlap by a few events are lined up" {
+  seed = each(0..5)
+  left = Recorder { pauses: [(2010, 4000)] }
+  trial = Trial.new(seed, random_events(seed, 4000), left, Recorder { pauses: [(0, 1990)] })
+  expect trial.accuracy(trial.align()) == 1.0
+}
+
+test "an empty list, or one with other kinds, matches nothing" {
+  beeps = [Event { time: 1s, kind: "beep" }]
+  expect align([], [], 1s) fails NoMatch {}
+  expect align(beeps, [], 1s) fails NoMatch {}
+  expect align([], beeps, 1s) fails NoMatch {}
+  expect align(beeps, at_times([1s]), 1s) fails NoMatch {}
+}
+
+test "unrelated recordings don't match" {
+  seed = each(0..10)
+  count = each(20, 1000)
+  expect align(random_events(seed, count), random_events(seed + 99, count), 10ms) fails NoMatch {}
+}
+
+test "a drift beyond the limit is only found once the limit is raised" {
+  trial = Trial.new(1, random_events(1, 300), Recorder {}, Recorder { drift: 0.0884 })
+  expect trial.align() fails NoMatch {}
+  expect trial.accuracy(align(trial.left.events, trial.right.events, 10ms, max_drift: 0.1)) >= 0.99
+}

@@ -1,0 +1,71 @@
+// Makes up two recordings whose true pairs are known, and marks an alignment against them.
+
+import lineup { Alignment, Event }
+import random
+
+// From this event on, a clock reads this much later.
+pub data Jump { at: Size, by: Duration }
+
+pub data Recorder {
+  offset: Duration = 0s,
+  drift: F64 = 0.0,
+  jumps: List<Jump> = [],
+  // The most that a time is off by.
+  noise: Duration = 3ms,
+  miss_rate: F64 = 0.05,
+  // The ranges of events for which it was switched off.
+  pauses: List<(Size, Size)> = [],
+}
+
+// `sources` says which real event each recorded one was.
+pub data Recording { events: List<Event> = [], sources: List<Size> = [] }
+
+pub data Trial { left: Recording, right: Recording }
+
+// Events at random times, one a second on average.
+pub fn random_events(seed: Int, count: Size, kinds: Int = 1) -> List<Event> {
+  var rng = random.stream(seed, 0), time = 0s
+  List.filled_by(count, _ => {
+    time += seconds(-(1.0 - rng.float()).ln())
+    Event { time, kind: "{rng.below(kinds)}" }
+  })
+}
+
+pub fn Trial.new(seed: Int, events: [Event], left: Recorder, right: Recorder) -> Trial {
+  Trial {
+    left: left.record(events, random.stream(seed, 1)),
+    right: right.record(events, random.stream(seed, 2)),
+  }
+}
+
+pub fn Trial.align(self) -> Alignment { lineup.align(@left.events, @right.events, 10ms) }
+
+// The correct pairs, as a share of the true ones or of those found, whichever are more. It can't
+// always be 1, since two events that are within the noise of each other can't be told apart.
+pub fn Trial.accuracy(self, found: Alignment) -> F64 {
+  correct = found.pairs.count(pair => @left.sources[pair.left] == @right.sources[pair.right])
+  seen_on_right = Set.of(@right.sources)
+  seen_by_both = @left.sources.count(source => seen_on_right.has(source))
+  F64(correct) / F64(max(seen_by_both, found.pairs.size))
+}
+
+fn Recorder.record(self, events: [Event], take rng: random.Rng) -> Recording {
+  var recording = Recording {}, offset = @offset
+  for source, event in events {
+    for jump in @jumps {
+      if jump.at == source { offset += jump.by }
+    }
+
+    if rng.chance(@miss_rate) or @pauses.any(((start, end)) => start <= source < end) { continue }
+    error = rng.between(-@noise.micros(), @noise.micros()) * 1us
+    time = event.time + offset + seconds(event.time.float_seconds() * @drift) + error
+    recording.events.push(Event { time, kind: event.kind })
+    recording.sources.push(source)
+  }
+
+  recording
+}
+
+pub fn seconds(count: F64) -> Duration {
+  Duration.from_float_seconds(count) else panic("a trial's times are in range")
+}
