@@ -66,6 +66,16 @@ pub fn Fit.predict(self, left: Duration, noise: F64) -> (Duration, F64) {
   (time, noise / @count.sqrt() + min(2.0 * drift_error, @max_drift) * reach.abs())
 }
 
+// Whether this line suits another fit's pairs about as well as their own line does. It may be a
+// quarter of the tolerance away, and more if they're few, since their own line is then uncertain.
+pub fn Fit.explains(self, part: Fit, tolerance: F64) -> Bool {
+  shift =
+    @residual(part.first_left, part.first_right) + part.mean_gain - @drift() * part.mean_elapsed
+  tilt = part.drift() - @drift()
+  added_squares = part.count * shift * shift + part.spread * tilt * tilt
+  added_squares <= tolerance * tolerance * (part.count / 16.0 + 4.0)
+}
+
 fn Fit.elapsed(self, left: Duration) -> F64 { F64(left.micros() - @first_left.micros()) }
 
 fn Fit.gain(self, left: Duration, right: Duration) -> F64 {

@@ -27,13 +27,7 @@ pub fn Scene.new(
 }
 
 pub fn Scene.fit(self, view: View, pairs: [Pair]) -> Fit {
-  var fit = Fit.new(@max_drift)
-  for pair in pairs {
-    (left, right) = view.times(pair)
-    fit.add(left, right)
-  }
-
-  fit
+  view.extend_fit(Fit.new(@max_drift), pairs)
 }
 
 pub fn Scene.agrees(self, fit: Fit, pair: Pair) -> Bool {

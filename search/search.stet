@@ -3,8 +3,9 @@
 
 import ../events { Event, Pair, Region, Tolerance }
 import ../mapping/fit { MaxDrift }
-import ./contest
+import ./contest { Outcome }
 import ./scene { Scene }
+import ./track { Track }
 
 // Some pairs of each segment, in order. There are no segments if the recordings don't match.
 pub data Sketch { segments: List<List<Pair>> = [] }
@@ -18,5 +19,59 @@ pub fn sketch(left: [Event], right: [Event], tolerance: Tolerance, max_drift: Ma
   pairs_half = 2 * outcome.winner.pairs.size >= min(left.size, right.size)
   if not (outcome.is_evident or pairs_half) { return Sketch {} }
 
-  Sketch { segments: [outcome.winner.pairs] }
+  // Each winner leaves regions before, inside and after it, where a clock may have jumped.
+  var regions = regions_left_by(outcome.winner, whole)
+  var outcomes: List<Outcome> = [outcome]
+  while regions.pop() is some(region) {
+    most_pairs = min(region.left_size(), region.right_size())
+    if F64(most_pairs) < scene.odds.evident_support(region) { continue }
+    if contest.hold(scene, region) is some(found) and found.is_evident {
+      regions.append(regions_left_by(found.winner, region))
+      outcomes.push(found)
+    }
+  }
+
+  Sketch { segments: segments_of(scene, outcomes) }
+}
+
+// The parts of a region where a track leaves events unpaired on both sides.
+fn regions_left_by(track: Track, region: Region) -> List<Region> {
+  var regions = List<Region>(), rest = region
+  for pair in track.pairs {
+    if pair.left > rest.left_start and pair.right > rest.right_start {
+      regions.push(rest.before(pair))
+    }
+
+    rest = rest.after(pair)
+  }
+
+  regions + [rest]
+}
+
+// Puts the winners' pairs in order. A track can also end for want of events, so neighbors that one
+// line explains are joined.
+fn segments_of(scene: Scene, outcomes: [Outcome]) -> List<List<Pair>> {
+  var pairs = List<Pair>()
+  for segment, outcome in outcomes {
+    for pair in outcome.winner.pairs { pairs.push(Pair { ..pair, segment }) }
+  }
+
+  pairs.sort_by_int(pair => pair.left)
+
+  var segments = List<List<Pair>>(), last_fit = scene.fit(scene.forward, [])
+  for run in pairs.chunks_by(pair => pair.segment) {
+    run_fit = scene.fit(scene.forward, run)
+    joint_fit = scene.forward.extend_fit(last_fit, run)
+    if not segments.is_empty()
+        and joint_fit.explains(last_fit, scene.tolerance)
+        and joint_fit.explains(run_fit, scene.tolerance) {
+      segments[segments.size - 1].extend(run)
+      last_fit = joint_fit
+    } else {
+      segments.push(run)
+      last_fit = run_fit
+    }
+  }
+
+  segments
 }

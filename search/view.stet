@@ -2,6 +2,7 @@
 // mirrored recordings, in which both the order and the times are reversed.
 
 import ../events { Event, Pair, Region }
+import ../mapping/fit { Fit }
 
 // An event whose kind has been numbered. `rank` is its position among its recording's of that kind.
 pub data Mark { time: Duration, kind: Size, rank: Size }
@@ -38,6 +39,15 @@ pub fn View.mirror_region(self, region: Region) -> Region {
 
 pub fn View.times(self, pair: Pair) -> (Duration, Duration) {
   (@left.marks[pair.left].time, @right.marks[pair.right].time)
+}
+
+pub fn View.extend_fit(self, take fit: Fit, pairs: [Pair]) -> Fit {
+  for pair in pairs {
+    (left, right) = @times(pair)
+    fit.add(left, right)
+  }
+
+  fit
 }
 
 // The right event of this kind that's nearest to a time, among those after a position. It searches

@@ -1,0 +1,68 @@
+// Clocks that jump, and things that only look like a jump.
+
+import lineup { Event, RepeatedTime, align }
+import ./trial { Jump, Recorder, Trial, random_events }
+
+test "a jump of either clock, in either direction, starts a segment" {
+  seed = each(0..3)
+  jumping = Recorder { jumps: [Jump { at: 120, by: each(40ms, -40ms, 7s, -7s, 1h, -1h) }] }
+  steady = Recorder { offset: 99s, drift: 0.0002 }
+  (left, right) = each((jumping, steady), (steady, jumping))
+  trial = Trial.new(seed, random_events(seed, 300), left, right)
+  found = trial.align()
+  expect found.segments.size == 2 and trial.accuracy(found) >= 0.99
+}
+
+test "four events on each side of a jump are enough" {
+  left = [0s, 3s, 10s, 12s, 21s, 26s, 39s, 50s].map(time => Event { time })
+  right = [5s, 8s, 15s, 17s, 126s, 131s, 144s, 155s].map(time => Event { time })
+  found = align(left, right, 10ms)
+  expect found.segments.map(segment => (segment.offset(), segment.pair_count))
+    == [(5s, 4), (105s, 4)]
+}
+
+test "many jumps on both clocks are all found" {
+  seed = each(0..3)
+  left = Recorder { jumps: List.filled_by(10, n => Jump { at: 50 + 100 * n, by: 3s - n * 700ms }) }
+  right = Recorder { jumps: List.filled_by(10, n => Jump { at: 80 + 100 * n, by: 1m }) }
+  trial = Trial.new(seed, random_events(seed, 1000), left, right)
+  found = trial.align()
+  expect found.segments.size == 21 and trial.accuracy(found) >= 0.99
+}
+
+test "a clock that's wrong for ten events and is then put right has three segments" {
+  right = Recorder { jumps: [Jump { at: 100, by: 2s }, Jump { at: 110, by: -2s }] }
+  trial = Trial.new(1, random_events(1, 200), Recorder {}, right)
+  found = trial.align()
+  expect found.segments.size == 3 and trial.accuracy(found) >= 0.99
+}
+
+test "a clock that restarts from zero is followed, and its repeated times aren't guessed at" {
+  events = random_events(1, 200)
+  right = Recorder { jumps: [Jump { at: 100, by: -events[100].time }] }
+  trial = Trial.new(1, events, Recorder {}, right)
+  found = trial.align()
+  expect trial.accuracy(found) >= 0.99
+  expect (found.to_right(events[100].time + 30s) - 30s).abs() < 2ms
+  expect found.to_left(30s) fails RepeatedTime { segments: [0, 1], .. }
+}
+
+test "a long pause in either recorder isn't a jump" {
+  seed = each(0..3)
+  paused = Recorder { pauses: [(40, 440)], drift: 0.001 }
+  (left, right) = each((paused, Recorder {}), (Recorder {}, paused), (paused, paused))
+  trial = Trial.new(seed, random_events(seed, 500), left, right)
+  found = trial.align()
+  expect found.segments.size == 1 and trial.accuracy(found) >= 0.99
+}
+
+test "two late events aren't a jump" {
+  left = random_events(1, 50)
+  right = List.filled_by(50, at => Event {
+    ..left[at],
+    time: left[at].time + if at < 48 { 0s } else { 1m },
+  })
+
+  found = align(left, right, 10ms)
+  expect found.segments.size == 1 and found.unmatched_right == [48, 49]
+}
