@@ -15,12 +15,16 @@ pub type Segment {
   line: Line,
 }
 
+// Another offset that fits a stretch of the left clock nearly as well as the chosen one.
+pub data Rival { left: Span, offset: Duration, pair_count: Size }
+
 // Pairs and segments are in the order of the recordings. The unmatched lists hold positions.
 pub type Alignment {
   pub readonly pairs: List<Pair>,
   pub readonly unmatched_left: List<Size>,
   pub readonly unmatched_right: List<Size>,
   pub readonly segments: List<Segment>,
+  pub readonly rivals: List<Rival>,
 } where not segments.is_empty()
 
 // A clock showed this time on both sides of a jump, so it has an answer in each of these segments.
@@ -50,6 +54,9 @@ pub fn Segment.drift(self) -> F64 { @line.drift() }
 pub fn Segment.to_right(self, time: Duration) -> Duration { @line.to_right(time) }
 pub fn Segment.to_left(self, time: Duration) -> Duration { @line.to_left(time) }
 
+// Whether a rival offset fits nearly as well, so that the pairs and conversions may be wrong.
+pub fn Alignment.is_ambiguous(self) -> Bool { not @rivals.is_empty() }
+
 // Converts a time on the left clock, by the segment that covers it or else by the nearest one.
 pub fn Alignment.to_right(self, time: Duration) -> Duration fails RepeatedTime {
   @segments[segment_for(@segments, time, segment => segment.left)].to_right(time)
@@ -76,7 +83,12 @@ fn segment_for(segments: [Segment], time: Duration, span_of: pure fn(Segment) ->
   nearest else panic("an alignment has a segment")
 }
 
-pub fn assemble(left: [Event], right: [Event], pairing: Pairing) -> Alignment {
+pub fn assemble(
+  left: [Event],
+  right: [Event],
+  pairing: Pairing,
+  rivals: [List<Pair>],
+) -> Alignment {
   require not pairing.pairs.is_empty()
 
   Alignment {
@@ -84,6 +96,16 @@ pub fn assemble(left: [Event], right: [Event], pairing: Pairing) -> Alignment {
     unmatched_left: positions_except(left.size, pairing.pairs.map(pair => pair.left)),
     unmatched_right: positions_except(right.size, pairing.pairs.map(pair => pair.right)),
     segments: segments_of(left, right, pairing),
+    rivals: rivals.map(pairs => rival_of(left, right, pairs)),
+  }
+}
+
+fn rival_of(left: [Event], right: [Event], pairs: [Pair]) -> Rival {
+  start = left[pairs[0].left].time
+  Rival {
+    left: Span.at(start).including(left[pairs[pairs.size - 1].left].time),
+    offset: right[pairs[0].right].time - start,
+    pair_count: pairs.size,
   }
 }
 

@@ -12,7 +12,7 @@ fn set_back() -> Alignment {
     ],
   }
 
-  assemble(left, right, pairing)
+  assemble(left, right, pairing, [])
 }
 
 test "an alignment lists its segments and its unmatched events" {

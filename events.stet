@@ -28,3 +28,4 @@ pub fn Region.after(self, pair: Pair) -> Region {
 
 pub fn Region.left_size(self) -> Int { @left_end - @left_start }
 pub fn Region.right_size(self) -> Int { @right_end - @right_start }
+pub fn Region.most_pairs(self) -> Int { min(@left_size(), @right_size()) }

@@ -2,6 +2,7 @@
 // occasional jumps.
 //
 //     found = lineup.align(camera, logger, 20ms)
+//     if found.is_ambiguous() { fail NeedsASyncMark {} }
 //     on_logger = found.to_right(90s)
 
 pub module
@@ -11,6 +12,8 @@ import ./events
 import ./mapping/fit
 import ./pairing/pairing { settle }
 import ./search/search
+
+pub type Rival = alignment.Rival
 
 pub type Event = events.Event
 pub type Pair = events.Pair
@@ -44,5 +47,5 @@ pub fn align(
   sketch = search.sketch(left, right, tolerance, max_drift)
   settled = settle(left, right, sketch.segments, tolerance, max_drift)
   if settled.pairs.is_empty() { fail NoMatch {} }
-  alignment.assemble(left, right, settled)
+  alignment.assemble(left, right, settled, sketch.rivals)
 }

@@ -1,4 +1,4 @@
-// Finds the tracks that compete for a region, and picks the winner.
+// Finds the tracks that compete for a region, and picks the winner and its rival.
 
 import ../events { Pair, Region }
 import ./scene { Scene }
@@ -8,8 +8,13 @@ import ./vote { likely_pairs }
 // One anchor is enough if both recorders saw it. More are only tried if these find nothing.
 const first_anchors = 8
 const further_anchors = 64
+const rival_anchors = 3
 
-pub data Outcome { winner: Track, is_evident: Bool }
+// A track that does this well, as a share of what another does, fits nearly as well.
+const near_share = 0.75
+
+// `rival` has the pairs of a track that fits nearly as well, and that the winner rules out.
+pub data Outcome { winner: Track, is_evident: Bool, rival: List<Pair>? }
 
 type Contest { region: Region, tracks: List<Track> = [] }
 
@@ -23,8 +28,47 @@ pub fn hold(scene: Scene, region: Region) -> Outcome? {
     contest.try_anchors(scene, at_both_ends(region))
   }
 
-  winner = try contest.tracks.max_by(track => track.support)
-  Outcome { winner, is_evident: winner.support >= needed }
+  // Where events repeat, the leader's strongest rivals are the offsets next to its own.
+  leader = try contest.leader()
+  for seed in spread_over(0, leader.pairs.size, rival_anchors).map(at => leader.pairs[at]) {
+    contest.try_anchor(scene, seed.left, seed.right)
+  }
+
+  winner = try contest.leader()
+  Outcome { winner, is_evident: winner.support >= needed, rival: contest.rival_to(scene, winner) }
+}
+
+// Of the tracks that have nearly the most support, it favors those that leave events on both sides
+// for other segments. Otherwise a repeat could pair one list's start with the other's end.
+fn Contest.leader(self) -> Track? {
+  most = try @tracks.map(track => track.support).max()
+  @tracks.max_by(track => {
+    room = @region.before(track.first()).most_pairs() + @region.after(track.last()).most_pairs()
+    (track.support >= most * near_share, track.support + F64(room) / 2.0)
+  })
+}
+
+fn Contest.rival_to(self, scene: Scene, winner: Track) -> List<Pair>? {
+  var strongest = List<Pair>()
+  for track in @tracks {
+    ruled_out = track.pairs.filter(pair => rules_out(scene, winner, pair))
+    if ruled_out.size > strongest.size { strongest = ruled_out }
+  }
+
+  if fits_nearly_as_well(strongest.size, winner.pairs.size) { strongest } else { none }
+}
+
+// Whether a pair neither lies on the winner's line, nor could be in a segment before or after it.
+fn rules_out(scene: Scene, winner: Track, pair: Pair) -> Bool {
+  not (pair.precedes(winner.first())
+    or winner.last().precedes(pair)
+    or scene.agrees(winner.fit, pair))
+}
+
+// Shifting evenly spaced events by one place loses one pair, which is a large share of a few.
+fn fits_nearly_as_well(rival_pairs: Size, winner_pairs: Size) -> Bool {
+  rival_pairs > 0
+    and (F64(rival_pairs) >= F64(winner_pairs) * near_share or rival_pairs == winner_pairs - 1)
 }
 
 fn Contest.try_anchors(edit self, scene: Scene, anchors: [Size]) {

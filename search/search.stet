@@ -7,8 +7,8 @@ import ./contest { Outcome }
 import ./scene { Scene }
 import ./track { Track }
 
-// Some pairs of each segment, in order. There are no segments if the recordings don't match.
-pub data Sketch { segments: List<List<Pair>> = [] }
+// Some pairs of each segment and of each rival, in order. It's empty if the recordings don't match.
+pub data Sketch { segments: List<List<Pair>> = [], rivals: List<List<Pair>> = [] }
 
 pub fn sketch(left: [Event], right: [Event], tolerance: Tolerance, max_drift: MaxDrift) -> Sketch {
   scene = Scene.new(left, right, tolerance, max_drift)
@@ -16,22 +16,22 @@ pub fn sketch(left: [Event], right: [Event], tolerance: Tolerance, max_drift: Ma
   outcome = contest.hold(scene, whole) else return Sketch {}
 
   // A few events can't rule out chance, so there the caller's word that they match is taken.
-  pairs_half = 2 * outcome.winner.pairs.size >= min(left.size, right.size)
+  pairs_half = 2 * outcome.winner.pairs.size >= whole.most_pairs()
   if not (outcome.is_evident or pairs_half) { return Sketch {} }
 
   // Each winner leaves regions before, inside and after it, where a clock may have jumped.
   var regions = regions_left_by(outcome.winner, whole)
   var outcomes: List<Outcome> = [outcome]
   while regions.pop() is some(region) {
-    most_pairs = min(region.left_size(), region.right_size())
-    if F64(most_pairs) < scene.odds.evident_support(region) { continue }
+    if F64(region.most_pairs()) < scene.odds.evident_support(region) { continue }
     if contest.hold(scene, region) is some(found) and found.is_evident {
       regions.append(regions_left_by(found.winner, region))
       outcomes.push(found)
     }
   }
 
-  Sketch { segments: segments_of(scene, outcomes) }
+  rivals = outcomes.filter_map(found => found.rival).sorted_by(pairs => pairs[0].left)
+  Sketch { segments: segments_of(scene, outcomes), rivals }
 }
 
 // The parts of a region where a track leaves events unpaired on both sides.

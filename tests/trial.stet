@@ -31,6 +31,9 @@ pub fn random_events(seed: Int, count: Size, kinds: Int = 1) -> List<Event> {
   })
 }
 
+// One event each second.
+pub fn ticks(count: Size) -> List<Event> { List.filled_by(count, at => Event { time: at * 1s }) }
+
 pub fn Trial.new(seed: Int, events: [Event], left: Recorder, right: Recorder) -> Trial {
   Trial {
     left: left.record(events, random.stream(seed, 1)),

@@ -1,0 +1,49 @@
+import lineup { Event, align }
+import ./trial { Jump, Recorder, Trial, random_events, ticks }
+
+fn delayed(events: [Event], delay: Duration) -> List<Event> {
+  events.map(event => Event { ..event, time: event.time + delay })
+}
+
+test "evenly spaced events are ambiguous, and the offset that pairs the most is chosen" {
+  count = each(2, 3, 4, 10, 1000)
+  found = align(ticks(count), delayed(ticks(count), 1m), 10ms)
+  expect found.is_ambiguous() and found.pairs.size == count and found.to_right(0s) == 1m
+  expect found.rivals is [rival]
+    and (rival.offset - 1m).abs() == 1s
+    and rival.pair_count == count - 1
+}
+
+test "evenly spaced events with misses are ambiguous, and the misses aren't taken for jumps" {
+  right = Recorder { offset: 5s, drift: 0.001 }
+  found = Trial.new(each(0..5), ticks(each(20, 1000)), Recorder {}, right).align()
+  expect found.is_ambiguous() and found.segments.size == 1
+}
+
+test "a jump among evenly spaced events is found" {
+  right = Recorder { jumps: [Jump { at: 60, by: 10.4s }], miss_rate: 0.0 }
+  trial = Trial.new(1, ticks(200), Recorder { miss_rate: 0.0 }, right)
+  found = trial.align()
+  expect found.is_ambiguous() and found.segments.size == 2 and trial.accuracy(found) == 1.0
+}
+
+test "uneven events aren't ambiguous, and nor is the offset after a jump a rival" {
+  seed = each(0..5)
+  right = Recorder { jumps: [Jump { at: 50, by: 3s }] }
+  expect not Trial.new(seed, random_events(seed, 100), Recorder {}, right).align().is_ambiguous()
+}
+
+test "kinds tell evenly spaced events apart" {
+  kinds = random_events(1, 100, 4)
+  events = List.filled_by(100, at => Event { time: at * 1s, kind: kinds[at].kind })
+  trial = Trial.new(1, events, Recorder { pauses: [(0, 30)] }, Recorder {})
+  found = trial.align()
+  expect not found.is_ambiguous() and trial.accuracy(found) == 1.0
+}
+
+test "a clip that occurs twice in a long recording names both places" {
+  clip = random_events(1, 30)
+  long = clip + delayed(random_events(2, 1000), 100s) + delayed(clip, 1h)
+  found = align(clip, long, 10ms)
+  expect found.rivals is [rival] and [found.to_right(0s), rival.offset].sorted() == [0s, 1h]
+}
