@@ -2,7 +2,7 @@
 // occasional jumps.
 //
 //     found = lineup.align(camera, logger, 20ms)
-//     if found.is_ambiguous() { fail NeedsASyncMark {} }
+//     if found.is_ambiguous() { fail CannotTell {} }
 //     on_logger = found.to_right(90s)
 
 pub module
@@ -37,7 +37,7 @@ NoMatch is Shown {
 // in which it was recorded, even if its clock was set back on the way.
 //
 // `tolerance` should cover both recorders' timing errors, and be well under the usual gap between
-// events of one kind. A `max_drift` of 0.01 lets the right clock run 1% fast or slow.
+// events of one kind. A `max_drift` of 0.01 lets either clock run 1% faster than the other.
 pub fn align(
   left: [Event],
   right: [Event],

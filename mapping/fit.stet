@@ -2,7 +2,7 @@
 
 import ./line { Line, even_rate }
 
-// A limit on the seconds that one clock gains or loses in each second of the other.
+// A limit on the seconds that the faster clock gains in each second of the slower one.
 pub type MaxDrift = F64 where 0.0 <= it <= 0.5
 
 // Everything is measured from the first pair, so that times since 1970 lose no precision. A pair's
@@ -39,7 +39,8 @@ pub fn Fit.add(edit self, left: Duration, right: Duration) {
 
 // The best drift within the limit. Pairs that are all at one instant show none.
 pub fn Fit.drift(self) -> F64 {
-  if @spread > 0.0 { (@covariation / @spread).clamp(-@max_drift, @max_drift) } else { 0.0 }
+  slowest = 1.0 / (1.0 + @max_drift) - 1.0
+  if @spread > 0.0 { (@covariation / @spread).clamp(slowest, @max_drift) } else { 0.0 }
 }
 
 pub fn Fit.line(self) -> Line {

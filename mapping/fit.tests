@@ -21,7 +21,7 @@ test "pairs at one instant give an offset and no drift" {
 
 test "the drift stops at its limit" {
   expect fit_of([(0s, 0s), (1s, 2s)]).drift() == 0.01
-  expect fit_of([(0s, 0s), (1s, 0s)]).drift() == -0.01
+  expect fit_of([(0s, 0s), (1s, 0s)]).drift() == 1.0 / 1.01 - 1.0
 }
 
 test "a prediction allows for any drift at first, and narrows as pairs come in" {

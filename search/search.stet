@@ -7,12 +7,46 @@ import ./contest { Outcome }
 import ./scene { Scene }
 import ./track { Track }
 
-// Some pairs of each segment and of each rival, in order. It's empty if the recordings don't match.
+// Some pairs of each segment, in order, and of each rival. It's empty if the recordings don't
+// match.
 pub data Sketch { segments: List<List<Pair>> = [], rivals: List<List<Pair>> = [] }
 
 pub fn sketch(left: [Event], right: [Event], tolerance: Tolerance, max_drift: MaxDrift) -> Sketch {
-  scene = Scene.new(left, right, tolerance, max_drift)
-  whole = Region.whole(left.size, right.size)
+  // A kind that only one recorder watches isn't something that the other missed.
+  left_positions = positions_with_kind_in(left, right)
+  right_positions = positions_with_kind_in(right, left)
+  shared_left = left_positions.map(position => left[position])
+  shared_right = right_positions.map(position => right[position])
+
+  // Anchors come from the scene's left, and the shorter list's are likelier to have a partner.
+  if shared_left.size <= shared_right.size {
+    found = sketch_scene(Scene.new(shared_left, shared_right, tolerance, max_drift))
+    found.map(pair => Pair { left: left_positions[pair.left], right: right_positions[pair.right] })
+  } else {
+    found = sketch_scene(Scene.new(shared_right, shared_left, tolerance, max_drift))
+    found.map(pair => Pair { left: left_positions[pair.right], right: right_positions[pair.left] })
+  }
+}
+
+fn positions_with_kind_in(events: [Event], others: [Event]) -> List<Size> {
+  kinds = Set.of(others.map(other => other.kind))
+  var positions = List<Size>()
+  for position, event in events {
+    if kinds.has(event.kind) { positions.push(position) }
+  }
+
+  positions
+}
+
+fn Sketch.map(self, move: fn(Pair) -> Pair) -> Sketch {
+  Sketch {
+    segments: @segments.map(pairs => pairs.map(move)),
+    rivals: @rivals.map(pairs => pairs.map(move)),
+  }
+}
+
+fn sketch_scene(scene: Scene) -> Sketch {
+  whole = Region.whole(scene.forward.left.marks.size, scene.forward.right.marks.size)
   outcome = contest.hold(scene, whole) else return Sketch {}
 
   // A few events can't rule out chance, so there the caller's word that they match is taken.
@@ -30,8 +64,7 @@ pub fn sketch(left: [Event], right: [Event], tolerance: Tolerance, max_drift: Ma
     }
   }
 
-  rivals = outcomes.filter_map(found => found.rival).sorted_by(pairs => pairs[0].left)
-  Sketch { segments: segments_of(scene, outcomes), rivals }
+  Sketch { segments: segments_of(scene, outcomes), rivals: outcomes.filter_map(each => each.rival) }
 }
 
 // The parts of a region where a track leaves events unpaired on both sides.

@@ -55,3 +55,21 @@ test "a drift beyond the limit is only found once the limit is raised" {
   expect trial.align() fails NoMatch {}
   expect trial.accuracy(align(trial.left.events, trial.right.events, 10ms, max_drift: 0.1)) >= 0.99
 }
+
+test "either recorder may have seen only a short clip, or only a tenth of the events" {
+  seed = each(0..3)
+  partial = each(Recorder { pauses: [(0, 820), (840, 2000)] }, Recorder { miss_rate: 0.9 })
+  full = Recorder { offset: 1h, drift: 0.001 }
+  (left, right) = each((partial, full), (full, partial))
+  trial = Trial.new(seed, random_events(seed, 2000), left, right)
+  expect trial.accuracy(trial.align()) >= 0.98
+}
+
+test "kinds that only one recorder watches don't get in the way" {
+  left = random_events(1, 400, 20)
+    .map(event => Event { ..event, kind: if event.kind == "0" { "0" } else { "left" } })
+  right = left.map(event => Event { ..event, kind: event.kind.replace("left", "right") })
+  found = align(left, right, 10ms)
+  expect found.pairs.size == left.count(event => event.kind == "0") and not found.is_ambiguous()
+  expect found.pairs.all(pair => pair.left == pair.right)
+}
