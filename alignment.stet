@@ -15,7 +15,8 @@ pub type Segment {
   line: Line,
 }
 
-// Another offset that fits a stretch of the left clock nearly as well as the chosen one.
+// Another offset that fits nearly as well as a chosen one. `left` and `pair_count` say how far it
+// was followed.
 pub data Rival { left: Span, offset: Duration, pair_count: Size }
 
 // Pairs and segments are in the order of the recordings. The unmatched lists hold positions.

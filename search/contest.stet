@@ -55,7 +55,13 @@ fn Contest.rival_to(self, scene: Scene, winner: Track) -> List<Pair>? {
     if ruled_out.size > strongest.size { strongest = ruled_out }
   }
 
-  if fits_nearly_as_well(strongest.size, winner.pairs.size) { strongest } else { none }
+  if strongest.is_empty() { return none }
+
+  // A track that does no better than chance is cut short, but under a loose tolerance chance alone
+  // would have paired nearly everything.
+  by_chance = scene.odds.chance * F64(winner.pairs.size)
+  rival_pairs = max(F64(strongest.size), by_chance)
+  if fits_nearly_as_well(rival_pairs, F64(winner.pairs.size)) { strongest } else { none }
 }
 
 // Whether a pair neither lies on the winner's line, nor could be in a segment before or after it.
@@ -66,9 +72,8 @@ fn rules_out(scene: Scene, winner: Track, pair: Pair) -> Bool {
 }
 
 // Shifting evenly spaced events by one place loses one pair, which is a large share of a few.
-fn fits_nearly_as_well(rival_pairs: Size, winner_pairs: Size) -> Bool {
-  rival_pairs > 0
-    and (F64(rival_pairs) >= F64(winner_pairs) * near_share or rival_pairs == winner_pairs - 1)
+fn fits_nearly_as_well(rival_pairs: F64, winner_pairs: F64) -> Bool {
+  rival_pairs >= min(winner_pairs * near_share, winner_pairs - 1.0)
 }
 
 fn Contest.try_anchors(edit self, scene: Scene, anchors: [Size]) {

@@ -15,7 +15,7 @@ pub type Odds {
   // How many right events of a typical left event's kind there are in a microsecond.
   density: F64,
   // The chance that an event finds a partner at a wrong offset.
-  chance: F64,
+  pub readonly chance: F64,
   // The share of the right events that the left recorder can be expected to have.
   left_share: F64,
 }
@@ -45,7 +45,9 @@ pub fn Odds.step_support(self, last: Pair, next: Pair) -> F64 {
 
 // What a pair loses if it was looked for this many microseconds beyond the tolerance. One that was
 // bound to be found loses more than it's worth, so that only later pairs can vouch for it.
-pub fn Odds.doubt(self, leeway: F64) -> F64 { 2.0 * chance_within(leeway, @density) }
+pub fn Odds.doubt(self, leeway: F64) -> F64 {
+  2.0 * (1.0 - @chance) * chance_within(leeway, @density)
+}
 
 // The support that chance is unlikely to reach anywhere in a region. Two pairs come free, since an
 // offset and a drift can be chosen to suit them.

@@ -47,3 +47,9 @@ test "a clip that occurs twice in a long recording names both places" {
   found = align(clip, long, 10ms)
   expect found.rivals is [rival] and [found.to_right(0s), rival.offset].sorted() == [0s, 1h]
 }
+
+test "a tolerance so loose that any offset fits is ambiguous" {
+  events = random_events(each(0..5), 300)
+  found = align(events, delayed(events, 1m), each(1s, 5s))
+  expect found.is_ambiguous() and found.to_right(0s) == 1m
+}

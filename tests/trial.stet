@@ -35,10 +35,7 @@ pub fn random_events(seed: Int, count: Size, kinds: Int = 1) -> List<Event> {
 pub fn ticks(count: Size) -> List<Event> { List.filled_by(count, at => Event { time: at * 1s }) }
 
 pub fn Trial.new(seed: Int, events: [Event], left: Recorder, right: Recorder) -> Trial {
-  Trial {
-    left: left.record(events, random.stream(seed, 1)),
-    right: right.record(events, random.stream(seed, 2)),
-  }
+  Trial { left: left.record(events, seed, 1), right: right.record(events, seed, 2) }
 }
 
 pub fn Trial.align(self) -> Alignment { lineup.align(@left.events, @right.events, 10ms) }
@@ -52,8 +49,8 @@ pub fn Trial.accuracy(self, found: Alignment) -> F64 {
   F64(correct) / F64(max(seen_by_both, found.pairs.size))
 }
 
-fn Recorder.record(self, events: [Event], take rng: random.Rng) -> Recording {
-  var recording = Recording {}, offset = @offset
+fn Recorder.record(self, events: [Event], seed: Int, stream: Int) -> Recording {
+  var rng = random.stream(seed, stream), recording = Recording {}, offset = @offset
   for source, event in events {
     for jump in @jumps {
       if jump.at == source { offset += jump.by }
