@@ -8,6 +8,7 @@ import ./vote { likely_pairs }
 // One anchor is enough if both recorders saw it. More are only tried if these find nothing.
 const first_anchors = 8
 const further_anchors = 64
+const rare_anchors = 4
 const rival_anchors = 3
 
 // A track that does this well, as a share of what another does, fits nearly as well.
@@ -23,28 +24,31 @@ pub fn hold(scene: Scene, region: Region) -> Outcome? {
   needed = scene.odds.evident_support(region)
   var contest = Contest { region }
   contest.try_anchors(scene, spread_over(region.left_start, region.left_end, first_anchors))
+  contest.try_anchors(scene, of_rarest_kinds(scene, region))
   if contest.tracks.all(track => track.support < needed) {
     contest.try_anchors(scene, spread_over(region.left_start, region.left_end, further_anchors))
     contest.try_anchors(scene, at_both_ends(region))
   }
 
   // Where events repeat, the leader's strongest rivals are the offsets next to its own.
-  leader = try contest.leader()
+  leader = try contest.leader(scene)
   for seed in spread_over(0, leader.pairs.size, rival_anchors).map(at => leader.pairs[at]) {
     contest.try_anchor(scene, seed.left, seed.right)
   }
 
-  winner = try contest.leader()
+  winner = try contest.leader(scene)
   Outcome { winner, is_evident: winner.support >= needed, rival: contest.rival_to(scene, winner) }
 }
 
-// Of the tracks that have nearly the most support, it favors those that leave events on both sides
-// for other segments. Otherwise a repeat could pair one list's start with the other's end.
-fn Contest.leader(self) -> Track? {
+// Chooses among the tracks that have nearly the most support. It favors those that pair the most
+// kinds, so that a lone marker decides among ticks. Then it favors those that leave events on both
+// sides for other segments, or a repeat could pair one list's start with the other's end.
+fn Contest.leader(self, scene: Scene) -> Track? {
   most = try @tracks.map(track => track.support).max()
   @tracks.max_by(track => {
+    kinds = Set.of(track.pairs.map(pair => scene.forward.left.marks[pair.left].kind))
     room = @region.before(track.first()).most_pairs() + @region.after(track.last()).most_pairs()
-    (track.support >= most * near_share, track.support + F64(room) / 2.0)
+    (track.support >= most * near_share, kinds.size, track.support + F64(room) / 2.0)
   })
 }
 
@@ -94,6 +98,14 @@ fn Contest.try_anchor(edit self, scene: Scene, anchor: Size, expected: Size) {
 fn spread_over(start: Size, end: Size, most: Size) -> List<Size> {
   count = min(most, end - start)
   List.filled_by(count, part => start + (2 * part + 1) * (end - start) / (2 * count))
+}
+
+// The left events that have the fewest possible partners.
+fn of_rarest_kinds(scene: Scene, region: Region) -> List<Size> {
+  view = scene.forward
+  var anchors: List<Size> = List.filled_by(region.left_size(), at => region.left_start + at)
+  anchors.sort_by_int(anchor => view.right.by_kind[view.left.marks[anchor].kind].size)
+  anchors.first_items(rare_anchors)
 }
 
 // Recordings that barely overlap only do so at their ends.

@@ -53,3 +53,12 @@ test "a tolerance so loose that any offset fits is ambiguous" {
   found = align(events, delayed(events, 1m), each(1s, 5s))
   expect found.is_ambiguous() and found.to_right(0s) == 1m
 }
+
+test "one marker among ticks decides the offset, though the others remain rivals" {
+  var events = ticks(600)
+  events[431].kind = "marker"
+  late_starter = Recorder { pauses: [(0, 20)], miss_rate: 0.0 }
+  trial = Trial.new(1, events, late_starter, Recorder { pauses: [(570, 600)], miss_rate: 0.0 })
+  found = trial.align()
+  expect found.is_ambiguous() and trial.accuracy(found) == 1.0
+}
