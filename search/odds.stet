@@ -38,9 +38,14 @@ pub fn Odds.new(view: View, tolerance: Tolerance) -> Odds {
 
 // What `next` adds to a run that ended with `last`: one pair, less the events that it skips.
 pub fn Odds.step_support(self, last: Pair, next: Pair) -> F64 {
+  1.0 - @miss_cost() * @misses_between(last, next)
+}
+
+// The events that are skipped between two pairs, as an average of the two sides.
+pub fn Odds.misses_between(self, last: Pair, next: Pair) -> F64 {
   left = F64(next.left - last.left - 1)
   right = F64(next.right - last.right - 1) * @left_share
-  1.0 - @miss_cost() * (min(left, right) + min((left - right).abs() / 2.0, pause_misses))
+  min(left, right) + min((left - right).abs() / 2.0, pause_misses)
 }
 
 // What a pair loses if it was looked for this many microseconds beyond the tolerance. One that was

@@ -13,6 +13,13 @@ const hopeless_fall = 12.0
 // A walk may pass this many left events in a row without a pair, or as many as it has paired.
 const least_patience = 24
 
+// The most misses for each pair in a clean run, and the fewest in a ragged one. The margins keep a
+// short spell of good or bad luck from counting as either.
+const clean_misses = 0.25
+const clean_margin = 20.0
+const ragged_misses = 0.4
+const ragged_margin = 8.0
+
 // A run of pairs along one line.
 pub data Track { pairs: List<Pair>, fit: Fit, support: F64 } where not pairs.is_empty()
 
@@ -35,7 +42,8 @@ pub fn follow(scene: Scene, region: Region, seed: Pair) -> Track? {
 
   fit = scene.fit(view, pairs)
   pairs.retain(pair => scene.agrees(fit, pair))
-  (run, support) = strongest_run(scene.odds, pairs)
+  kept = without_ragged_ends(scene.odds, pairs)
+  (run, support) = strongest_run(kept, (last, next) => scene.odds.step_support(last, next))
   if run.is_empty() { return none }
   Track { pairs: run, fit: scene.fit(view, run), support }
 }
@@ -76,11 +84,28 @@ fn mirror(view: View, take pairs: List<Pair>) -> List<Pair> {
   pairs
 }
 
+// If events fall on whole seconds and a clock jumps by whole seconds, the old offset still pairs
+// enough of them to keep a track going. What gives the jump away is that far more are then missed.
+fn without_ragged_ends(odds: Odds, pairs: [Pair]) -> [Pair] {
+  (clean, lead) =
+    strongest_run(pairs, (last, next) => 1.0 - odds.misses_between(last, next) / clean_misses)
+  other_pairs = F64(pairs.size - clean.size)
+  other_misses = misses_in(odds, pairs) - misses_in(odds, clean)
+  is_ragged = other_misses >= other_pairs * ragged_misses + ragged_margin
+  if lead >= clean_margin and is_ragged { clean } else { pairs }
+}
+
+fn misses_in(odds: Odds, pairs: [Pair]) -> F64 {
+  var misses = 0.0
+  for at in 1..pairs.size { misses += odds.misses_between(pairs[at - 1], pairs[at]) }
+  misses
+}
+
 // The consecutive pairs that have the most support, and that support.
-fn strongest_run(odds: Odds, pairs: [Pair]) -> ([Pair], F64) {
+fn strongest_run(pairs: [Pair], step_support: fn(Pair, Pair) -> F64) -> ([Pair], F64) {
   var best = pairs[..0], best_support = 0.0, start = 0, support = 0.0
   for at, pair in pairs {
-    if at > 0 { support += odds.step_support(pairs[at - 1], pair) }
+    if at > 0 { support += step_support(pairs[at - 1], pair) }
     if support < 1.0 {
       start = at
       support = 1.0

@@ -1,7 +1,8 @@
 // Clocks that jump, and things that only look like a jump.
 
 import lineup { Event, RepeatedTime, align }
-import ./trial { Jump, Recorder, Trial, random_events }
+import random
+import ./trial { Jump, Recorder, Trial, random_events, ticks }
 
 test "a jump of either clock, in either direction, starts a segment" {
   seed = each(0..3)
@@ -65,4 +66,14 @@ test "two late events aren't a jump" {
 
   found = align(left, right, 10ms)
   expect found.segments.size == 1 and found.unmatched_right == [48, 49]
+}
+
+test "a jump of whole seconds is found among events that fall on whole seconds" {
+  seed = each(0..5)
+  share = each(0.2, 0.5)
+  var rng = random.new(seed)
+  events = ticks(1000).filter(_ => rng.chance(share))
+  trial = Trial.new(seed, events, Recorder {}, Recorder { jumps: [Jump { at: 120, by: 5s }] })
+  found = trial.align()
+  expect found.segments.size == 2 and trial.accuracy(found) >= 0.99
 }
