@@ -100,11 +100,12 @@ fn spread_over(start: Size, end: Size, most: Size) -> List<Size> {
   List.filled_by(count, part => start + (2 * part + 1) * (end - start) / (2 * count))
 }
 
-// The left events that have the fewest possible partners.
+// The left events that have the fewest possible partners, unless theirs is the main kind.
 fn of_rarest_kinds(scene: Scene, region: Region) -> List<Size> {
   view = scene.forward
   var anchors: List<Size> = List.filled_by(region.left_size(), at => region.left_start + at)
-  anchors.sort_by_int(anchor => view.right.by_kind[view.left.marks[anchor].kind].size)
+  anchors.retain(anchor => view.partners_of(anchor).size * 2 < view.right.marks.size)
+  anchors.sort_by_int(anchor => view.partners_of(anchor).size)
   anchors.first_items(rare_anchors)
 }
 

@@ -12,8 +12,8 @@ const least_chance = 0.01
 const pause_misses = 4.0
 
 pub type Odds {
-  // How many right events of a typical left event's kind there are in a microsecond.
-  density: F64,
+  // How many right events of each kind there are in a microsecond.
+  densities: List<F64>,
   // The chance that an event finds a partner at a wrong offset.
   pub readonly chance: F64,
   // The share of the right events that the left recorder can be expected to have.
@@ -21,19 +21,17 @@ pub type Odds {
 }
 
 pub fn Odds.new(view: View, tolerance: Tolerance) -> Odds {
-  var density = 0.0, left_density = 0.0
+  densities = view.right.by_kind.map(sightings => typical_density(sightings, tolerance))
+  var chance = 0.0, left_share = 0.0
   for kind, sightings in view.left.by_kind {
     if sightings.is_empty() { continue }
     weight = F64(sightings.size) / F64(view.left.marks.size)
-    density += weight * typical_density(view.right.by_kind[kind])
-    left_density += weight * typical_density(sightings)
+    (left, right) = (typical_density(sightings, tolerance), densities[kind])
+    chance += weight * chance_within(F64(tolerance.micros()), right)
+    left_share += weight * if left < right { left / right } else { 1.0 }
   }
 
-  Odds {
-    density,
-    chance: max(least_chance, chance_within(F64(tolerance.micros()), density)),
-    left_share: if left_density < density { left_density / density } else { 1.0 },
-  }
+  Odds { densities, chance: max(least_chance, chance), left_share }
 }
 
 // What `next` adds to a run that ended with `last`: one pair, less the events that it skips.
@@ -50,8 +48,8 @@ pub fn Odds.misses_between(self, last: Pair, next: Pair) -> F64 {
 
 // What a pair loses if it was looked for this many microseconds beyond the tolerance. One that was
 // bound to be found loses more than it's worth, so that only later pairs can vouch for it.
-pub fn Odds.doubt(self, leeway: F64) -> F64 {
-  2.0 * (1.0 - @chance) * chance_within(leeway, @density)
+pub fn Odds.doubt(self, kind: Size, leeway: F64) -> F64 {
+  2.0 * (1.0 - @chance) * chance_within(leeway, @densities[kind])
 }
 
 // The support that chance is unlikely to reach anywhere in a region. Two pairs come free, since an
@@ -70,15 +68,21 @@ fn Odds.miss_cost(self) -> F64 { 0.7 + 2.5 * @chance }
 // The chance that random events put one within so many microseconds of a given time.
 fn chance_within(micros: F64, density: F64) -> F64 { 1.0 - (-2.0 * micros * density).exp() }
 
-// Events in a microsecond. It goes by the median length of a few gaps in a row, which neither
-// jumps, silences nor echoes affect much.
-fn typical_density(sightings: [Sighting]) -> F64 {
-  gaps = min(4, sightings.size - 1)
-  if gaps < 1 { return 0.0 }
-  var lengths = List.filled_by(
-    sightings.size - gaps,
-    at => distance(sightings[at].time, sightings[at + gaps].time),
-  )
-  lengths.sort()
-  F64(gaps) / F64(lengths[lengths.size / 2] + 1)
+// Events in a microsecond. It goes by the median length of a few gaps in a row, which jumps and
+// silences hardly affect. Events within the tolerance of another offer chance no new partner, so
+// they're left out, along with the time that was passed over.
+fn typical_density(sightings: [Sighting], tolerance: Tolerance) -> F64 {
+  var gaps = List<F64>(), last = sightings.first() else return 0.0
+  for seen in sightings {
+    gap = distance(last.time, seen.time) - tolerance.micros()
+    if gap > 0 {
+      gaps.push(F64(gap))
+      last = seen
+    }
+  }
+
+  if gaps.is_empty() { return 0.0 }
+  in_a_row = min(4, gaps.size)
+  lengths = List.filled_by(gaps.size - in_a_row + 1, at => gaps[at..at + in_a_row].sum())
+  F64(in_a_row) / lengths.sorted()[lengths.size / 2]
 }

@@ -62,7 +62,7 @@ fn walk(scene: Scene, view: View, region: Region, take pairs: List<Pair>) -> Lis
     if F64(distance(seen.time, expected)) > scene.tolerance + leeway { continue }
 
     next = Pair { left: position, right: seen.position }
-    support += scene.odds.step_support(last, next) - scene.odds.doubt(leeway)
+    support += scene.odds.step_support(last, next) - scene.odds.doubt(mark.kind, leeway)
     if support < peak - hopeless_fall { break }
 
     pairs.push(next)

@@ -41,6 +41,9 @@ pub fn View.times(self, pair: Pair) -> (Duration, Duration) {
   (@left.marks[pair.left].time, @right.marks[pair.right].time)
 }
 
+// The right events that are of a left event's kind.
+pub fn View.partners_of(self, left: Size) -> [Sighting] { @right.by_kind[@left.marks[left].kind] }
+
 pub fn View.extend_fit(self, take fit: Fit, pairs: [Pair]) -> Fit {
   for pair in pairs {
     (left, right) = @times(pair)

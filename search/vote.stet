@@ -24,7 +24,7 @@ type Ballot { pair: Pair, votes: F64 }
 // Returns the anchor's likeliest pairs. Where events repeat, a great many tie for the lead, so it
 // adds the strong ones that are nearest to the right position that was expected.
 pub fn likely_pairs(scene: Scene, region: Region, anchor: Size, expected: Size) -> List<Pair> {
-  partners = scene.forward.right.by_kind[scene.forward.left.marks[anchor].kind]
+  partners = scene.forward.partners_of(anchor)
   start = partners.partition_point(seen => seen.position < region.right_start)
   end = partners.partition_point(seen => seen.position < region.right_end)
   mirrored_region = scene.forward.mirror_region(region)

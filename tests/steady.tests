@@ -73,3 +73,16 @@ test "kinds that only one recorder watches don't get in the way" {
   expect found.pairs.size == left.count(event => event.kind == "0") and not found.is_ambiguous()
   expect found.pairs.all(pair => pair.left == pair.right)
 }
+
+test "events that are all at one instant match, even with no tolerance" {
+  events = [Event { time: 0s, kind: "start" }] + at_times([0s, 0s, 0s])
+  expect align(events, events, 0s).pairs.size == 4
+}
+
+test "events that come several at once don't make the rest look crowded" {
+  lone = random_events(1, 100)
+  bounced = lone.flat_map(event => List.filled(6, event))
+  events = each(bounced, List.filled(2, Event { time: 0s, kind: "start" }) + lone)
+  found = align(events, events, 10ms)
+  expect found.pairs.size == events.size and not found.is_ambiguous()
+}

@@ -1,0 +1,47 @@
+// Aligns long recordings of the shapes that are hardest on the search, and prints what each took.
+
+import lineup { Alignment, Event }
+import ../tests/trial { Jump, Recorder, Trial, random_events, ticks }
+
+const count = 200_000
+
+data WrongAnswer { shape: Text }
+
+fn try_shape(shape: Str, trial: Trial, is_correct: fn(Trial, Alignment?) -> Bool) {
+  start = Clock.monotonic()
+  found: Alignment? = trial.align() catch _ { none }
+  Console.print("{shape}: {Clock.monotonic() - start}")
+  if not is_correct(trial, found) { fail WrongAnswer { shape } }
+}
+
+fn main() {
+  events = random_events(1, count)
+  plain = Recorder {}
+  for segments in [1, 1000] {
+    jumps = List.filled_by(segments - 1, n => Jump {
+      at: (n + 1) * count / segments,
+      by: 9s - n % 7 * 2s,
+    })
+
+    right = Recorder { offset: 1h, drift: 0.0001, jumps }
+    try_shape(
+      segments.with_noun("segment", "segments"),
+      Trial.new(1, events, plain, right),
+      (trial, found) => {
+        found is some(it) and it.segments.size == segments and trial.accuracy(it) >= 0.99
+      },
+    )
+  }
+
+  try_shape("evenly spaced", Trial.new(1, ticks(count), plain, plain), (_, found) => {
+    found is some(it) and it.is_ambiguous()
+  })
+
+  exact = Recorder { noise: 0s, miss_rate: 0.0 }
+  crowd = Trial.new(1, List.filled(count, Event { time: 0s }), exact, exact)
+  try_shape("all at one instant", crowd, (_, found) => found?.pairs.size == count)
+
+  other = Trial.new(2, random_events(2, count), plain, plain)
+  unrelated = Trial { ..Trial.new(1, events, plain, plain), right: other.right }
+  try_shape("unrelated", unrelated, (_, found) => found is none)
+}

@@ -1,0 +1,101 @@
+// The rules in NOTES.md, as a caller sees them, on input of any shape.
+
+import lineup { Event, MaxDrift, Tolerance, align }
+import random
+import ./trial { Jump, Recorder, Trial, random_events }
+
+type Small = Int where 0 <= it <= 40
+
+// Recordings needn't match, but nothing may panic, and any alignment has to keep the rules.
+fn expect_rules(left: [Event], right: [Event], tolerance: Tolerance, max_drift: MaxDrift = 0.01) {
+  found = align(left, right, tolerance, max_drift) catch _ { return }
+  for at, pair in found.pairs {
+    if found.pairs.get(at + 1) is some(next) {
+      expect pair.left < next.left and pair.right < next.right and pair.segment <= next.segment
+    }
+
+    (on_left, on_right) = (left[pair.left], right[pair.right])
+    segment = found.segments[pair.segment]
+    expect on_left.kind == on_right.kind
+    expect (segment.to_right(on_left.time) - on_right.time).abs() <= tolerance
+    expect (segment.to_left(on_right.time) - on_left.time).abs() <= tolerance
+    if found.segments.count(other => other.left.covers(on_left.time)) == 1 {
+      expect (found.to_right(on_left.time) - on_right.time).abs() <= tolerance
+    }
+
+    if found.segments.count(other => other.right.covers(on_right.time)) == 1 {
+      expect (found.to_left(on_right.time) - on_left.time).abs() <= tolerance
+    }
+  }
+
+  for at, segment in found.segments {
+    expect segment.pair_count == found.pairs.count(pair => pair.segment == at)
+    expect segment.drift().abs() <= max_drift + 1e-15
+  }
+
+  expect is_each_once(found.pairs.map(pair => pair.left) + found.unmatched_left, left.size)
+  expect is_each_once(found.pairs.map(pair => pair.right) + found.unmatched_right, right.size)
+}
+
+fn is_each_once(positions: [Size], size: Size) -> Bool {
+  all: List<Size> = List.filled_by(size, position => position)
+  positions.sorted() == all
+}
+
+test "any events" (
+  left: List<Event>,
+  right: List<Event>,
+  tolerance: Tolerance,
+  max_drift: MaxDrift,
+) {
+  expect_rules(left, right, tolerance, max_drift)
+}
+
+test "crowded, tied and unsorted times" (
+  left: List<(Small, Bool)>,
+  right: List<(Small, Bool)>,
+  tolerance: Small,
+) {
+  expect_rules(
+    left.map(((time, kind)) => Event { time: time * 4us, kind: "{kind}" }),
+    right.map(((time, kind)) => Event { time: time * 4us, kind: "{kind}" }),
+    tolerance * 1us,
+  )
+}
+
+test "jumps anywhere" (seed: u16, jumps: List<(Small, i16)>) {
+  right = Recorder { jumps: jumps.map(((at, by)) => Jump { at: at * 3, by: by * 1ms }) }
+  trial = Trial.new(seed, random_events(seed, 120, 2), Recorder {}, right)
+  expect_rules(trial.left.events, trial.right.events, 10ms)
+}
+
+test "times at the ends of a Duration's range" {
+  longest = (1 << 60) * 1us
+  times = [-longest, 1us - longest, 0s, 1us, longest - 1us, longest]
+  var rng = random.new(1)
+  for _ in 0..300 {
+    left = List.filled_by(1 + rng.below(8), _ => Event { time: times[rng.below(6)] })
+    right = List.filled_by(1 + rng.below(8), _ => Event { time: times[rng.below(6)] })
+    expect_rules(left, right, times[2 + rng.below(4)], 0.5)
+  }
+}
+
+test "a delayed copy is paired event for event" (
+  gaps: List<(u16, Bool)>,
+  delay: i32,
+  tolerance: Small,
+) {
+  var left: List<Event> = [Event { time: 0s }], time = 0s
+  for (gap, kind) in gaps {
+    time += gap * 1ms
+    left.push(Event { time, kind: "{kind}" })
+  }
+
+  found = align(
+    left,
+    left.map(event => Event { ..event, time: event.time + delay * 1ms }),
+    tolerance * 1ms,
+  )
+  expect found.pairs.size == left.size and found.segments.size == 1
+  expect found.to_right(time) == time + delay * 1ms
+}
