@@ -1,6 +1,6 @@
 // The result of lining up two recordings, and the conversions that it offers.
 
-import ./events { Event, Pair }
+import ./events { Event, Pair, Tolerance }
 import ./mapping/line { Line, distance }
 import ./pairing/pairing { Pairing }
 
@@ -60,17 +60,31 @@ pub fn Alignment.is_ambiguous(self) -> Bool { not @rivals.is_empty() }
 
 // Converts a time on the left clock, by the segment that covers it or else by the nearest one.
 pub fn Alignment.to_right(self, time: Duration) -> Duration fails RepeatedTime {
+  claim fails == (@segments.count(segment => segment.left.covers(time)) > 1)
+
   @segments[segment_for(@segments, time, segment => segment.left)].to_right(time)
 }
 
 // Converts a time on the right clock, by the segment that covers it or else by the nearest one.
 pub fn Alignment.to_left(self, time: Duration) -> Duration fails RepeatedTime {
+  claim fails == (@segments.count(segment => segment.right.covers(time)) > 1)
+
   @segments[segment_for(@segments, time, segment => segment.right)].to_left(time)
 }
 
 fn segment_for(segments: [Segment], time: Duration, span_of: pure fn(Segment) -> Span) -> Size {
+  claim if succeeds {
+    result < segments.size and every at, segment in segments {
+      if span_of(segment).covers(time) { result == at }
+    }
+  }
+
+  claim fails == (segments.count(segment => span_of(segment).covers(time)) > 1)
+
   var covering = List<Size>()
   for at, segment in segments {
+    invariant covering.size == segments[..at].count(earlier => span_of(earlier).covers(time))
+
     if span_of(segment).covers(time) { covering.push(at) }
   }
 
@@ -92,6 +106,9 @@ pub fn assemble(
 ) -> Alignment {
   require not pairing.pairs.is_empty()
 
+  claim result.pairs == pairing.pairs and result.accounts_for(left.size, right.size)
+  claim every pair in pairing.pairs { is_placed(left, right, pairing.lines, result.segments, pair) }
+
   Alignment {
     pairs: pairing.pairs,
     unmatched_left: positions_except(left.size, pairing.pairs.map(pair => pair.left)),
@@ -111,8 +128,15 @@ fn rival_of(left: [Event], right: [Event], pairs: [Pair]) -> Rival {
 }
 
 fn segments_of(left: [Event], right: [Event], pairing: Pairing) -> List<Segment> {
+  claim every pair in pairing.pairs { is_placed(left, right, pairing.lines, result, pair) }
+
   var segments = List<Segment>()
-  for pair in pairing.pairs {
+  for at, pair in pairing.pairs {
+    invariant every index, segment in segments { pairing.lines.get(index) == segment.line }
+    invariant every done in 0..at {
+      is_placed(left, right, pairing.lines, segments, pairing.pairs[done])
+    }
+
     left_time = left[pair.left].time
     right_time = right[pair.right].time
     if pair.segment == segments.size {
@@ -125,21 +149,77 @@ fn segments_of(left: [Event], right: [Event], pairing: Pairing) -> List<Segment>
       })
     }
 
-    edit segment = segments[pair.segment]
-    segment.left = segment.left.including(left_time)
-    segment.right = segment.right.including(right_time)
-    segment.pair_count += 1
+    segments[pair.segment].add_pair(left_time, right_time)
   }
 
   segments
 }
 
+fn Segment.add_pair(edit self, left: Duration, right: Duration) {
+  @left = @left.including(left)
+  @right = @right.including(right)
+  @pair_count += 1
+}
+
 fn positions_except(size: Size, taken: [Size]) -> List<Size> {
+  claim every position: Size {
+    result.has(position) == (position < size and not taken.has(position))
+  }
+
   var is_taken = List.filled(size, false), positions = List<Size>()
-  for position in taken { is_taken[position] = true }
+  for at, position in taken {
+    invariant every other in 0..size { is_taken[other] == taken[..at].has(other) }
+
+    is_taken[position] = true
+  }
+
   for position in 0..size {
+    invariant every other: Size {
+      positions.has(other) == (other < position and not taken.has(other))
+    }
+
     if not is_taken[position] { positions.push(position) }
   }
 
   positions
+}
+
+// The segment covers both times, and converts each to within the tolerance of the other.
+pub spec fn Segment.joins(self, left: Duration, right: Duration, tolerance: Tolerance) -> Bool {
+  @left.covers(left)
+    and @right.covers(right)
+    and is_within(@to_right(left), right, tolerance)
+    and is_within(@to_left(right), left, tolerance)
+}
+
+pub spec fn is_within(a: Duration, b: Duration, tolerance: Tolerance) -> Bool {
+  (a.micros() - b.micros()).abs() <= tolerance.micros()
+}
+
+// The unmatched events are exactly those that are in no pair.
+pub spec fn Alignment.accounts_for(self, left_size: Int, right_size: Int) -> Bool {
+  (every position: Size {
+    @unmatched_left.has(position)
+      == (position < left_size and every pair in @pairs { pair.left != position })
+  })
+    and (every position: Size {
+      @unmatched_right.has(position)
+        == (position < right_size and every pair in @pairs { pair.right != position })
+    })
+}
+
+// The pair's segment has the pair's line, and covers its times.
+spec fn is_placed(
+  left: [Event],
+  right: [Event],
+  lines: [Line],
+  segments: [Segment],
+  pair: Pair,
+) -> Bool {
+  pair.left < left.size
+    and pair.right < right.size
+    and pair.segment < min(lines.size, segments.size)
+    and segments[pair.segment].line == lines[pair.segment]
+    and segments[pair.segment].left.covers(left[pair.left].time)
+    and segments[pair.segment].right.covers(right[pair.right].time)
 }

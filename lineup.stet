@@ -10,7 +10,7 @@ pub module
 import ./alignment
 import ./events
 import ./mapping/fit
-import ./pairing/pairing { settle }
+import ./pairing/pairing { is_in_order, settle }
 import ./search/search
 
 pub type Rival = alignment.Rival
@@ -44,6 +44,23 @@ pub fn align(
   tolerance: Tolerance,
   max_drift: MaxDrift = 0.01,
 ) -> Alignment fails NoMatch {
+  claim if succeeds { not result.pairs.is_empty() and is_in_order(result.pairs) }
+  claim if succeeds {
+    every pair in result.pairs {
+      pair.left < left.size
+        and pair.right < right.size
+        and pair.segment < result.segments.size
+        and left[pair.left].kind == right[pair.right].kind
+        and result.segments[pair.segment].joins(
+          left[pair.left].time,
+          right[pair.right].time,
+          tolerance,
+        )
+    }
+  }
+
+  claim if succeeds { result.accounts_for(left.size, right.size) }
+
   sketch = search.sketch(left, right, tolerance, max_drift)
   settled = settle(left, right, sketch.segments, tolerance, max_drift)
   if settled.pairs.is_empty() { fail NoMatch {} }

@@ -53,3 +53,12 @@ pub proof fn round_trip_is_within_a_microsecond(line: Line, time: Duration) {
     (line.to_right(line.to_left(time)).micros() - time.micros()).abs() <= 1
   }
 }
+
+pub proof fn conversion_is_within_half_a_microsecond_of_the_line(line: Line, time: Duration) {
+  spec moved = line.to_right(time).micros() - line.right.micros()
+  spec exact = (time.micros() - line.left.micros()) * line.rate
+
+  claim if is_inside_range(line.to_right(time)) {
+    (moved * even_rate - exact).abs() <= even_rate / 2
+  }
+}
