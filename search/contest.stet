@@ -21,11 +21,10 @@ type Contest { region: Region, tracks: List<Track> = [] }
 
 // Returns none if nothing in the region can be paired.
 pub fn hold(scene: Scene, region: Region) -> Outcome? {
-  needed = scene.odds.evident_support(region)
   var contest = Contest { region }
   contest.try_anchors(scene, spread_over(region.left_start, region.left_end, first_anchors))
   contest.try_anchors(scene, of_rarest_kinds(scene, region))
-  if contest.tracks.all(track => track.support < needed) {
+  if not contest.tracks.any(track => track.is_evident(scene, region)) {
     contest.try_anchors(scene, spread_over(region.left_start, region.left_end, further_anchors))
     contest.try_anchors(scene, at_both_ends(region))
   }
@@ -37,7 +36,11 @@ pub fn hold(scene: Scene, region: Region) -> Outcome? {
   }
 
   winner = try contest.leader(scene)
-  Outcome { winner, is_evident: winner.support >= needed, rival: contest.rival_to(scene, winner) }
+  Outcome {
+    winner,
+    is_evident: winner.is_evident(scene, region),
+    rival: contest.rival_to(scene, winner),
+  }
 }
 
 // Chooses among the tracks that have nearly the most support. It favors those that pair the most

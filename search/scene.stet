@@ -30,7 +30,9 @@ pub fn Scene.fit(self, view: View, pairs: [Pair]) -> Fit {
   view.extend_fit(Fit.new(@max_drift), pairs)
 }
 
-pub fn Scene.agrees(self, fit: Fit, pair: Pair) -> Bool {
+pub fn Scene.agrees(self, fit: Fit, pair: Pair) -> Bool { @error(fit, pair) <= @tolerance }
+
+pub fn Scene.error(self, fit: Fit, pair: Pair) -> F64 {
   (left, right) = @forward.times(pair)
-  fit.residual(left, right).abs() <= @tolerance
+  fit.residual(left, right).abs()
 }

@@ -57,7 +57,7 @@ fn sketch_scene(scene: Scene) -> Sketch {
   var regions = regions_left_by(outcome.winner, whole)
   var outcomes: List<Outcome> = [outcome]
   while regions.pop() is some(region) {
-    if F64(region.most_pairs()) < scene.odds.evident_support(region) { continue }
+    if F64(region.most_pairs()) < scene.odds.evident_support(region, looseness: 0.0) { continue }
     if contest.hold(scene, region) is some(found) and found.is_evident {
       regions.append(regions_left_by(found.winner, region))
       outcomes.push(found)

@@ -31,6 +31,16 @@ pub fn Track.pair_near(self, left: Size) -> Pair {
   @pairs[min(@pairs.partition_point(pair => pair.left < left), @pairs.size - 1)]
 }
 
+// Whether chance is unlikely to have made such a track anywhere in the region.
+pub fn Track.is_evident(self, scene: Scene, region: Region) -> Bool {
+  var worst = 0.0
+  for pair in @pairs { worst = max(worst, scene.error(@fit, pair)) }
+
+  // A line that's fitted to a few pairs makes them look closer than they are.
+  looseness = 1.5 * worst / scene.tolerance
+  @support >= scene.odds.evident_support(region, looseness)
+}
+
 // Returns none if no pair that was reached is within the tolerance of the line through them all.
 pub fn follow(scene: Scene, region: Region, seed: Pair) -> Track? {
   view = scene.forward

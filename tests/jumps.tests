@@ -77,3 +77,9 @@ test "a jump of whole seconds is found among events that fall on whole seconds" 
   found = trial.align()
   expect found.segments.size == 2 and trial.accuracy(found) >= 0.99
 }
+
+test "a few pairs that agree closely show a jump, even under a generous tolerance" {
+  left = [0s, 0.4s, 1.7s, 2.5s, 4.1s, 5s, 5.6s, 7.5s, 8s, 9.2s].map(time => Event { time })
+  right = left.map(event => Event { time: event.time + if event.time < 5s { 1m } else { 2m } })
+  expect align(left, right, 50ms).segments.map(segment => segment.offset()) == [1m, 2m]
+}
