@@ -5,6 +5,9 @@ import ../events { Pair, Region, Tolerance }
 import ../mapping/line { distance }
 import ./view { Sighting, View }
 
+// An offset and a drift can be chosen to suit this many pairs, so those show nothing.
+pub const free_pairs = 2
+
 // Real events have habits, such as round times, so they coincide more than random ones would.
 const least_chance = 0.01
 const least_looseness = 0.2
@@ -53,16 +56,15 @@ pub fn Odds.doubt(self, kind: Size, leeway: F64) -> F64 {
   2.0 * (1.0 - @chance) * chance_within(leeway, @densities[kind])
 }
 
-// The support that chance is unlikely to reach anywhere in a region. Two pairs come free, since an
-// offset and a drift can be chosen to suit them. `looseness` is the share of the tolerance that the
-// pairs need, since chance finds close pairs less often.
+// The support that chance is unlikely to reach anywhere in a region. `looseness` is the share of
+// the tolerance that the pairs need, since chance finds close pairs less often.
 pub fn Odds.evident_support(self, region: Region, looseness: F64 = 1.0) -> F64 {
   chance = max(least_chance, @chance * looseness.clamp(least_looseness, 1.0))
   safety_factor = 10.0
   tries = F64(region.left_size()) * F64(region.right_size())
   break_even = @miss_cost() / (1.0 + @miss_cost())
   if chance >= break_even { return F64.infinity() }
-  2.0 + (1.0 + safety_factor * tries).ln() / (break_even / chance).ln()
+  F64(free_pairs) + (1.0 + safety_factor * tries).ln() / (break_even / chance).ln()
 }
 
 // A run gains support while over about 40% of its events are paired, or more if chance pairs many.

@@ -4,6 +4,7 @@
 import ../events { Event, Pair, Region, Tolerance }
 import ../mapping/fit { MaxDrift }
 import ./contest { Outcome }
+import ./odds { free_pairs }
 import ./scene { Scene }
 import ./track { Track }
 
@@ -50,21 +51,33 @@ fn sketch_scene(scene: Scene) -> Sketch {
   outcome = contest.hold(scene, whole) else return Sketch {}
 
   // A few events can't rule out chance, so there the caller's word that they match is taken.
-  pairs_half = 2 * outcome.winner.pairs.size >= whole.most_pairs()
-  if not (outcome.is_evident or pairs_half) { return Sketch {} }
+  if not (outcome.is_evident or pairs_half(outcome.winner, whole)) { return Sketch {} }
 
   // Each winner leaves regions before, inside and after it, where a clock may have jumped.
   var regions = regions_left_by(outcome.winner, whole)
-  var outcomes: List<Outcome> = [outcome]
+  var outcomes: List<Outcome> = [outcome], rivals = List<List<Pair>>()
   while regions.pop() is some(region) {
-    if F64(region.most_pairs()) < scene.odds.evident_support(region, looseness: 0.0) { continue }
-    if contest.hold(scene, region) is some(found) and found.is_evident {
+    if region.most_pairs() <= free_pairs { continue }
+    found = contest.hold(scene, region) else continue
+    if found.is_evident {
       regions.append(regions_left_by(found.winner, region))
       outcomes.push(found)
+    } else if may_be_a_jump(found.winner, region, outcomes[0].winner) {
+      rivals.push(found.winner.pairs)
     }
   }
 
-  Sketch { segments: segments_of(scene, outcomes), rivals: outcomes.filter_map(each => each.rival) }
+  rivals.append(outcomes.filter_map(found => found.rival))
+  Sketch { segments: segments_of(scene, outcomes), rivals }
+}
+
+fn pairs_half(track: Track, region: Region) -> Bool { 2 * track.pairs.size >= region.most_pairs() }
+
+// A track that's too weak to start a segment still casts doubt on a main one that's little longer.
+fn may_be_a_jump(track: Track, region: Region, main: Track) -> Bool {
+  track.pairs.size > free_pairs
+    and pairs_half(track, region)
+    and 2 * track.pairs.size >= main.pairs.size
 }
 
 // The parts of a region where a track leaves events unpaired on both sides.

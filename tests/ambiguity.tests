@@ -62,3 +62,13 @@ test "one marker among ticks decides the offset, though the others remain rivals
   found = trial.align()
   expect found.is_ambiguous() and trial.accuracy(found) == 1.0
 }
+
+test "in a short recording, a jump that's possible but not evident is a rival" {
+  left = [0s, 3s, 10s, 12s, 21s, 26s, 39s, 50s].map(time => Event { time })
+  found = align(left, left[..5] + delayed(left[5..], 1m), 10ms)
+  expect found.segments.size == 1 and found.unmatched_left == [5, 6, 7]
+  expect found.rivals is [rival]
+    and rival.offset == 1m
+    and rival.left.first == 26s
+    and rival.left.last == 50s
+}
