@@ -131,11 +131,8 @@ fn segments_of(left: [Event], right: [Event], pairing: Pairing) -> List<Segment>
   claim every pair in pairing.pairs { is_placed(left, right, pairing.lines, result, pair) }
 
   var segments = List<Segment>()
-  for at, pair in pairing.pairs {
+  for pair in pairing.pairs {
     invariant every index, segment in segments { pairing.lines.get(index) == segment.line }
-    invariant every done in 0..at {
-      is_placed(left, right, pairing.lines, segments, pairing.pairs[done])
-    }
 
     left_time = left[pair.left].time
     right_time = right[pair.right].time
@@ -174,10 +171,6 @@ fn positions_except(size: Size, taken: [Size]) -> List<Size> {
   }
 
   for position in 0..size {
-    invariant every other: Size {
-      positions.has(other) == (other < position and not taken.has(other))
-    }
-
     if not is_taken[position] { positions.push(position) }
   }
 
