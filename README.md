@@ -51,6 +51,7 @@ Whenever `align` returns, for any input:
 - No event is paired twice, and pairs are in the order of both lists.
 - An event is only paired with one of its own kind.
 - Every pair agrees within the tolerance, in both directions, when its segment converts it. The same goes for the alignment's own conversions, which fail exactly when several segments cover the time.
+- Otherwise the alignment converts a time just as the segment that covers it does, or else the nearest segment.
 - The unmatched events are exactly those that are in no pair.
 - A segment's conversions never reverse two times. Going there and back is off by at most a microsecond, unless it reaches the end of a Duration's range of 36,000 years.
 

@@ -1,7 +1,7 @@
 // The result of lining up two recordings, and the conversions that it offers.
 
 import ./events { Event, Pair, Tolerance }
-import ./mapping/line { Line, distance }
+import ./mapping/line { Line, distance, is_inside_range, round_trip_is_within_a_microsecond }
 import ./pairing/pairing { Pairing }
 
 // A stretch of time on one clock. Both ends are included.
@@ -39,6 +39,12 @@ RepeatedTime is Shown {
 
 pub fn Span.covers(self, time: Duration) -> Bool { @first <= time <= @last }
 
+// The microseconds from a time to the span's nearer end, or 0 if the span covers it.
+spec fn Span.gap_to(self, time: Duration) -> Int {
+  if @covers(time) { return 0 }
+  min((@first.micros() - time.micros()).abs(), (@last.micros() - time.micros()).abs())
+}
+
 fn Span.at(time: Duration) -> Span { Span { first: time, last: time } }
 
 fn Span.including(self, time: Duration) -> Span {
@@ -55,12 +61,38 @@ pub fn Segment.drift(self) -> F64 { @line.drift() }
 pub fn Segment.to_right(self, time: Duration) -> Duration { @line.to_right(time) }
 pub fn Segment.to_left(self, time: Duration) -> Duration { @line.to_left(time) }
 
+pub proof fn a_segment_keeps_times_in_order(segment: Segment, earlier: Duration, later: Duration) {
+  require earlier <= later
+
+  claim segment.to_right(earlier) <= segment.to_right(later)
+  claim segment.to_left(earlier) <= segment.to_left(later)
+}
+
+pub proof fn a_segment_converts_there_and_back(segment: Segment, time: Duration) {
+  claim if is_inside_range(segment.to_right(time)) {
+    is_within(segment.to_left(segment.to_right(time)), time, 1us)
+  }
+
+  claim if is_inside_range(segment.to_left(time)) {
+    is_within(segment.to_right(segment.to_left(time)), time, 1us)
+  }
+
+  // The prover can find this by itself, but only after a long search.
+  round_trip_is_within_a_microsecond(segment.line, time)
+}
+
 // Whether a rival offset fits nearly as well, so that the pairs and conversions may be wrong.
 pub fn Alignment.is_ambiguous(self) -> Bool { not @rivals.is_empty() }
 
 // Converts a time on the left clock, by the segment that covers it or else by the nearest one.
 pub fn Alignment.to_right(self, time: Duration) -> Duration fails RepeatedTime {
   claim fails == (@segments.count(segment => segment.left.covers(time)) > 1)
+  claim if succeeds {
+    any segment in @segments {
+      result == segment.to_right(time)
+        and every other in @segments { segment.left.gap_to(time) <= other.left.gap_to(time) }
+    }
+  }
 
   @segments[segment_for(@segments, time, segment => segment.left)].to_right(time)
 }
@@ -68,6 +100,12 @@ pub fn Alignment.to_right(self, time: Duration) -> Duration fails RepeatedTime {
 // Converts a time on the right clock, by the segment that covers it or else by the nearest one.
 pub fn Alignment.to_left(self, time: Duration) -> Duration fails RepeatedTime {
   claim fails == (@segments.count(segment => segment.right.covers(time)) > 1)
+  claim if succeeds {
+    any segment in @segments {
+      result == segment.to_left(time)
+        and every other in @segments { segment.right.gap_to(time) <= other.right.gap_to(time) }
+    }
+  }
 
   @segments[segment_for(@segments, time, segment => segment.right)].to_left(time)
 }

@@ -42,7 +42,7 @@ pub proof fn conversion_keeps_order(line: Line, earlier: Duration, later: Durati
 }
 
 // A Duration stops at about 36,000 years, so a result at that limit may have been cut short.
-spec fn is_inside_range(time: Duration) -> Bool { time.micros().abs() < 1 << 60 }
+pub spec fn is_inside_range(time: Duration) -> Bool { time.micros().abs() < 1 << 60 }
 
 pub proof fn round_trip_is_within_a_microsecond(line: Line, time: Duration) {
   claim if is_inside_range(line.to_right(time)) {
