@@ -23,4 +23,4 @@
 - Kinds that only one list has are left unmatched, and don't count against a match.
 - Where pairs compete, closer ones are favored: an exact pair counts twice as much as one at the edge of the tolerance. Two unrelated events that happen to agree are paired like any others.
 - Among offsets that nearly tie, the one that pairs the most kinds is chosen, so one marker decides among ticks. The result is still marked ambiguous.
-- Only the strongest rival of each stretch is listed.
+- Only one rival of each stretch is listed, which is the strongest that was found.

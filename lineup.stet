@@ -11,6 +11,7 @@ import ./alignment
 import ./events
 import ./mapping/fit
 import ./pairing/pairing { is_in_order, settle }
+import ./search/recount
 import ./search/search
 
 pub type Rival = alignment.Rival
@@ -64,5 +65,8 @@ pub fn align(
   sketch = search.sketch(left, right, tolerance, max_drift)
   settled = settle(left, right, sketch.segments, tolerance, max_drift)
   if settled.pairs.is_empty() { fail NoMatch {} }
-  alignment.assemble(left, right, settled, sketch.rivals)
+
+  var rivals = sketch.rivals
+  if rivals.is_empty() { rivals = recount.rivals_to(settled, left, right, tolerance) }
+  alignment.assemble(left, right, settled, rivals)
 }

@@ -79,7 +79,7 @@ fn rules_out(scene: Scene, winner: Track, pair: Pair) -> Bool {
 }
 
 // Shifting evenly spaced events by one place loses one pair, which is a large share of a few.
-fn fits_nearly_as_well(rival_pairs: F64, winner_pairs: F64) -> Bool {
+pub fn fits_nearly_as_well(rival_pairs: F64, winner_pairs: F64) -> Bool {
   rival_pairs >= min(winner_pairs * near_share, winner_pairs - 1.0)
 }
 

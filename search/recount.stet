@@ -1,0 +1,71 @@
+// Looks for rivals to the final pairs. The search only follows likely offsets, and only for as long
+// as they do well, so it can overlook one whose pairs are scattered.
+
+import ../events { Event, Pair, Region, Tolerance }
+import ../mapping/line { Line, even_rate }
+import ../pairing/pairing { Pairing }
+import ./contest { fits_nearly_as_well }
+import ./tally { Tally, is_short }
+
+// Returns the pairs of each rival. One may compete with the whole pairing, or with one segment.
+pub fn rivals_to(
+  pairing: Pairing,
+  left: [Event],
+  right: [Event],
+  tolerance: Tolerance,
+) -> List<List<Pair>> {
+  taken = converted_times(pairing, left)
+  tally = Tally { left, right, tolerance, taken }
+  whole = Region.whole(left.size, right.size)
+  if rival_in(tally, whole, pairing.pairs, pairing.lines) is some(rival) { return [rival] }
+
+  var rivals = List<List<Pair>>()
+  segments = pairing.pairs.chunks_by(pair => pair.segment)
+  if segments.size == 1 { return rivals }
+  for at, pairs in segments {
+    var room = whole
+    if segments.get(at - 1) is some(previous) { room = room.after(previous[previous.size - 1]) }
+    if segments.get(at + 1) is some(next) { room = room.before(next[0]) }
+    if rival_in(tally, room, pairs, pairing.lines) is some(rival) { rivals.push(rival) }
+  }
+
+  rivals
+}
+
+// Where the pairing puts each left event on the right clock. An unmatched event goes by the segment
+// of the next pair, or else by the last segment.
+fn converted_times(pairing: Pairing, left: [Event]) -> List<Duration> {
+  var times = List<Duration>(), next = 0
+  for position, event in left {
+    if pairing.pairs[next].left < position and next + 1 < pairing.pairs.size { next += 1 }
+    times.push(pairing.lines[pairing.pairs[next].segment].to_right(event.time))
+  }
+
+  times
+}
+
+fn rival_in(tally: Tally, region: Region, chosen: [Pair], lines: [Line]) -> List<Pair>? {
+  if not is_short(region) { return none }
+
+  // A drift that was fitted to a few pairs may only be their noise, so a rival needn't share it.
+  line = lines[chosen[chosen.size / 2].segment]
+  var moves = tally.moves_of(line, region, count => is_near(count, chosen))
+  if line.rate != even_rate {
+    moves += tally.moves_of(
+      Line { ..line, rate: even_rate },
+      region,
+      count => is_near(count, chosen),
+    )
+  }
+
+  for moved in moves {
+    pairs = tally.pairs_along(moved, region)
+    if is_near(pairs.size, chosen) { return pairs }
+  }
+
+  none
+}
+
+fn is_near(count: Int, chosen: [Pair]) -> Bool {
+  count > 0 and fits_nearly_as_well(F64(count), F64(chosen.size))
+}

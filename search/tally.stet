@@ -1,0 +1,70 @@
+// Counts what every offset would pair. Unlike a vote this overlooks nothing, but it compares each
+// left event with each right one, so it's only for short lists.
+
+import ../events { Event, Pair, Region, Tolerance }
+import ../mapping/line { Line, distance }
+import ../pairing/candidates
+import ../pairing/chain { best_chain }
+
+// The most that a short region's two sizes multiply to, as with 100 events on each side.
+const most_combinations = 10_000
+
+// The recordings whose offsets are counted. If `taken` has a time on the right clock for a left
+// event, the partners that agree with that time are left out.
+pub data Tally { left: [Event], right: [Event], tolerance: Tolerance, taken: [Duration] }
+
+// Moving a line by `by` brings this many combinations within the tolerance. They can cross or share
+// an event, so there may be fewer pairs.
+type Shift { by: Duration, combinations: Int }
+
+pub fn is_short(region: Region) -> Bool {
+  i128(region.left_size()) * region.right_size() <= most_combinations
+}
+
+// Every move of the line that might make enough pairs in the region, with the likeliest first.
+pub fn Tally.moves_of(self, line: Line, region: Region, is_enough: fn(Int) -> Bool) -> List<Line> {
+  misses = @misses(line, region)
+  var shifts = List<Shift>(), end = 0
+  for start, least in misses {
+    previous_end = end
+    while end < misses.size and misses[end] - least <= 2 * @tolerance.micros() { end += 1 }
+
+    // A run that ends where the previous one did is only a part of it.
+    if end > previous_end and is_enough(end - start) {
+      middle = least + (misses[end - 1] - least) / 2
+      shifts.push(Shift { by: middle * 1us, combinations: end - start })
+    }
+  }
+
+  shifts.sort_by_int(shift => -shift.combinations)
+  shifts.map(shift => Line { ..line, right: line.right + shift.by })
+}
+
+// The most pairs that a line can make in the region.
+pub fn Tally.pairs_along(self, line: Line, region: Region) -> List<Pair> {
+  var found = candidates.along(@left, @right, region, line, 0, @tolerance)
+  found.retain(candidate => not @is_taken(candidate.pair.left, candidate.pair.right))
+  for edit candidate in found { candidate.score = 1 }
+  best_chain(found).map(candidate => candidate.pair)
+}
+
+// For each two events of one kind, the microseconds by which the right one is later than the line
+// puts it, from least to most.
+fn Tally.misses(self, line: Line, region: Region) -> List<Int> {
+  var misses = List<Int>()
+  for left in region.left_start..region.left_end {
+    expected = line.to_right(@left[left].time).micros()
+    for right in region.right_start..region.right_end {
+      if @left[left].kind == @right[right].kind and not @is_taken(left, right) {
+        misses.push(@right[right].time.micros() - expected)
+      }
+    }
+  }
+
+  misses.sort_by_int(miss => miss)
+  misses
+}
+
+fn Tally.is_taken(self, left: Size, right: Size) -> Bool {
+  @taken.get(left) is some(time) and distance(time, @right[right].time) <= @tolerance.micros()
+}

@@ -1,0 +1,97 @@
+// Rule 6, against a slow count of every offset.
+
+import lineup { Alignment, Event, align }
+import random
+import ./slow { is_nearly_as_many, most_at_one_offset }
+import ./trial { Jump, Recorder, Trial, ticks }
+
+type Small = Int where 0 <= it <= 24
+type Few = List<(Small, Bool)> where it.size <= 10
+
+fn at_seconds(seconds: [Int]) -> List<Event> { seconds.map(second => Event { time: second * 1s }) }
+
+// Whether some offset makes nearly as many pairs in these lists as were chosen, without any that
+// the alignment's own segments allow.
+fn has_rival(
+  found: Alignment,
+  left: [Event],
+  right: [Event],
+  tolerance: Duration,
+  chosen: Int,
+) -> Bool {
+  strongest = most_at_one_offset(left, right, tolerance, (from, to) => {
+    found.segments.any(segment => (segment.to_right(from) - to).abs() <= tolerance)
+  })
+
+  is_nearly_as_many(strongest, chosen)
+}
+
+// A rival may compete with all the pairs, or with one segment's in the room between its neighbors.
+fn expect_any_rival_marked(left: [Event], right: [Event], tolerance: Duration) {
+  found = align(left, right, tolerance) catch _ { return }
+  if found.is_ambiguous() { return }
+  expect not has_rival(found, left, right, tolerance, found.pairs.size)
+  if found.segments.size == 1 { return }
+  for at, segment in found.segments {
+    before = found.pairs.last_where(pair => pair.segment < at)
+    after = found.pairs.first_where(pair => pair.segment > at)
+    left_room = left[(before?.left else -1) + 1..(after?.left else left.size)]
+    right_room = right[(before?.right else -1) + 1..(after?.right else right.size)]
+    expect not has_rival(found, left_room, right_room, tolerance, segment.pair_count)
+  }
+}
+
+test "five scattered pairs are a rival to six" {
+  left = at_seconds([1, 3, 5, 6, 7, 10, 11, 12])
+  found = align(left, at_seconds([101, 102, 105, 106, 109, 110, 111]), 10ms)
+  expect found.pairs.size == 6 and found.to_right(0s) == 99s
+  expect found.rivals is [rival] and rival.offset == 100s and rival.pair_count == 5
+}
+
+test "a lone pair is a rival to another, even one that comes before it" {
+  left = [Event { time: 0s, kind: "a" }, Event { time: 10s, kind: "b" }]
+  found = align(left, [Event { time: 100s, kind: "a" }, Event { time: 137s, kind: "b" }], 10ms)
+  expect found.rivals is [rival] and [found.to_right(0s), rival.offset].sorted() == [100s, 127s]
+}
+
+test "every two lists within seven seconds are marked exactly when they have a rival" {
+  set_time_limit(120s)
+
+  // An offset can put any list's first event at 0s, so the other lists would add nothing.
+  lists = List.filled_by(64, bits => {
+    at_seconds([0] + [1, 2, 3, 4, 5, 6].filter(second => (bits >> (second - 1)) & 1 == 1))
+  })
+
+  for left in lists {
+    for right in lists {
+      found = align(left, right, 10ms) catch _ { continue }
+      expect found.is_ambiguous() == has_rival(found, left, right, 10ms, found.pairs.size)
+    }
+  }
+}
+
+test "a rival is marked among crowded, tied and unsorted times" (
+  left: Few,
+  right: Few,
+  tolerance: Small,
+  is_sorted: Bool,
+) {
+  lists = [left, right].map(drawn => {
+    events = drawn.map(((time, kind)) => Event { time: time * 10ms, kind: "{kind}" })
+    if is_sorted { events.sorted_by(event => event.time) } else { events }
+  })
+
+  expect_any_rival_marked(lists[0], lists[1], tolerance * 1ms)
+}
+
+test "a rival is marked among noisy ticks with gaps, with or without a jump" {
+  set_time_limit(120s)
+
+  seed = each(0..20)
+  (share, miss_rate) = each((0.5, 0.3), (0.7, 0.0), (0.7, 0.2))
+  var rng = random.new(seed)
+  events = ticks(each(12, 30)).filter(_ => rng.chance(share))
+  right = Recorder { miss_rate, jumps: [Jump { at: events.size / 2, by: each(0s, 60.5s) }] }
+  trial = Trial.new(seed, events, Recorder { miss_rate }, right)
+  expect_any_rival_marked(trial.left.events, trial.right.events, 10ms)
+}

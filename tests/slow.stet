@@ -1,0 +1,50 @@
+// Slow, plain counts to compare `align` with. They're written from NOTES.md, and share no code with
+// the package.
+
+import lineup { Event }
+
+// The most pairs in order that can be made of events of one kind, where `agree` allows their times.
+pub fn most_pairs(left: [Event], right: [Event], agree: fn(Duration, Duration) -> Bool) -> Int {
+  // `most[end]` is the answer for the left events so far and the first `end` right ones.
+  var most = List.filled(right.size + 1, 0)
+  for on_left in left {
+    before = copy most
+    for at, on_right in right {
+      most[at + 1] = max(most[at], before[at + 1])
+      if on_left.kind == on_right.kind and agree(on_left.time, on_right.time) {
+        most[at + 1] = max(most[at + 1], before[at] + 1)
+      }
+    }
+  }
+
+  most[right.size]
+}
+
+// The most pairs that any one offset makes, apart from those that `is_taken` rules out. An offset
+// can be raised until one of its pairs is at the edge of the tolerance, so only those are tried.
+pub fn most_at_one_offset(
+  left: [Event],
+  right: [Event],
+  tolerance: Duration,
+  is_taken: fn(Duration, Duration) -> Bool,
+) -> Int {
+  var offsets = Set<Duration>(), most = 0
+  for on_left in left {
+    for on_right in right { offsets.add(on_right.time - on_left.time + tolerance) }
+  }
+
+  for offset in offsets {
+    count = most_pairs(left, right, (from, to) => {
+      (to - from - offset).abs() <= tolerance and not is_taken(from, to)
+    })
+
+    most = max(most, count)
+  }
+
+  most
+}
+
+// Three quarters as many pairs, or just one fewer.
+pub fn is_nearly_as_many(rival: Int, chosen: Int) -> Bool {
+  rival > 0 and (4 * rival >= 3 * chosen or rival >= chosen - 1)
+}
