@@ -26,6 +26,20 @@ pub fn Region.after(self, pair: Pair) -> Region {
   Region { ..self, left_start: pair.left + 1, right_start: pair.right + 1 }
 }
 
+// The part that's within so many events of a pair.
+pub fn Region.around(self, pair: Pair, reach: Size) -> Region {
+  Region {
+    left_start: max(@left_start, pair.left - reach),
+    left_end: min(@left_end, pair.left + reach),
+    right_start: max(@right_start, pair.right - reach),
+    right_end: min(@right_end, pair.right + reach),
+  }
+}
+
+pub fn Region.has(self, pair: Pair) -> Bool {
+  @left_start <= pair.left < @left_end and @right_start <= pair.right < @right_end
+}
+
 pub fn Region.left_size(self) -> Int { @left_end - @left_start }
 pub fn Region.right_size(self) -> Int { @right_end - @right_start }
 pub fn Region.most_pairs(self) -> Int { min(@left_size(), @right_size()) }

@@ -5,7 +5,12 @@ import ../events { Event, Pair, Region, Tolerance }
 import ../mapping/line { Line, even_rate }
 import ../pairing/pairing { Pairing }
 import ./contest { fits_nearly_as_well }
-import ./tally { Tally, is_short }
+import ./tally { Tally, is_short, short_size }
+
+// An offset is counted over a long region if it makes this share of the pairs that were chosen in a
+// sample, and is among this many of the strongest there.
+const sample_share = 0.65
+const most_sampled_moves = 8
 
 // Returns the pairs of each rival. One may compete with the whole pairing, or with one segment.
 pub fn rivals_to(
@@ -45,17 +50,11 @@ fn converted_times(pairing: Pairing, left: [Event]) -> List<Duration> {
 }
 
 fn rival_in(tally: Tally, region: Region, chosen: [Pair], lines: [Line]) -> List<Pair>? {
-  if not is_short(region) { return none }
-
-  // A drift that was fitted to a few pairs may only be their noise, so a rival needn't share it.
   line = lines[chosen[chosen.size / 2].segment]
-  var moves = tally.moves_of(line, region, count => is_near(count, chosen))
-  if line.rate != even_rate {
-    moves += tally.moves_of(
-      Line { ..line, rate: even_rate },
-      region,
-      count => is_near(count, chosen),
-    )
+  moves = if is_short(region) {
+    all_moves(tally, region, chosen, line)
+  } else {
+    sampled_moves(tally, region, chosen, line)
   }
 
   for moved in moves {
@@ -64,6 +63,21 @@ fn rival_in(tally: Tally, region: Region, chosen: [Pair], lines: [Line]) -> List
   }
 
   none
+}
+
+// A drift that was fitted to a few pairs may only be their noise, so a rival needn't share it.
+fn all_moves(tally: Tally, region: Region, chosen: [Pair], line: Line) -> List<Line> {
+  var lines: List<Line> = [line]
+  lines.push_unique(Line { ..line, rate: even_rate })
+  lines.flat_map(start => tally.moves_of(start, region, count => is_near(count, chosen)))
+}
+
+// Scattered rivals come from a rhythm in the events, so a short part of a long region shows them.
+fn sampled_moves(tally: Tally, region: Region, chosen: [Pair], line: Line) -> List<Line> {
+  sample = region.around(chosen[chosen.size / 2], short_size / 2)
+  sampled = chosen.count(pair => sample.has(pair))
+  moves = tally.moves_of(line, sample, count => F64(count) >= sample_share * F64(sampled))
+  moves.first_items(most_sampled_moves)
 }
 
 fn is_near(count: Int, chosen: [Pair]) -> Bool {

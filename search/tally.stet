@@ -6,8 +6,8 @@ import ../mapping/line { Line, distance }
 import ../pairing/candidates
 import ../pairing/chain { best_chain }
 
-// The most that a short region's two sizes multiply to, as with 100 events on each side.
-const most_combinations = 10_000
+// A region is short if it has no more combinations than this many events on each side would.
+pub const short_size = 100
 
 // The recordings whose offsets are counted. If `taken` has a time on the right clock for a left
 // event, the partners that agree with that time are left out.
@@ -18,7 +18,7 @@ pub data Tally { left: [Event], right: [Event], tolerance: Tolerance, taken: [Du
 type Shift { by: Duration, combinations: Int }
 
 pub fn is_short(region: Region) -> Bool {
-  i128(region.left_size()) * region.right_size() <= most_combinations
+  i128(region.left_size()) * region.right_size() <= short_size * short_size
 }
 
 // Every move of the line that might make enough pairs in the region, with the likeliest first.

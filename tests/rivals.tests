@@ -2,7 +2,7 @@
 
 import lineup { Alignment, Event, align }
 import random
-import ./slow { is_nearly_as_many, most_at_one_offset }
+import ./slow { is_nearly_as_many, most_at_one_offset, pairs_by_offset }
 import ./trial { Jump, Recorder, Trial, ticks }
 
 type Small = Int where 0 <= it <= 24
@@ -94,4 +94,23 @@ test "a rival is marked among noisy ticks with gaps, with or without a jump" {
   right = Recorder { miss_rate, jumps: [Jump { at: events.size / 2, by: each(0s, 60.5s) }] }
   trial = Trial.new(seed, events, Recorder { miss_rate }, right)
   expect_any_rival_marked(trial.left.events, trial.right.events, 10ms)
+}
+
+// Long lists are only sampled, so a rival that's within a few pairs of the limit can be missed. A
+// mark is also allowed a little below the limit, since the search compares rough counts.
+test "in long lists, a rival with four fifths as many pairs is marked, and one with half isn't" {
+  set_time_limit(120s)
+
+  seed = each(0..20)
+  (share, miss_rate) = each((0.3, 0.1), (0.8, 0.0), (0.8, 0.4), (0.8, 0.5), (0.85, 0.55))
+  var rng = random.new(seed)
+  recorder = Recorder { noise: 0s, miss_rate }
+  trial = Trial.new(seed, ticks(each(300, 1000)).filter(_ => rng.chance(share)), recorder, recorder)
+  found = trial.align()
+
+  var counts = pairs_by_offset(trial.left.events, trial.right.events)
+  for segment in found.segments { _ = counts.swap_remove(segment.offset()) }
+  strongest = counts.values().max() else 0
+  if 5 * strongest >= 4 * found.pairs.size { expect found.is_ambiguous() }
+  if 2 * strongest <= found.pairs.size { expect not found.is_ambiguous() }
 }

@@ -48,3 +48,15 @@ pub fn most_at_one_offset(
 pub fn is_nearly_as_many(rival: Int, chosen: Int) -> Bool {
   rival > 0 and (4 * rival >= 3 * chosen or rival >= chosen - 1)
 }
+
+// How many pairs each offset makes, for exact times that are all different within a list.
+pub fn pairs_by_offset(left: [Event], right: [Event]) -> Map<Duration, Int> {
+  var counts = Map<Duration, Int>()
+  for on_left in left {
+    for on_right in right {
+      if on_left.kind == on_right.kind { counts.increment(on_right.time - on_left.time) }
+    }
+  }
+
+  counts
+}
