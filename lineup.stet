@@ -63,8 +63,10 @@ pub fn align(
   claim if succeeds { result.accounts_for(left.size, right.size) }
 
   sketch = search.sketch(left, right, tolerance, max_drift)
-  settled = settle(left, right, sketch.segments, tolerance, max_drift)
-  if settled.pairs.is_empty() { fail NoMatch {} }
+  var settled = settle(left, right, sketch.segments, tolerance, max_drift)
+  if settled.pairs.is_empty() {
+    settled = recount.overlooked_match(left, right, tolerance) else fail NoMatch {}
+  }
 
   var rivals = sketch.rivals
   if rivals.is_empty() { rivals = recount.rivals_to(settled, left, right, tolerance) }

@@ -1,16 +1,39 @@
-// Looks for rivals to the final pairs. The search only follows likely offsets, and only for as long
-// as they do well, so it can overlook one whose pairs are scattered.
+// Checks the search's answer by counting pairs. The search only follows likely offsets, and only
+// for as long as they do well, so it can overlook a match or a rival whose pairs are scattered.
 
 import ../events { Event, Pair, Region, Tolerance }
 import ../mapping/line { Line, even_rate }
 import ../pairing/pairing { Pairing }
 import ./contest { fits_nearly_as_well }
+import ./search { positions_with_kind_in }
 import ./tally { Tally, is_short, short_size }
 
 // An offset is counted over a long region if it makes this share of the pairs that were chosen in a
 // sample, and is among this many of the strongest there.
 const sample_share = 0.65
 const most_sampled_moves = 8
+
+// Finds an offset that pairs half of the shorter list, if the lists are short. No drift is fitted,
+// since a fitted line could leave the pairs that only just agree outside the tolerance.
+pub fn overlooked_match(left: [Event], right: [Event], tolerance: Tolerance) -> Pairing? {
+  claim if result is some(found) {
+    not found.pairs.is_empty() and found.is_sound(left, right, tolerance)
+  }
+
+  whole = Region.whole(left.size, right.size)
+  if not is_short(whole) { return none }
+
+  shorter = min(positions_with_kind_in(left, right).size, positions_with_kind_in(right, left).size)
+  if shorter == 0 { return none }
+
+  tally = Tally { left, right, tolerance, taken: [] }
+  for line in tally.moves_of(Line { left: 0s, right: 0s }, whole, count => 2 * count >= shorter) {
+    pairs = tally.pairs_along(line, whole)
+    if 2 * pairs.size >= shorter { return Pairing { lines: [line], pairs } }
+  }
+
+  none
+}
 
 // Returns the pairs of each rival. One may compete with the whole pairing, or with one segment.
 pub fn rivals_to(

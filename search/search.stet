@@ -29,7 +29,7 @@ pub fn sketch(left: [Event], right: [Event], tolerance: Tolerance, max_drift: Ma
   }
 }
 
-fn positions_with_kind_in(events: [Event], others: [Event]) -> List<Size> {
+pub fn positions_with_kind_in(events: [Event], others: [Event]) -> List<Size> {
   kinds = Set.of(others.map(other => other.kind))
   var positions = List<Size>()
   for position, event in events {

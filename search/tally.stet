@@ -3,8 +3,9 @@
 
 import ../events { Event, Pair, Region, Tolerance }
 import ../mapping/line { Line, distance }
-import ../pairing/candidates
-import ../pairing/chain { best_chain }
+import ../pairing/candidates { is_allowed }
+import ../pairing/chain { Candidate, best_chain }
+import ../pairing/pairing { is_in_order }
 
 // A region is short if it has no more combinations than this many events on each side would.
 pub const short_size = 100
@@ -42,10 +43,15 @@ pub fn Tally.moves_of(self, line: Line, region: Region, is_enough: fn(Int) -> Bo
 
 // The most pairs that a line can make in the region.
 pub fn Tally.pairs_along(self, line: Line, region: Region) -> List<Pair> {
+  claim is_in_order(result)
+  claim every pair in result {
+    pair.segment == 0 and is_allowed(@left, @right, line, @tolerance, pair)
+  }
+
   var found = candidates.along(@left, @right, region, line, 0, @tolerance)
   found.retain(candidate => not @is_taken(candidate.pair.left, candidate.pair.right))
-  for edit candidate in found { candidate.score = 1 }
-  best_chain(found).map(candidate => candidate.pair)
+  best_chain(found.map(candidate => Candidate { ..candidate, score: 1 }))
+    .map(candidate => candidate.pair)
 }
 
 // For each two events of one kind, the microseconds by which the right one is later than the line

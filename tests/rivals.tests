@@ -1,4 +1,4 @@
-// Rule 6, against a slow count of every offset.
+// Which results are marked ambiguous (rule 6) or refused, against a slow count of every offset.
 
 import lineup { Alignment, Event, align }
 import random
@@ -26,9 +26,22 @@ fn has_rival(
   is_nearly_as_many(strongest, chosen)
 }
 
+fn has_offset_that_pairs_half(left: [Event], right: [Event], tolerance: Duration) -> Bool {
+  shorter = min(
+    left.count(event => right.any(other => other.kind == event.kind)),
+    right.count(event => left.any(other => other.kind == event.kind)),
+  )
+
+  shorter > 0 and 2 * most_at_one_offset(left, right, tolerance, (_, _) => false) >= shorter
+}
+
 // A rival may compete with all the pairs, or with one segment's in the room between its neighbors.
 fn expect_any_rival_marked(left: [Event], right: [Event], tolerance: Duration) {
-  found = align(left, right, tolerance) catch _ { return }
+  found = align(left, right, tolerance) catch _ {
+    expect not has_offset_that_pairs_half(left, right, tolerance)
+    return
+  }
+
   if found.is_ambiguous() { return }
   expect not has_rival(found, left, right, tolerance, found.pairs.size)
   if found.segments.size == 1 { return }
@@ -54,6 +67,18 @@ test "a lone pair is a rival to another, even one that comes before it" {
   expect found.rivals is [rival] and [found.to_right(0s), rival.offset].sorted() == [100s, 127s]
 }
 
+test "short lists match if an offset pairs half of one, however scattered the pairs are" {
+  found = align(at_seconds([0, 4, 6, 9, 10, 13]), at_seconds([100, 101, 109, 111, 113]), 10ms)
+  expect found.pairs.size == 3
+}
+
+test "short lists match even if their pairs only just agree" {
+  left = [Event { time: 0s }, Event { time: 0s }, Event { time: 10ms, kind: "a" }]
+  right = [Event { time: 30ms }, Event { time: 10ms, kind: "a" }, Event { time: 70ms }]
+  found = align(left, right, 15ms)
+  expect found.pairs.size == 2 and found.to_right(0s) == 15ms
+}
+
 test "every two lists within seven seconds are marked exactly when they have a rival" {
   set_time_limit(120s)
 
@@ -64,7 +89,11 @@ test "every two lists within seven seconds are marked exactly when they have a r
 
   for left in lists {
     for right in lists {
-      found = align(left, right, 10ms) catch _ { continue }
+      found = align(left, right, 10ms) catch _ {
+        expect not has_offset_that_pairs_half(left, right, 10ms)
+        continue
+      }
+
       expect found.is_ambiguous() == has_rival(found, left, right, 10ms, found.pairs.size)
     }
   }
