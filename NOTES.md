@@ -18,8 +18,9 @@
 - An event with no kind is only paired with another that has none.
 - A jump is evident once the pairs beyond it are unlikely to be chance. That takes at least four, and more if events are crowded or missed. Fewer are left unmatched, and are reported as a rival if they're at least three and half as many as the main segment's.
 - Each segment has its own drift. A drift that wanders by more than the tolerance starts a new segment, as a jump does.
+- A drift beyond `max_drift` isn't a jump. If it would start a segment or end one early, anywhere in the recordings, they don't match.
 - A pause in either recorder doesn't start a segment.
-- Lists that are too short to rule out chance match if one offset pairs half of the shorter one.
+- Lists that are too short to rule out chance match if one offset pairs half of the shorter one. So do any of up to 100 events each, whatever the drift.
 - Kinds that only one list has are left unmatched, and don't count against a match.
 - Where pairs compete, closer ones are favored: an exact pair counts twice as much as one at the edge of the tolerance. Two unrelated events that happen to agree are paired like any others.
 - Among offsets that nearly tie, the one that pairs the most kinds is chosen, so one marker decides among ticks. The result is still marked ambiguous.

@@ -32,7 +32,7 @@ demo/main.stet is a longer example, with kinds, a drift and a jump.
 - An `Event` has a `time`, which is a Duration since its own clock's zero, and may have a `kind`, such as `"flash"`. For a Moment, pass `moment - Moment.epoch()`.
 - Give each list **in the order that it was recorded**. Don't sort it, since its clock may have been set back.
 - `tolerance` should cover both recorders' timing errors together, and be under about a third of the usual gap between events of one kind.
-- `max_drift` is how much faster either clock may run. The default of 0.01 means 1%, and the most is 0.5.
+- `max_drift` is how much faster either clock may run. The default of 0.01 means 1%, and the most is 0.5. Clocks that drift further apart than that fail with `NoMatch`, so raise it if yours may.
 
 | On an `Alignment` | What it is |
 |-|-|

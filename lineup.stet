@@ -11,6 +11,7 @@ import ./alignment
 import ./events
 import ./mapping/fit
 import ./pairing/pairing { is_in_order, settle }
+import ./search/overdrift
 import ./search/recount
 import ./search/search
 
@@ -25,7 +26,8 @@ pub type Segment = alignment.Segment
 pub type Span = alignment.Span
 pub type RepeatedTime = alignment.RepeatedTime
 
-// A list is empty, the two share no kind, or they agree no more than unrelated ones would.
+// A list is empty, the two share no kind, they agree no more than unrelated ones would, or their
+// clocks drift by more than the limit.
 pub data NoMatch {}
 
 NoMatch is Shown {
@@ -64,11 +66,12 @@ pub fn align(
 
   sketch = search.sketch(left, right, tolerance, max_drift)
   var settled = settle(left, right, sketch.segments, tolerance, max_drift)
-  if settled.pairs.is_empty() {
+  var rivals = sketch.rivals
+  if settled.pairs.is_empty() or overdrift.cuts_short(settled, left, right, tolerance, max_drift) {
     settled = recount.overlooked_match(left, right, tolerance) else fail NoMatch {}
+    rivals.clear()
   }
 
-  var rivals = sketch.rivals
   if rivals.is_empty() { rivals = recount.rivals_to(settled, left, right, tolerance) }
   alignment.assemble(left, right, settled, rivals)
 }

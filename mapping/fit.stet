@@ -2,8 +2,10 @@
 
 import ./line { Line, even_rate }
 
+pub const widest_drift = 0.5
+
 // A limit on the seconds that the faster clock gains in each second of the slower one.
-pub type MaxDrift = F64 where 0.0 <= it <= 0.5
+pub type MaxDrift = F64 where 0.0 <= it <= widest_drift
 
 // Everything is measured from the first pair, so that times since 1970 lose no precision. A pair's
 // `elapsed` is how far the left clock has moved, and its `gain` is how much further the right has.

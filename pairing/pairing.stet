@@ -68,7 +68,7 @@ fn pair_once(
   Pairing { lines, pairs: chosen.map(candidate => candidate.pair) }
 }
 
-fn line_through(left: [Event], right: [Event], pairs: [Pair], max_drift: MaxDrift) -> Line {
+pub fn line_through(left: [Event], right: [Event], pairs: [Pair], max_drift: MaxDrift) -> Line {
   var fit = Fit.new(max_drift)
   for pair in pairs { fit.add(left[pair.left].time, right[pair.right].time) }
   fit.line()

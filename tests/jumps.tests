@@ -57,6 +57,24 @@ test "a long pause in either recorder isn't a jump" {
   expect found.segments.size == 1 and trial.accuracy(found) >= 0.99
 }
 
+test "a jump isn't taken for too much drift, even if the drift is at the limit" {
+  seed = each(0..3)
+  drift = each(0.0, 0.01)
+  right = Recorder { drift, jumps: [Jump { at: 120, by: each(40ms, -40ms, 7s) }] }
+  trial = Trial.new(seed, random_events(seed, 300), Recorder {}, right)
+  found = align(trial.left.events, trial.right.events, 10ms, max_drift: drift)
+  expect found.segments.size == 2 and trial.accuracy(found) >= 0.99
+}
+
+test "a jump between two short bursts is found, though a drift of 1.2% would join them" {
+  burst = [0ms, 52ms, 124ms, 280ms, 312ms, 412ms, 596ms, 640ms]
+  events = (burst + burst.map(time => 100s + time * 3 / 2)).map(time => Event { time })
+  right = Recorder { drift: 0.009, miss_rate: 0.0, jumps: [Jump { at: 8, by: 0.3s }] }
+  trial = Trial.new(each(0..20), events, Recorder { miss_rate: 0.0 }, right)
+  found = trial.align()
+  expect found.segments.size == 2 and trial.accuracy(found) == 1.0
+}
+
 test "two late events aren't a jump" {
   left = random_events(1, 50)
   right = List.filled_by(50, at => Event {

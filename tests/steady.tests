@@ -56,6 +56,44 @@ test "a drift beyond the limit is only found once the limit is raised" {
   expect trial.accuracy(align(trial.left.events, trial.right.events, 10ms, max_drift: 0.1)) >= 0.99
 }
 
+test "a drift just beyond the limit is refused, and isn't taken for jumps" {
+  seed = each(0..5)
+  (limit, drift) = each((0.01, 0.0101), (0.01, 0.012), (0.01, -0.012), (0.0, 0.0005), (0.1, 0.102))
+  trial = Trial.new(seed, random_events(seed, 300), Recorder {}, Recorder { drift })
+  (left, right) = (trial.left.events, trial.right.events)
+  expect align(left, right, 10ms, max_drift: limit) fails NoMatch {}
+
+  found = align(left, right, 10ms, max_drift: limit + 0.005)
+  expect found.segments.size == 1 and trial.accuracy(found) >= 0.99
+}
+
+test "a drift at the limit, or too slightly beyond it to lose a pair, gives one segment" {
+  seed = each(0..5)
+  drift = each(0.01, -0.0099, 0.01001)
+  trial = Trial.new(seed, random_events(seed, 300), Recorder {}, Recorder { drift })
+  found = trial.align()
+  expect found.segments.size == 1 and trial.accuracy(found) >= 0.99
+}
+
+test "a drift beyond the limit is refused where only one short stretch keeps to the limit" {
+  burst = [0s, 0.3s, 0.4s, 1.1s, 1.3s, 1.8s, 2.4s, 2.7s]
+  left = at_times(burst + List.filled_by(20, at => 7s + at * 4s + at * at * 90ms))
+  right = left.map(event => Event { time: event.time + event.time * 15 / 1000 })
+  expect align(left, right, 10ms) fails NoMatch {}
+}
+
+test "whatever the drift, steady clocks are never said for certain to have jumped" {
+  drift = F64(each(-30..=30)) / 1000.0
+  seed = each(0..3)
+  trial = Trial.new(seed, random_events(seed, each(30, 300)), Recorder {}, Recorder { drift })
+  found = trial.align() catch _ {
+    expect drift.abs() >= 0.01
+    return
+  }
+
+  expect found.segments.size == 1 or (drift.abs() > 0.01 and found.is_ambiguous())
+}
+
 test "either recorder may have seen only a short clip, or only a tenth of the events" {
   seed = each(0..3)
   partial = each(Recorder { pauses: [(0, 820), (840, 2000)] }, Recorder { miss_rate: 0.9 })
