@@ -46,6 +46,8 @@ A time that no segment covers is extrapolated. It may be on the wrong side of a 
 
 ## What's proved
 
+No loop in the package can run forever, so `align` always ends. That it ends without a panic, and how long it takes, are only tested.
+
 Whenever `align` returns, for any input:
 
 - No event is paired twice, and pairs are in the order of both lists.

@@ -7,6 +7,8 @@
 
 pub module
 
+must terminate
+
 import ./alignment
 import ./events
 import ./mapping/fit

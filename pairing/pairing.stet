@@ -42,9 +42,13 @@ pub fn settle(
 
   var segments = rough, is_refitted = false
   loop {
+    decreases (if is_refitted { 0 } else { 1 }, segments.size)
+
     pairing = pair_once(left, right, segments, tolerance, max_drift)
     segments = lasting_segments(pairing.pairs)
-    if is_refitted and segments.size == pairing.lines.size { return pairing }
+
+    // Each further pass has fewer segments, so the loop ends.
+    if is_refitted and segments.size >= pairing.lines.size { return pairing }
     is_refitted = true
   }
 }
@@ -56,7 +60,7 @@ fn pair_once(
   tolerance: Tolerance,
   max_drift: MaxDrift,
 ) -> Pairing {
-  claim result.is_sound(left, right, tolerance)
+  claim result.is_sound(left, right, tolerance) and result.lines.size == segments.size
 
   lines = segments.map(pairs => line_through(left, right, pairs, max_drift))
   var chosen = List<Candidate>()

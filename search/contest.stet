@@ -2,7 +2,7 @@
 
 import ../events { Pair, Region }
 import ./scene { Scene }
-import ./track { Track, follow }
+import ./track { Track, follow, runs_through }
 import ./vote { likely_pairs }
 
 // One anchor is enough if both recorders saw it. More are only tried if these find nothing.
@@ -18,9 +18,12 @@ const near_share = 0.75
 pub data Outcome { winner: Track, is_evident: Bool, rival: List<Pair>? }
 
 type Contest { region: Region, tracks: List<Track> = [] }
+  claim every track in @tracks { runs_through(track.pairs, @region) }
 
 // Returns none if nothing in the region can be paired.
 pub fn hold(scene: Scene, region: Region) -> Outcome? {
+  claim if result is some(found) { runs_through(found.winner.pairs, region) }
+
   var contest = Contest { region }
   contest.try_anchors(scene, spread_over(region.left_start, region.left_end, first_anchors))
   contest.try_anchors(scene, of_rarest_kinds(scene, region))
@@ -47,6 +50,8 @@ pub fn hold(scene: Scene, region: Region) -> Outcome? {
 // kinds, so that a lone marker decides among ticks. Then it favors those that leave events on both
 // sides for other segments, or a repeat could pair one list's start with the other's end.
 fn Contest.leader(self, scene: Scene) -> Track? {
+  claim if result is some(track) { runs_through(track.pairs, @region) }
+
   most = try @tracks.map(track => track.support).max()
   @tracks.max_by(track => {
     kinds = Set.of(track.pairs.map(pair => scene.forward.left.marks[pair.left].kind))
@@ -84,6 +89,10 @@ pub fn fits_nearly_as_well(rival_pairs: F64, winner_pairs: F64) -> Bool {
 }
 
 fn Contest.try_anchors(edit self, scene: Scene, anchors: [Size]) {
+  proved require every anchor in anchors { @region.left_start <= anchor < @region.left_end }
+
+  claim @region == old @region
+
   for anchor in anchors {
     as_far_along = i128(anchor - @region.left_start) * @region.right_size() / @region.left_size()
     @try_anchor(scene, anchor, @region.right_start + Int(as_far_along))
@@ -91,6 +100,10 @@ fn Contest.try_anchors(edit self, scene: Scene, anchors: [Size]) {
 }
 
 fn Contest.try_anchor(edit self, scene: Scene, anchor: Size, expected: Size) {
+  proved require @region.left_start <= anchor < @region.left_end
+
+  claim @region == old @region
+
   for seed in likely_pairs(scene, @region, anchor, expected) {
     if @tracks.any(track => track.pair_near(anchor) == seed) { continue }
     if follow(scene, @region, seed) is some(track) { @tracks.push(track) }
@@ -99,12 +112,16 @@ fn Contest.try_anchor(edit self, scene: Scene, anchor: Size, expected: Size) {
 
 // The middles of equal parts of a range, or all of it if it's short.
 fn spread_over(start: Size, end: Size, most: Size) -> List<Size> {
+  claim every position in result { start <= position < end }
+
   count = min(most, end - start)
   List.filled_by(count, part => start + (2 * part + 1) * (end - start) / (2 * count))
 }
 
 // The left events that have the fewest possible partners, unless theirs is the main kind.
 fn of_rarest_kinds(scene: Scene, region: Region) -> List<Size> {
+  claim every anchor in result { region.left_start <= anchor < region.left_end }
+
   view = scene.forward
   var anchors: List<Size> = List.filled_by(region.left_size(), at => region.left_start + at)
   anchors.retain(anchor => view.partners_of(anchor).size * 2 < view.right.marks.size)
@@ -114,6 +131,8 @@ fn of_rarest_kinds(scene: Scene, region: Region) -> List<Size> {
 
 // Recordings that barely overlap only do so at their ends.
 fn at_both_ends(region: Region) -> List<Size> {
+  claim every anchor in result { region.left_start <= anchor < region.left_end }
+
   var anchors = List<Size>()
   for depth in 0..min(first_anchors, region.left_size()) {
     anchors.extend([region.left_start + depth, region.left_end - 1 - depth])

@@ -6,7 +6,7 @@ import ../mapping/fit { MaxDrift }
 import ./contest { Outcome }
 import ./odds { free_pairs }
 import ./scene { Scene }
-import ./track { Track }
+import ./track { Track, runs_through }
 
 // Some pairs of each segment, in order, and of each rival. It's empty if the recordings don't
 // match.
@@ -57,6 +57,8 @@ fn sketch_scene(scene: Scene) -> Sketch {
   var regions = regions_left_by(outcome.winner, whole)
   var outcomes: List<Outcome> = [outcome], rivals = List<List<Pair>>()
   while regions.pop() is some(region) {
+    decreases work_in(regions)
+
     if region.most_pairs() <= free_pairs { continue }
     found = contest.hold(scene, region) else continue
     if found.is_evident {
@@ -80,10 +82,26 @@ fn may_be_a_jump(track: Track, region: Region, main: Track) -> Bool {
     and 2 * track.pairs.size >= main.pairs.size
 }
 
+// A pair splits a region in two and takes one left event out of it, so this total falls.
+spec fn work_in(regions: [Region]) -> Int {
+  claim result >= 0
+
+  regions.sum(region => 2 * max(region.left_end - region.left_start, 0) + 1)
+}
+
 // The parts of a region where a track leaves events unpaired on both sides.
 fn regions_left_by(track: Track, region: Region) -> List<Region> {
+  claim if runs_through(track.pairs, region) { work_in(result) < work_in([region]) }
+
   var regions = List<Region>(), rest = region
-  for pair in track.pairs {
+  for at, pair in track.pairs {
+    invariant rest.left_end == region.left_end
+    invariant rest.left_start
+      == if at == 0 { region.left_start } else { track.pairs[at - 1].left + 1 }
+    invariant if runs_through(track.pairs, region) {
+      work_in(regions) + at <= 2 * (rest.left_start - region.left_start)
+    }
+
     if pair.left > rest.left_start and pair.right > rest.right_start {
       regions.push(rest.before(pair))
     }

@@ -23,6 +23,14 @@ const ragged_margin = 8.0
 // A run of pairs along one line.
 pub data Track { pairs: List<Pair>, fit: Fit, support: F64 } where not pairs.is_empty()
 
+// The pairs' left events are in order, and inside the region.
+pub spec fn runs_through(pairs: [Pair], region: Region) -> Bool {
+  every at in 0..pairs.size {
+    region.left_start <= pairs[at].left < region.left_end
+      and every earlier in 0..at { pairs[earlier].left < pairs[at].left }
+  }
+}
+
 pub fn Track.first(self) -> Pair { @pairs[0] }
 pub fn Track.last(self) -> Pair { @pairs[@pairs.size - 1] }
 
@@ -43,15 +51,22 @@ pub fn Track.is_evident(self, scene: Scene, region: Region) -> Bool {
 
 // Returns none if no pair that was reached is within the tolerance of the line through them all.
 pub fn follow(scene: Scene, region: Region, seed: Pair) -> Track? {
+  proved require region.left_start <= seed.left < region.left_end
+
+  claim if result is some(track) { runs_through(track.pairs, region) }
+
   view = scene.forward
   var pairs = walk(scene, view, region, [seed])
   pairs = mirror(view, walk(scene, scene.backward, view.mirror_region(region), mirror(view, pairs)))
+
+  prove runs_through(pairs, region)
 
   // The drift is better known now, so a second try may get further.
   pairs = walk(scene, view, region, pairs)
 
   fit = scene.fit(view, pairs)
   pairs.retain(pair => scene.agrees(fit, pair))
+  prove runs_through(pairs, region)
   kept = without_ragged_ends(scene.odds, pairs)
   (run, support) = strongest_run(kept, (last, next) => scene.odds.step_support(last, next))
   if run.is_empty() { return none }
@@ -60,6 +75,8 @@ pub fn follow(scene: Scene, region: Region, seed: Pair) -> Track? {
 
 // Adds pairs at the end, as far as the place where their support peaks.
 fn walk(scene: Scene, view: View, region: Region, take pairs: List<Pair>) -> List<Pair> {
+  claim if runs_through(old pairs, region) { runs_through(result, region) }
+
   var last = pairs.last() else return pairs
   var fit = scene.fit(view, pairs), support = 0.0, peak = 0.0, size_at_peak = pairs.size
   for position in last.left + 1..region.left_end {
@@ -89,6 +106,10 @@ fn walk(scene: Scene, view: View, region: Region, take pairs: List<Pair>) -> Lis
 }
 
 fn mirror(view: View, take pairs: List<Pair>) -> List<Pair> {
+  claim result.size == (old pairs).size and every at, pair in result {
+    pair.left == view.left.marks.size - 1 - (old pairs)[result.size - 1 - at].left
+  }
+
   pairs.reverse()
   for edit pair in pairs { pair = view.mirror_pair(pair) }
   pairs
@@ -97,6 +118,10 @@ fn mirror(view: View, take pairs: List<Pair>) -> List<Pair> {
 // If events fall on whole seconds and a clock jumps by whole seconds, the old offset still pairs
 // enough of them to keep a track going. What gives the jump away is that far more are then missed.
 fn without_ragged_ends(odds: Odds, pairs: [Pair]) -> [Pair] {
+  claim every region: Region {
+    if runs_through(pairs, region) { runs_through(result, region) }
+  }
+
   (clean, lead) =
     strongest_run(pairs, (last, next) => 1.0 - odds.misses_between(last, next) / clean_misses)
   other_pairs = F64(pairs.size - clean.size)
@@ -113,8 +138,16 @@ fn misses_in(odds: Odds, pairs: [Pair]) -> F64 {
 
 // The consecutive pairs that have the most support, and that support.
 fn strongest_run(pairs: [Pair], step_support: fn(Pair, Pair) -> F64) -> ([Pair], F64) {
+  claim every region: Region {
+    if runs_through(pairs, region) { runs_through(result.0, region) }
+  }
+
   var best = pairs[..0], best_support = 0.0, start = 0, support = 0.0
   for at, pair in pairs {
+    invariant every region: Region {
+      if runs_through(pairs, region) { runs_through(best, region) }
+    }
+
     if at > 0 { support += step_support(pairs[at - 1], pair) }
     if support < 1.0 {
       start = at

@@ -19,11 +19,13 @@ const neighbor_count = 3
 // The share of the leader's votes that a neighbor needs.
 const neighbor_share = 0.6
 
-type Ballot { pair: Pair, votes: F64 }
+type Ballot { right: Size, votes: F64 }
 
 // Returns the anchor's likeliest pairs. Where events repeat, a great many tie for the lead, so it
 // adds the strong ones that are nearest to the right position that was expected.
 pub fn likely_pairs(scene: Scene, region: Region, anchor: Size, expected: Size) -> List<Pair> {
+  claim every pair in result { pair.left == anchor }
+
   partners = scene.forward.partners_of(anchor)
   start = partners.partition_point(seen => seen.position < region.right_start)
   end = partners.partition_point(seen => seen.position < region.right_end)
@@ -33,15 +35,15 @@ pub fn likely_pairs(scene: Scene, region: Region, anchor: Size, expected: Size) 
     pair = Pair { left: anchor, right: seen.position }
     after = count_votes(scene, scene.forward, region, pair)
     before = count_votes(scene, scene.backward, mirrored_region, scene.forward.mirror_pair(pair))
-    Ballot { pair, votes: before + after }
+    Ballot { right: seen.position, votes: before + after }
   })
 
   leaders = remove_best(edit ballots, leader_count, ballot => ballot.votes)
   leader = leaders.first() else return []
   ballots.retain(ballot => ballot.votes >= leader.votes * neighbor_share)
   neighbors =
-    remove_best(edit ballots, neighbor_count, ballot => -F64(ballot.pair.right - expected).abs())
-  (leaders + neighbors).map(ballot => ballot.pair)
+    remove_best(edit ballots, neighbor_count, ballot => -F64(ballot.right - expected).abs())
+  (leaders + neighbors).map(ballot => Pair { left: anchor, right: ballot.right })
 }
 
 // A gap that's found exactly casts a whole vote, and one that barely fits casts half of one.
