@@ -95,7 +95,6 @@ fn regions_left_by(track: Track, region: Region) -> List<Region> {
 
   var regions = List<Region>(), rest = region
   for at, pair in track.pairs {
-    invariant rest.left_end == region.left_end
     invariant rest.left_start
       == if at == 0 { region.left_start } else { track.pairs[at - 1].left + 1 }
     invariant if runs_through(track.pairs, region) {

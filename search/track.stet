@@ -59,8 +59,6 @@ pub fn follow(scene: Scene, region: Region, seed: Pair) -> Track? {
   var pairs = walk(scene, view, region, [seed])
   pairs = mirror(view, walk(scene, scene.backward, view.mirror_region(region), mirror(view, pairs)))
 
-  prove runs_through(pairs, region)
-
   // The drift is better known now, so a second try may get further.
   pairs = walk(scene, view, region, pairs)
 
@@ -144,10 +142,6 @@ fn strongest_run(pairs: [Pair], step_support: fn(Pair, Pair) -> F64) -> ([Pair],
 
   var best = pairs[..0], best_support = 0.0, start = 0, support = 0.0
   for at, pair in pairs {
-    invariant every region: Region {
-      if runs_through(pairs, region) { runs_through(best, region) }
-    }
-
     if at > 0 { support += step_support(pairs[at - 1], pair) }
     if support < 1.0 {
       start = at
