@@ -25,6 +25,12 @@ test "of two events that could have one partner, the nearer gets it" {
   expect chain.map(candidate => candidate.pair) == [Pair { left: 1, right: 0 }]
 }
 
+test "an exact pair scores twice as much as one at the edge of the tolerance" {
+  [exact, edge] = offered([Event { time: 1s }], [Event { time: 61s }, Event { time: 61.01s }])
+    else panic("both are allowed")
+  expect (F64(exact.score) / F64(edge.score) - 2.0).abs() < 0.001
+}
+
 test "a crowd at one instant is all paired, without offering every pair" {
   found = offered(List.filled(500, Event { time: 0s }), List.filled(500, Event { time: 60s }))
   expect found.size <= 500 * 17 and best_chain(found).size == 500

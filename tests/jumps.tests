@@ -57,6 +57,35 @@ test "a long pause in either recorder isn't a jump" {
   expect found.segments.size == 1 and trial.accuracy(found) >= 0.99
 }
 
+test "nor is a long stretch in which the recorders took turns, and saw nothing in common" {
+  seed = each(0..3)
+  left = Recorder { pauses: [(100, 500)] }
+  right = Recorder { pauses: [(500, 900)], drift: 0.001 }
+  trial = Trial.new(seed, random_events(seed, 1000), left, right)
+  found = trial.align()
+  expect found.segments.size == 1 and trial.accuracy(found) >= 0.99
+}
+
+test "a jump of twice the tolerance is found, in the middle or near either end" {
+  seed = each(0..3)
+  jump = Jump { at: each(12, 500, 988), by: each(20ms, -20ms) }
+  trial = Trial.new(seed, random_events(seed, 1000), Recorder {}, Recorder { jumps: [jump] })
+  found = trial.align()
+  expect found.segments.size == 2 and trial.accuracy(found) >= 0.99
+}
+
+test "a drift that changes starts a segment, and each segment has its own" {
+  left = random_events(each(0..3), 400)
+  turn = left[200].time
+  right = left.map(event => {
+    Event { ..event, time: event.time + event.time / 500 - max(event.time - turn, 0s) / 200 }
+  })
+
+  found = align(left, right, 10ms)
+  expect found.pairs.size == 400
+  expect found.segments.map(segment => segment.drift().to_fixed(4)) == ["0.0020", "-0.0030"]
+}
+
 test "a jump isn't taken for too much drift, even if the drift is at the limit" {
   seed = each(0..3)
   drift = each(0.0, 0.01)
@@ -73,6 +102,17 @@ test "a jump between two short bursts is found, though a drift of 1.2% would joi
   trial = Trial.new(each(0..20), events, Recorder { miss_rate: 0.0 }, right)
   found = trial.align()
   expect found.segments.size == 2 and trial.accuracy(found) == 1.0
+}
+
+test "three late events at the end of a long recording aren't a jump, or a rival" {
+  left = random_events(1, 20)
+  right = left.map(event => Event {
+    ..event,
+    time: event.time + if event.time < left[17].time { 0s } else { 1m },
+  })
+
+  found = align(left, right, 10ms)
+  expect found.unmatched_right == [17, 18, 19] and not found.is_ambiguous()
 }
 
 test "two late events aren't a jump" {
