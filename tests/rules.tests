@@ -1,6 +1,6 @@
 // The rules in NOTES.md, as a caller sees them, on input of any shape.
 
-import lineup { Event, MaxDrift, Tolerance, align }
+import lineup { Event, MaxDrift, Span, Tolerance, align }
 import random
 import ./trial { Jump, Recorder, Trial, random_events }
 
@@ -29,12 +29,20 @@ fn expect_rules(left: [Event], right: [Event], tolerance: Tolerance, max_drift: 
   }
 
   for at, segment in found.segments {
-    expect segment.pair_count == found.pairs.count(pair => pair.segment == at)
+    pairs = found.pairs.filter(pair => pair.segment == at)
+    expect segment.pair_count == pairs.size
+    expect is_span_of(segment.left, pairs.map(pair => left[pair.left].time))
+    expect is_span_of(segment.right, pairs.map(pair => right[pair.right].time))
     expect segment.drift().abs() <= max_drift + 1e-15
   }
 
   expect is_each_once(found.pairs.map(pair => pair.left) + found.unmatched_left, left.size)
   expect is_each_once(found.pairs.map(pair => pair.right) + found.unmatched_right, right.size)
+}
+
+// A span that was too wide would keep every proof, and make conversions fail for no reason.
+fn is_span_of(span: Span, times: [Duration]) -> Bool {
+  times.min() == span.first and times.max() == span.last
 }
 
 fn is_each_once(positions: [Size], size: Size) -> Bool {
