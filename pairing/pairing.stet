@@ -45,7 +45,7 @@ pub fn settle(
     decreases (if is_refitted { 0 } else { 1 }, segments.size)
 
     pairing = pair_once(left, right, segments, tolerance, max_drift)
-    segments = lasting_segments(pairing.pairs)
+    segments = joined(left, right, pairing.lines, lasting_segments(pairing.pairs), tolerance)
 
     // Each further pass has fewer segments, so the loop ends.
     if is_refitted and segments.size >= pairing.lines.size { return pairing }
@@ -97,4 +97,31 @@ fn lasting_segments(pairs: [Pair]) -> List<List<Pair>> {
   groups = pairs.chunks_by(pair => pair.segment)
   lasting = groups.filter(group => group.size >= fewest_segment_pairs or groups.size == 1)
   lasting.map(group => copy group)
+}
+
+// Joins neighbors if one's line allows all of the other's pairs, since nothing stopped fitting
+// there. A track that lingered on the wrong side of a small jump leaves such a segment.
+fn joined(
+  left: [Event],
+  right: [Event],
+  lines: [Line],
+  take segments: List<List<Pair>>,
+  tolerance: Tolerance,
+) -> List<List<Pair>> {
+  var kept = List<List<Pair>>()
+  for pairs in take segments {
+    if edit kept.last() is some(previous)
+        and (allows(left, right, lines[previous[0].segment], pairs, tolerance)
+          or allows(left, right, lines[pairs[0].segment], previous, tolerance)) {
+      previous.append(pairs)
+    } else {
+      kept.push(pairs)
+    }
+  }
+
+  kept
+}
+
+fn allows(left: [Event], right: [Event], line: Line, pairs: [Pair], tolerance: Tolerance) -> Bool {
+  pairs.all(pair => line.error(left[pair.left].time, right[pair.right].time) <= tolerance.micros())
 }

@@ -74,6 +74,13 @@ test "a jump of twice the tolerance is found, in the middle or near either end" 
   expect found.segments.size == 2 and trial.accuracy(found) >= 0.99
 }
 
+test "a small jump doesn't leave a needless segment beside it" {
+  right = Recorder { jumps: [Jump { at: 9, by: 22ms }, Jump { at: 72, by: 21ms }] }
+  trial = Trial.new(1, random_events(1, 120, 2), Recorder {}, right)
+  found = trial.align()
+  expect found.segments.size == 3 and trial.accuracy(found) >= 0.99
+}
+
 test "a drift that changes starts a segment, and each segment has its own" {
   left = random_events(each(0..3), 400)
   turn = left[200].time

@@ -33,6 +33,15 @@ fn expect_rules(left: [Event], right: [Event], tolerance: Tolerance, max_drift: 
     expect segment.pair_count == pairs.size
     expect is_span_of(segment.left, pairs.map(pair => left[pair.left].time))
     expect is_span_of(segment.right, pairs.map(pair => right[pair.right].time))
+    for neighbor in [at - 1, at + 1].filter_map(position => found.segments.get(position)) {
+      // Rule 7: there's no call for a segment whose pairs would all fit the line next to it.
+      expect pairs.any(pair => {
+        (on_left, on_right) = (left[pair.left].time, right[pair.right].time)
+        (neighbor.to_right(on_left) - on_right).abs() > tolerance
+          or (neighbor.to_left(on_right) - on_left).abs() > tolerance
+      })
+    }
+
     expect segment.drift().abs() <= max_drift + 1e-15
   }
 
