@@ -41,6 +41,9 @@ fn main() {
   crowd = Trial.new(1, List.filled(count, Event { time: 0s }), exact, exact)
   try_shape("all at one instant", crowd, (_, found) => found?.pairs.size == count)
 
+  too_fast = Trial.new(1, events, plain, Recorder { drift: 0.0101 })
+  try_shape("just too much drift", too_fast, (_, found) => found is none)
+
   other = Trial.new(2, random_events(2, count), plain, plain)
   unrelated = Trial { ..Trial.new(1, events, plain, plain), right: other.right }
   try_shape("unrelated", unrelated, (_, found) => found is none)
