@@ -46,23 +46,37 @@ A time that no segment covers is extrapolated. It may be on the wrong side of a 
 
 ## What's proved
 
-No loop in the package can run forever, so `align` always ends. That it ends without a panic, and how long it takes, are only tested.
+`align` and the conversions always end, for any input. `stet add` still counts two loops that may not terminate, because it doesn't run the proofs. `stet prove deps` does.
 
 Whenever `align` returns, for any input:
 
 - No event is paired twice, and pairs are in the order of both lists.
 - An event is only paired with one of its own kind.
-- Every pair agrees within the tolerance, in both directions, when its segment converts it. The same goes for the alignment's own conversions, which fail exactly when several segments cover the time.
-- Otherwise the alignment converts a time just as the segment that covers it does, or else the nearest segment.
+- Every pair agrees within the tolerance, in both directions, when its segment converts it. The same goes for the alignment's own conversions, whenever they give an answer.
 - The unmatched events are exactly those that are in no pair.
-- A segment's conversions never reverse two times. Going there and back is off by at most a microsecond, unless it reaches the end of a Duration's range of 36,000 years.
+- The alignment's conversions fail exactly when several segments cover the time. Otherwise they give the answer of the segment that covers it, or else of a nearest one.
+- `Segment.to_right` and `Segment.to_left` never reverse two times. Going there and back is off by at most a microsecond, unless it reaches the end of a Duration's range of 36,000 years.
+
+The proofs stop there. They don't say that `align` finds a match when there is one, that it doesn't panic, or how long it takes.
 
 ## What's only tested
 
-The search is a heuristic. That it finds the true pairs, the drift and the jumps, marks ambiguous results and refuses unrelated lists is tested on made-up recordings whose answers are known. It hasn't been tried on real ones. Indexes and arithmetic that aren't proved safe are checked at run time, and tested on generated and extreme input.
+The search is a heuristic. It's tested on made-up recordings whose answers are known, and hasn't been tried on real ones.
+
+- **Finding the true pairs, drift and jumps,** and refusing unrelated lists.
+- **The ambiguity mark, and matching short lists.** Both are compared with a slow count of every offset. With up to 100 events on each side, `align` tries every offset itself before it leaves a result unmarked or refuses the lists, though it may undercount where over 17 events crowd within the tolerance. Longer ones are sampled: a rival with four fifths as many pairs was always marked, but one just over three quarters can be missed.
+- **That a segment only starts at a jump or a change of drift,** including with a drift just over `max_drift`, and that its spans end at its pairs.
+- **Not panicking.** Indexes and arithmetic that aren't proved safe are checked at run time, and tested on generated and extreme input.
+
+Trials showed these limits:
+
+- Where events fall on a regular beat and each recorder misses many of them, there can be extra segments, and there usually are if it misses half of a full beat. Nearly all such results are marked ambiguous, but up to 3% of trials had one with no mark.
+- A drift over `max_drift` isn't always refused. At one and a half to five times the limit, a few short stretches may match, and that result is usually marked ambiguous. In lists of 20 to 50 events, up to 3% of trials had an extra segment with no mark.
+- If the drift is right at `max_drift`, jumps about the size of the tolerance can look like more drift, and up to 3% of trials were refused. Leave some room in the limit.
+- Unrelated lists of up to about 20 events can match by chance, and longer ones under a loose tolerance. Most such results are marked ambiguous, but not all.
 
 With a million events on each side, it took 5 seconds with no jumps, 11 with nine jumps, 16 for evenly spaced events and 23 to refuse unrelated ones, within 1.5 GB.
 
 ## The code
 
-search/ votes on offsets, follows the likely ones, and searches again in what the winner leaves over. pairing/ turns that sketch into the final pairs. mapping/ fits and applies a line, and alignment.stet holds the result.
+search/ votes on offsets, follows the likely ones, and searches again in what the winner leaves over. pairing/ turns that sketch into the final pairs, which search/recount.stet and search/overdrift.stet then check for what the search overlooked. mapping/ fits and applies a line, and alignment.stet holds the result.
