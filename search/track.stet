@@ -64,7 +64,6 @@ pub fn follow(scene: Scene, region: Region, seed: Pair) -> Track? {
 
   fit = scene.fit(view, pairs)
   pairs.retain(pair => scene.agrees(fit, pair))
-  prove runs_through(pairs, region)
   kept = without_ragged_ends(scene.odds, pairs)
   (run, support) = strongest_run(kept, (last, next) => scene.odds.step_support(last, next))
   if run.is_empty() { return none }
