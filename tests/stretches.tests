@@ -2,6 +2,14 @@
 // of the left one at its position, and is 100 s later until its clock goes wrong.
 
 import lineup { Alignment, Event, NoMatch, align }
+import random
+
+// A drift in thousandths that's beyond the default limit, whichever clock is the faster.
+type Excess = Int where 11 <= it <= 100
+
+// Some of 400 events, which are either well under half of them or well over.
+type Few = Int where 2 <= it <= 190
+type Most = Int where 210 <= it <= 400
 
 // Events that are 100 to 299 ms apart, or a multiple of that.
 fn uneven(count: Size, scale: Int = 1) -> List<Event> {
@@ -25,6 +33,45 @@ fn hurrying(left: [Event], first: Size, last: Size) -> List<Event> {
   left.map(event => Event {
     time: event.time + 100s + (event.time.clamp(start, end) - start) * 12 / 1000,
   })
+}
+
+// Some events in a row, from `first` to `last`.
+data Stretch { first: Int, last: Int }
+
+// Puts a stretch anywhere among 400 events. What it leaves at either end is nothing, or else enough
+// to show a segment.
+fn Stretch.drawn(seed: Int, size: Int) -> Stretch {
+  var rng = random.stream(seed, 0), first = rng.below(401 - size)
+  if first < 8 { first = 0 } else if first + size > 392 { first = 400 - size }
+  Stretch { first, last: first + size - 1 }
+}
+
+// Returns 400 events and their twins. In each gap of the stretch, the right clock gains what the
+// closure gives for the gap's place in the stretch and its length.
+fn twins(
+  seed: Int,
+  scale: Int,
+  bad: Stretch,
+  gain: fn(Int, Duration) -> Duration,
+) -> (List<Event>, List<Event>) {
+  var rng = random.stream(seed, 1), time = 0s, offset = 100s
+  var left = List<Event>(), right = List<Event>()
+  for at in 0..400 {
+    gap = rng.between(100, 299) * scale * 1ms
+    time += gap
+    if bad.first < at <= bad.last { offset += gain(at - bad.first - 1, gap) }
+    left.push(Event { time })
+    right.push(Event { time: time + offset })
+  }
+
+  (left, right)
+}
+
+// How many events aren't paired with their twins, of those over `margin` events from the stretch.
+fn lost_outside(found: Alignment, bad: Stretch, margin: Int = 0) -> Int {
+  lost = found.unmatched_left
+    + found.pairs.filter(pair => pair.left != pair.right).map(pair => pair.left)
+  lost.count(position => position < bad.first - margin or position > bad.last + margin)
 }
 
 fn pairs_only_twins(found: Alignment) -> Bool { found.pairs.all(pair => pair.left == pair.right) }
@@ -66,4 +113,53 @@ test "a higher limit takes that drift in" {
   left = uneven(1000, scale: 5)
   found = align(left, hurrying(left, 0, 999), 10ms, max_drift: 0.02)
   expect found.segments.size == 1 and found.pairs.size == 1000 and pairs_only_twins(found)
+}
+
+test "whatever a clock does for a short stretch, the rest is lined up" (
+  seed: u16,
+  size: Few,
+  drift: i8,
+  jumps: List<(u8, i8)>,
+  is_slow: Bool,
+) {
+  bad = Stretch.drawn(seed, size)
+  (left, right) = twins(seed, if is_slow { 5 } else { 1 }, bad, (place, gap) => {
+    jumped = jumps.sum(((at, by)) => if at % size == place { Int(by) } else { 0 })
+    gap * drift / 4000 + jumped * 1ms
+  })
+
+  // A line that crosses a slight change within the limit can leave out the events at its far end.
+  expect lost_outside(align(left, right, 10ms), bad) <= 25
+}
+
+test "a burst of dropped frames, anywhere, leaves the rest paired" (seed: u16) {
+  var rng = random.new(seed)
+  (frame, tolerance) = each((33ms, 17ms), (17ms, 10ms), (40ms, 20ms))
+  (drops, spacing) = (rng.between(2, 8), rng.between(1, 8))
+  bad = Stretch.drawn(seed, (drops - 1) * spacing + 2)
+  (left, right) = twins(seed, 1, bad, (place, _) => if place % spacing == 0 { -frame } else { 0s })
+
+  // A few events at the end of the recording can't be told from one more step of the burst.
+  expect lost_outside(align(left, right, tolerance), bad, margin: 15) == 0
+}
+
+test "too much drift in under half of the events costs only those" (
+  seed: u16,
+  size: Few,
+  drift: Excess,
+) {
+  bad = Stretch.drawn(seed, size)
+  sign = each(1, -1)
+  (left, right) = twins(seed, 5, bad, (_, gap) => gap * sign * drift / 1000)
+  found = align(left, right, 10ms)
+  expect lost_outside(found, bad) == 0
+
+  // A spell may be so short that one line within the limit covers it.
+  expect found.segments.size <= 3 or found.is_ambiguous()
+}
+
+test "too much drift in over half of the events is refused" (seed: u16, size: Most, drift: Excess) {
+  sign = each(1, -1)
+  (left, right) = twins(seed, 5, Stretch.drawn(seed, size), (_, gap) => gap * sign * drift / 1000)
+  expect align(left, right, 10ms) fails NoMatch {}
 }
