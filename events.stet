@@ -14,6 +14,18 @@ pub data Region { left_start: Size, left_end: Size, right_start: Size, right_end
 
 pub fn Pair.precedes(self, later: Pair) -> Bool { @left < later.left and @right < later.right }
 
+// Whether some pairs that are in order include this one, in whichever segment.
+pub fn Pair.is_among(self, pairs: [Pair]) -> Bool {
+  at = pairs.partition_point(pair => pair.left < @left)
+  pairs.get(at) is some(pair) and pair.left == @left and pair.right == @right
+}
+
+// Whether this could be added to some pairs that are in order, and leave them in order.
+pub fn Pair.fits_between(self, pairs: [Pair]) -> Bool {
+  at = pairs.partition_point(pair => pair.left < @left)
+  (at == 0 or pairs[at - 1].precedes(self)) and (at == pairs.size or @precedes(pairs[at]))
+}
+
 pub fn Region.whole(left_size: Size, right_size: Size) -> Region {
   Region { left_start: 0, left_end: left_size, right_start: 0, right_end: right_size }
 }
@@ -24,6 +36,14 @@ pub fn Region.before(self, pair: Pair) -> Region {
 
 pub fn Region.after(self, pair: Pair) -> Region {
   Region { ..self, left_start: pair.left + 1, right_start: pair.right + 1 }
+}
+
+// The part that's after some segments' pairs, and before some others'.
+pub fn Region.between(self, earlier: [List<Pair>], later: [List<Pair>]) -> Region {
+  var region = self
+  if earlier.last() is some(pairs) { region = region.after(pairs[pairs.size - 1]) }
+  if later.first() is some(pairs) { region = region.before(pairs[0]) }
+  region
 }
 
 // The part that's within so many events of a pair.

@@ -13,7 +13,6 @@ import ./alignment
 import ./events
 import ./mapping/fit
 import ./pairing/pairing { is_in_order, settle }
-import ./search/overdrift
 import ./search/recount
 import ./search/search
 
@@ -28,8 +27,8 @@ pub type Segment = alignment.Segment
 pub type Span = alignment.Span
 pub type RepeatedTime = alignment.RepeatedTime
 
-// A list is empty, the two share no kind, they agree no more than unrelated ones would, or their
-// clocks drift by more than the limit.
+// A list is empty, the two share no kind, they agree no more than unrelated ones would, or most of
+// their pairs are in stretches that drift beyond the limit.
 pub data NoMatch {}
 
 NoMatch is Shown {
@@ -42,7 +41,8 @@ NoMatch is Shown {
 // in which it was recorded, even if its clock was set back on the way.
 //
 // `tolerance` should cover both recorders' timing errors, and be well under the usual gap between
-// events of one kind. A `max_drift` of 0.01 lets either clock run 1% faster than the other.
+// events of one kind. A `max_drift` of 0.01 lets either clock run 1% faster than the other. The
+// events of a stretch that seems to drift by more may be left unmatched.
 pub fn align(
   left: [Event],
   right: [Event],
@@ -67,9 +67,12 @@ pub fn align(
   claim if succeeds { result.accounts_for(left.size, right.size) }
 
   sketch = search.sketch(left, right, tolerance, max_drift)
-  var settled = settle(left, right, sketch.segments, tolerance, max_drift)
+  var settled = settle(left, right, sketch.segments, tolerance, max_drift, sketch.set_aside)
   var rivals = sketch.rivals
-  if settled.pairs.is_empty() or overdrift.cuts_short(settled, left, right, tolerance, max_drift) {
+
+  // Too much drift only means no match if it cost more pairs than it left.
+  lost_to_drift = sketch.set_aside.count(pair => not pair.is_among(settled.pairs))
+  if settled.pairs.is_empty() or lost_to_drift > settled.pairs.size {
     settled = recount.overlooked_match(left, right, tolerance) else fail NoMatch {}
     rivals.clear()
   }

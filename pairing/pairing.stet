@@ -31,12 +31,16 @@ pub spec fn Pairing.is_sound(self, left: [Event], right: [Event], tolerance: Tol
 
 // Fits each segment's line and pairs the events along it. That's done at least twice, since a rough
 // pair may be on the wrong side of a jump, and would pull the first line off.
+//
+// `set_aside` has pairs that no segment stands for, in order. A line may make those too, but none
+// that they rule out, since it would pair some of their events by chance.
 pub fn settle(
   left: [Event],
   right: [Event],
   take rough: List<List<Pair>>,
   tolerance: Tolerance,
   max_drift: MaxDrift,
+  set_aside: [Pair] = [],
 ) -> Pairing {
   claim result.is_sound(left, right, tolerance)
 
@@ -44,7 +48,7 @@ pub fn settle(
   loop {
     decreases (if is_refitted { 0 } else { 1 }, segments.size)
 
-    pairing = pair_once(left, right, segments, tolerance, max_drift)
+    pairing = pair_once(left, right, segments, tolerance, max_drift, set_aside)
     segments = joined(left, right, pairing.lines, lasting_segments(pairing.pairs), tolerance)
 
     // Each further pass has fewer segments, so the loop ends.
@@ -59,6 +63,7 @@ fn pair_once(
   segments: [List<Pair>],
   tolerance: Tolerance,
   max_drift: MaxDrift,
+  set_aside: [Pair],
 ) -> Pairing {
   claim result.is_sound(left, right, tolerance) and result.lines.size == segments.size
 
@@ -66,13 +71,15 @@ fn pair_once(
   var chosen = List<Candidate>()
   for segment, line in lines {
     region = reach_of(segments, segment, Region.whole(left.size, right.size))
-    splice(edit chosen, best_chain(candidates.along(left, right, region, line, segment, tolerance)))
+    var offered = candidates.along(left, right, region, line, segment, tolerance)
+    offered.retain(found => found.pair.fits_between(set_aside) or found.pair.is_among(set_aside))
+    splice(edit chosen, best_chain(offered))
   }
 
   Pairing { lines, pairs: chosen.map(candidate => candidate.pair) }
 }
 
-pub fn line_through(left: [Event], right: [Event], pairs: [Pair], max_drift: MaxDrift) -> Line {
+fn line_through(left: [Event], right: [Event], pairs: [Pair], max_drift: MaxDrift) -> Line {
   var fit = Fit.new(max_drift)
   for pair in pairs { fit.add(left[pair.left].time, right[pair.right].time) }
   fit.line()

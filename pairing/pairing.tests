@@ -17,3 +17,11 @@ test "a segment that its neighbor explains as well is dropped" {
   pairing = settle(left, left, [diagonal(0, 4), diagonal(4, 8)], 10ms, 0.01)
   expect pairing.pairs == diagonal(0, 8) and pairing.lines.size == 1
 }
+
+test "a line may make a pair that was set aside, but none that such pairs rule out" {
+  left = at_seconds([0, 3, 7, 12, 20, 26, 35])
+  right = at_seconds([0, 3, 7, 12, 23, 35, 50])
+  by_chance = Pair { left: 6, right: 5 }
+  expect settle(left, right, [diagonal(0, 3)], 10ms, 0.01).pairs == diagonal(0, 4) + [by_chance]
+  expect settle(left, right, [diagonal(0, 3)], 10ms, 0.01, diagonal(3, 7)).pairs == diagonal(0, 4)
+}

@@ -106,7 +106,7 @@ fn Contest.try_anchor(edit self, scene: Scene, anchor: Size, expected: Size) {
 
   for seed in likely_pairs(scene, @region, anchor, expected) {
     if @tracks.any(track => track.pair_near(anchor) == seed) { continue }
-    if follow(scene, @region, seed) is some(track) { @tracks.push(track) }
+    if follow(scene, @region, [seed]) is some(track) { @tracks.push(track) }
   }
 }
 

@@ -32,7 +32,9 @@ pub fn Scene.fit(self, view: View, pairs: [Pair]) -> Fit {
 
 pub fn Scene.agrees(self, fit: Fit, pair: Pair) -> Bool { @error(fit, pair) <= @tolerance }
 
-pub fn Scene.error(self, fit: Fit, pair: Pair) -> F64 {
+pub fn Scene.error(self, fit: Fit, pair: Pair) -> F64 { @residual(fit, pair).abs() }
+
+pub fn Scene.residual(self, fit: Fit, pair: Pair) -> F64 {
   (left, right) = @forward.times(pair)
-  fit.residual(left, right).abs()
+  fit.residual(left, right)
 }

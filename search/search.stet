@@ -5,12 +5,17 @@ import ../events { Event, Pair, Region, Tolerance }
 import ../mapping/fit { MaxDrift }
 import ./contest { Outcome }
 import ./odds { free_pairs }
+import ./overdrift
 import ./scene { Scene }
 import ./track { Track, runs_through }
 
 // Some pairs of each segment, in order, and of each rival. It's empty if the recordings don't
-// match.
-pub data Sketch { segments: List<List<Pair>> = [], rivals: List<List<Pair>> = [] }
+// match. `set_aside` has the pairs of the stretches that seem to drift beyond the limit, in order.
+pub data Sketch {
+  segments: List<List<Pair>> = [],
+  rivals: List<List<Pair>> = [],
+  set_aside: List<Pair> = [],
+}
 
 pub fn sketch(left: [Event], right: [Event], tolerance: Tolerance, max_drift: MaxDrift) -> Sketch {
   // A kind that only one recorder watches isn't something that the other missed.
@@ -43,10 +48,11 @@ fn Sketch.map(self, move: fn(Pair) -> Pair) -> Sketch {
   Sketch {
     segments: @segments.map(pairs => pairs.map(move)),
     rivals: @rivals.map(pairs => pairs.map(move)),
+    set_aside: @set_aside.map(move),
   }
 }
 
-fn sketch_scene(scene: Scene) -> Sketch {
+fn sketch_scene(take scene: Scene) -> Sketch {
   whole = Region.whole(scene.forward.left.marks.size, scene.forward.right.marks.size)
   outcome = contest.hold(scene, whole) else return Sketch {}
 
@@ -70,7 +76,29 @@ fn sketch_scene(scene: Scene) -> Sketch {
   }
 
   rivals.append(outcomes.filter_map(found => found.rival))
-  Sketch { segments: segments_of(scene, outcomes), rivals }
+  segments = segments_of(scene, outcomes)
+  stretches = overdrift.stretches(scene, segments, whole)
+  Sketch { segments, rivals }.without(stretches)
+}
+
+// Takes out what the search made of these stretches. A segment that reaches into one keeps the rest
+// of its pairs, if they're enough to show a line.
+fn Sketch.without(take self, stretches: [List<Pair>]) -> Sketch {
+  for edit pairs in @segments {
+    size = pairs.size
+    pairs.retain(pair => not is_inside(pair, stretches))
+    if pairs.size < size and pairs.size <= free_pairs { pairs.clear() }
+  }
+
+  @segments.retain(pairs => not pairs.is_empty())
+  @rivals.retain(pairs => 2 * pairs.count(pair => is_inside(pair, stretches)) <= pairs.size)
+  for stretch in stretches { @set_aside.extend(stretch) }
+  self
+}
+
+fn is_inside(pair: Pair, stretches: [List<Pair>]) -> Bool {
+  at = stretches.partition_point(stretch => stretch[stretch.size - 1].left < pair.left)
+  stretches.get(at) is some(stretch) and stretch[0].left <= pair.left
 }
 
 fn pairs_half(track: Track, region: Region) -> Bool { 2 * track.pairs.size >= region.most_pairs() }

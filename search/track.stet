@@ -1,4 +1,4 @@
-// Follows an offset outward from one pair, fitting the drift on the way, until it stops working.
+// Follows an offset outward from some pairs, fitting the drift on the way, until it stops working.
 
 import ../events { Pair, Region }
 import ../mapping/fit { Fit }
@@ -50,13 +50,13 @@ pub fn Track.is_evident(self, scene: Scene, region: Region) -> Bool {
 }
 
 // Returns none if no pair that was reached is within the tolerance of the line through them all.
-pub fn follow(scene: Scene, region: Region, seed: Pair) -> Track? {
-  proved require region.left_start <= seed.left < region.left_end
-
-  claim if result is some(track) { runs_through(track.pairs, region) }
+pub fn follow(scene: Scene, region: Region, take seeds: List<Pair>) -> Track? {
+  claim if runs_through(old seeds, region) and result is some(track) {
+    runs_through(track.pairs, region)
+  }
 
   view = scene.forward
-  var pairs = walk(scene, view, region, [seed])
+  var pairs = walk(scene, view, region, seeds)
   pairs = mirror(view, walk(scene, scene.backward, view.mirror_region(region), mirror(view, pairs)))
 
   // The drift is better known now, so a second try may get further.

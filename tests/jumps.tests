@@ -102,6 +102,32 @@ test "a jump isn't taken for too much drift, even if the drift is at the limit" 
   expect found.segments.size == 2 and trial.accuracy(found) >= 0.99
 }
 
+test "nor is one about the size of the tolerance, which a little more drift would nearly hide" {
+  seed = each(0..40)
+  (count, by) = each((30, 16ms), (300, 12ms))
+  right = Recorder { drift: 0.01, jumps: [Jump { at: 3 + seed * (count - 6) / 40, by }] }
+  trial = Trial.new(seed, random_events(seed, count), Recorder {}, right)
+  expect trial.align().segments.size <= 2
+}
+
+test "a spell of too much drift is left out among noisy times, misses and kinds" {
+  seed = each(0..10)
+  events = random_events(seed, 600, each(1, 3))
+  drift = each(12, -15, 50)
+  jumps = List.filled_by(150, step => Jump {
+    at: 201 + step,
+    by: (events[201 + step].time - events[200 + step].time) * drift / 1000,
+  })
+
+  (left, right) = each((Recorder { jumps }, Recorder {}), (Recorder {}, Recorder { jumps }))
+  trial = Trial.new(seed, events, left, right)
+  found = trial.align()
+  expect found.segments.size == 2 and not found.is_ambiguous()
+
+  // The other three quarters.
+  expect trial.accuracy(found) >= 0.73
+}
+
 test "a jump between two short bursts is found, though a drift of 1.2% would join them" {
   burst = [0ms, 52ms, 124ms, 280ms, 312ms, 412ms, 596ms, 640ms]
   events = (burst + burst.map(time => 100s + time * 3 / 2)).map(time => Event { time })

@@ -109,6 +109,42 @@ test "too much drift in most of the recording is refused" {
   expect align(left, hurrying(left, each(0, 100), 999), 10ms) fails NoMatch {}
 }
 
+test "just under half may drift too much, but not just over" {
+  left = uneven(1000, scale: 5)
+  expect only_misses_within(align(left, hurrying(left, 250, 745), 10ms), 251, 745)
+  expect align(left, hurrying(left, 250, 755), 10ms) fails NoMatch {}
+}
+
+test "stretches count together, and only against the events that both recorders saw" {
+  left = uneven(1000, scale: 5)
+  first = hurrying(left, 100, 400)
+  found = align(left, hurrying(first, 600, 750), 10ms)
+  expect found.segments.size == 3 and pairs_only_twins(found) and found.pairs.size >= 550
+  expect align(left, hurrying(first, 600, 850), 10ms) fails NoMatch {}
+  expect align(left, first[..500], 10ms) fails NoMatch {}
+  expect align(first[..500], left, 10ms) fails NoMatch {}
+}
+
+test "a spell among events that drift only a little less isn't a row of jumps either" {
+  bad = Stretch { first: 100, last: 260 }
+  (left, right) = twins(each(0..30), 5, bad, (_, gap) => gap * 4 / 10_000)
+  found = align(left, right, 10ms, max_drift: 0.0001)
+  expect found.segments.size <= 3 and lost_outside(found, bad) == 0
+}
+
+test "frames that are dropped throughout are jumps, if that suits the events better than a drift" {
+  left = uneven(1000)
+  right = dropping(left, 33ms, List.filled_by(99, drop => 10 + drop * 10))
+  found = align(left, right, each(5ms, 12ms))
+  expect found.pairs.size >= 990 and pairs_only_twins(found)
+}
+
+test "a drift beyond the limit is let be if one line within the limit pairs it all" {
+  (left, right) = twins(1, 5, Stretch { first: 0, last: 399 }, (_, gap) => gap * 4 / 100_000)
+  found = align(left, right, 10ms, max_drift: 0.0)
+  expect found.segments.size == 1 and found.pairs.size == 400
+}
+
 test "a higher limit takes that drift in" {
   left = uneven(1000, scale: 5)
   found = align(left, hurrying(left, 0, 999), 10ms, max_drift: 0.02)
