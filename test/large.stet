@@ -44,6 +44,21 @@ fn main() {
   too_fast = Trial.new(1, events, plain, Recorder { drift: 0.0101 })
   try_shape("just too much drift", too_fast, (_, found) => found is none)
 
+  // Five frames are dropped in a row, once in each thousand events.
+  drops = List.filled_by(count / 200, n => Jump { at: 500 + n / 5 * 1000 + n % 5, by: -17ms })
+  bursts = Trial.new(1, events, plain, Recorder { jumps: drops })
+  try_shape("bursts", bursts, (trial, found) => found is some(it) and trial.accuracy(it) >= 0.98)
+
+  (start, end) = (events[count / 2].time, events[count * 6 / 10].time)
+  hurried = events.map(event => {
+    Event { ..event, time: event.time + (event.time.clamp(start, end) - start) * 12 / 1000 }
+  })
+
+  spell = Trial { ..too_fast, right: Trial.new(1, hurried, plain, plain).right }
+  try_shape("a spell of too much drift", spell, (trial, found) => {
+    found is some(it) and it.segments.size == 2 and trial.accuracy(it) >= 0.89
+  })
+
   other = Trial.new(2, random_events(2, count), plain, plain)
   unrelated = Trial { ..Trial.new(1, events, plain, plain), right: other.right }
   try_shape("unrelated", unrelated, (_, found) => found is none)
