@@ -27,12 +27,12 @@ demo/main.stet is a longer example, with kinds, a drift and a jump.
 
 ## Calling it
 
-`align(left, right, tolerance, max_drift: 0.01)` returns an `Alignment`. It fails with `NoMatch` if a list is empty, or if it finds no agreement between them.
+`align(left, right, tolerance, max_drift: 0.01)` returns an `Alignment`. It fails with `NoMatch` if a list is empty, if it finds no agreement between them, or if the clocks drift too much for most of the events.
 
 - An `Event` has a `time`, which is a Duration since its own clock's zero, and may have a `kind`, such as `"flash"`. For a Moment, pass `moment - Moment.epoch()`.
 - Give each list **in the order that it was recorded**. Don't sort it, since its clock may have been set back.
 - `tolerance` should cover both recorders' timing errors together, and be under about a third of the usual gap between events of one kind.
-- `max_drift` is how much faster either clock may run. The default of 0.01 means 1%, and the most is 0.5. Clocks that drift further apart than that fail with `NoMatch`, so raise it if yours may.
+- `max_drift` is how much faster either clock may run. The default of 0.01 means 1%, and the most is 0.5. Raise it if your clocks may drift further apart than that.
 
 | On an `Alignment` | What it is |
 |-|-|
@@ -43,6 +43,22 @@ demo/main.stet is a longer example, with kinds, a drift and a jump.
 | `is_ambiguous()`, `rivals` | Whether other offsets fit nearly as well, and which. **Check this before you trust the result.** |
 
 A time that no segment covers is extrapolated. It may be on the wrong side of a jump, since the events only show that a jump came between two pairs.
+
+## Dropped frames and too much drift
+
+The events can't always tell a burst of small jumps, such as dropped frames, from a short spell of too much drift. So one rule covers both:
+
+- A stretch that seems to drift beyond `max_drift` costs only its own events, which may be left unmatched. The rest is lined up as usual.
+- A steady drift beyond the limit isn't passed off as a row of jumps.
+- Too much drift means `NoMatch` only when such stretches together hold more than half of the events that would otherwise pair.
+
+The rule has these limits:
+
+- **A stretch's edges are only as sharp as the tolerance,** so events beside it can go with it. In trials of one burst, that happened in under 1%, and nearly always within 30 events of an end of the recording, where it cost up to 13. If the rest drifts almost as much as the stretch, it can cost dozens, and tip a stretch of nearly half into `NoMatch`.
+- **Times inside a stretch that's left out aren't to be trusted.** They convert by a neighboring segment, and can be off by all that the clock gained or lost there.
+- **Not every such stretch is left out.** If one line within the limit covers it, or jumps suit it better than a drift does, it's paired in segments of its own, and doesn't count toward the half. A burst's short segments often get the result marked ambiguous. If a burst loses as much time as the gap between two events, it can pair some of its own events wrongly.
+- **A steep drift is only looked for next to a segment's ends.** Elsewhere, as when the clock is then put right and one segment spans the stretch, its events don't count toward the half, and a few may be paired by chance.
+- **Frames that are dropped all the way through can look like a steady drift,** and be refused, if they lose more than `max_drift` overall. That happens where a frame is under about two and a half times the tolerance, or only a handful of events come between two drops.
 
 ## What's proved
 
@@ -66,17 +82,18 @@ The search is a heuristic. It's tested on made-up recordings whose answers are k
 - **Finding the true pairs, drift and jumps,** and refusing unrelated lists.
 - **The ambiguity mark, and matching short lists.** Both are compared with a slow count of every offset. With up to 100 events on each side, `align` tries every offset itself before it leaves a result unmarked or refuses the lists, though it may undercount where over 17 events crowd within the tolerance. Longer ones are sampled: a rival with four fifths as many pairs was always marked, but one just over three quarters can be missed.
 - **That a segment only starts at a jump or a change of drift,** including with a drift just over `max_drift`, and that its spans end at its pairs.
+- **The rule on dropped frames and too much drift,** on bursts and spells of drawn places, lengths and sizes.
 - **Not panicking.** Indexes and arithmetic that aren't proved safe are checked at run time, and tested on generated and extreme input.
 
 Trials showed these limits:
 
 - Where events fall on a regular beat and each recorder misses many of them, there can be extra segments, and there usually are if it misses half of a full beat. Nearly all such results are marked ambiguous, but up to 3% of trials had one with no mark.
-- A drift over `max_drift` isn't always refused. At one and a half to five times the limit, a few short stretches may match, and that result is usually marked ambiguous. In lists of 20 to 50 events, up to 3% of trials had an extra segment with no mark.
-- If the drift is right at `max_drift`, jumps about the size of the tolerance can look like more drift, and up to 3% of trials were refused. Leave some room in the limit.
+- A steady drift over `max_drift` isn't always refused. If it's slight or the lists are short, so that one line within the limit pairs most of the events, the result can be that one segment, with the others unmatched.
+- A line that crosses a slight jump or change of drift can leave events at its far end unmatched. That happened in 1% of trials with 400 events, and cost up to about 20.
 - Unrelated lists of up to about 20 events can match by chance, and longer ones under a loose tolerance. Most such results are marked ambiguous, but not all.
 
 With a million events on each side, it took 5 seconds with no jumps, 11 with nine jumps, 16 for evenly spaced events and 23 to refuse unrelated ones, within 1.5 GB.
 
 ## The code
 
-search/ votes on offsets, follows the likely ones, and searches again in what the winner leaves over. pairing/ turns that sketch into the final pairs, which search/recount.stet and search/overdrift.stet then check for what the search overlooked. mapping/ fits and applies a line, and alignment.stet holds the result.
+search/ votes on offsets, follows the likely ones, and searches again in what the winner leaves over. search/overdrift.stet then finds the stretches that drift too much, which are set aside. pairing/ turns that sketch into the final pairs, which search/recount.stet checks for what the search overlooked. mapping/ fits and applies a line, and alignment.stet holds the result.
