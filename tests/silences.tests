@@ -1,6 +1,9 @@
 // Events that come in bursts, between silences so long that a slight drift moves a whole burst.
 
 import lineup { Event, align }
+import ./trial { Recorder, Trial, bursts }
+
+type BurstSize = Int where 2 <= it <= 12
 
 test "a few events a day are lined up, though one clock loses two seconds a day" {
   left = List.filled_by(120, at => Event {
@@ -11,4 +14,16 @@ test "a few events a day are lined up, though one clock loses two seconds a day"
   found = align(left, right, 10ms)
   expect found.pairs.size == 120 and found.segments.size == 1 and not found.is_ambiguous()
   expect (found.to_right(50_000s) - 50_099s).abs() <= 1ms
+}
+
+test "steady clocks are lined up across silences, whichever is the faster" (
+  seed: u16,
+  size: BurstSize,
+  drift: i8,
+) {
+  events = bursts(seed, 20, size, each(1m, 1h, 24h))
+  right = Recorder { drift: F64(drift) * each(0.000_001, 0.000_07) }
+  trial = Trial.new(seed, events, Recorder {}, right)
+  found = trial.align()
+  expect trial.accuracy(found) == 1.0 and found.segments.size == 1 and not found.is_ambiguous()
 }

@@ -31,6 +31,16 @@ pub fn random_events(seed: Int, count: Size, kinds: Int = 1) -> List<Event> {
   })
 }
 
+// Bursts of events that are 50 to 500 ms apart, with about `silence` between one burst and the next.
+pub fn bursts(seed: Int, count: Size, size: Size, silence: Duration) -> List<Event> {
+  var rng = random.stream(seed, 0), time = 0s
+  List.filled_by(count * size, at => {
+    if at % size == 0 { time += silence * rng.between(500, 1500) / 1000 }
+    time += rng.between(50_000, 500_000) * 1us
+    Event { time }
+  })
+}
+
 // One event each second.
 pub fn ticks(count: Size) -> List<Event> { List.filled_by(count, at => Event { time: at * 1s }) }
 
