@@ -2,10 +2,10 @@
 
 import ../events { Pair, Region }
 import ../mapping/fit { Fit }
-import ../mapping/line { distance }
 import ./odds { Odds }
 import ./scene { Scene }
 import ./view { View }
+import ./walker { Walker }
 
 // A walk ends once its support has fallen this far from its peak.
 const hopeless_fall = 12.0
@@ -74,26 +74,19 @@ pub fn follow(scene: Scene, region: Region, take seeds: List<Pair>) -> Track? {
 fn walk(scene: Scene, view: View, region: Region, take pairs: List<Pair>) -> List<Pair> {
   claim if runs_through(old pairs, region) { runs_through(result, region) }
 
-  var last = pairs.last() else return pairs
-  var fit = scene.fit(view, pairs), support = 0.0, peak = 0.0, size_at_peak = pairs.size
+  last = pairs.last() else return pairs
+  var walker = Walker { scene, view, region, fit: scene.fit(view, pairs), last }
+  var peak = 0.0, size_at_peak = pairs.size
   for position in last.left + 1..region.left_end {
-    if position - last.left > max(least_patience, pairs.size) { break }
+    if position - walker.last.left > max(least_patience, pairs.size) { break }
 
-    mark = view.left.marks[position]
-    (expected, leeway) = fit.predict(mark.time, scene.tolerance / 2.0)
-    seen = view.nearest_right(mark.kind, expected, last.right) else continue
-    if seen.position >= region.right_end { continue }
-    if F64(distance(seen.time, expected)) > scene.tolerance + leeway { continue }
+    step = walker.step_for(position) else continue
+    walker.advance(step)
+    if walker.support < peak - hopeless_fall { break }
 
-    next = Pair { left: position, right: seen.position }
-    support += scene.odds.step_support(last, next) - scene.odds.doubt(mark.kind, leeway)
-    if support < peak - hopeless_fall { break }
-
-    pairs.push(next)
-    fit.add(mark.time, seen.time)
-    last = next
-    if support > peak {
-      peak = support
+    pairs.push(step.pair)
+    if walker.support > peak {
+      peak = walker.support
       size_at_peak = pairs.size
     }
   }

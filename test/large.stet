@@ -1,7 +1,7 @@
 // Aligns long recordings of the shapes that are hardest on the search, and prints what each took.
 
 import lineup { Alignment, Event }
-import ../tests/trial { Jump, Recorder, Trial, random_events, ticks }
+import ../tests/trial { Jump, Recorder, Trial, bursts, random_events, ticks }
 
 const count = 200_000
 
@@ -37,6 +37,11 @@ fn main() {
     found is some(it) and it.is_ambiguous()
   })
 
+  hourly = Trial.new(1, bursts(1, count / 4, 4, 1h), plain, Recorder { drift: -0.001 })
+  try_shape("bursts between silences", hourly, (trial, found) => {
+    found is some(it) and it.segments.size == 1 and trial.accuracy(it) >= 0.99
+  })
+
   exact = Recorder { noise: 0s, miss_rate: 0.0 }
   crowd = Trial.new(1, List.filled(count, Event { time: 0s }), exact, exact)
   try_shape("all at one instant", crowd, (_, found) => found?.pairs.size == count)
@@ -46,8 +51,12 @@ fn main() {
 
   // Five frames are dropped in a row, once in each thousand events.
   drops = List.filled_by(count / 200, n => Jump { at: 500 + n / 5 * 1000 + n % 5, by: -17ms })
-  bursts = Trial.new(1, events, plain, Recorder { jumps: drops })
-  try_shape("bursts", bursts, (trial, found) => found is some(it) and trial.accuracy(it) >= 0.98)
+  dropping = Trial.new(1, events, plain, Recorder { jumps: drops })
+  try_shape(
+    "dropped frames",
+    dropping,
+    (trial, found) => found is some(it) and trial.accuracy(it) >= 0.98,
+  )
 
   (start, end) = (events[count / 2].time, events[count * 6 / 10].time)
   hurried = events.map(event => {

@@ -31,7 +31,7 @@ pub fn random_events(seed: Int, count: Size, kinds: Int = 1) -> List<Event> {
   })
 }
 
-// Bursts of events that are 50 to 500 ms apart, with about `silence` between one burst and the next.
+// Bursts of events that are 50 to 500 ms apart, with about `silence` between the bursts.
 pub fn bursts(seed: Int, count: Size, size: Size, silence: Duration) -> List<Event> {
   var rng = random.stream(seed, 0), time = 0s
   List.filled_by(count * size, at => {
