@@ -1,7 +1,7 @@
 // Events that come in bursts, between silences so long that a slight drift moves a whole burst.
 
 import lineup { Event, align }
-import ./trial { Recorder, Trial, bursts }
+import ./trial { Jump, Recorder, Trial, bursts }
 
 type BurstSize = Int where 2 <= it <= 12
 
@@ -26,4 +26,11 @@ test "steady clocks are lined up across silences, whichever is the faster" (
   trial = Trial.new(seed, events, Recorder {}, right)
   found = trial.align()
   expect trial.accuracy(found) == 1.0 and found.segments.size == 1 and not found.is_ambiguous()
+}
+
+test "the bursts on both sides of a jump are paired" {
+  right = Recorder { drift: -0.0001, jumps: [Jump { at: 24, by: 7s }] }
+  trial = Trial.new(33, bursts(33, 12, 4, 24h), Recorder {}, right)
+  found = trial.align()
+  expect trial.accuracy(found) == 1.0 and found.segments.size == 2 and not found.is_ambiguous()
 }
