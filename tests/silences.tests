@@ -34,3 +34,12 @@ test "the bursts on both sides of a jump are paired" {
   found = trial.align()
   expect trial.accuracy(found) == 1.0 and found.segments.size == 2 and not found.is_ambiguous()
 }
+
+test "whichever silence a clock jumps in, every burst is paired" (seed: u16, drift: i8) {
+  size = each(4, 5, 8)
+  jump = Jump { at: each(4..=8) * size, by: each(7s, -1m) }
+  right = Recorder { drift: F64(drift) / 1e6, jumps: [jump] }
+  trial = Trial.new(seed, bursts(seed, 12, size, 24h), Recorder {}, right)
+  found = trial.align()
+  expect trial.accuracy(found) == 1.0 and not found.is_ambiguous()
+}
