@@ -105,10 +105,14 @@ fn Contest.try_anchor(edit self, scene: Scene, anchor: Size, expected: Size) {
   claim @region == old @region
 
   for seed in likely_pairs(scene, @region, anchor, expected) {
-    if @tracks.any(track => track.pair_near(anchor) == seed) { continue }
+    if @tracks.any(track => is_long(track) and track.pair_near(anchor) == seed) { continue }
     if follow(scene, @region, [seed]) is some(track) { @tracks.push(track) }
   }
 }
+
+// A short track may have come to a burst from a wrong pair across a silence, and so stopped there.
+// It's cheap to follow its pairs again, and they may get further by themselves.
+fn is_long(track: Track) -> Bool { track.pairs.size > 32 }
 
 // The middles of equal parts of a range, or all of it if it's short.
 fn spread_over(start: Size, end: Size, most: Size) -> List<Size> {
