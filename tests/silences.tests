@@ -43,3 +43,13 @@ test "whichever silence a clock jumps in, every burst is paired" (seed: u16, dri
   found = trial.align()
   expect trial.accuracy(found) == 1.0 and not found.is_ambiguous()
 }
+
+test "a clock that's set forward one night isn't said to have jumped on the other two" {
+  left = bursts(1, 4, 30, 24h)
+  right = List.filled_by(120, at => Event {
+    time: left[at].time - left[at].time / 10_000 + if at < 60 { 0s } else { 7s },
+  })
+
+  found = align(left, right, 10ms)
+  expect found.segments.map(segment => segment.pair_count) == [60, 60]
+}
