@@ -53,3 +53,13 @@ test "a clock that's set forward one night isn't said to have jumped on the othe
   found = align(left, right, 10ms)
   expect found.segments.map(segment => segment.pair_count) == [60, 60]
 }
+
+test "there's a segment for each jump, and none for a silence" (seed: u16, drift: i8) {
+  (size, days_apart, jump_count) = each((30, 2, 1), (30, 3, 1), (60, 2, 1), (30, 3, 2), (100, 2, 0))
+  jumps = List.filled_by(jump_count, n => Jump { at: (n + 1) * days_apart * size, by: 7s + n * 1s })
+  right = Recorder { drift: F64(drift) / 1e6, jumps }
+  events = bursts(seed, (jump_count + 1) * days_apart, size, 24h)
+  trial = Trial.new(seed, events, Recorder {}, right)
+  found = trial.align()
+  expect found.segments.size == jump_count + 1 and trial.accuracy(found) == 1.0
+}
