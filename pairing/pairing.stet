@@ -1,10 +1,11 @@
 // Turns rough pairs, which only have to show where each segment lies, into the final ones.
 
 import ../events { Event, Pair, Region, Tolerance }
-import ../mapping/fit { Fit, MaxDrift }
+import ../mapping/fit { MaxDrift }
 import ../mapping/line { Line }
 import ./candidates { is_allowed }
 import ./chain { Candidate, best_chain, is_chain, splice }
+import ./joining { Joiner, fit_through }
 
 // How many pairs a segment may win from each of its neighbors in one pass.
 const boundary_reach = 32
@@ -44,12 +45,13 @@ pub fn settle(
 ) -> Pairing {
   claim result.is_sound(left, right, tolerance)
 
+  joiner = Joiner { left, right, tolerance, max_drift }
   var segments = rough, is_refitted = false
   loop {
     decreases (if is_refitted { 0 } else { 1 }, segments.size)
 
     pairing = pair_once(left, right, segments, tolerance, max_drift, set_aside)
-    segments = joined(left, right, pairing.lines, lasting_segments(pairing.pairs), tolerance)
+    segments = joiner.without_bridges(joiner.joined(pairing.lines, lasting_segments(pairing.pairs)))
 
     // Each further pass has fewer segments, so the loop ends.
     if is_refitted and segments.size >= pairing.lines.size { return pairing }
@@ -67,7 +69,7 @@ fn pair_once(
 ) -> Pairing {
   claim result.is_sound(left, right, tolerance) and result.lines.size == segments.size
 
-  lines = segments.map(pairs => line_through(left, right, pairs, max_drift))
+  lines = segments.map(pairs => fit_through(left, right, pairs, max_drift).line())
   var chosen = List<Candidate>()
   for segment, line in lines {
     region = reach_of(segments, segment, Region.whole(left.size, right.size))
@@ -77,12 +79,6 @@ fn pair_once(
   }
 
   Pairing { lines, pairs: chosen.map(candidate => candidate.pair) }
-}
-
-fn line_through(left: [Event], right: [Event], pairs: [Pair], max_drift: MaxDrift) -> Line {
-  var fit = Fit.new(max_drift)
-  for pair in pairs { fit.add(left[pair.left].time, right[pair.right].time) }
-  fit.line()
 }
 
 // The events that a segment may pair: its own, and a little way into its neighbors'.
@@ -104,31 +100,4 @@ fn lasting_segments(pairs: [Pair]) -> List<List<Pair>> {
   groups = pairs.chunks_by(pair => pair.segment)
   lasting = groups.filter(group => group.size >= fewest_segment_pairs or groups.size == 1)
   lasting.map(group => copy group)
-}
-
-// Joins neighbors if one's line allows all of the other's pairs, since nothing stopped fitting
-// there. A track that lingered on the wrong side of a small jump leaves such a segment.
-fn joined(
-  left: [Event],
-  right: [Event],
-  lines: [Line],
-  take segments: List<List<Pair>>,
-  tolerance: Tolerance,
-) -> List<List<Pair>> {
-  var kept = List<List<Pair>>()
-  for pairs in take segments {
-    if edit kept.last() is some(previous)
-        and (allows(left, right, lines[previous[0].segment], pairs, tolerance)
-          or allows(left, right, lines[pairs[0].segment], previous, tolerance)) {
-      previous.append(pairs)
-    } else {
-      kept.push(pairs)
-    }
-  }
-
-  kept
-}
-
-fn allows(left: [Event], right: [Event], line: Line, pairs: [Pair], tolerance: Tolerance) -> Bool {
-  pairs.all(pair => line.error(left[pair.left].time, right[pair.right].time) <= tolerance.micros())
 }

@@ -18,6 +18,13 @@ test "a segment that its neighbor explains as well is dropped" {
   expect pairing.pairs == diagonal(0, 8) and pairing.lines.size == 1
 }
 
+test "two bursts are joined if one line suits both, though neither's own line reaches the other" {
+  left = at_seconds([0, 1, 2, 3600, 3601, 3602])
+  right = List.filled_by(6, at => Event { time: left[at].time + at % 3 * 1ms })
+  pairing = settle(left, right, [diagonal(0, 3), diagonal(3, 6)], 10ms, 0.01)
+  expect pairing.pairs == diagonal(0, 6)
+}
+
 test "a line may make a pair that was set aside, but none that such pairs rule out" {
   left = at_seconds([0, 3, 7, 12, 20, 26, 35])
   right = at_seconds([0, 3, 7, 12, 23, 35, 50])
