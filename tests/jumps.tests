@@ -74,6 +74,16 @@ test "a jump of twice the tolerance is found, in the middle or near either end" 
   expect found.segments.size == 2 and trial.accuracy(found) >= 0.99
 }
 
+test "a jump of 15 ms starts a segment, though one line across it would pair most events" {
+  left = List.filled_by(400, at => Event { time: at * 1s + at * at * at % 10007 % 900 * 1ms })
+  right = List.filled_by(400, at => Event {
+    time: left[at].time + (at * at % 13 - 6) * 1ms - if at < 160 { 0s } else { 15ms },
+  })
+
+  found = align(left, right, 10ms)
+  expect found.pairs.size == 400 and found.segments.size == 2
+}
+
 test "a small jump doesn't leave a needless segment beside it" {
   right = Recorder { jumps: [Jump { at: 9, by: 22ms }, Jump { at: 72, by: 21ms }] }
   trial = Trial.new(1, random_events(1, 120, 2), Recorder {}, right)
