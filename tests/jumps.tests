@@ -2,7 +2,7 @@
 
 import lineup { Event, RepeatedTime, align }
 import random
-import ./trial { Jump, Recorder, Trial, random_events, ticks }
+import ./trial { Jump, Recorder, Trial, bursts, random_events, ticks }
 
 test "a jump of either clock, in either direction, starts a segment" {
   seed = each(0..3)
@@ -82,6 +82,22 @@ test "a jump of 15 ms starts a segment, though one line across it would pair mos
 
   found = align(left, right, 10ms)
   expect found.pairs.size == 400 and found.segments.size == 2
+}
+
+test "a slight jump or change of drift, anywhere, costs no more than a few events" (seed: u16) {
+  var rng = random.new(seed)
+  events = bursts(seed, 1, 1000, 0s)
+  at = rng.between(20, 980)
+  sign = if rng.chance(0.5) { 1 } else { -1 }
+  (jump, per_million) = each((rng.between(5, 20) * 1ms, 0), (0s, rng.between(50, 500)))
+  jumps = List.filled_by(1000 - at, step => {
+    gap = events[at + step].time - events[at + step - 1].time
+    Jump { at: at + step, by: sign * if step == 0 { jump } else { gap * per_million / 1_000_000 } }
+  })
+
+  trial = Trial.new(seed, events, Recorder { miss_rate: 0.0 }, Recorder { miss_rate: 0.0, jumps })
+  found = trial.align()
+  expect found.unmatched_left.size <= 10 and found.segments.size <= 3
 }
 
 test "a small jump doesn't leave a needless segment beside it" {
