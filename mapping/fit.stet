@@ -72,11 +72,15 @@ pub fn Fit.predict(self, left: Duration, noise: F64) -> (Duration, F64) {
 // Whether this line suits another fit's pairs about as well as their own line does. It may be a
 // quarter of the tolerance away, and more if they're few, since their own line is then uncertain.
 pub fn Fit.explains(self, part: Fit, tolerance: F64) -> Bool {
+  @added_squares(part) <= tolerance * tolerance * (part.count / 16.0 + 4.0)
+}
+
+// What this line adds to the squared residuals that another fit's pairs have on their own line.
+pub fn Fit.added_squares(self, part: Fit) -> F64 {
   shift =
     @residual(part.first_left, part.first_right) + part.mean_gain - @drift() * part.mean_elapsed
   tilt = part.drift() - @drift()
-  added_squares = part.count * shift * shift + part.spread * tilt * tilt
-  added_squares <= tolerance * tolerance * (part.count / 16.0 + 4.0)
+  part.count * shift * shift + part.spread * tilt * tilt
 }
 
 fn Fit.elapsed(self, left: Duration) -> F64 { F64(left.micros() - @first_left.micros()) }

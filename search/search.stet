@@ -7,6 +7,7 @@ import ./contest { Outcome }
 import ./odds { free_pairs }
 import ./overdrift
 import ./scene { Scene }
+import ./split
 import ./track { Track, runs_through }
 
 // Some pairs of each segment, in order, and of each rival. It's empty if the recordings don't
@@ -76,7 +77,7 @@ fn sketch_scene(take scene: Scene) -> Sketch {
   }
 
   rivals.append(outcomes.filter_map(found => found.rival))
-  segments = segments_of(scene, outcomes)
+  segments = segments_of(scene, outcomes).flat_map(pairs => split.at_changes(scene, pairs))
   stretches = overdrift.stretches(scene, segments, whole)
   Sketch { segments, rivals }.without(stretches)
 }
