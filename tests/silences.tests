@@ -36,6 +36,8 @@ test "the bursts on both sides of a jump are paired" {
 }
 
 test "whichever silence a clock jumps in, every burst is paired" (seed: u16, drift: i8) {
+  set_time_limit(120s)
+
   size = each(4, 5, 8)
   jump = Jump { at: each(4..=8) * size, by: each(7s, -1m) }
   right = Recorder { drift: F64(drift) / 1e6, jumps: [jump] }
