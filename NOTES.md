@@ -1,7 +1,10 @@
 # Notes
 
 ## Open questions
-None.
+1. Should a conversion fail where it's only a guess? Today a time between two segments, or inside a stretch that was left out, converts by a nearby segment, and can be off by a whole jump. Failing would be safer, but callers would have to handle it.
+2. Should a drift that noise could explain be taken as none? Today it's fitted, so a few seconds of pairs can put a time an hour later seconds off. Dropping it would hide a real drift in a short clip.
+3. Should a match that pairs only a tiny share of both lists be refused or marked? Today it stands, so that recordings that barely overlap are lined up. Unrelated ones then sometimes match.
+4. May events at one instant be paired in either order? Today rule 1 forbids it, so if the recorders list simultaneous kinds in opposite orders, only one of each group is paired. With groups of three that's `NoMatch`.
 
 ## Rules that must always hold
 1. No event is paired twice, and pairs never cross.
@@ -15,14 +18,14 @@ None.
 
 ## Other rules
 - Order is the order of recording. The lists are never sorted, even if a clock was set back.
-- A time that a clock showed twice fails to convert, and the failure names the segments. Each of those can still convert it.
+- A time that a clock showed twice fails to convert if it's within the pairs of two segments, and the failure names them. Each of those can still convert it.
 - A rival fits "nearly as well" if it makes three quarters as many pairs, or one fewer. So two lists of two like events are ambiguous, while a handful of evenly spaced events whose misses happen to line up may not be.
 - A result that's marked ambiguous may have a segment where no clock jumped.
 - An event with no kind is only paired with another that has none.
 - A jump is evident once the pairs beyond it are unlikely to be chance. That takes at least four, and more if events are crowded or missed. Fewer are left unmatched, and are reported as a rival if they're at least three and half as many as the main segment's, or if they fit nearly as well.
-- Each segment has its own drift. A drift that wanders by more than the tolerance starts a new segment, as a jump does.
+- Each segment has its own drift. A drift that wanders by more than the tolerance starts a new segment, as a jump does. A slight jump or change needn't, if one line across it loses only a few pairs.
 - A stretch is only left out for drifting beyond `max_drift` if the limit would break it into segments or cost it many pairs, and jumps don't explain it as well. A neighboring segment may still pair its events as that drift would, but in no way that crosses those pairs.
-- A pause in either recorder doesn't start a segment.
+- A pause in either recorder doesn't start a segment, and nor does a silence in both. A jump during a silence counts as drift if one line fits both sides.
 - For lists that are too short to rule out chance, the caller's word is taken, so unrelated ones can match, and not always with a mark.
 - Such lists match if one offset pairs half of the shorter one. So do any of up to 100 events each, whatever the drift. If that's the only match, it has one segment and no drift.
 - Kinds that only one list has are left unmatched, and don't count against a match.

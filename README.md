@@ -30,7 +30,7 @@ demo/main.stet is a longer example, with kinds, a drift and a jump.
 `align(left, right, tolerance, max_drift: 0.01)` returns an `Alignment`. It fails with `NoMatch` if a list is empty, if it finds no agreement between them, or if the clocks drift too much for most of the events.
 
 - An `Event` has a `time`, which is a Duration since its own clock's zero, and may have a `kind`, such as `"flash"`. For a Moment, pass `moment - Moment.epoch()`.
-- Give each list **in the order that it was recorded**. Don't sort it, since its clock may have been set back.
+- Give each list **in the order that it was recorded**. Don't sort it, since its clock may have been set back. Pairs never cross, so put events that happen at one instant in the same order in both lists, such as by kind.
 - `tolerance` should cover both recorders' timing errors together, and be under about a third of the usual gap between events of one kind.
 - `max_drift` is how much faster either clock may run. The default of 0.01 means 1%, and the most is 0.5. Raise it if your clocks may drift further apart than that.
 
@@ -42,7 +42,11 @@ demo/main.stet is a longer example, with kinds, a drift and a jump.
 | `to_right(time)`, `to_left(time)` | Convert by the segment that covers the time, or else by the nearest. If several cover it, as after a clock was set back, they fail with `RepeatedTime`, which lists the segments to choose from. |
 | `is_ambiguous()`, `rivals` | Whether other offsets fit nearly as well, and which. **Check this before you trust the result.** |
 
-A time that no segment covers is extrapolated. It may be on the wrong side of a jump, since the events only show that a jump came between two pairs.
+A conversion is only as good as the pairs around it, and these can be wrong without a mark or a failure:
+
+- **A time next to a jump.** The events only show that a jump came between two pairs, so a time between those may be converted for the wrong side. If the clock was set back, that can be off by the whole jump without a `RepeatedTime`.
+- **A time far beyond the pairs.** It's extrapolated with the fitted drift, which over a short span is mostly noise. Four claps within three seconds, timed to a few milliseconds, can put a time an hour later four seconds off. Pass `max_drift: 0.0` to fit no drift.
+- **A time in a long silence.** A jump there is taken for drift if one line fits the events on both sides.
 
 ## Dropped frames and too much drift
 
@@ -82,18 +86,20 @@ The search is a heuristic. It's tested on made-up recordings whose answers are k
 - **Finding the true pairs, drift and jumps,** and refusing unrelated lists.
 - **The ambiguity mark, and matching short lists.** Both are compared with a slow count of every offset. With up to 100 events on each side, `align` tries every offset itself before it leaves a result unmarked or refuses the lists, though it may undercount where over 17 events crowd within the tolerance. Longer ones are sampled: a rival with four fifths as many pairs was always marked, but one just over three quarters can be missed.
 - **That a segment only starts at a jump or a change of drift,** including with a drift just over `max_drift`, and that its spans end at its pairs.
+- **Lining up bursts of events across long silences,** with drift, and with jumps in the silences.
 - **The rule on dropped frames and too much drift,** on bursts and spells of drawn places, lengths and sizes.
 - **Not panicking.** Indexes and arithmetic that aren't proved safe are checked at run time, and tested on generated and extreme input.
 
 Trials showed these limits:
 
-- Where events fall on a regular beat and each recorder misses many of them, there can be extra segments, and there usually are if it misses half of a full beat. Nearly all such results are marked ambiguous, but up to 3% of trials had one with no mark.
+- Where events fall on a regular beat and each recorder misses many of them, there can be extra segments, and there usually are if it misses half of a full beat. Nearly all such results are marked ambiguous, but up to 3% of trials had one with no mark. In short lists, under 1% had the wrong offset and no mark.
 - A steady drift over `max_drift` isn't always refused. If it's slight or the lists are short, so that one line within the limit pairs most of the events, the result can be that one segment, with the others unmatched.
-- A line that crosses a slight jump or change of drift can leave events at its far end unmatched. That happened in 1% of trials with 400 events, and cost up to about 20.
-- Unrelated lists of up to about 20 events can match by chance, and longer ones under a loose tolerance. Most such results are marked ambiguous, but not all.
+- A jump of about the tolerance, or a slight change of drift, can leave a few events unmatched. That was nearly always under 10, and at worst 15.
+- A burst with only two or three events in common, beyond a silence at either end of the recording, can be left unmatched or paired wrongly, with no mark.
+- Unrelated lists of up to about 20 events can match by chance, and longer ones under a loose tolerance. So did about 1% of long ones whose events came in bursts of five or six, and most that had a crowded spell or fell on a common beat. Most such results are marked ambiguous, but not all, so distrust one that pairs few of the events.
 
 With a million events on each side, it took 5 seconds with no jumps, 11 with nine jumps, 16 for evenly spaced events and 23 to refuse unrelated ones, within 1.5 GB.
 
 ## The code
 
-search/ votes on offsets, follows the likely ones, and searches again in what the winner leaves over. search/overdrift.stet then finds the stretches that drift too much, which are set aside. pairing/ turns that sketch into the final pairs, which search/recount.stet checks for what the search overlooked. mapping/ fits and applies a line, and alignment.stet holds the result.
+search/ votes on offsets, follows the likely ones, and searches again in what the winner leaves over. search/split.stet looks for slight jumps inside each segment, and search/overdrift.stet then finds the stretches that drift too much, which are set aside. pairing/ turns that sketch into the final pairs, which search/recount.stet checks for what the search overlooked. mapping/ fits and applies a line, and alignment.stet holds the result.
