@@ -1,9 +1,7 @@
 // Clocks that differ by an offset and a drift, and don't jump.
 
 import lineup { Event, NoMatch, Pair, align }
-import ./trial { Recorder, Trial, random_events }
-
-fn at_times(times: [Duration]) -> List<Event> { times.map(time => Event { time }) }
+import ./trial { Recorder, Trial, at_times, random_events }
 
 test "each recorder missed an event" {
   found = align(at_times([1s, 4s, 9s, 11s, 20s]), at_times([61s, 69s, 71s, 75s, 80s]), 10ms)

@@ -1,7 +1,7 @@
 // Bad stretches: bursts of small jumps, and spells of too much drift. Each right event is the twin
 // of the left one at its position, and is 100 s later until its clock goes wrong.
 
-import lineup { Alignment, Event, NoMatch, align }
+import lineup { Alignment, Event, NoMatch, RepeatedTime, align }
 import random
 
 // A drift in thousandths that's beyond the default limit, whichever clock is the faster.
@@ -102,6 +102,28 @@ test "a spell of too much drift costs only its own events, and isn't a row of ju
   expect pairs_only_twins(found) and only_misses_within(found, 451, 550)
   expect found.segments.size == 2 and not found.is_ambiguous()
   expect is_near(found.to_right(98.86s), 198.86s) and is_near(found.to_right(906.24s), 1007.469s)
+}
+
+test "a time inside a spell that was left out isn't converted" {
+  left = uneven(1000, scale: 5)
+  right = hurrying(left, 450, 550)
+  found = align(left, right, 10ms)
+  expect found.to_right(left[500].time) fails RepeatedTime { segments: [0, 1], .. }
+  for at in [100, 900] {
+    expect is_near(found.to_right(left[at].time), right[at].time)
+  }
+}
+
+test "every time converts across a change of drift, since the two segments agree there" {
+  left = uneven(1000, scale: 5)
+  turn = left[500].time
+  right = left.map(event => Event { time: event.time + 100s + max(event.time - turn, 0s) / 1000 })
+  found = align(left, right, 10ms)
+  expect found.pairs.size == 1000 and found.segments.size == 2 and not found.is_ambiguous()
+  for step in 0..2000 {
+    time = step * 500ms
+    expect (found.to_right(time) - (time + 100s + max(time - turn, 0s) / 1000)).abs() <= 10ms
+  }
 }
 
 test "too much drift in most of the recording is refused" {

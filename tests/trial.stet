@@ -22,6 +22,8 @@ pub data Recording { events: List<Event> = [], sources: List<Size> = [] }
 
 pub data Trial { left: Recording, right: Recording }
 
+pub fn at_times(times: [Duration]) -> List<Event> { times.map(time => Event { time }) }
+
 // Events at random times, one a second on average.
 pub fn random_events(seed: Int, count: Size, kinds: Int = 1) -> List<Event> {
   var rng = random.stream(seed, 0), time = 0s

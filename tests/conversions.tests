@@ -1,0 +1,39 @@
+// Times that could be on either side of a jump.
+
+import lineup { Alignment, RepeatedTime, align }
+import ./trial { at_times }
+
+// Converts from the first list's clock, which is the right one if the lists were swapped.
+fn convert(found: Alignment, time: Duration, is_swapped: Bool) -> Duration {
+  if is_swapped { found.to_left(time) } else { found.to_right(time) }
+}
+
+test "a time that a clock may have shown twice fails, even beyond the pairs of one side" {
+  set_back = at_times([0s, 7s, 11s, 24s, 30s, 45s, 53s, 70s, 73s])
+    + at_times([18s, 20s, 29s, 32s, 46s, 51s, 67s, 77s, 89s])
+  steady = at_times([100s, 107s, 111s, 124s, 130s, 145s, 153s, 170s])
+    + at_times([180s, 189s, 192s, 206s, 211s, 227s, 237s, 249s])
+  is_swapped = each(false, true)
+  found = if is_swapped { align(steady, set_back, 10ms) } else { align(set_back, steady, 10ms) }
+  expect found.pairs.size == 16 and found.segments.size == 2 and not found.is_ambiguous()
+
+  for time in [73s, 10.001s, 18s, 40s, 79.999s] {
+    expect convert(found, time, is_swapped) fails RepeatedTime { segments: [0, 1], .. }
+  }
+
+  expect convert(found, 10s, is_swapped) == 110s and convert(found, 80s, is_swapped) == 240s
+  expect convert(found, 175s, not is_swapped) fails RepeatedTime { segments: [0, 1], .. }
+  expect convert(found, 170s, not is_swapped) == 70s and convert(found, 180s, not is_swapped) == 20s
+}
+
+test "a time between the two sides of a jump forward fails" {
+  before = [0s, 7s, 11s, 24s, 30s, 45s, 53s, 70s]
+  after = [80s, 89s, 92s, 106s, 111s, 127s, 137s, 149s]
+  right = at_times(before.map(time => time + 100s) + after.map(time => time + 3700s))
+  found = align(at_times(before) + at_times(after), right, 10ms)
+  expect not found.is_ambiguous()
+  expect found.to_right(75s) fails RepeatedTime { segments: [0, 1], .. }
+  expect found.to_left(1000s) fails RepeatedTime { segments: [0, 1], .. }
+  expect [-5s, 69s, 70s, 80s, 81s, 500s].map(time => found.to_right(time))
+    == [95s, 169s, 170s, 3780s, 3781s, 4200s]
+}
