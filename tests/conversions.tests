@@ -1,7 +1,8 @@
 // Times that could be on either side of a jump.
 
 import lineup { Alignment, RepeatedTime, align }
-import ./trial { at_times }
+import random
+import ./trial { Jump, Recorder, Trial, at_times, bursts }
 
 // Converts from the first list's clock, which is the right one if the lists were swapped.
 fn convert(found: Alignment, time: Duration, is_swapped: Bool) -> Duration {
@@ -36,4 +37,32 @@ test "a time between the two sides of a jump forward fails" {
   expect found.to_left(1000s) fails RepeatedTime { segments: [0, 1], .. }
   expect [-5s, 69s, 70s, 80s, 81s, 500s].map(time => found.to_right(time))
     == [95s, 169s, 170s, 3780s, 3781s, 4200s]
+}
+
+test "no event is converted to the wrong time, whoever missed it and wherever a clock jumped" (
+  seed: u16,
+) {
+  var rng = random.new(seed)
+  events = bursts(seed, 1, 200, 0s)
+
+  // A set-back that's shorter than the gap between two pairs would look just like a jump forward of
+  // the other clock, so those aren't drawn.
+  jumps = List.filled_by(rng.between(1, 3), n => Jump {
+    at: 50 * n + rng.between(40, 60),
+    by: if rng.chance(0.5) { rng.between(50, 60_000) * 1ms } else { rng.between(8, 60) * -1s },
+  })
+
+  exact = Recorder { noise: 0s, miss_rate: 0.0 }
+  missing = Recorder { ..exact, miss_rate: 0.15 }
+  truth = Trial.new(seed, events, Recorder { ..exact, jumps }, exact)
+  trial = Trial.new(seed, events, Recorder { ..missing, jumps }, missing)
+  found = trial.align()
+  is_swapped = each(false, true)
+  (from, to) = if is_swapped { (truth.right, truth.left) } else { (truth.left, truth.right) }
+  first = trial.left.sources[found.pairs[0].left]
+  last = trial.left.sources[found.pairs[found.pairs.size - 1].left]
+  for source in first..=last {
+    converted = convert(found, from.events[source].time, is_swapped) catch _ { continue }
+    expect (converted - to.events[source].time).abs() <= 10ms
+  }
 }
