@@ -1,7 +1,7 @@
 # Notes
 
 ## Open questions
-1. Should a conversion fail where it's only a guess? Today a time between two segments, or inside a stretch that was left out, converts by a nearby segment, and can be off by a whole jump. Failing would be safer, but callers would have to handle it.
+1. Should a segment hold more times than README.md's rule gives it? Two kinds of time still convert for the wrong side of a set-back, with no failure. One is a time before the first pair or after the last: if the spans are 0 to 70 s and then 20 to 65 s, a later event at 68 s goes by the first segment. The other is beside a set-back that's shorter than the gap between the pairs around it. That looks just like a jump forward of the other clock, beside which times have to convert.
 2. Should a drift that noise could explain be taken as none? Today it's fitted, so a few seconds of pairs can put a time an hour later seconds off. Dropping it would hide a real drift in a short clip.
 3. Should a match that pairs only a tiny share of both lists be refused or marked? Today it stands, so that recordings that barely overlap are lined up. Unrelated ones then sometimes match.
 4. May events at one instant be paired in either order? Today rule 1 forbids it, so if the recorders list simultaneous kinds in opposite orders, only one of each group is paired. With groups of three that's `NoMatch`.
@@ -15,10 +15,10 @@
 6. A guess is never passed off as certain: if a rival offset fits nearly as well, the result is marked ambiguous.
 7. Without a mark of ambiguity, a new segment starts only where one offset and drift evidently stopped fitting.
 8. A short bad stretch never costs the rest of the recording.
+9. A time that could be on either side of a jump between segments is never converted by guessing the side, unless both answers agree within the tolerance. README.md says which times a segment may hold.
 
 ## Other rules
 - Order is the order of recording. The lists are never sorted, even if a clock was set back.
-- A time that a clock showed twice fails to convert if it's within the pairs of two segments, and the failure names them. Each of those can still convert it.
 - A rival fits "nearly as well" if it makes three quarters as many pairs, or one fewer. So two lists of two like events are ambiguous, while a handful of evenly spaced events whose misses happen to line up may not be.
 - A result that's marked ambiguous may have a segment where no clock jumped.
 - An event with no kind is only paired with another that has none.

@@ -39,14 +39,30 @@ demo/main.stet is a longer example, with kinds, a drift and a jump.
 | `pairs` | Each has the positions of its `left` event, its `right` event and its `segment`. |
 | `unmatched_left`, `unmatched_right` | The positions of the other events. |
 | `segments` | The stretches between jumps. Each has a `left` and a `right` span, `pair_count`, `offset()`, `drift()`, and its own `to_right` and `to_left`. |
-| `to_right(time)`, `to_left(time)` | Convert by the segment that covers the time, or else by the nearest. If several cover it, as after a clock was set back, they fail with `RepeatedTime`, which lists the segments to choose from. |
+| `to_right(time)`, `to_left(time)` | Convert by the segment that covers the time, or else by the nearest. If the time could be on either side of a jump, they fail with `RepeatedTime`, which lists the segments to choose from. |
+| `tolerance` | The one that `align` was given. |
 | `is_ambiguous()`, `rivals` | Whether other offsets fit nearly as well, and which. **Check this before you trust the result.** |
 
 A conversion is only as good as the pairs around it, and these can be wrong without a mark or a failure:
 
-- **A time next to a jump.** The events only show that a jump came between two pairs, so a time between those may be converted for the wrong side. If the clock was set back, that can be off by the whole jump without a `RepeatedTime`.
+- **A few times beside a set-back,** as the next section says.
 - **A time far beyond the pairs.** It's extrapolated with the fitted drift, which over a short span is mostly noise. Four claps within three seconds, timed to a few milliseconds, can put a time an hour later four seconds off. Pass `max_drift: 0.0` to fit no drift.
 - **A time in a long silence.** A jump there is taken for drift if one line fits the events on both sides.
+
+## Times beside a jump
+
+The pairs only show that a jump came somewhere between two segments, so a conversion doesn't guess the side:
+
+- A segment may hold the times in its span. It may also hold those past its end, or before its start, by less than the gap to its neighbor on that side.
+- That gap runs from the end of the earlier segment's span to the start of the later one's, on the clock being converted from. If it's negative, it's measured on the other clock. If both are negative, it's zero.
+- If any two segments that may hold a time convert it to answers more than the tolerance apart, the conversion fails with `RepeatedTime`, even if no clock really showed the time twice. Its `segments` are all those that may hold the time, in order. If you know the side, convert by that one, as in `found.segments[at].to_right(time)`.
+- Otherwise it only fails if several spans cover the time, and then it names those.
+
+The rule has these limits, where a time can be off by a whole jump with no failure:
+
+- **The first and last segments hold nothing beyond the ends of the pairs.** So if a clock showed a time twice, once before the first pair or after the last, it may be converted for the wrong side.
+- **A set-back that's shorter than the gap between the pairs around it** looks just like a jump forward of the other clock. A time just beside it can land in the other side's span, and be converted for that side.
+- **A jump that starts no segment isn't known,** as when too few events come after it.
 
 ## Dropped frames and too much drift
 
@@ -59,7 +75,7 @@ The events can't always tell a burst of small jumps, such as dropped frames, fro
 The rule has these limits:
 
 - **A stretch's edges are only as sharp as the tolerance,** so events beside it can go with it. In trials of one burst, that happened in under 1%, and nearly always within 30 events of an end of the recording, where it cost up to 13. If the rest drifts almost as much as the stretch, it can cost dozens, and tip a stretch of nearly half into `NoMatch`.
-- **Times inside a stretch that's left out aren't to be trusted.** They convert by a neighboring segment, and can be off by all that the clock gained or lost there.
+- **Times inside a stretch that's left out have no sure answer.** Between two segments that disagree, they fail as beside any jump. Elsewhere, as at an end of the recording, they convert by the nearest segment, and can be off by all that the clock gained or lost there.
 - **Not every such stretch is left out.** If one line within the limit covers it, or jumps suit it better than a drift does, it's paired in segments of its own, and doesn't count toward the half. A burst's short segments often get the result marked ambiguous. If a burst loses as much time as the gap between two events, it can pair some of its own events wrongly.
 - **A steep drift is only looked for next to a segment's ends.** Elsewhere, as when the clock is then put right and one segment spans the stretch, its events don't count toward the half, and a few may be paired by chance.
 - **Frames that are dropped all the way through can look like a steady drift,** and be refused, if they lose more than `max_drift` overall. That happens where a frame is under about two and a half times the tolerance, or only a handful of events come between two drops.
@@ -74,7 +90,8 @@ Whenever `align` returns, for any input:
 - An event is only paired with one of its own kind.
 - Every pair agrees within the tolerance, in both directions, when its segment converts it. The same goes for the alignment's own conversions, whenever they give an answer.
 - The unmatched events are exactly those that are in no pair.
-- The alignment's conversions fail exactly when several segments cover the time. Otherwise they give the answer of the segment that covers it, or else of a nearest one.
+- The alignment's conversions fail exactly when two segments that may hold the time disagree by more than the tolerance, or several cover it. In the first case the failure names all that may hold it, in order. When they succeed, they give the answer of the segment that covers the time, or else of a nearest one.
+- A time between two neighboring segments, or one that both may hold after a set-back, only converts if the two agree on it within the tolerance.
 - `Segment.to_right` and `Segment.to_left` never reverse two times. Going there and back is off by at most a microsecond, unless it reaches the end of a Duration's range of 36,000 years.
 
 The proofs stop there. They don't say that `align` finds a match when there is one, that it doesn't panic, or how long it takes.
@@ -86,6 +103,7 @@ The search is a heuristic. It's tested on made-up recordings whose answers are k
 - **Finding the true pairs, drift and jumps,** and refusing unrelated lists.
 - **The ambiguity mark, and matching short lists.** Both are compared with a slow count of every offset. With up to 100 events on each side, `align` tries every offset itself before it leaves a result unmarked or refuses the lists, though it may undercount where over 17 events crowd within the tolerance. Longer ones are sampled: a rival with four fifths as many pairs was always marked, but one just over three quarters can be missed.
 - **That a segment only starts at a jump or a change of drift,** including with a drift just over `max_drift`, and that its spans end at its pairs.
+- **That a segment holds just the times that the rule gives it,** against a plain model, and that missed events beside drawn jumps never convert wrongly.
 - **Lining up bursts of events across long silences,** with drift, and with jumps in the silences.
 - **The rule on dropped frames and too much drift,** on bursts and spells of drawn places, lengths and sizes.
 - **Not panicking.** Indexes and arithmetic that aren't proved safe are checked at run time, and tested on generated and extreme input.

@@ -4,6 +4,9 @@ import ./events { Event, Pair, Tolerance }
 import ./mapping/line { Line, distance, is_inside_range, round_trip_is_within_a_microsecond }
 import ./pairing/pairing { Pairing }
 
+// Which recorder's clock a time is on.
+type Side = left | right
+
 // A stretch of time on one clock. Both ends are included.
 pub data Span { first: Duration, last: Duration }
 
@@ -14,6 +17,7 @@ pub type Segment {
   pub readonly pair_count: Size,
   line: Line,
 }
+  claim @left.first <= @left.last and @right.first <= @right.last
 
 // Another offset that fits nearly as well as a chosen one. `left` and `pair_count` say how far it
 // was followed.
@@ -26,14 +30,16 @@ pub type Alignment {
   pub readonly unmatched_right: List<Size>,
   pub readonly segments: List<Segment>,
   pub readonly rivals: List<Rival>,
+  pub readonly tolerance: Tolerance,
 } where not segments.is_empty()
 
-// A clock showed this time on both sides of a jump, so it has an answer in each of these segments.
+// This time could be on either side of a jump, whether or not a clock really showed it twice. Each
+// of these segments can convert it.
 pub data RepeatedTime { time: Duration, segments: List<Size> }
 
 RepeatedTime is Shown {
   fn text(self) -> Text {
-    "the clock showed {@time} in each of the segments {@segments}"
+    "the time {@time} could be in any of the segments {@segments}"
   }
 }
 
@@ -61,6 +67,14 @@ pub fn Segment.drift(self) -> F64 { @line.drift() }
 pub fn Segment.to_right(self, time: Duration) -> Duration { @line.to_right(time) }
 pub fn Segment.to_left(self, time: Duration) -> Duration { @line.to_left(time) }
 
+fn Segment.convert(self, from: Side, time: Duration) -> Duration {
+  if from is :left { @to_right(time) } else { @to_left(time) }
+}
+
+fn Segment.span(self, side: Side) -> Span {
+  if side is :left { @left } else { @right }
+}
+
 pub proof fn a_segment_keeps_times_in_order(segment: Segment, earlier: Duration, later: Duration) {
   require earlier <= later
 
@@ -85,8 +99,14 @@ pub proof fn a_segment_converts_there_and_back(segment: Segment, time: Duration)
 pub fn Alignment.is_ambiguous(self) -> Bool { not @rivals.is_empty() }
 
 // Converts a time on the left clock, by the segment that covers it or else by the nearest one.
+// It fails if the time could be on either side of a jump.
 pub fn Alignment.to_right(self, time: Duration) -> Duration fails RepeatedTime {
-  claim fails == (@segments.count(segment => segment.left.covers(time)) > 1)
+  claim fails
+    == (@is_disputed(:left, time) or @segments.count(segment => segment.left.covers(time)) > 1)
+  claim if @is_disputed(:left, time) {
+    fails RepeatedTime { segments: named, .. } and @are_holders(named, :left, time)
+  }
+
   claim if succeeds {
     any segment in @segments {
       result == segment.to_right(time)
@@ -94,12 +114,19 @@ pub fn Alignment.to_right(self, time: Duration) -> Duration fails RepeatedTime {
     }
   }
 
+  @refuse_if_disputed(:left, time)
   @segments[segment_for(@segments, time, segment => segment.left)].to_right(time)
 }
 
 // Converts a time on the right clock, by the segment that covers it or else by the nearest one.
+// It fails if the time could be on either side of a jump.
 pub fn Alignment.to_left(self, time: Duration) -> Duration fails RepeatedTime {
-  claim fails == (@segments.count(segment => segment.right.covers(time)) > 1)
+  claim fails
+    == (@is_disputed(:right, time) or @segments.count(segment => segment.right.covers(time)) > 1)
+  claim if @is_disputed(:right, time) {
+    fails RepeatedTime { segments: named, .. } and @are_holders(named, :right, time)
+  }
+
   claim if succeeds {
     any segment in @segments {
       result == segment.to_left(time)
@@ -107,7 +134,90 @@ pub fn Alignment.to_left(self, time: Duration) -> Duration fails RepeatedTime {
     }
   }
 
+  @refuse_if_disputed(:right, time)
   @segments[segment_for(@segments, time, segment => segment.right)].to_left(time)
+}
+
+// Two segments that may hold the time convert it to answers that are over the tolerance apart.
+spec fn Alignment.is_disputed(self, from: Side, time: Duration) -> Bool {
+  any one in 0..@segments.size {
+    any other in 0..@segments.size {
+      @may_hold(one, from, time)
+        and @may_hold(other, from, time)
+        and not @agree_on(one, other, from, time)
+    }
+  }
+}
+
+// These are the positions of all the segments that may hold the time, in order.
+spec fn Alignment.are_holders(self, positions: [Size], side: Side, time: Duration) -> Bool {
+  (every at in 1..positions.size { positions[at - 1] < positions[at] })
+    and (every at: Size {
+      positions.has(at) == (at < @segments.size and @may_hold(at, side, time))
+    })
+}
+
+fn Alignment.refuse_if_disputed(self, from: Side, time: Duration) fails RepeatedTime {
+  claim fails == @is_disputed(from, time)
+  claim if fails RepeatedTime { segments: named, .. } { @are_holders(named, from, time) }
+
+  holders = @holders_of(from, time)
+  if holders.size < 2 { return }
+
+  earliest = holders.min_by(at => @segments[at].convert(from, time)) else panic("there are holders")
+  latest = holders.max_by(at => @segments[at].convert(from, time)) else panic("there are holders")
+  prove every at in 0..@segments.size {
+    if @may_hold(at, from, time) {
+      @segments[earliest].convert(from, time)
+        <= @segments[at].convert(from, time)
+        <= @segments[latest].convert(from, time)
+    }
+  }
+
+  if not @agree_on(earliest, latest, from, time) {
+    prove @may_hold(earliest, from, time) and @may_hold(latest, from, time)
+    fail RepeatedTime { time, segments: holders }
+  }
+}
+
+fn Alignment.agree_on(self, one: Int, other: Int, from: Side, time: Duration) -> Bool {
+  apart = distance(@segments[one].convert(from, time), @segments[other].convert(from, time))
+  apart <= @tolerance.micros()
+}
+
+fn Alignment.holders_of(self, side: Side, time: Duration) -> List<Size> {
+  claim @are_holders(result, side, time)
+
+  var holders = List<Size>()
+  for at in 0..@segments.size {
+    if @may_hold(at, side, time) { holders.push(at) }
+  }
+
+  holders
+}
+
+// The pairs only show that a jump came somewhere in the gap between two segments, so either one may
+// have lasted for nearly all of that gap.
+fn Alignment.may_hold(self, at: Int, side: Side, time: Duration) -> Bool {
+  segment = @segments[at]
+  span = segment.span(side)
+  if time < span.first {
+    at > 0 and distance(time, span.first) < @segments[at - 1].gap_before(segment, side)
+  } else if time > span.last {
+    at + 1 < @segments.size
+      and distance(time, span.last) < segment.gap_before(@segments[at + 1], side)
+  } else {
+    true
+  }
+}
+
+// The microseconds from this segment's end to the next one's start. If that's negative the clock
+// was set back, and the other one has to say how long it was.
+fn Segment.gap_before(self, next: Segment, side: Side) -> Int {
+  on_left = next.left.first.micros() - @left.last.micros()
+  on_right = next.right.first.micros() - @right.last.micros()
+  (own, other) = if side is :left { (on_left, on_right) } else { (on_right, on_left) }
+  if own >= 0 { own } else { max(other, 0) }
 }
 
 fn segment_for(segments: [Segment], time: Duration, span_of: pure fn(Segment) -> Span) -> Size {
@@ -141,6 +251,7 @@ pub fn assemble(
   right: [Event],
   pairing: Pairing,
   rivals: [List<Pair>],
+  tolerance: Tolerance,
 ) -> Alignment {
   require not pairing.pairs.is_empty()
 
@@ -153,6 +264,7 @@ pub fn assemble(
     unmatched_right: positions_except(right.size, pairing.pairs.map(pair => pair.right)),
     segments: segments_of(left, right, pairing),
     rivals: rivals.map(pairs => rival_of(left, right, pairs)),
+    tolerance,
   }
 }
 

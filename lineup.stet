@@ -65,6 +65,7 @@ pub fn align(
   }
 
   claim if succeeds { result.accounts_for(left.size, right.size) }
+  claim if succeeds { result.tolerance == tolerance }
 
   sketch = search.sketch(left, right, tolerance, max_drift)
   var settled = settle(left, right, sketch.segments, tolerance, max_drift, sketch.set_aside)
@@ -78,5 +79,5 @@ pub fn align(
   }
 
   if rivals.is_empty() { rivals = recount.rivals_to(settled, left, right, tolerance) }
-  alignment.assemble(left, right, settled, rivals)
+  alignment.assemble(left, right, settled, rivals, tolerance)
 }

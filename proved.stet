@@ -1,7 +1,7 @@
 // Laws that span several calls. This file is only here for its proofs.
 
 import ./alignment { is_within }
-import ./lineup { Alignment, Event, MaxDrift, Tolerance, align }
+import ./lineup { Alignment, Event, MaxDrift, Span, Tolerance, align }
 
 // Whichever pair is picked, the alignment's own conversion takes one of its times to the other.
 pub fn pairs_agree_on_the_right_clock(
@@ -32,4 +32,35 @@ pub fn pairs_agree_on_the_left_clock(
   pair = found.pairs.get(pick) else return proof_only(true)
   converted = found.to_left(right[pair.right].time)
   proof_only(is_within(converted, left[pair.left].time, tolerance))
+}
+
+// A time near a jump only gets an answer if it doesn't matter which side it was on.
+pub proof fn the_side_of_a_jump_is_never_guessed(found: Alignment, at: Size, time: Duration) {
+  require at + 1 < found.segments.size
+
+  spec earlier = found.segments[at]
+  spec later = found.segments[at + 1]
+  spec left_gap = later.left.first.micros() - earlier.left.last.micros()
+  spec right_gap = later.right.first.micros() - earlier.right.last.micros()
+
+  claim if could_be_in_either(earlier.left, later.left, right_gap, time) {
+    if found.to_right(time) succeeds {
+      is_within(earlier.to_right(time), later.to_right(time), found.tolerance)
+    }
+  }
+
+  claim if could_be_in_either(earlier.right, later.right, left_gap, time) {
+    if found.to_left(time) succeeds {
+      is_within(earlier.to_left(time), later.to_left(time), found.tolerance)
+    }
+  }
+}
+
+// The time is between the spans. Or the clock was set back, and it could have shown the time on
+// either side of that, given the microseconds that `passed` between the spans on the other clock.
+spec fn could_be_in_either(earlier: Span, later: Span, passed: Int, time: Duration) -> Bool {
+  earlier.last < time < later.first
+    or (later.first < earlier.last
+      and earlier.first.micros() <= time.micros() < earlier.last.micros() + passed
+      and later.first.micros() - passed < time.micros() <= later.last.micros())
 }

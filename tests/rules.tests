@@ -1,7 +1,8 @@
 // The rules in NOTES.md, as a caller sees them, on input of any shape.
 
-import lineup { Event, MaxDrift, Span, Tolerance, align }
+import lineup { Alignment, Event, MaxDrift, Span, Tolerance, align }
 import random
+import ./slow { held_spans }
 import ./trial { Jump, Recorder, Trial, random_events }
 
 type Small = Int where 0 <= it <= 40
@@ -19,15 +20,16 @@ fn expect_rules(left: [Event], right: [Event], tolerance: Tolerance, max_drift: 
     expect on_left.kind == on_right.kind
     expect (segment.to_right(on_left.time) - on_right.time).abs() <= tolerance
     expect (segment.to_left(on_right.time) - on_left.time).abs() <= tolerance
-    if found.segments.count(other => other.left.covers(on_left.time)) == 1 {
+    if in_doubt(found, on_left.time, tolerance, is_left: true).is_empty() {
       expect (found.to_right(on_left.time) - on_right.time).abs() <= tolerance
     }
 
-    if found.segments.count(other => other.right.covers(on_right.time)) == 1 {
+    if in_doubt(found, on_right.time, tolerance, is_left: false).is_empty() {
       expect (found.to_left(on_right.time) - on_left.time).abs() <= tolerance
     }
   }
 
+  expect_failures_where_in_doubt(found, tolerance)
   for at, segment in found.segments {
     pairs = found.pairs.filter(pair => pair.segment == at)
     expect segment.pair_count == pairs.size
@@ -47,6 +49,47 @@ fn expect_rules(left: [Event], right: [Event], tolerance: Tolerance, max_drift: 
 
   expect is_each_once(found.pairs.map(pair => pair.left) + found.unmatched_left, left.size)
   expect is_each_once(found.pairs.map(pair => pair.right) + found.unmatched_right, right.size)
+}
+
+// Tries the first and last times that each segment may hold, and those just beyond them.
+fn expect_failures_where_in_doubt(found: Alignment, tolerance: Tolerance) {
+  for is_left in [true, false] {
+    for span in held_spans(spans_of(found, is_left), spans_of(found, not is_left)) {
+      for time in [span.first - 1us, span.first, span.last, span.last + 1us] {
+        expect named_by_failure(found, time, is_left) == in_doubt(found, time, tolerance, is_left)
+      }
+    }
+  }
+}
+
+fn named_by_failure(found: Alignment, time: Duration, is_left: Bool) -> List<Size> {
+  _ = (if is_left { found.to_right(time) } else { found.to_left(time) }) catch failure {
+    return failure.segments
+  }
+
+  []
+}
+
+// The segments that converting a time should fail with, or none if it should succeed.
+fn in_doubt(found: Alignment, time: Duration, tolerance: Tolerance, is_left: Bool) -> List<Size> {
+  spans = spans_of(found, is_left)
+  held = held_spans(spans, spans_of(found, not is_left))
+  all: List<Size> = List.filled_by(spans.size, at => at)
+  holders = all.filter(at => held[at].covers(time))
+  answers = holders.map(at => {
+    if is_left { found.segments[at].to_right(time) } else { found.segments[at].to_left(time) }
+  })
+
+  if answers.any(one => answers.any(other => one.micros() - other.micros() > tolerance.micros())) {
+    return holders
+  }
+
+  covering = all.filter(at => spans[at].covers(time))
+  if covering.size > 1 { covering } else { [] }
+}
+
+fn spans_of(found: Alignment, is_left: Bool) -> List<Span> {
+  found.segments.map(segment => if is_left { segment.left } else { segment.right })
 }
 
 // A span that was too wide would keep every proof, and make conversions fail for no reason.

@@ -1,7 +1,7 @@
-// Slow, plain counts to compare `align` with. They're written from NOTES.md, and share no code with
-// the package.
+// Slow, plain models to compare the package with. They're written from NOTES.md and README.md, and
+// share no code with it.
 
-import lineup { Event }
+import lineup { Event, Span }
 
 // The most pairs in order that can be made of events of one kind, where `agree` allows their times.
 pub fn most_pairs(left: [Event], right: [Event], agree: fn(Duration, Duration) -> Bool) -> Int {
@@ -59,4 +59,19 @@ pub fn pairs_by_offset(left: [Event], right: [Event]) -> Map<Duration, Int> {
   }
 
   counts
+}
+
+// The times that each segment may hold, given the segments' spans on this clock and on the other.
+pub fn held_spans(spans: [Span], other: [Span]) -> List<Span> {
+  var held = copy spans
+  for at in 1..spans.size {
+    gaps = [spans, other].map(clock => clock[at].first.micros() - clock[at - 1].last.micros())
+    gap = gaps.first_where(it => it >= 0) else 0
+    if gap > 0 {
+      held[at - 1].last = (spans[at - 1].last.micros() + gap - 1) * 1us
+      held[at].first = (spans[at].first.micros() - gap + 1) * 1us
+    }
+  }
+
+  held
 }
