@@ -3,6 +3,7 @@
 
 import lineup { Alignment, Event, NoMatch, RepeatedTime, align }
 import random
+import ./trial { uneven }
 
 // A drift in thousandths that's beyond the default limit, whichever clock is the faster.
 type Excess = Int where 11 <= it <= 100
@@ -10,15 +11,6 @@ type Excess = Int where 11 <= it <= 100
 // Some of 400 events, which are either well under half of them or well over.
 type Few = Int where 2 <= it <= 190
 type Most = Int where 210 <= it <= 400
-
-// Events that are 100 to 299 ms apart, or a multiple of that.
-fn uneven(count: Size, scale: Int = 1) -> List<Event> {
-  var time = 0s
-  List.filled_by(count, at => {
-    if at > 0 { time += (100 + at * at * at % 10007 % 200) * scale * 1ms }
-    Event { time }
-  })
-}
 
 // The twins on a clock that loses a frame just before each of some events.
 fn dropping(left: [Event], frame: Duration, drops: [Int]) -> List<Event> {

@@ -43,6 +43,15 @@ pub fn bursts(seed: Int, count: Size, size: Size, silence: Duration) -> List<Eve
   })
 }
 
+// Events that are 100 to 299 ms apart, or a multiple of that.
+pub fn uneven(count: Size, scale: Int = 1) -> List<Event> {
+  var time = 0s
+  List.filled_by(count, at => {
+    if at > 0 { time += (100 + at * at * at % 10007 % 200) * scale * 1ms }
+    Event { time }
+  })
+}
+
 // One event each second.
 pub fn ticks(count: Size) -> List<Event> { List.filled_by(count, at => Event { time: at * 1s }) }
 

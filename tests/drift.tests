@@ -1,0 +1,48 @@
+// When a segment's drift is left out, and when it stays.
+
+import lineup { Alignment, Event, align }
+import ./trial { at_times, uneven }
+
+fn per_million(found: Alignment) -> List<Text> {
+  found.segments.map(segment => (segment.drift() * 1e6).to_fixed(0))
+}
+
+fn head_and_tail(right_tail: Duration) -> Alignment {
+  left = [Event { time: 0s, kind: "head" }, Event { time: 3600s, kind: "tail" }]
+  align(left, [Event { time: 100s, kind: "head" }, Event { time: right_tail, kind: "tail" }], 10ms)
+}
+
+test "four claps in three seconds show no drift" {
+  right = at_times([99.998s, 100.799s, 102.101s, 103.002s])
+  found = align(at_times([0s, 0.8s, 2.1s, 3s]), right, 10ms)
+  expect found.pairs.size == 4 and not found.is_ambiguous()
+  expect found.to_right(3600s) == 3700s and found.to_left(3700s) == 3600s
+  expect found.segments is [only] and only.drift() == 0.0 and only.offset() == 100s
+}
+
+test "a gain of 14 ms between two markers isn't a drift" {
+  found = head_and_tail(3700.014s)
+  expect found.pairs.size == 2 and not found.is_ambiguous()
+  expect found.segments is [only] and only.drift() == 0.0 and only.offset() == 100.007s
+}
+
+test "a gain of 15 ms is" {
+  found = head_and_tail(3700.015s)
+  expect found.pairs.size == 2 and not found.is_ambiguous()
+  expect (found.to_right(0s) - 100s).abs() <= 2us
+  expect (found.to_right(3600s) - 3700.015s).abs() <= 2us
+}
+
+test "many pairs show a drift, even one that gains less than the tolerance in all" {
+  left = uneven(1000, scale: 5)
+  right = left.map(event => Event { time: event.time + 100s + event.time / 200_000 })
+  found = align(left, right, 10ms)
+  expect found.pairs.size == 1000 and per_million(found) == ["5"] and not found.is_ambiguous()
+}
+
+test "a slight drift stays if no offset alone would pair every event" {
+  left = at_times([0s, 7s, 11s, 24s, 30s, 45s, 53s, 70s])
+  right = at_times([100s, 106.989s, 111s, 124s, 130s, 145s, 153.011s, 170s])
+  found = align(left, right, 10ms)
+  expect found.pairs.size == 8 and per_million(found) == ["121"] and not found.is_ambiguous()
+}
