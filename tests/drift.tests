@@ -1,7 +1,9 @@
 // When a segment's drift is left out, and when it stays.
 
 import lineup { Alignment, Event, align }
-import ./trial { at_times, uneven }
+import ./trial { Jump, Recorder, Trial, at_times, bursts, uneven }
+
+type Claps = Int where 4 <= it <= 20
 
 fn per_million(found: Alignment) -> List<Text> {
   found.segments.map(segment => (segment.drift() * 1e6).to_fixed(0))
@@ -45,4 +47,19 @@ test "a slight drift stays if no offset alone would pair every event" {
   right = at_times([100s, 106.989s, 111s, 124s, 130s, 145s, 153.011s, 170s])
   found = align(left, right, 10ms)
   expect found.pairs.size == 8 and per_million(found) == ["121"] and not found.is_ambiguous()
+}
+
+// With no drift fitted, an hour costs the real drift's 72 ms, and a little noise.
+test "a short clip is never far off an hour later, alone or beside a jump" (
+  seed: u16,
+  claps: Claps,
+) {
+  (clips, size) = each((1, claps), (2, max(claps, 8)))
+  left = Recorder { noise: 1ms, miss_rate: 0.0 }
+  right = Recorder { ..left, drift: 0.00002, jumps: [Jump { at: size, by: 1m }] }
+  found = Trial.new(seed, bursts(seed, clips, size, 10s), left, right).align()
+  expect found.pairs.size == clips * size and found.segments.size == clips
+  for at, segment in found.segments {
+    expect (segment.to_right(1h) - (1h + 72ms + at * 1m)).abs() <= 75ms
+  }
 }

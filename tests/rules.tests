@@ -45,6 +45,8 @@ fn expect_rules(left: [Event], right: [Event], tolerance: Tolerance, max_drift: 
     }
 
     expect segment.drift().abs() <= max_drift + 1e-15
+    times = pairs.map(pair => (left[pair.left].time.micros(), right[pair.right].time.micros()))
+    expect segment.drift() == 0.0 or calls_for_drift(times, segment.drift(), tolerance)
   }
 
   expect is_each_once(found.pairs.map(pair => pair.left) + found.unmatched_left, left.size)
@@ -90,6 +92,21 @@ fn in_doubt(found: Alignment, time: Duration, tolerance: Tolerance, is_left: Boo
 
 fn spans_of(found: Alignment, is_left: Bool) -> List<Span> {
   found.segments.map(segment => if is_left { segment.left } else { segment.right })
+}
+
+// Whether the drift moves the pairs by more than noise could, or their mean offset would lose one.
+fn calls_for_drift(times: [(Int, Int)], drift: F64, tolerance: Tolerance) -> Bool {
+  limit = F64(tolerance.micros())
+  moves = from_mean(times.map(((left, _)) => left)).map(distance => drift * distance)
+  errors = from_mean(times.map(((left, right)) => right - left))
+
+  // An offset is a whole number of microseconds, so it can be half of one from the mean.
+  moves.sum(move => move * move) > limit * limit or errors.any(error => error.abs() >= limit + 0.5)
+}
+
+fn from_mean(numbers: [Int]) -> List<F64> {
+  total = numbers.sum(number => i128(number))
+  numbers.map(number => F64(i128(number) * numbers.size - total) / F64(numbers.size))
 }
 
 // A span that was too wide would keep every proof, and make conversions fail for no reason.
