@@ -2,7 +2,7 @@
 
 ## Open questions
 1. Should a segment hold more times than README.md's rule gives it? Two kinds of time still convert for the wrong side of a set-back, with no failure. One is a time before the first pair or after the last: if the spans are 0 to 70 s and then 20 to 65 s, a later event at 68 s goes by the first segment. The other is beside a set-back that's shorter than the gap between the pairs around it. That looks just like a jump forward of the other clock, beside which times have to convert.
-2. Should a drift that noise could explain be taken as none? Today it's fitted, so a few seconds of pairs can put a time an hour later seconds off. Dropping it would hide a real drift in a short clip.
+2. Should two segments be joined where leaving out one's drift would let its line fit all of the other's pairs? Rule 7 forbids two such segments, so today that drift stays, and the segments are as the pairing found them.
 3. Should a match that pairs only a tiny share of both lists be refused or marked? Today it stands, so that recordings that barely overlap are lined up. Unrelated ones then sometimes match.
 4. May events at one instant be paired in either order? Today rule 1 forbids it, so if the recorders list simultaneous kinds in opposite orders, only one of each group is paired. With groups of three that's `NoMatch`.
 
@@ -16,6 +16,7 @@
 7. Without a mark of ambiguity, a new segment starts only where one offset and drift evidently stopped fitting.
 8. A short bad stretch never costs the rest of the recording.
 9. A time that could be on either side of a jump between segments is never converted by guessing the side, unless both answers agree within the tolerance. README.md says which times a segment may hold.
+10. Leaving out a drift never costs a pair.
 
 ## Other rules
 - Order is the order of recording. The lists are never sorted, even if a clock was set back.
@@ -32,4 +33,5 @@
 - Where pairs compete, closer ones are favored: an exact pair counts twice as much as one at the edge of the tolerance. Two unrelated events that happen to agree are paired like any others.
 - Among offsets that nearly tie, the one that pairs the most kinds is chosen, so one marker decides among ticks. The result is still marked ambiguous.
 - A rival may compete with all the pairs, or with one segment's among the events between its neighbors. It may even have more pairs than the offset that was chosen.
+- Where a drift is left out, a rival counts whether it fits with that drift or without it.
 - Only one rival of each stretch is listed, which is the strongest that was found.

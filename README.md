@@ -46,7 +46,7 @@ demo/main.stet is a longer example, with kinds, a drift and a jump.
 A conversion is only as good as the pairs around it, and these can be wrong without a mark or a failure:
 
 - **A few times beside a set-back,** as the next section says.
-- **A time far beyond the pairs.** It's extrapolated with the fitted drift, which over a short span is mostly noise. Four claps within three seconds, timed to a few milliseconds, can put a time an hour later four seconds off. Pass `max_drift: 0.0` to fit no drift.
+- **A time far beyond the pairs.** It's extrapolated with the segment's drift, which a short clip can't measure. See "Drift in a short clip".
 - **A time in a long silence.** A jump there is taken for drift if one line fits the events on both sides.
 
 ## Times beside a jump
@@ -63,6 +63,19 @@ The rule has these limits, where a time can be off by a whole jump with no failu
 - **The first and last segments hold nothing beyond the ends of the pairs.** So if a clock showed a time twice, once before the first pair or after the last, it may be converted for the wrong side.
 - **A set-back that's shorter than the gap between the pairs around it** looks just like a jump forward of the other clock. A time just beside it can land in the other side's span, and be converted for that side.
 - **A jump that starts no segment isn't known,** as when too few events come after it.
+
+## Drift in a short clip
+
+A drift that noise could explain is left out:
+
+- Take how far a segment's fitted drift moves each pair: the drift, times the pair's distance from the pairs' mean left time.
+- If the squares of those add up to no more than the square of the tolerance, the segment's drift is zero, and its offset is the mean of its pairs' offsets.
+- The drift stays if dropping it would put one of the segment's pairs outside the tolerance. It also stays in the rare case that the line would then fit all of a neighboring segment's pairs.
+
+The rule has these limits:
+
+- **A short clip can hide a real drift.** Four claps in three seconds don't show one of 20 parts in a million, so a time an hour later is 72 ms off. Under a tolerance of 10 ms they don't show one of 0.4% either, and that costs 14 s. A looser tolerance hides more, so put a marker at each end of what you'll convert.
+- **Noise can still pass for a drift** if the timing errors are nearly as large as the tolerance. Pass `max_drift: 0.0` to fit none.
 
 ## Dropped frames and too much drift
 
@@ -90,6 +103,7 @@ Whenever `align` returns, for any input:
 - An event is only paired with one of its own kind.
 - Every pair agrees within the tolerance, in both directions, when its segment converts it. The same goes for the alignment's own conversions, whenever they give an answer.
 - The unmatched events are exactly those that are in no pair.
+- Leaving out a drift never costs a pair.
 - The alignment's conversions fail exactly when two segments that may hold the time disagree by more than the tolerance, or several cover it. In the first case the failure names all that may hold it, in order. When they succeed, they give the answer of the segment that covers the time, or else of a nearest one.
 - A time between two neighboring segments, or one that both may hold after a set-back, only converts if the two agree on it within the tolerance.
 - `Segment.to_right` and `Segment.to_left` never reverse two times. Going there and back is off by at most a microsecond, unless it reaches the end of a Duration's range of 36,000 years.
@@ -104,6 +118,7 @@ The search is a heuristic. It's tested on made-up recordings whose answers are k
 - **The ambiguity mark, and matching short lists.** Both are compared with a slow count of every offset. With up to 100 events on each side, `align` tries every offset itself before it leaves a result unmarked or refuses the lists, though it may undercount where over 17 events crowd within the tolerance. Longer ones are sampled: a rival with four fifths as many pairs was always marked, but one just over three quarters can be missed.
 - **That a segment only starts at a jump or a change of drift,** including with a drift just over `max_drift`, and that its spans end at its pairs.
 - **That a segment holds just the times that the rule gives it,** against a plain model, and that missed events beside drawn jumps never convert wrongly.
+- **Which drifts are left out,** and that the offset is then the mean.
 - **Lining up bursts of events across long silences,** with drift, and with jumps in the silences.
 - **The rule on dropped frames and too much drift,** on bursts and spells of drawn places, lengths and sizes.
 - **Not panicking.** Indexes and arithmetic that aren't proved safe are checked at run time, and tested on generated and extreme input.
@@ -120,4 +135,4 @@ With a million events on each side, it took 5 seconds with no jumps, 11 with nin
 
 ## The code
 
-search/ votes on offsets, follows the likely ones, and searches again in what the winner leaves over. search/split.stet looks for slight jumps inside each segment, and search/overdrift.stet then finds the stretches that drift too much, which are set aside. pairing/ turns that sketch into the final pairs, which search/recount.stet checks for what the search overlooked. mapping/ fits and applies a line, and alignment.stet holds the result.
+search/ votes on offsets, follows the likely ones, and searches again in what the winner leaves over. search/split.stet looks for slight jumps inside each segment, and search/overdrift.stet then finds the stretches that drift too much, which are set aside. pairing/ turns that sketch into the final pairs, and pairing/leveling.stet leaves out the drifts that noise could explain. search/recount.stet checks for what the search overlooked. mapping/ fits and applies a line, and alignment.stet holds the result.

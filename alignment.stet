@@ -60,7 +60,8 @@ fn Span.including(self, time: Duration) -> Span {
 // How far the right clock is ahead of the left one at the segment's start.
 pub fn Segment.offset(self) -> Duration { @to_right(@left.first) - @left.first }
 
-// The seconds that the right clock gains in each second of the left one.
+// The seconds that the right clock gains in each second of the left one. A drift that noise could
+// explain is left out.
 pub fn Segment.drift(self) -> F64 { @line.drift() }
 
 // These two convert any time as though it were in this segment.

@@ -12,6 +12,7 @@ must terminate
 import ./alignment
 import ./events
 import ./mapping/fit
+import ./pairing/leveling { leveled }
 import ./pairing/pairing { is_in_order, settle }
 import ./search/recount
 import ./search/search
@@ -78,6 +79,12 @@ pub fn align(
     rivals.clear()
   }
 
+  // A drift that's left out may still be real, so a rival counts with it or without it.
+  final = leveled(settled, left, right, tolerance)
   if rivals.is_empty() { rivals = recount.rivals_to(settled, left, right, tolerance) }
-  alignment.assemble(left, right, settled, rivals, tolerance)
+  if rivals.is_empty() and final.lines != settled.lines {
+    rivals = recount.rivals_to(final, left, right, tolerance)
+  }
+
+  alignment.assemble(left, right, final, rivals, tolerance)
 }

@@ -69,6 +69,12 @@ pub fn Fit.predict(self, left: Duration, noise: F64) -> (Duration, F64) {
   (time, noise / @count.sqrt() + min(2.0 * drift_error, @max_drift) * reach.abs())
 }
 
+// Whether the squares of how far a drift moves these pairs add up to at most the tolerance's
+// square. One step of a line's rate is taken off the drift, so that rounding can't decide a tie.
+pub fn Fit.could_be_noise(self, drift: F64, tolerance: F64) -> Bool {
+  (drift.abs() - 1.0 / F64(even_rate)) * @spread.sqrt() <= tolerance
+}
+
 // Whether this line suits another fit's pairs about as well as their own line does. It may be a
 // quarter of the tolerance away, and more if they're few, since their own line is then uncertain.
 pub fn Fit.explains(self, part: Fit, tolerance: F64) -> Bool {

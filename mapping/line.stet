@@ -10,6 +10,11 @@ pub type Rate = Int where even_rate / 2 <= it <= even_rate * 3 / 2
 // `left` and `right` are what the two clocks showed at one instant.
 pub data Line { left: Duration, right: Duration, rate: Rate = even_rate }
 
+// A line with no drift. The offset is split between the clocks, since it may not fit in a Duration.
+pub fn Line.of_offset(micros: Int) -> Line {
+  Line { left: -(micros / 2) * 1us, right: (micros - micros / 2) * 1us }
+}
+
 pub fn Line.to_right(self, time: Duration) -> Duration {
   (@right.micros() + scale(time.micros() - @left.micros(), @rate, even_rate)) * 1us
 }

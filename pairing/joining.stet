@@ -65,7 +65,7 @@ fn Joiner.share_a_line(self, first: [Pair], second: [Pair]) -> Bool {
   })
 }
 
-fn Joiner.allows(self, line: Line, pairs: [Pair]) -> Bool {
+pub fn Joiner.allows(self, line: Line, pairs: [Pair]) -> Bool {
   pairs.all(pair => {
     line.error(@left[pair.left].time, @right[pair.right].time) <= @tolerance.micros()
   })

@@ -35,6 +35,21 @@ test "a gain of 15 ms is" {
   expect (found.to_right(3600s) - 3700.015s).abs() <= 2us
 }
 
+test "squares that add up to exactly the tolerance's show no drift, and a microsecond more does" {
+  span = each(3s, 7s, 10s, 1h, 24h)
+  gain = each(10ms, -10ms, 10_001us, -10_001us)
+  left = List.filled_by(4, at => Event { time: at / 2 * span, kind: "{at}" })
+  right = List.filled_by(4, at => Event { time: at / 2 * (span + gain), kind: "{at}" })
+  found = align(left, right, 10ms)
+  expect found.segments is [only] and (only.drift() == 0.0) == (gain.abs() == 10ms)
+}
+
+test "the offset is the mean of the pairs' offsets, to the nearest microsecond" {
+  sign = each(1, -1)
+  found = align(at_times([0s, 1s, 3s]), at_times([0s, 1s + sign * 5ms, 3s]), 10ms)
+  expect found.segments is [only] and only.offset() == sign * 1667us
+}
+
 test "many pairs show a drift, even one that gains less than the tolerance in all" {
   left = uneven(1000, scale: 5)
   right = left.map(event => Event { time: event.time + 100s + event.time / 200_000 })

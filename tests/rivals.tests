@@ -3,7 +3,7 @@
 import lineup { Alignment, Event, align }
 import random
 import ./slow { is_nearly_as_many, most_at_one_offset, pairs_by_offset }
-import ./trial { Jump, Recorder, Trial, ticks }
+import ./trial { Jump, Recorder, Trial, at_times, ticks }
 
 type Small = Int where 0 <= it <= 24
 type Few = List<(Small, Bool)> where it.size <= 10
@@ -65,6 +65,27 @@ test "a lone pair is a rival to another, even one that comes before it" {
   left = [Event { time: 0s, kind: "a" }, Event { time: 10s, kind: "b" }]
   found = align(left, [Event { time: 100s, kind: "a" }, Event { time: 137s, kind: "b" }], 10ms)
   expect found.rivals is [rival] and [found.to_right(0s), rival.offset].sorted() == [100s, 127s]
+}
+
+test "a rival is marked, even if it only fits with a drift that's then left out" {
+  left = at_times([4.164022s, 4.46273s, 4.828138s, 5.1538s, 5.40141s])
+    + at_times([8.82503s, 8.941588s, 9.339074s, 9.806897s, 10.192311s])
+    + at_times([12.564289s, 12.665756s, 12.941124s, 13.002181s, 13.38848s])
+    + at_times([15.999793s, 16.391249s, 16.728635s, 17.102178s, 17.408394s])
+  right = at_times([4.163358s, 4.830086s, 5.152086s, 5.297932s])
+    + at_times([8.724429s, 8.845938s, 9.2409s, 9.704045s, 11.165289s])
+    + at_times([13.537533s, 13.63347s, 13.911965s, 13.974117s, 14.367523s])
+    + at_times([16.971998s, 17.700438s, 18.074978s, 18.386815s])
+  found = align(left, right, 10ms)
+  expect found.segments[0].drift() == 0.0 and found.is_ambiguous()
+}
+
+test "and so is one that only stands apart from the result once its drift is left out" {
+  events = [(60ms, "a"), (80ms, "a"), (110ms, "b"), (180ms, "a"), (180ms, "a")]
+  others = [(60ms, "a"), (70ms, "b"), (120ms, "b"), (140ms, "b"), (180ms, "a")]
+  lists = [events, others].map(list => list.map(((time, kind)) => Event { time, kind }))
+  found = align(lists[0], lists[1], 17ms)
+  expect has_rival(found, lists[0], lists[1], 17ms, found.pairs.size) and found.is_ambiguous()
 }
 
 test "short lists match if an offset pairs half of one, however scattered the pairs are" {

@@ -3,7 +3,7 @@
 import lineup { Alignment, Event, MaxDrift, Span, Tolerance, align }
 import random
 import ./slow { held_spans }
-import ./trial { Jump, Recorder, Trial, random_events }
+import ./trial { Jump, Recorder, Trial, at_times, random_events }
 
 type Small = Int where 0 <= it <= 40
 
@@ -45,8 +45,7 @@ fn expect_rules(left: [Event], right: [Event], tolerance: Tolerance, max_drift: 
     }
 
     expect segment.drift().abs() <= max_drift + 1e-15
-    times = pairs.map(pair => (left[pair.left].time.micros(), right[pair.right].time.micros()))
-    expect segment.drift() == 0.0 or calls_for_drift(times, segment.drift(), tolerance)
+    expect segment.drift() == 0.0 or calls_for_drift(found, at, left, right)
   }
 
   expect is_each_once(found.pairs.map(pair => pair.left) + found.unmatched_left, left.size)
@@ -94,14 +93,23 @@ fn spans_of(found: Alignment, is_left: Bool) -> List<Span> {
   found.segments.map(segment => if is_left { segment.left } else { segment.right })
 }
 
-// Whether the drift moves the pairs by more than noise could, or their mean offset would lose one.
-fn calls_for_drift(times: [(Int, Int)], drift: F64, tolerance: Tolerance) -> Bool {
-  limit = F64(tolerance.micros())
-  moves = from_mean(times.map(((left, _)) => left)).map(distance => drift * distance)
-  errors = from_mean(times.map(((left, right)) => right - left))
+// Whether a segment's drift moves its pairs by more than noise could, or else its mean offset would
+// lose one of them, or would leave no call for a neighbor.
+fn calls_for_drift(found: Alignment, at: Size, left: [Event], right: [Event]) -> Bool {
+  segments = found.pairs.chunks_by(pair => pair.segment)
+  limit = found.tolerance.micros()
+  distances = from_mean(segments[at].map(pair => left[pair.left].time.micros()))
+  squares = distances.sum(distance => (found.segments[at].drift() * distance).powi(2))
+  if squares > F64(limit).powi(2) { return true }
 
-  // An offset is a whole number of microseconds, so it can be half of one from the mean.
-  moves.sum(move => move * move) > limit * limit or errors.any(error => error.abs() >= limit + 0.5)
+  offsets = segments.map(pairs => {
+    pairs.map(pair => right[pair.right].time.micros() - left[pair.left].time.micros())
+  })
+
+  count = offsets[at].size
+  mean = (2 * offsets[at].sum(offset => i128(offset)) + count).floor_div(2 * count)
+  fits = offsets.map(own => own.all(offset => (offset - mean).abs() <= limit))
+  not fits[at] or fits.get(at - 1) == true or fits.get(at + 1) == true
 }
 
 fn from_mean(numbers: [Int]) -> List<F64> {
@@ -155,6 +163,12 @@ test "times at the ends of a Duration's range" {
     right = List.filled_by(1 + rng.below(8), _ => Event { time: times[rng.below(6)] })
     expect_rules(left, right, times[2 + rng.below(4)], 0.5)
   }
+}
+
+test "a mean offset that a float can't hold exactly" {
+  left = at_times([-979_983_278_915_751_761 * 1us, (1 << 60) * 1us])
+  right = at_times([-172_938_225_690_959_314 * 1us, 0s])
+  expect_rules(left, right, 979_983_278_915_819_712 * 1us, 0.1)
 }
 
 test "a delayed copy is paired event for event" (
