@@ -1,7 +1,10 @@
 # Notes
 
 ## Open questions
-1. Should a segment hold more times than README.md's rule gives it? Two kinds of time still convert for the wrong side of a set-back, with no failure. One is a time before the first pair or after the last: if the spans are 0 to 70 s and then 20 to 65 s, a later event at 68 s goes by the first segment. The other is beside a set-back that's shorter than the gap between the pairs around it. That looks just like a jump forward of the other clock, beside which times have to convert.
+1. Should more times beside a set-back fail? README.md's rule still lets three kinds convert for the wrong side. Say that the spans are 0 to 70 s and then 20 to 72 s, with a gap of 10 s.
+   - A time whose nearest segment may not hold it. Only the first may hold 73 s, yet it goes by the second. Counting the nearest segment among those that may hold a time would make it fail.
+   - A time before the first pair or after the last. Had the second span ended at 65 s, a later event at 68 s would go by the first.
+   - A time beside a set-back that's shorter than the gap between the pairs around it. That looks just like a jump forward of the other clock, beside which times have to convert.
 2. Should two segments be joined where leaving out one's drift would let its line fit all of the other's pairs? Rule 7 forbids two such segments, so today that drift stays, and the segments are as the pairing found them.
 3. Should a match that pairs only a tiny share of both lists be refused or marked? Today it stands, so that recordings that barely overlap are lined up. Unrelated ones then sometimes match.
 4. May events at one instant be paired in either order? Today rule 1 forbids it, so if the recorders list simultaneous kinds in opposite orders, only one of each group is paired. With groups of three that's `NoMatch`.

@@ -60,6 +60,7 @@ The pairs only show that a jump came somewhere between two segments, so a conver
 
 The rule has these limits, where a time can be off by a whole jump with no failure:
 
+- **The nearest segment converts a time even if only another may hold it.** That takes a set-back after which the far end of one span happens to lie just beside the jump.
 - **The first and last segments hold nothing beyond the ends of the pairs.** So if a clock showed a time twice, once before the first pair or after the last, it may be converted for the wrong side.
 - **A set-back that's shorter than the gap between the pairs around it** looks just like a jump forward of the other clock. A time just beside it can land in the other side's span, and be converted for that side.
 - **A jump that starts no segment isn't known,** as when too few events come after it.
@@ -117,7 +118,7 @@ The search is a heuristic. It's tested on made-up recordings whose answers are k
 - **Finding the true pairs, drift and jumps,** and refusing unrelated lists.
 - **The ambiguity mark, and matching short lists.** Both are compared with a slow count of every offset. With up to 100 events on each side, `align` tries every offset itself before it leaves a result unmarked or refuses the lists, though it may undercount where over 17 events crowd within the tolerance. Longer ones are sampled: a rival with four fifths as many pairs was always marked, but one just over three quarters can be missed.
 - **That a segment only starts at a jump or a change of drift,** including with a drift just over `max_drift`, and that its spans end at its pairs.
-- **That a segment holds just the times that the rule gives it,** against a plain model, and that missed events beside drawn jumps never convert wrongly.
+- **That a segment holds just the times that the rule gives it,** against a plain model, and that missed events beside drawn jumps don't convert wrongly, outside the rule's limits.
 - **Which drifts are left out,** and that the offset is then the mean.
 - **Lining up bursts of events across long silences,** with drift, and with jumps in the silences.
 - **The rule on dropped frames and too much drift,** on bursts and spells of drawn places, lengths and sizes.

@@ -2,6 +2,7 @@
 
 import lineup { Alignment, RepeatedTime, align }
 import random
+import ./slow { held_spans }
 import ./trial { Jump, Recorder, Trial, at_times, bursts }
 
 // Converts from the first list's clock, which is the right one if the lists were swapped.
@@ -39,6 +40,22 @@ test "a time between the two sides of a jump forward fails" {
     == [95s, 169s, 170s, 3780s, 3781s, 4200s]
 }
 
+// The first of NOTES.md's open questions asks whether this should change.
+test "a time that only one segment may hold still goes by the nearest, even if that's another" {
+  before = [0s, 7s, 11s, 24s, 30s, 45s, 53s, 70s]
+  after = [20s, 29s, 32s, 46s, 51s, 67s, 72s]
+  right = at_times(before.map(time => time + 100s) + after.map(time => time + 160s))
+  expect align(at_times(before) + at_times(after), right, 10ms).to_right(73s) == 233s
+}
+
+// Whether the nearest segment, which converts the time if anything does, may hold it.
+fn is_held_by_nearest(found: Alignment, time: Duration, is_swapped: Bool) -> Bool {
+  (lefts, rights) = (found.segments.map(it => it.left), found.segments.map(it => it.right))
+  (spans, other) = if is_swapped { (rights, lefts) } else { (lefts, rights) }
+  nearest = spans.find_min_by(span => (time - time.clamp(span.first, span.last)).abs())
+  nearest is some(at) and held_spans(spans, other)[at].covers(time)
+}
+
 test "no event is converted to the wrong time, whoever missed it and wherever a clock jumped" (
   seed: u16,
 ) {
@@ -62,7 +79,10 @@ test "no event is converted to the wrong time, whoever missed it and wherever a 
   first = trial.left.sources[found.pairs[0].left]
   last = trial.left.sources[found.pairs[found.pairs.size - 1].left]
   for source in first..=last {
-    converted = convert(found, from.events[source].time, is_swapped) catch _ { continue }
+    time = from.events[source].time
+    if not is_held_by_nearest(found, time, is_swapped) { continue }
+
+    converted = convert(found, time, is_swapped) catch _ { continue }
     expect (converted - to.events[source].time).abs() <= 10ms
   }
 }
