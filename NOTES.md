@@ -6,11 +6,9 @@
    - A time before the first pair or after the last. Had the second span ended at 65 s, a later event at 68 s would go by the first.
    - A time beside a set-back that's shorter than the gap between the pairs around it. That looks just like a jump forward of the other clock, beside which times have to convert.
 2. Should two segments be joined where leaving out one's drift would let its line fit all of the other's pairs? Rule 7 forbids two such segments, so today that drift stays, and the segments are as the pairing found them.
-3. Should a match that pairs only a tiny share of both lists be refused or marked? Today it stands, so that recordings that barely overlap are lined up. Unrelated ones then sometimes match.
-4. May events at one instant be paired in either order? Today rule 1 forbids it, so if the recorders list simultaneous kinds in opposite orders, only one of each group is paired. With groups of three that's `NoMatch`.
 
 ## Rules that must always hold
-1. No event is paired twice, and pairs never cross.
+1. No event is paired twice, and pairs never cross, even at one instant.
 2. An event is only paired with one of its own kind.
 3. Every pair agrees within the tolerance after conversion, in both directions.
 4. No event is lost: each is either paired or listed as unmatched, and never both.
@@ -23,6 +21,9 @@
 
 ## Other rules
 - Order is the order of recording. The lists are never sorted, even if a clock was set back.
+- If the recorders list simultaneous kinds in opposite orders, only one of each group is paired. With groups of three that's `NoMatch`.
+- A match on a tiny share of the events stands, so that recordings that barely overlap are lined up.
+- The mark of ambiguity is on the whole result, even if the doubt is local.
 - A rival fits "nearly as well" if it makes three quarters as many pairs, or one fewer. So two lists of two like events are ambiguous, while a handful of evenly spaced events whose misses happen to line up may not be.
 - A result that's marked ambiguous may have a segment where no clock jumped.
 - An event with no kind is only paired with another that has none.

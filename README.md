@@ -129,6 +129,7 @@ Trials showed these limits:
 - Where events fall on a regular beat and each recorder misses many of them, there can be extra segments, and there usually are if it misses half of a full beat. Nearly all such results are marked ambiguous, but up to 3% of trials had one with no mark. In short lists, under 1% had the wrong offset and no mark.
 - A steady drift over `max_drift` isn't always refused. If it's slight or the lists are short, so that one line within the limit pairs most of the events, the result can be that one segment, with the others unmatched.
 - A jump of about the tolerance, or a slight change of drift, can leave a few events unmatched. That was nearly always under 10, and at worst 15.
+- Very long lists with a jump every ten events can be refused. That happened with 400,000 events, though 50,000 were lined up.
 - A burst with only two or three events in common, beyond a silence at either end of the recording, can be left unmatched or paired wrongly, with no mark.
 - Unrelated lists of up to about 20 events can match by chance, and longer ones under a loose tolerance. So did about 1% of long ones whose events came in bursts of five or six, and most that had a crowded spell or fell on a common beat. Most such results are marked ambiguous, but not all, so distrust one that pairs few of the events.
 

@@ -34,6 +34,18 @@ test "recordings that only overlap by a few events are lined up" {
   expect trial.accuracy(trial.align()) == 1.0
 }
 
+test "so are a dozen shared events that are followed by unrelated ones" {
+  seed = each(0..5)
+  common = random_events(seed, 12)
+  lists = [50, 99].map(stream => {
+    common + random_events(seed + stream, 228)
+      .map(event => Event { ..event, time: event.time + common[11].time })
+  })
+
+  found = align(lists[0], lists[1], 10ms)
+  expect found.pairs.first_items(12) == List.filled_by(12, at => Pair { left: at, right: at })
+}
+
 test "an empty list, or one with other kinds, matches nothing" {
   beeps = [Event { time: 1s, kind: "beep" }]
   expect align([], [], 1s) fails NoMatch {}
