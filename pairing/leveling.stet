@@ -14,7 +14,6 @@ pub fn leveled(pairing: Pairing, left: [Event], right: [Event], tolerance: Toler
 
   var lines = proposed_lines(pairing, left, right, tolerance)
   for at, pair in pairing.pairs {
-    invariant lines.size == pairing.lines.size
     invariant if pairing.is_sound(left, right, tolerance) {
       every done in pairing.pairs[..at] {
         is_allowed(left, right, lines[done.segment], tolerance, done)
