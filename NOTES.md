@@ -1,11 +1,7 @@
 # Notes
 
 ## Open questions
-1. Should more times beside a set-back fail? README.md's rule still lets three kinds convert for the wrong side. Say that the spans are 0 to 70 s and then 20 to 72 s, with a gap of 10 s.
-   - A time whose nearest segment may not hold it. Only the first may hold 73 s, yet it goes by the second. Counting the nearest segment among those that may hold a time would make it fail.
-   - A time before the first pair or after the last. Had the second span ended at 65 s, a later event at 68 s would go by the first.
-   - A time beside a set-back that's shorter than the gap between the pairs around it. That looks just like a jump forward of the other clock, beside which times have to convert.
-2. Should two segments be joined where leaving out one's drift would let its line fit all of the other's pairs? Rule 7 forbids two such segments, so today that drift stays, and the segments are as the pairing found them.
+None.
 
 ## Rules that must always hold
 1. No event is paired twice, and pairs never cross, even at one instant.
@@ -13,11 +9,14 @@
 3. Every pair agrees within the tolerance after conversion, in both directions.
 4. No event is lost: each is either paired or listed as unmatched, and never both.
 5. Within a segment, converting never reverses two times, and converting there and back returns to within a microsecond.
-6. A guess is never passed off as certain: if a rival offset fits nearly as well, the result is marked ambiguous.
-7. Without a mark of ambiguity, a new segment starts only where one offset and drift evidently stopped fitting.
+6. A guess is never passed off as certain: if a rival offset fits nearly as well, and what the caller said doesn't rule it out, the result is marked ambiguous.
+7. Without a mark of ambiguity, a new segment starts only where one offset and drift evidently stopped fitting. A known pair that doesn't fit is evidence enough.
 8. A short bad stretch never costs the rest of the recording.
-9. A time that could be on either side of a jump between segments is never converted by guessing the side, unless both answers agree within the tolerance. README.md says which times a segment may hold.
+9. A time that could be on either side of a jump between segments is never converted by guessing the side, unless both answers agree within the tolerance. README.md says which times a segment may hold, and the nearest segment always may.
 10. Leaving out a drift never costs a pair.
+11. What the caller says is never overruled: a result has every known pair, and no pair out of range. Known pairs keep rules 1 to 3, and one that can't is refused.
+12. What the caller says only removes the doubt that it settles. A known pair settles nothing beyond a jump, and the result is marked if the place of a jump between two known pairs is a guess.
+13. A slip of the caller's never passes as certain: if a known pair overrules a pair of a result that would be unmarked, by over twice the tolerance, the result is marked.
 
 ## Other rules
 - Order is the order of recording. The lists are never sorted, even if a clock was set back.
@@ -27,7 +26,7 @@
 - A rival fits "nearly as well" if it makes three quarters as many pairs, or one fewer. So two lists of two like events are ambiguous, while a handful of evenly spaced events whose misses happen to line up may not be.
 - A result that's marked ambiguous may have a segment where no clock jumped.
 - An event with no kind is only paired with another that has none.
-- A jump is evident once the pairs beyond it are unlikely to be chance. That takes at least four, and more if events are crowded or missed. Fewer are left unmatched, and are reported as a rival if they're at least three and half as many as the main segment's, or if they fit nearly as well.
+- Without a known pair beyond it, a jump is evident once the pairs beyond it are unlikely to be chance. That takes at least four, and more if events are crowded or missed. Fewer are left unmatched, and are reported as a rival if they're at least three and half as many as the main segment's, or if they fit nearly as well.
 - Each segment has its own drift. A drift that wanders by more than the tolerance starts a new segment, as a jump does. A slight jump or change needn't, if one line across it loses only a few pairs.
 - A stretch is only left out for drifting beyond `max_drift` if the limit would break it into segments or cost it many pairs, and jumps don't explain it as well. A neighboring segment may still pair its events as that drift would, but in no way that crosses those pairs.
 - A pause in either recorder doesn't start a segment, and nor does a silence in both. A jump during a silence counts as drift if one line fits both sides.
