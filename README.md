@@ -55,13 +55,13 @@ The pairs only show that a jump came somewhere between two segments, so a conver
 
 - A segment may hold the times in its span. It may also hold those past its end, or before its start, by less than the gap to its neighbor on that side.
 - That gap runs from the end of the earlier segment's span to the start of the later one's, on the clock being converted from. If it's negative, it's measured on the other clock. If both are negative, it's zero.
+- The nearest segment, which would convert a time, may always hold it. Of two that are equally near, that's the earlier.
 - If any two segments that may hold a time convert it to answers more than the tolerance apart, the conversion fails with `RepeatedTime`, even if no clock really showed the time twice. Its `segments` are all those that may hold the time, in order. If you know the side, convert by that one, as in `found.segments[at].to_right(time)`.
 - Otherwise it only fails if several spans cover the time, and then it names those.
 
 The rule has these limits, where a time can be off by a whole jump with no failure:
 
-- **The nearest segment converts a time even if only another may hold it.** That takes a set-back after which the far end of one span happens to lie just beside the jump.
-- **The first and last segments hold nothing beyond the ends of the pairs.** So if a clock showed a time twice, once before the first pair or after the last, it may be converted for the wrong side.
+- **The first and last segments hold nothing beyond the ends of the pairs,** unless they're the nearest. So if a clock showed a time twice, once before the first pair or after the last, it may be converted for the wrong side.
 - **A set-back that's shorter than the gap between the pairs around it** looks just like a jump forward of the other clock. A time just beside it can land in the other side's span, and be converted for that side.
 - **A jump that starts no segment isn't known,** as when too few events come after it.
 

@@ -51,6 +51,8 @@ spec fn Span.gap_to(self, time: Duration) -> Int {
   min((@first.micros() - time.micros()).abs(), (@last.micros() - time.micros()).abs())
 }
 
+fn Span.distance_to(self, time: Duration) -> Int { distance(time, time.clamp(@first, @last)) }
+
 fn Span.at(time: Duration) -> Span { Span { first: time, last: time } }
 
 fn Span.including(self, time: Duration) -> Span {
@@ -115,8 +117,7 @@ pub fn Alignment.to_right(self, time: Duration) -> Duration fails RepeatedTime {
     }
   }
 
-  @refuse_if_disputed(:left, time)
-  @segments[segment_for(@segments, time, segment => segment.left)].to_right(time)
+  @segments[@segment_for(:left, time)].to_right(time)
 }
 
 // Converts a time on the right clock, by the segment that covers it or else by the nearest one.
@@ -135,8 +136,7 @@ pub fn Alignment.to_left(self, time: Duration) -> Duration fails RepeatedTime {
     }
   }
 
-  @refuse_if_disputed(:right, time)
-  @segments[segment_for(@segments, time, segment => segment.right)].to_left(time)
+  @segments[@segment_for(:right, time)].to_left(time)
 }
 
 // Two segments that may hold the time convert it to answers that are over the tolerance apart.
@@ -158,11 +158,34 @@ spec fn Alignment.are_holders(self, positions: [Size], side: Side, time: Duratio
     })
 }
 
-fn Alignment.refuse_if_disputed(self, from: Side, time: Duration) fails RepeatedTime {
+spec fn Alignment.may_hold(self, at: Int, side: Side, time: Duration) -> Bool {
+  @reaches(at, side, time) or @is_nearest(at, side, time)
+}
+
+// Of segments that are equally near, it's the first.
+spec fn Alignment.is_nearest(self, at: Int, side: Side, time: Duration) -> Bool {
+  0 <= at < @segments.size and every other in 0..@segments.size {
+    gap = @segments[at].span(side).gap_to(time)
+    other_gap = @segments[other].span(side).gap_to(time)
+    gap < other_gap or (gap == other_gap and at <= other)
+  }
+}
+
+fn Alignment.nearest_to(self, side: Side, time: Duration) -> Size {
+  claim @is_nearest(result, side, time)
+
+  @segments.find_min_by(segment => segment.span(side).distance_to(time))
+    else panic("an alignment has a segment")
+}
+
+fn Alignment.refuse_if_disputed(self, from: Side, time: Duration, nearest: Size)
+    fails RepeatedTime {
+  proved require @is_nearest(nearest, from, time)
+
   claim fails == @is_disputed(from, time)
   claim if fails RepeatedTime { segments: named, .. } { @are_holders(named, from, time) }
 
-  holders = @holders_of(from, time)
+  holders = @holders_of(from, time, nearest)
   if holders.size < 2 { return }
 
   earliest = holders.min_by(at => @segments[at].convert(from, time)) else panic("there are holders")
@@ -186,12 +209,14 @@ fn Alignment.agree_on(self, one: Int, other: Int, from: Side, time: Duration) ->
   apart <= @tolerance.micros()
 }
 
-fn Alignment.holders_of(self, side: Side, time: Duration) -> List<Size> {
+fn Alignment.holders_of(self, side: Side, time: Duration, nearest: Size) -> List<Size> {
+  proved require @is_nearest(nearest, side, time)
+
   claim @are_holders(result, side, time)
 
   var holders = List<Size>()
   for at in 0..@segments.size {
-    if @may_hold(at, side, time) { holders.push(at) }
+    if at == nearest or @reaches(at, side, time) { holders.push(at) }
   }
 
   holders
@@ -199,7 +224,7 @@ fn Alignment.holders_of(self, side: Side, time: Duration) -> List<Size> {
 
 // The pairs only show that a jump came somewhere in the gap between two segments, so either one may
 // have lasted for nearly all of that gap.
-fn Alignment.may_hold(self, at: Int, side: Side, time: Duration) -> Bool {
+fn Alignment.reaches(self, at: Int, side: Side, time: Duration) -> Bool {
   segment = @segments[at]
   span = segment.span(side)
   if time < span.first {
@@ -221,14 +246,29 @@ fn Segment.gap_before(self, next: Segment, side: Side) -> Int {
   if own >= 0 { own } else { max(other, 0) }
 }
 
-fn segment_for(segments: [Segment], time: Duration, span_of: pure fn(Segment) -> Span) -> Size {
-  claim if succeeds {
-    result < segments.size and every at, segment in segments {
-      if span_of(segment).covers(time) { result == at }
-    }
+fn Alignment.segment_for(self, side: Side, time: Duration) -> Size fails RepeatedTime {
+  claim if succeeds { @is_nearest(result, side, time) }
+
+  covering = segments_covering(@segments, time, segment => segment.span(side))
+  nearest = covering.first() else @nearest_to(side, time)
+  @refuse_if_disputed(side, time, nearest)
+  if covering.size > 1 { fail RepeatedTime { time, segments: covering } }
+  nearest
+}
+
+fn segments_covering(
+  segments: [Segment],
+  time: Duration,
+  span_of: pure fn(Segment) -> Span,
+) -> List<Size> {
+  claim result.size == segments.count(segment => span_of(segment).covers(time))
+  claim every at in result {
+    at < segments.size and span_of(segments[at]).covers(time) and result[0] <= at
   }
 
-  claim fails == (segments.count(segment => span_of(segment).covers(time)) > 1)
+  claim every at, segment in segments {
+    if span_of(segment).covers(time) { result.has(at) }
+  }
 
   var covering = List<Size>()
   for at, segment in segments {
@@ -237,14 +277,7 @@ fn segment_for(segments: [Segment], time: Duration, span_of: pure fn(Segment) ->
     if span_of(segment).covers(time) { covering.push(at) }
   }
 
-  if covering.size > 1 { fail RepeatedTime { time, segments: covering } }
-  if covering is [only] { return only }
-
-  nearest = segments.find_min_by(segment => {
-    min(distance(span_of(segment).first, time), distance(span_of(segment).last, time))
-  })
-
-  nearest else panic("an alignment has a segment")
+  covering
 }
 
 pub fn assemble(

@@ -2,7 +2,6 @@
 
 import lineup { Alignment, RepeatedTime, align }
 import random
-import ./slow { held_spans }
 import ./trial { Jump, Recorder, Trial, at_times, bursts }
 
 // Converts from the first list's clock, which is the right one if the lists were swapped.
@@ -40,20 +39,16 @@ test "a time between the two sides of a jump forward fails" {
     == [95s, 169s, 170s, 3780s, 3781s, 4200s]
 }
 
-// The first of NOTES.md's open questions asks whether this should change.
-test "a time that only one segment may hold still goes by the nearest, even if that's another" {
+test "the nearest segment counts among those that may hold a time" {
   before = [0s, 7s, 11s, 24s, 30s, 45s, 53s, 70s]
   after = [20s, 29s, 32s, 46s, 51s, 67s, 72s]
-  right = at_times(before.map(time => time + 100s) + after.map(time => time + 160s))
-  expect align(at_times(before) + at_times(after), right, 10ms).to_right(73s) == 233s
-}
-
-// Whether the nearest segment, which converts the time if anything does, may hold it.
-fn is_held_by_nearest(found: Alignment, time: Duration, is_swapped: Bool) -> Bool {
-  (lefts, rights) = (found.segments.map(it => it.left), found.segments.map(it => it.right))
-  (spans, other) = if is_swapped { (rights, lefts) } else { (lefts, rights) }
-  nearest = spans.find_min_by(span => (time - time.clamp(span.first, span.last)).abs())
-  nearest is some(at) and held_spans(spans, other)[at].covers(time)
+  set_back = at_times(before) + at_times(after)
+  steady = at_times(before.map(time => time + 100s) + after.map(time => time + 160s))
+  is_swapped = each(false, true)
+  found = if is_swapped { align(steady, set_back, 10ms) } else { align(set_back, steady, 10ms) }
+  expect found.pairs.size == 15 and found.segments.size == 2
+  expect convert(found, each(73s, 79.999s), is_swapped) fails RepeatedTime { segments: [0, 1], .. }
+  expect convert(found, 10s, is_swapped) == 110s and convert(found, 80s, is_swapped) == 240s
 }
 
 test "no event is converted to the wrong time, whoever missed it and wherever a clock jumped" (
@@ -79,10 +74,7 @@ test "no event is converted to the wrong time, whoever missed it and wherever a 
   first = trial.left.sources[found.pairs[0].left]
   last = trial.left.sources[found.pairs[found.pairs.size - 1].left]
   for source in first..=last {
-    time = from.events[source].time
-    if not is_held_by_nearest(found, time, is_swapped) { continue }
-
-    converted = convert(found, time, is_swapped) catch _ { continue }
+    converted = convert(found, from.events[source].time, is_swapped) catch _ { continue }
     expect (converted - to.events[source].time).abs() <= 10ms
   }
 }

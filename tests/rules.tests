@@ -76,7 +76,9 @@ fn in_doubt(found: Alignment, time: Duration, tolerance: Tolerance, is_left: Boo
   spans = spans_of(found, is_left)
   held = held_spans(spans, spans_of(found, not is_left))
   all: List<Size> = List.filled_by(spans.size, at => at)
-  holders = all.filter(at => held[at].covers(time))
+  gaps = spans.map(span => (time.micros() - time.clamp(span.first, span.last).micros()).abs())
+  nearest = all.first_where(at => gaps.all(gap => gaps[at] <= gap))
+  holders = all.filter(at => held[at].covers(time) or nearest == at)
   answers = holders.map(at => {
     if is_left { found.segments[at].to_right(time) } else { found.segments[at].to_left(time) }
   })
