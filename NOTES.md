@@ -26,7 +26,7 @@ None.
 - A rival fits "nearly as well" if it makes three quarters as many pairs, or one fewer. So two lists of two like events are ambiguous, while a handful of evenly spaced events whose misses happen to line up may not be.
 - A result that's marked ambiguous may have a segment where no clock jumped.
 - An event with no kind is only paired with another that has none.
-- Without a known pair beyond it, a jump is evident once the pairs beyond it are unlikely to be chance. That takes at least four, and more if events are crowded or missed. Fewer are left unmatched, and are reported as a rival if they're at least three and half as many as the main segment's, or if they fit nearly as well.
+- Without a known pair beyond it, a jump is evident once the pairs beyond it are unlikely to be chance. With no range that takes at least four, and more if events are crowded or missed. Fewer are left unmatched, and are reported as a rival if they're at least three and half as many as the main segment's, or if they fit nearly as well.
 - Each segment has its own drift. A drift that wanders by more than the tolerance starts a new segment, as a jump does. A slight jump or change needn't, if one line across it loses only a few pairs.
 - A stretch is only left out for drifting beyond `max_drift` if the limit would break it into segments or cost it many pairs, and jumps don't explain it as well. A neighboring segment may still pair its events as that drift would, but in no way that crosses those pairs.
 - A pause in either recorder doesn't start a segment, and nor does a silence in both. A jump during a silence counts as drift if one line fits both sides.
@@ -38,3 +38,4 @@ None.
 - A rival may compete with all the pairs, or with one segment's among the events between its neighbors. It may even have more pairs than the offset that was chosen.
 - Where a drift is left out, a rival counts whether it fits with that drift or without it.
 - Only one rival of each stretch is listed, which is the strongest that was found.
+- A range leaves chance fewer tries, so a match or a jump in a narrow one is evident with fewer pairs, and at best with three.

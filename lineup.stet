@@ -11,6 +11,7 @@ must terminate
 
 import ./alignment
 import ./events
+import ./hints as hinted { Hints }
 import ./mapping/fit
 import ./pairing/leveling { leveled }
 import ./pairing/pairing { is_in_order, settle }
@@ -27,6 +28,8 @@ pub type Alignment = alignment.Alignment
 pub type Segment = alignment.Segment
 pub type Span = alignment.Span
 pub type RepeatedTime = alignment.RepeatedTime
+pub type OffsetRange = hinted.OffsetRange
+pub type BadRange = hinted.BadRange
 
 // A list is empty, the two share no kind, they agree no more than unrelated ones would, or most of
 // their pairs are in stretches that drift beyond the limit.
@@ -50,40 +53,74 @@ pub fn align(
   tolerance: Tolerance,
   max_drift: MaxDrift = 0.01,
 ) -> Alignment fails NoMatch {
-  claim if succeeds { not result.pairs.is_empty() and is_in_order(result.pairs) }
-  claim if succeeds {
-    every pair in result.pairs {
+  claim if succeeds { is_sound(result, left, right, tolerance) }
+
+  line_up(left, right, tolerance, max_drift, Hints {})
+}
+
+// Does what `align` does, and keeps to what you already know.
+//
+// Only pairs whose offset is within the tolerance of `offsets` are made, or counted toward a rival.
+// So that range has to cover all the drift and jumps.
+pub fn align_with(
+  left: [Event],
+  right: [Event],
+  tolerance: Tolerance,
+  max_drift: MaxDrift = 0.01,
+  offsets: OffsetRange? = none,
+) -> Alignment fails NoMatch | BadRange {
+  claim if succeeds { is_sound(result, left, right, tolerance) }
+
+  line_up(left, right, tolerance, max_drift, Hints.new(tolerance, offsets))
+}
+
+// The rules that every alignment keeps.
+spec fn is_sound(found: Alignment, left: [Event], right: [Event], tolerance: Tolerance) -> Bool {
+  not found.pairs.is_empty()
+    and is_in_order(found.pairs)
+    and found.accounts_for(left.size, right.size)
+    and found.tolerance == tolerance
+    and every pair in found.pairs {
       pair.left < left.size
         and pair.right < right.size
-        and pair.segment < result.segments.size
+        and pair.segment < found.segments.size
         and left[pair.left].kind == right[pair.right].kind
-        and result.segments[pair.segment].joins(
+        and found.segments[pair.segment].joins(
           left[pair.left].time,
           right[pair.right].time,
           tolerance,
         )
     }
-  }
+}
 
-  claim if succeeds { result.accounts_for(left.size, right.size) }
-  claim if succeeds { result.tolerance == tolerance }
+fn line_up(
+  left: [Event],
+  right: [Event],
+  tolerance: Tolerance,
+  max_drift: MaxDrift,
+  hints: Hints,
+) -> Alignment fails NoMatch {
+  claim if succeeds { is_sound(result, left, right, tolerance) }
 
-  sketch = search.sketch(left, right, tolerance, max_drift)
-  var settled = settle(left, right, sketch.segments, tolerance, max_drift, sketch.set_aside)
+  sketch = search.sketch(left, right, tolerance, max_drift, hints)
+  var settled = settle(left, right, sketch.segments, tolerance, max_drift, sketch.set_aside, hints)
   var rivals = sketch.rivals
 
   // Too much drift only means no match if it cost more pairs than it left.
   lost_to_drift = sketch.set_aside.count(pair => not pair.is_among(settled.pairs))
   if settled.pairs.is_empty() or lost_to_drift > settled.pairs.size {
-    settled = recount.overlooked_match(left, right, tolerance) else fail NoMatch {}
+    settled = recount.overlooked_match(left, right, tolerance, hints) else fail NoMatch {}
     rivals.clear()
   }
 
   // A drift that's left out may still be real, so a rival counts with it or without it.
   final = leveled(settled, left, right, tolerance)
-  if rivals.is_empty() { rivals = recount.rivals_to(settled, left, right, tolerance) }
+  if rivals.is_empty() {
+    rivals = recount.rivals_to(settled, left, right, tolerance, hints)
+  }
+
   if rivals.is_empty() and final.lines != settled.lines {
-    rivals = recount.rivals_to(final, left, right, tolerance)
+    rivals = recount.rivals_to(final, left, right, tolerance, hints)
   }
 
   alignment.assemble(left, right, final, rivals, tolerance)

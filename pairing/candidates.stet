@@ -1,6 +1,7 @@
 // Lists the pairs that a line allows.
 
 import ../events { Event, Pair, Region, Tolerance }
+import ../hints { Hints }
 import ../mapping/line { Line }
 import ./chain { Candidate }
 
@@ -36,6 +37,7 @@ pub fn along(
   line: Line,
   segment: Size,
   tolerance: Tolerance,
+  hints: Hints,
 ) -> List<Candidate> {
   claim every found in result {
     found.pair.segment == segment and is_allowed(left, right, line, tolerance, found.pair)
@@ -45,11 +47,13 @@ pub fn along(
   for position in region.left_start..region.left_end {
     event = left[position]
     edit partners = partners_by_kind.get(event.kind) else continue
-    (start, end) = partners.offer(line.to_right(event.time), tolerance)
+    (start, end) = partners.offer(event.time, line, tolerance, hints)
     for partner in partners.events[start..end] {
       other = right[partner.position]
       error = line.error(event.time, other.time)
-      if other.kind == event.kind and error <= tolerance.micros() {
+      if other.kind == event.kind
+          and error <= tolerance.micros()
+          and hints.is_in_range(event.time, other.time) {
         pair = Pair { left: position, right: partner.position, segment }
         candidates.push(Candidate { pair, score: score(error, tolerance) })
       }
@@ -74,10 +78,19 @@ fn partners_in(right: [Event], region: Region) -> Map<Text, Partners> {
   by_kind
 }
 
-// Returns the range of `events` to offer to a left event that's expected at this time.
-fn Partners.offer(edit self, expected: Duration, tolerance: Tolerance) -> (Int, Int) {
-  start = @events.partition_point(partner => partner.time < expected - tolerance)
-  end = @events.partition_point(partner => partner.time <= expected + tolerance)
+// Returns the range of `events` to offer to a left event at this time.
+fn Partners.offer(
+  edit self,
+  time: Duration,
+  line: Line,
+  tolerance: Tolerance,
+  hints: Hints,
+) -> (Int, Int) {
+  expected = line.to_right(time).micros()
+  earliest = max(expected - tolerance.micros(), time.micros() + hints.least_offset)
+  latest = min(expected + tolerance.micros(), time.micros() + hints.most_offset)
+  start = @events.partition_point(partner => partner.time.micros() < earliest)
+  end = @events.partition_point(partner => partner.time.micros() <= latest)
   if start >= end { return (start, start) }
 
   middle = @turn.clamp(start, end - 1)

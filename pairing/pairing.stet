@@ -1,6 +1,7 @@
 // Turns rough pairs, which only have to show where each segment lies, into the final ones.
 
 import ../events { Event, Pair, Region, Tolerance }
+import ../hints { Hints }
 import ../mapping/fit { MaxDrift }
 import ../mapping/line { Line }
 import ./candidates { is_allowed }
@@ -42,6 +43,7 @@ pub fn settle(
   tolerance: Tolerance,
   max_drift: MaxDrift,
   set_aside: [Pair] = [],
+  hints: Hints = Hints {},
 ) -> Pairing {
   claim result.is_sound(left, right, tolerance)
 
@@ -50,7 +52,7 @@ pub fn settle(
   loop {
     decreases (if is_refitted { 0 } else { 1 }, segments.size)
 
-    pairing = pair_once(left, right, segments, tolerance, max_drift, set_aside)
+    pairing = pair_once(left, right, segments, tolerance, max_drift, set_aside, hints)
     segments = joiner.without_bridges(joiner.joined(pairing.lines, lasting_segments(pairing.pairs)))
 
     // Each further pass has fewer segments, so the loop ends.
@@ -66,6 +68,7 @@ fn pair_once(
   tolerance: Tolerance,
   max_drift: MaxDrift,
   set_aside: [Pair],
+  hints: Hints,
 ) -> Pairing {
   claim result.is_sound(left, right, tolerance) and result.lines.size == segments.size
 
@@ -73,7 +76,7 @@ fn pair_once(
   var chosen = List<Candidate>()
   for segment, line in lines {
     region = reach_of(segments, segment, Region.whole(left.size, right.size))
-    var offered = candidates.along(left, right, region, line, segment, tolerance)
+    var offered = candidates.along(left, right, region, line, segment, tolerance, hints)
     offered.retain(found => found.pair.fits_between(set_aside) or found.pair.is_among(set_aside))
     splice(edit chosen, best_chain(offered))
   }

@@ -1,6 +1,7 @@
 // Finds the tracks that compete for a region, and picks the winner and its rival.
 
 import ../events { Pair, Region }
+import ./ranged
 import ./scene { Scene }
 import ./track { Track, follow, runs_through }
 import ./vote { likely_pairs }
@@ -24,12 +25,14 @@ type Contest { region: Region, tracks: List<Track> = [] }
 pub fn hold(scene: Scene, region: Region) -> Outcome? {
   claim if result is some(found) { runs_through(found.winner.pairs, region) }
 
+  share = ranged.share_of(scene.forward, region)
   var contest = Contest { region }
   contest.try_anchors(scene, spread_over(region.left_start, region.left_end, first_anchors))
   contest.try_anchors(scene, of_rarest_kinds(scene, region))
-  if not contest.tracks.any(track => track.is_evident(scene, region)) {
+  if not contest.tracks.any(track => track.is_evident(scene, region, share)) {
     contest.try_anchors(scene, spread_over(region.left_start, region.left_end, further_anchors))
     contest.try_anchors(scene, at_both_ends(region))
+    contest.try_anchors(scene, ranged.best_anchors(scene, region, first_anchors))
   }
 
   // Where events repeat, the leader's strongest rivals are the offsets next to its own.
@@ -41,7 +44,7 @@ pub fn hold(scene: Scene, region: Region) -> Outcome? {
   winner = try contest.leader(scene)
   Outcome {
     winner,
-    is_evident: winner.is_evident(scene, region),
+    is_evident: winner.is_evident(scene, region, share),
     rival: contest.rival_to(scene, winner),
   }
 }

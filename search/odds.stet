@@ -57,11 +57,12 @@ pub fn Odds.doubt(self, kind: Size, leeway: F64) -> F64 {
 }
 
 // The support that chance is unlikely to reach anywhere in a region. `looseness` is the share of
-// the tolerance that the pairs need, since chance finds close pairs less often.
-pub fn Odds.evident_support(self, region: Region, looseness: F64 = 1.0) -> F64 {
+// the tolerance that the pairs need, since chance finds close pairs less often. `share` is the
+// share of the region's combinations that it can try.
+pub fn Odds.evident_support(self, region: Region, looseness: F64 = 1.0, share: F64 = 1.0) -> F64 {
   chance = max(least_chance, @chance * looseness.clamp(least_looseness, 1.0))
   safety_factor = 10.0
-  tries = F64(region.left_size()) * F64(region.right_size())
+  tries = F64(region.left_size()) * F64(region.right_size()) * share
   break_even = @miss_cost() / (1.0 + @miss_cost())
   if chance >= break_even { return F64.infinity() }
   F64(free_pairs) + (1.0 + safety_factor * tries).ln() / (break_even / chance).ln()

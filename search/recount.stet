@@ -2,6 +2,7 @@
 // for as long as they do well, so it can overlook a match or a rival whose pairs are scattered.
 
 import ../events { Event, Pair, Region, Tolerance }
+import ../hints { Hints }
 import ../mapping/line { Line, even_rate }
 import ../pairing/pairing { Pairing }
 import ./contest { fits_nearly_as_well }
@@ -15,7 +16,12 @@ const most_sampled_moves = 8
 
 // Finds an offset that pairs half of the shorter list, if the lists are short. No drift is fitted,
 // since a fitted line could leave the pairs that only just agree outside the tolerance.
-pub fn overlooked_match(left: [Event], right: [Event], tolerance: Tolerance) -> Pairing? {
+pub fn overlooked_match(
+  left: [Event],
+  right: [Event],
+  tolerance: Tolerance,
+  hints: Hints,
+) -> Pairing? {
   claim if result is some(found) {
     not found.pairs.is_empty() and found.is_sound(left, right, tolerance)
   }
@@ -26,7 +32,7 @@ pub fn overlooked_match(left: [Event], right: [Event], tolerance: Tolerance) -> 
   shorter = min(positions_with_kind_in(left, right).size, positions_with_kind_in(right, left).size)
   if shorter == 0 { return none }
 
-  tally = Tally { left, right, tolerance, taken: [] }
+  tally = Tally { left, right, tolerance, hints, taken: [] }
   for line in tally.moves_of(Line { left: 0s, right: 0s }, whole, count => 2 * count >= shorter) {
     pairs = tally.pairs_along(line, whole)
     if 2 * pairs.size >= shorter { return Pairing { lines: [line], pairs } }
@@ -41,9 +47,10 @@ pub fn rivals_to(
   left: [Event],
   right: [Event],
   tolerance: Tolerance,
+  hints: Hints,
 ) -> List<List<Pair>> {
   taken = converted_times(pairing, left)
-  tally = Tally { left, right, tolerance, taken }
+  tally = Tally { left, right, tolerance, hints, taken }
   whole = Region.whole(left.size, right.size)
   if rival_in(tally, whole, pairing.pairs, pairing.lines) is some(rival) { return [rival] }
 

@@ -11,7 +11,7 @@ fn diagonal(start: Size, end: Size, segment: Size = 0) -> List<Pair> {
 }
 
 fn rival_sizes(pairing: Pairing, left: [Event], right: [Event]) -> List<Int> {
-  rivals_to(pairing, left, right, 10ms).map(pairs => pairs.size)
+  rivals_to(pairing, left, right, 10ms, Hints {}).map(pairs => pairs.size)
 }
 
 const level = Line { left: 0s, right: 0s }

@@ -1,6 +1,7 @@
 // What every step of the search needs to know.
 
 import ../events { Event, Pair, Tolerance }
+import ../hints { Hints }
 import ../mapping/fit { Fit, MaxDrift }
 import ./odds { Odds }
 import ./view { View }
@@ -19,8 +20,9 @@ pub fn Scene.new(
   right: [Event],
   tolerance: Tolerance,
   max_drift: MaxDrift,
+  hints: Hints = Hints {},
 ) -> Scene {
-  forward = View.new(left, right)
+  forward = View.new(left, right, hints)
   backward = forward.mirrored()
   odds = Odds.new(forward, tolerance)
   Scene { forward, backward, odds, tolerance: F64(tolerance.micros() + 1), max_drift }

@@ -2,6 +2,7 @@
 // final pairs and keeps the package's guarantees whatever it's given.
 
 import ../events { Event, Pair, Region, Tolerance }
+import ../hints { Hints }
 import ../mapping/fit { MaxDrift }
 import ./contest { Outcome }
 import ./odds { free_pairs }
@@ -18,7 +19,13 @@ pub data Sketch {
   set_aside: List<Pair> = [],
 }
 
-pub fn sketch(left: [Event], right: [Event], tolerance: Tolerance, max_drift: MaxDrift) -> Sketch {
+pub fn sketch(
+  left: [Event],
+  right: [Event],
+  tolerance: Tolerance,
+  max_drift: MaxDrift,
+  hints: Hints,
+) -> Sketch {
   // A kind that only one recorder watches isn't something that the other missed.
   left_positions = positions_with_kind_in(left, right)
   right_positions = positions_with_kind_in(right, left)
@@ -27,10 +34,11 @@ pub fn sketch(left: [Event], right: [Event], tolerance: Tolerance, max_drift: Ma
 
   // Anchors come from the scene's left, and the shorter list's are likelier to have a partner.
   if shared_left.size <= shared_right.size {
-    found = sketch_scene(Scene.new(shared_left, shared_right, tolerance, max_drift))
+    found = sketch_scene(Scene.new(shared_left, shared_right, tolerance, max_drift, hints))
     found.map(pair => Pair { left: left_positions[pair.left], right: right_positions[pair.right] })
   } else {
-    found = sketch_scene(Scene.new(shared_right, shared_left, tolerance, max_drift))
+    found =
+      sketch_scene(Scene.new(shared_right, shared_left, tolerance, max_drift, hints.negated()))
     found.map(pair => Pair { left: left_positions[pair.right], right: right_positions[pair.left] })
   }
 }

@@ -67,7 +67,8 @@ fn pair_count(scene: Scene, pairs: [Pair]) -> Int {
   for left in first.left + 1..=last.left {
     mark = view.left.marks[left]
     seen = view.nearest_right(mark.kind, line.to_right(mark.time), taken) else continue
-    if seen.position <= last.right and scene.agrees(fit, Pair { left, right: seen.position }) {
+    pair = Pair { left, right: seen.position }
+    if seen.position <= last.right and scene.agrees(fit, pair) and view.allows(pair) {
       count += 1
       taken = seen.position
     }

@@ -2,6 +2,7 @@
 // left event with each right one, so it's only for short lists.
 
 import ../events { Event, Pair, Region, Tolerance }
+import ../hints { Hints }
 import ../mapping/line { Line, distance }
 import ../pairing/candidates { is_allowed }
 import ../pairing/chain { Candidate, best_chain }
@@ -12,7 +13,13 @@ pub const short_size = 100
 
 // The recordings whose offsets are counted. If `taken` has a time on the right clock for a left
 // event, the partners that agree with that time are left out.
-pub data Tally { left: [Event], right: [Event], tolerance: Tolerance, taken: [Duration] }
+pub data Tally {
+  left: [Event],
+  right: [Event],
+  tolerance: Tolerance,
+  hints: read Hints,
+  taken: [Duration],
+}
 
 // Moving a line by `by` brings this many combinations within the tolerance. They can cross or share
 // an event, so there may be fewer pairs.
@@ -48,7 +55,7 @@ pub fn Tally.pairs_along(self, line: Line, region: Region) -> List<Pair> {
     pair.segment == 0 and is_allowed(@left, @right, line, @tolerance, pair)
   }
 
-  var found = candidates.along(@left, @right, region, line, 0, @tolerance)
+  var found = candidates.along(@left, @right, region, line, 0, @tolerance, @hints)
   found.retain(candidate => not @is_taken(candidate.pair.left, candidate.pair.right))
   best_chain(found.map(candidate => Candidate { ..candidate, score: 1 }))
     .map(candidate => candidate.pair)
@@ -61,7 +68,9 @@ fn Tally.misses(self, line: Line, region: Region) -> List<Int> {
   for left in region.left_start..region.left_end {
     expected = line.to_right(@left[left].time).micros()
     for right in region.right_start..region.right_end {
-      if @left[left].kind == @right[right].kind and not @is_taken(left, right) {
+      if @left[left].kind == @right[right].kind
+          and @hints.is_in_range(@left[left].time, @right[right].time)
+          and not @is_taken(left, right) {
         misses.push(@right[right].time.micros() - expected)
       }
     }

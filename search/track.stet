@@ -39,14 +39,15 @@ pub fn Track.pair_near(self, left: Size) -> Pair {
   @pairs[min(@pairs.partition_point(pair => pair.left < left), @pairs.size - 1)]
 }
 
-// Whether chance is unlikely to have made such a track anywhere in the region.
-pub fn Track.is_evident(self, scene: Scene, region: Region) -> Bool {
+// Whether chance is unlikely to have made such a track anywhere in the region, if it could try this
+// share of the combinations there.
+pub fn Track.is_evident(self, scene: Scene, region: Region, share: F64 = 1.0) -> Bool {
   var worst = 0.0
   for pair in @pairs { worst = max(worst, scene.error(@fit, pair)) }
 
   // A line that's fitted to a few pairs makes them look closer than they are.
   looseness = 1.5 * worst / scene.tolerance
-  @support >= scene.odds.evident_support(region, looseness)
+  @support >= scene.odds.evident_support(region, looseness, share)
 }
 
 // Returns none if no pair that was reached is within the tolerance of the line through them all.

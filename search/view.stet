@@ -2,6 +2,7 @@
 // mirrored recordings, in which both the order and the times are reversed.
 
 import ../events { Event, Pair, Region }
+import ../hints { Hints }
 import ../mapping/fit { Fit }
 
 // An event whose kind has been numbered. `rank` is its position among its recording's of that kind.
@@ -12,16 +13,18 @@ pub data Sighting { position: Size, time: Duration }
 // Each list in `by_kind` is in recorded order.
 pub data Recording { marks: List<Mark>, by_kind: List<List<Sighting>> }
 
-pub data View { left: Recording, right: Recording }
+pub data View { left: Recording, right: Recording, hints: Hints }
 
-pub fn View.new(left: [Event], right: [Event]) -> View {
+pub fn View.new(left: [Event], right: [Event], hints: Hints = Hints {}) -> View {
   var kinds = Map<Text, Size>()
   for event in left { _ = kinds.get_or_insert(event.kind, kinds.size) }
   for event in right { _ = kinds.get_or_insert(event.kind, kinds.size) }
-  View { left: Recording.of(left, kinds), right: Recording.of(right, kinds) }
+  View { left: Recording.of(left, kinds), right: Recording.of(right, kinds), hints }
 }
 
-pub fn View.mirrored(self) -> View { View { left: @left.mirrored(), right: @right.mirrored() } }
+pub fn View.mirrored(self) -> View {
+  View { left: @left.mirrored(), right: @right.mirrored(), hints: @hints.negated() }
+}
 
 // Where a pair of this view is in the mirrored one.
 pub fn View.mirror_pair(self, pair: Pair) -> Pair {
@@ -39,6 +42,12 @@ pub fn View.mirror_region(self, region: Region) -> Region {
 
 pub fn View.times(self, pair: Pair) -> (Duration, Duration) {
   (@left.marks[pair.left].time, @right.marks[pair.right].time)
+}
+
+// Whether the caller's hints allow a pair.
+pub fn View.allows(self, pair: Pair) -> Bool {
+  (left, right) = @times(pair)
+  @hints.is_in_range(left, right)
 }
 
 // The right events that are of a left event's kind.

@@ -29,13 +29,11 @@ pub fn likely_pairs(scene: Scene, region: Region, anchor: Size, expected: Size) 
   partners = scene.forward.partners_of(anchor)
   start = partners.partition_point(seen => seen.position < region.right_start)
   end = partners.partition_point(seen => seen.position < region.right_end)
-  mirrored_region = scene.forward.mirror_region(region)
 
-  var ballots = partners[start..end].map(seen => {
+  var ballots = partners[start..end].filter_map(seen => {
     pair = Pair { left: anchor, right: seen.position }
-    after = count_votes(scene, scene.forward, region, pair)
-    before = count_votes(scene, scene.backward, mirrored_region, scene.forward.mirror_pair(pair))
-    Ballot { right: seen.position, votes: before + after }
+    if not scene.forward.allows(pair) { return none }
+    Ballot { right: seen.position, votes: votes_for(scene, region, pair) }
   })
 
   leaders = remove_best(edit ballots, leader_count, ballot => ballot.votes)
@@ -44,6 +42,12 @@ pub fn likely_pairs(scene: Scene, region: Region, anchor: Size, expected: Size) 
   neighbors =
     remove_best(edit ballots, neighbor_count, ballot => -F64(ballot.right - expected).abs())
   (leaders + neighbors).map(ballot => Pair { left: anchor, right: ballot.right })
+}
+
+pub fn votes_for(scene: Scene, region: Region, pair: Pair) -> F64 {
+  view = scene.forward
+  after = count_votes(scene, view, region, pair)
+  count_votes(scene, scene.backward, view.mirror_region(region), view.mirror_pair(pair)) + after
 }
 
 // A gap that's found exactly casts a whole vote, and one that barely fits casts half of one.

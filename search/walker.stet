@@ -68,7 +68,9 @@ fn Walker.step_to(self, left: Size, seen: Sighting, expected: Duration, leeway: 
   error = F64(distance(seen.time, expected))
   if not (@last.right < seen.position < @region.right_end) { return none }
   if error > @scene.tolerance + leeway { return none }
-  Step { pair: Pair { left, right: seen.position }, error, leeway }
+
+  pair = Pair { left, right: seen.position }
+  if @view.allows(pair) { Step { pair, error, leeway } } else { none }
 }
 
 // A step, and those that could be taken instead: with another partner, or by a left event so soon

@@ -1,9 +1,5 @@
 import lineup { Event, align }
-import ./trial { Jump, Recorder, Trial, random_events, ticks }
-
-fn delayed(events: [Event], delay: Duration) -> List<Event> {
-  events.map(event => Event { ..event, time: event.time + delay })
-}
+import ./trial { Jump, Recorder, Trial, delayed, random_events, ticks }
 
 test "evenly spaced events are ambiguous, and the offset that pairs the most is chosen" {
   count = each(2, 3, 4, 10, 1000)

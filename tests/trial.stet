@@ -55,6 +55,10 @@ pub fn uneven(count: Size, scale: Int = 1) -> List<Event> {
 // One event each second.
 pub fn ticks(count: Size) -> List<Event> { List.filled_by(count, at => Event { time: at * 1s }) }
 
+pub fn delayed(events: [Event], delay: Duration) -> List<Event> {
+  events.map(event => Event { ..event, time: event.time + delay })
+}
+
 pub fn Trial.new(seed: Int, events: [Event], left: Recorder, right: Recorder) -> Trial {
   Trial { left: left.record(events, seed, 1), right: right.record(events, seed, 2) }
 }

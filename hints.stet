@@ -1,0 +1,41 @@
+// What the caller already knows about the clocks, and which pairs that still allows.
+
+import ./events { Tolerance }
+
+// No two times are this many microseconds apart.
+const beyond_any_offset = 1 << 62
+
+// The least and the most that the right clock is ahead of the left one, over the whole recording.
+pub data OffsetRange { least: Duration, most: Duration }
+
+// The range's least is over its most.
+pub data BadRange { offsets: OffsetRange }
+
+BadRange is Shown {
+  fn text(self) -> Text {
+    "the least offset, {@offsets.least}, is over the most, {@offsets.most}"
+  }
+}
+
+// The offsets are those that a pair may have, in microseconds, so they include the tolerance.
+pub data Hints { least_offset: Int = -beyond_any_offset, most_offset: Int = beyond_any_offset }
+
+pub fn Hints.new(tolerance: Tolerance, offsets: OffsetRange?) -> Hints fails BadRange {
+  range = offsets else return Hints {}
+  if range.least > range.most { fail BadRange { offsets: range } }
+  Hints {
+    least_offset: range.least.micros() - tolerance.micros(),
+    most_offset: range.most.micros() + tolerance.micros(),
+  }
+}
+
+pub fn Hints.has_range(self) -> Bool { @most_offset < beyond_any_offset }
+
+pub fn Hints.is_in_range(self, left: Duration, right: Duration) -> Bool {
+  @least_offset <= right.micros() - left.micros() <= @most_offset
+}
+
+// The same hints for lists that have been swapped, or whose times have been reversed.
+pub fn Hints.negated(self) -> Hints {
+  Hints { ..self, least_offset: -@most_offset, most_offset: -@least_offset }
+}
