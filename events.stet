@@ -26,6 +26,9 @@ pub fn Pair.fits_between(self, pairs: [Pair]) -> Bool {
   (at == 0 or pairs[at - 1].precedes(self)) and (at == pairs.size or @precedes(pairs[at]))
 }
 
+// Whether this neither crosses any of some pairs that are in order, nor takes an event from one.
+pub fn Pair.goes_with(self, pairs: [Pair]) -> Bool { @fits_between(pairs) or @is_among(pairs) }
+
 pub fn Region.whole(left_size: Size, right_size: Size) -> Region {
   Region { left_start: 0, left_end: left_size, right_start: 0, right_end: right_size }
 }

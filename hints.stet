@@ -1,6 +1,6 @@
 // What the caller already knows about the clocks, and which pairs that still allows.
 
-import ./events { Tolerance }
+import ./events { Pair, Tolerance }
 
 // No two times are this many microseconds apart.
 const beyond_any_offset = 1 << 62
@@ -17,8 +17,13 @@ BadRange is Shown {
   }
 }
 
-// The offsets are those that a pair may have, in microseconds, so they include the tolerance.
-pub data Hints { least_offset: Int = -beyond_any_offset, most_offset: Int = beyond_any_offset }
+pub data Hints {
+  // The offsets that a pair may have, in microseconds. They include the tolerance.
+  least_offset: Int = -beyond_any_offset,
+  most_offset: Int = beyond_any_offset,
+  // The known pairs, in order.
+  known: List<Pair> = [],
+}
 
 pub fn Hints.new(tolerance: Tolerance, offsets: OffsetRange?) -> Hints fails BadRange {
   range = offsets else return Hints {}
@@ -33,6 +38,11 @@ pub fn Hints.has_range(self) -> Bool { @most_offset < beyond_any_offset }
 
 pub fn Hints.is_in_range(self, left: Duration, right: Duration) -> Bool {
   @least_offset <= right.micros() - left.micros() <= @most_offset
+}
+
+// Whether a pair whose events have these times may be made.
+pub fn Hints.allows(self, pair: Pair, left: Duration, right: Duration) -> Bool {
+  @is_in_range(left, right) and pair.goes_with(@known)
 }
 
 // The same hints for lists that have been swapped, or whose times have been reversed.

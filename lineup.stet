@@ -12,9 +12,11 @@ must terminate
 import ./alignment
 import ./events
 import ./hints as hinted { Hints }
+import ./known { Checker }
 import ./mapping/fit
 import ./pairing/leveling { leveled }
 import ./pairing/pairing { is_in_order, settle }
+import ./pairing/pinning { pinned }
 import ./search/recount
 import ./search/search
 
@@ -30,6 +32,9 @@ pub type Span = alignment.Span
 pub type RepeatedTime = alignment.RepeatedTime
 pub type OffsetRange = hinted.OffsetRange
 pub type BadRange = hinted.BadRange
+pub type KnownPair = known.KnownPair
+pub type BadKnownPair = known.BadKnownPair
+pub type Flaw = known.Flaw
 
 // A list is empty, the two share no kind, they agree no more than unrelated ones would, or most of
 // their pairs are in stretches that drift beyond the limit.
@@ -62,16 +67,22 @@ pub fn align(
 //
 // Only pairs whose offset is within the tolerance of `offsets` are made, or counted toward a rival.
 // So that range has to cover all the drift and jumps.
+//
+// Each of `known_pairs` is in the result, and the events around it are lined up from it. They may
+// come in any order. One settles nothing beyond a jump.
 pub fn align_with(
   left: [Event],
   right: [Event],
   tolerance: Tolerance,
   max_drift: MaxDrift = 0.01,
   offsets: OffsetRange? = none,
-) -> Alignment fails NoMatch | BadRange {
+  known_pairs: [KnownPair] = [],
+) -> Alignment fails NoMatch | BadRange | BadKnownPair {
   claim if succeeds { is_sound(result, left, right, tolerance) }
 
-  line_up(left, right, tolerance, max_drift, Hints.new(tolerance, offsets))
+  ranged = Hints.new(tolerance, offsets)
+  hints = Hints { ..ranged, known: Checker { left, right, hints: ranged }.checked(known_pairs) }
+  line_up(left, right, tolerance, max_drift, hints)
 }
 
 // The rules that every alignment keeps.
@@ -109,7 +120,8 @@ fn line_up(
   // Too much drift only means no match if it cost more pairs than it left.
   lost_to_drift = sketch.set_aside.count(pair => not pair.is_among(settled.pairs))
   if settled.pairs.is_empty() or lost_to_drift > settled.pairs.size {
-    settled = recount.overlooked_match(left, right, tolerance, hints) else fail NoMatch {}
+    overlooked = recount.overlooked_match(left, right, tolerance, hints) else fail NoMatch {}
+    settled = pinned(overlooked, left, right, tolerance, hints.known)
     rivals.clear()
   }
 

@@ -51,10 +51,10 @@ pub fn along(
     for partner in partners.events[start..end] {
       other = right[partner.position]
       error = line.error(event.time, other.time)
+      pair = Pair { left: position, right: partner.position, segment }
       if other.kind == event.kind
           and error <= tolerance.micros()
-          and hints.is_in_range(event.time, other.time) {
-        pair = Pair { left: position, right: partner.position, segment }
+          and hints.allows(pair, event.time, other.time) {
         candidates.push(Candidate { pair, score: score(error, tolerance) })
       }
     }

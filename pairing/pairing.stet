@@ -7,12 +7,17 @@ import ../mapping/line { Line }
 import ./candidates { is_allowed }
 import ./chain { Candidate, best_chain, is_chain, splice }
 import ./joining { Joiner, fit_through }
+import ./pinning { pinned }
 
 // How many pairs a segment may win from each of its neighbors in one pass.
 const boundary_reach = 32
 
 // Some line goes through any two pairs, so it takes a third to show that there's a segment.
 const fewest_segment_pairs = 3
+
+// A known pair may start a segment in any pass, which then needs more to gather the events that
+// agree with it and to learn their drift.
+const refits_with_known_pairs = 6
 
 // A pair's `segment` is the position of its line.
 pub data Pairing { lines: List<Line>, pairs: List<Pair> }
@@ -48,16 +53,18 @@ pub fn settle(
   claim result.is_sound(left, right, tolerance)
 
   joiner = Joiner { left, right, tolerance, max_drift }
-  var segments = rough, is_refitted = false
+  var segments = rough, refits = if hints.known.is_empty() { 1 } else { refits_with_known_pairs }
   loop {
-    decreases (if is_refitted { 0 } else { 1 }, segments.size)
+    decreases (refits, segments.size)
 
     pairing = pair_once(left, right, segments, tolerance, max_drift, set_aside, hints)
-    segments = joiner.without_bridges(joiner.joined(pairing.lines, lasting_segments(pairing.pairs)))
+    lasting = lasting_segments(pairing.pairs, hints.known)
+    next = joiner.without_bridges(joiner.joined(pairing.lines, lasting))
 
-    // Each further pass has fewer segments, so the loop ends.
-    if is_refitted and segments.size >= pairing.lines.size { return pairing }
-    is_refitted = true
+    // Each pass after the refits has fewer segments, so the loop ends.
+    if next == segments or (refits == 0 and next.size >= segments.size) { return pairing }
+    segments = next
+    if refits > 0 { refits -= 1 }
   }
 }
 
@@ -70,37 +77,47 @@ fn pair_once(
   set_aside: [Pair],
   hints: Hints,
 ) -> Pairing {
-  claim result.is_sound(left, right, tolerance) and result.lines.size == segments.size
+  claim result.is_sound(left, right, tolerance)
 
   lines = segments.map(pairs => fit_through(left, right, pairs, max_drift).line())
   var chosen = List<Candidate>()
   for segment, line in lines {
-    region = reach_of(segments, segment, Region.whole(left.size, right.size))
+    region = reach_of(segments, segment, Region.whole(left.size, right.size), hints.known)
     var offered = candidates.along(left, right, region, line, segment, tolerance, hints)
-    offered.retain(found => found.pair.fits_between(set_aside) or found.pair.is_among(set_aside))
+    offered.retain(found => found.pair.goes_with(set_aside))
     splice(edit chosen, best_chain(offered))
   }
 
-  Pairing { lines, pairs: chosen.map(candidate => candidate.pair) }
+  pairing = Pairing { lines, pairs: chosen.map(candidate => candidate.pair) }
+  pinned(pairing, left, right, tolerance, hints.known)
 }
 
-// The events that a segment may pair: its own, and a little way into its neighbors'.
-fn reach_of(segments: [List<Pair>], segment: Size, whole: Region) -> Region {
+// The events that a segment may pair: its own, and a little way into its neighbors', though not as
+// far as a known pair of theirs.
+fn reach_of(segments: [List<Pair>], segment: Size, whole: Region, known: [Pair]) -> Region {
   var region = whole
   if segments.get(segment - 1) is some(previous) {
-    region = region.after(previous[max(previous.size - boundary_reach, 0)])
+    near = previous.last_items(boundary_reach)
+    region = region.after(near.last_where(pair => pair.is_among(known)) else near[0])
   }
 
   if segments.get(segment + 1) is some(next) {
-    region = region.before(next[min(boundary_reach, next.size - 1)])
+    near = next.first_items(boundary_reach + 1)
+    region = region.before(near.first_where(pair => pair.is_among(known)) else near[near.size - 1])
   }
 
   region
 }
 
-// Groups pairs by segment, and drops the segments that are too small to be told from chance.
-fn lasting_segments(pairs: [Pair]) -> List<List<Pair>> {
+// Groups pairs by segment, and drops the segments that are too small to be told from chance, unless
+// they have a known pair.
+fn lasting_segments(pairs: [Pair], known: [Pair]) -> List<List<Pair>> {
   groups = pairs.chunks_by(pair => pair.segment)
-  lasting = groups.filter(group => group.size >= fewest_segment_pairs or groups.size == 1)
+  lasting = groups.filter(group => {
+    group.size >= fewest_segment_pairs
+      or groups.size == 1
+      or group.any(pair => pair.is_among(known))
+  })
+
   lasting.map(group => copy group)
 }

@@ -1,6 +1,6 @@
 // Makes up two recordings whose true pairs are known, and marks an alignment against them.
 
-import lineup { Alignment, Event }
+import lineup { Alignment, Event, KnownPair }
 import random
 
 // From this event on, a clock reads this much later.
@@ -57,6 +57,14 @@ pub fn ticks(count: Size) -> List<Event> { List.filled_by(count, at => Event { t
 
 pub fn delayed(events: [Event], delay: Duration) -> List<Event> {
   events.map(event => Event { ..event, time: event.time + delay })
+}
+
+pub fn known(positions: [(Int, Int)]) -> List<KnownPair> {
+  positions.map(((left, right)) => KnownPair { left, right })
+}
+
+pub fn given(left: [Event], right: [Event], positions: [(Int, Int)]) -> Alignment {
+  lineup.align_with(left, right, 10ms, known_pairs: known(positions))
 }
 
 pub fn Trial.new(seed: Int, events: [Event], left: Recorder, right: Recorder) -> Trial {
