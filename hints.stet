@@ -45,7 +45,12 @@ pub fn Hints.allows(self, pair: Pair, left: Duration, right: Duration) -> Bool {
   @is_in_range(left, right) and pair.goes_with(@known)
 }
 
-// The same hints for lists that have been swapped, or whose times have been reversed.
-pub fn Hints.negated(self) -> Hints {
+// The same hints for other lists, given where each pair is in those.
+pub fn Hints.moved(self, move: fn(Pair) -> Pair) -> Hints {
+  Hints { ..self, known: @known.map(move).sorted_by(pair => pair.left) }
+}
+
+// Offsets change sign if the lists are swapped, or their times are reversed.
+pub fn Hints.negated(take self) -> Hints {
   Hints { ..self, least_offset: -@most_offset, most_offset: -@least_offset }
 }

@@ -4,12 +4,13 @@
 import ../events { Event, Pair, Region, Tolerance }
 import ../hints { Hints }
 import ../mapping/fit { MaxDrift }
-import ./contest { Outcome }
+import ../pairing/chain { Candidate, splice }
+import ./contest
 import ./odds { free_pairs }
 import ./overdrift
 import ./scene { Scene }
 import ./split
-import ./track { Track, runs_through }
+import ./track { Track, follow, runs_through }
 
 // Some pairs of each segment, in order, and of each rival. It's empty if the recordings don't
 // match. `set_aside` has the pairs of the stretches that seem to drift beyond the limit, in order.
@@ -31,14 +32,18 @@ pub fn sketch(
   right_positions = positions_with_kind_in(right, left)
   shared_left = left_positions.map(position => left[position])
   shared_right = right_positions.map(position => right[position])
+  shared_hints = hints.moved(pair => Pair {
+    left: left_positions.partition_point(position => position < pair.left),
+    right: right_positions.partition_point(position => position < pair.right),
+  })
 
   // Anchors come from the scene's left, and the shorter list's are likelier to have a partner.
   if shared_left.size <= shared_right.size {
-    found = sketch_scene(Scene.new(shared_left, shared_right, tolerance, max_drift, hints))
+    found = sketch_scene(Scene.new(shared_left, shared_right, tolerance, max_drift, shared_hints))
     found.map(pair => Pair { left: left_positions[pair.left], right: right_positions[pair.right] })
   } else {
-    found =
-      sketch_scene(Scene.new(shared_right, shared_left, tolerance, max_drift, hints.negated()))
+    swapped = shared_hints.moved(pair => Pair { left: pair.right, right: pair.left }).negated()
+    found = sketch_scene(Scene.new(shared_right, shared_left, tolerance, max_drift, swapped))
     found.map(pair => Pair { left: left_positions[pair.right], right: right_positions[pair.left] })
   }
 }
@@ -63,31 +68,60 @@ fn Sketch.map(self, move: fn(Pair) -> Pair) -> Sketch {
 
 fn sketch_scene(take scene: Scene) -> Sketch {
   whole = Region.whole(scene.forward.left.marks.size, scene.forward.right.marks.size)
-  outcome = contest.hold(scene, whole) else return Sketch {}
+  var runs = from_known_pairs(scene, whole), contested = List<List<Pair>>()
+  if runs.is_empty() {
+    outcome = contest.hold(scene, whole) else return Sketch {}
 
-  // A few events can't rule out chance, so there the caller's word that they match is taken.
-  if not (outcome.is_evident or pairs_half(outcome.winner, whole)) { return Sketch {} }
+    // A few events can't rule out chance, so there the caller's word that they match is taken.
+    if not (outcome.is_evident or pairs_half(outcome.winner, whole)) { return Sketch {} }
+    runs.push(outcome.winner.pairs)
+    if outcome.rival is some(rival) { contested.push(rival) }
+  }
 
   // Each winner leaves regions before, inside and after it, where a clock may have jumped.
-  var regions = regions_left_by(outcome.winner, whole)
-  var outcomes: List<Outcome> = [outcome], rivals = List<List<Pair>>()
+  var regions = regions_left_by(runs.flat_map(run => run), whole), rivals = List<List<Pair>>()
+  var main_size = runs.map(run => run.size).max() else panic("there's a run")
   while regions.pop() is some(region) {
     decreases work_in(regions)
 
     if region.most_pairs() <= free_pairs { continue }
     found = contest.hold(scene, region) else continue
-    if found.is_evident {
-      regions.append(regions_left_by(found.winner, region))
-      outcomes.push(found)
-    } else if may_be_a_jump(found.winner, region, outcomes[0].winner) {
+
+    // A known pair beyond a jump doesn't undo a match that was taken on the caller's word.
+    is_main = not scene.forward.hints.known.is_empty() and found.winner.pairs.size > main_size
+    if found.is_evident or (is_main and pairs_half(found.winner, whole)) {
+      regions.append(regions_left_by(found.winner.pairs, region))
+      runs.push(found.winner.pairs)
+      if found.rival is some(rival) { contested.push(rival) }
+      if is_main { main_size = found.winner.pairs.size }
+    } else if may_be_a_jump(found.winner, region, main_size) {
       rivals.push(found.winner.pairs)
     }
   }
 
-  rivals.append(outcomes.filter_map(found => found.rival))
-  segments = segments_of(scene, outcomes).flat_map(pairs => split.at_changes(scene, pairs))
+  rivals.append(contested)
+  segments = segments_of(scene, runs).flat_map(pairs => split.at_changes(scene, pairs))
   stretches = overdrift.stretches(scene, segments, whole)
   Sketch { segments, rivals }.without(stretches)
+}
+
+// Follows each known pair as far as its neighbors, and shares out the events that two of them
+// reach.
+fn from_known_pairs(scene: Scene, whole: Region) -> List<List<Pair>> {
+  known = scene.forward.hints.known
+  var chosen = List<Candidate>()
+  for segment, seed in known {
+    var region = whole
+    if known.get(segment - 1) is some(previous) { region = region.after(previous) }
+    if known.get(segment + 1) is some(next) { region = region.before(next) }
+
+    // A track can slide off its seed onto a line nearby.
+    var pairs = follow(scene, region, [seed])?.pairs else []
+    if not seed.is_among(pairs) { pairs.insert(pairs.count(pair => pair.precedes(seed)), seed) }
+    splice(edit chosen, pairs.map(pair => Candidate { pair: Pair { ..pair, segment }, score: 1 }))
+  }
+
+  chosen.chunks_by(it => it.pair.segment).map(run => run.map(it => it.pair))
 }
 
 // Takes out what the search made of these stretches. A segment that reaches into one keeps the rest
@@ -113,10 +147,8 @@ fn is_inside(pair: Pair, stretches: [List<Pair>]) -> Bool {
 fn pairs_half(track: Track, region: Region) -> Bool { 2 * track.pairs.size >= region.most_pairs() }
 
 // A track that's too weak to start a segment still casts doubt on a main one that's little longer.
-fn may_be_a_jump(track: Track, region: Region, main: Track) -> Bool {
-  track.pairs.size > free_pairs
-    and pairs_half(track, region)
-    and 2 * track.pairs.size >= main.pairs.size
+fn may_be_a_jump(track: Track, region: Region, main_size: Int) -> Bool {
+  track.pairs.size > free_pairs and pairs_half(track, region) and 2 * track.pairs.size >= main_size
 }
 
 // A pair splits a region in two and takes one left event out of it, so this total falls.
@@ -126,15 +158,14 @@ spec fn work_in(regions: [Region]) -> Int {
   regions.sum(region => 2 * max(region.left_end - region.left_start, 0) + 1)
 }
 
-// The parts of a region where a track leaves events unpaired on both sides.
-fn regions_left_by(track: Track, region: Region) -> List<Region> {
-  claim if runs_through(track.pairs, region) { work_in(result) < work_in([region]) }
+// The parts of a region where some pairs leave events unpaired on both sides.
+fn regions_left_by(pairs: [Pair], region: Region) -> List<Region> {
+  claim if runs_through(pairs, region) { work_in(result) < work_in([region]) }
 
   var regions = List<Region>(), rest = region
-  for at, pair in track.pairs {
-    invariant rest.left_start
-      == if at == 0 { region.left_start } else { track.pairs[at - 1].left + 1 }
-    invariant if runs_through(track.pairs, region) {
+  for at, pair in pairs {
+    invariant rest.left_start == if at == 0 { region.left_start } else { pairs[at - 1].left + 1 }
+    invariant if runs_through(pairs, region) {
       work_in(regions) + at <= 2 * (rest.left_start - region.left_start)
     }
 
@@ -148,12 +179,12 @@ fn regions_left_by(track: Track, region: Region) -> List<Region> {
   regions + [rest]
 }
 
-// Puts the winners' pairs in order. A track can also end for want of events, so neighbors that one
+// Puts the runs' pairs in order. A track can also end for want of events, so neighbors that one
 // line explains are joined.
-fn segments_of(scene: Scene, outcomes: [Outcome]) -> List<List<Pair>> {
+fn segments_of(scene: Scene, runs: [List<Pair>]) -> List<List<Pair>> {
   var pairs = List<Pair>()
-  for segment, outcome in outcomes {
-    for pair in outcome.winner.pairs { pairs.push(Pair { ..pair, segment }) }
+  for segment, run in runs {
+    for pair in run { pairs.push(Pair { ..pair, segment }) }
   }
 
   pairs.sort_by_int(pair => pair.left)

@@ -23,7 +23,8 @@ pub fn View.new(left: [Event], right: [Event], hints: Hints = Hints {}) -> View 
 }
 
 pub fn View.mirrored(self) -> View {
-  View { left: @left.mirrored(), right: @right.mirrored(), hints: @hints.negated() }
+  hints = @hints.moved(pair => @mirror_pair(pair)).negated()
+  View { left: @left.mirrored(), right: @right.mirrored(), hints }
 }
 
 // Where a pair of this view is in the mirrored one.
@@ -47,7 +48,7 @@ pub fn View.times(self, pair: Pair) -> (Duration, Duration) {
 // Whether the caller's hints allow a pair.
 pub fn View.allows(self, pair: Pair) -> Bool {
   (left, right) = @times(pair)
-  @hints.is_in_range(left, right)
+  @hints.allows(pair, left, right)
 }
 
 // The right events that are of a left event's kind.

@@ -1,7 +1,7 @@
 // Which pairs are made, given some that the caller knows.
 
 import lineup { Alignment, BadKnownPair, Event, OffsetRange, Pair, RepeatedTime, align, align_with }
-import ./trial { at_times, delayed, given, known, uneven }
+import ./trial { at_times, delayed, given, known, random_events, ticks, uneven }
 
 fn eight() -> List<Event> { at_times([0s, 7s, 11s, 24s, 30s, 45s, 53s, 70s]) }
 
@@ -10,6 +10,7 @@ fn ten() -> List<Event> { eight() + at_times([80s, 89s]) }
 fn ten_with_jump() -> List<Event> { delayed(eight(), 100s) + at_times([3780s, 3789s]) }
 
 fn sizes(found: Alignment) -> List<Size> { found.segments.map(segment => segment.pair_count) }
+fn offsets_of(found: Alignment) -> List<Duration> { found.segments.map(it => it.offset()) }
 
 test "a known pair is evidence enough of a jump, and takes the events that agree with it" {
   expect align(ten(), ten_with_jump(), 10ms).pairs.size == 8
@@ -26,6 +27,63 @@ test "a known pair that no line fits has a segment to itself" {
   expect sizes(found) == [500, 1, 498]
     and found.pairs[500] == Pair { left: 500, right: 501, segment: 1 }
   expect found.unmatched_left == [501] and found.unmatched_right == [500]
+}
+
+test "a known pair wins even if it rules out every other" {
+  found = given(uneven(1000, 5), delayed(uneven(1000, 5), 100s), [(0, 999)])
+  expect found.pairs == [Pair { left: 0, right: 999 }]
+}
+
+test "pulses are lined up from a known pair, however few it leaves" {
+  right = delayed(ticks(100), 103s)
+  found = given(ticks(100), right, [(3, 0)])
+  expect sizes(found) == [97] and offsets_of(found) == [100s]
+  expect found.unmatched_left == [0, 1, 2] and found.unmatched_right == [97, 98, 99]
+
+  count = each(10, 3, 2, 1)
+  few = given(ticks(100), right, [(100 - count, 0)])
+  expect sizes(few) == [count] and offsets_of(few) == [3s + count * 1s]
+}
+
+test "a known pair's positions count the kinds that only one list has" {
+  noted = [Event { time: 0s, kind: "note" }] + ticks(each(20, 40))
+  expect offsets_of(given(noted, ticks(30), [(6, 0)])) == [-5s]
+  expect offsets_of(given(ticks(30), noted, [(0, 6)])) == [5s]
+}
+
+test "a drift is followed from a known pair, though it gains whole pulses" {
+  seconds = List.filled_by(19_997, at => at + 3).filter(second => second % 17 != 0)
+  right = at_times(seconds.map(second => 100s + second * 1.0001s))
+  found = given(ticks(20_000), right, [(3, 0)])
+  expect sizes(found) == [18_821] and (found.segments[0].drift() * 1e6).round() == 100.0
+  expect (found.to_right(10_000s) - 10_101s).abs() <= 1ms
+}
+
+test "so is the drift of a few events" {
+  right = delayed(eight(), 100s) + at_times([5000s, 5100.5s, 5301.5s])
+  found = given(eight() + at_times([100s, 200s, 400s]), right, [each((8, 8), (9, 9), (10, 10))])
+  expect sizes(found) == [8, 3]
+}
+
+test "each side of a jump is lined up from its own known pair" {
+  right = delayed(ticks(100)[..50], 100s) + delayed(ticks(100)[50..], 100.4s)
+  expect given(ticks(100), right, [(0, 0)]).segments[0].offset() == 100s
+
+  found = given(ticks(100), right, [(99, 99), (0, 0)])
+  expect sizes(found) == [50, 50] and offsets_of(found) == [100s, 100.4s]
+}
+
+test "two known pairs show a jump of whole pulses" {
+  found = given(ticks(100), delayed(ticks(100), 100s), [(0, 0), (90, 93)])
+  expect offsets_of(found) == [100s, 103s]
+  expect found.pairs.has(Pair { left: 0, right: 0 })
+  expect found.pairs.has(Pair { left: 90, right: 93, segment: 1 })
+}
+
+test "with a known pair, even unrelated lists match" {
+  seed = each(0..10)
+  found = given(random_events(seed, 300), random_events(seed + 99, 300), [(100, 200)])
+  expect found.pairs.any(pair => pair.left == 100 and pair.right == 200)
 }
 
 test "the first bad known pair fails the call" {
