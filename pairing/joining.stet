@@ -66,9 +66,11 @@ fn Joiner.share_a_line(self, first: [Pair], second: [Pair]) -> Bool {
 }
 
 pub fn Joiner.allows(self, line: Line, pairs: [Pair]) -> Bool {
-  pairs.all(pair => {
-    line.error(@left[pair.left].time, @right[pair.right].time) <= @tolerance.micros()
-  })
+  pairs.all(pair => @error(line, pair) <= @tolerance.micros())
+}
+
+pub fn Joiner.error(self, line: Line, pair: Pair) -> Int {
+  line.error(@left[pair.left].time, @right[pair.right].time)
 }
 
 pub fn fit_through(left: [Event], right: [Event], pairs: [Pair], max_drift: MaxDrift) -> Fit {

@@ -7,7 +7,7 @@ import ../mapping/line { Line }
 import ./candidates { is_allowed }
 import ./chain { Candidate, best_chain, is_chain, splice }
 import ./joining { Joiner, fit_through }
-import ./pinning { pinned }
+import ./pinning { moved_to_suit, pinned }
 
 // How many pairs a segment may win from each of its neighbors in one pass.
 const boundary_reach = 32
@@ -79,7 +79,11 @@ fn pair_once(
 ) -> Pairing {
   claim result.is_sound(left, right, tolerance)
 
-  lines = segments.map(pairs => fit_through(left, right, pairs, max_drift).line())
+  joiner = Joiner { left, right, tolerance, max_drift }
+  lines = segments.map(pairs => {
+    moved_to_suit(fit_through(left, right, pairs, max_drift).line(), pairs, hints.known, joiner)
+  })
+
   var chosen = List<Candidate>()
   for segment, line in lines {
     region = reach_of(segments, segment, Region.whole(left.size, right.size), hints.known)

@@ -5,6 +5,9 @@ import ../mapping/line { Line }
 import ./joining { Joiner }
 import ./pairing { Pairing }
 
+// A line may be moved to suit its known pairs if that costs no more than one pair in this many.
+const pairs_per_loss = 100
+
 // Some consecutive pairs that one line allows. The end isn't included.
 data Run { line: Line, start: Size, end: Size }
 
@@ -76,4 +79,27 @@ fn add_run(edit runs: List<Run>, take run: Run, pairs: [Pair], joiner: Joiner) {
   }
 
   runs.push(run)
+}
+
+// A known pair can miss a fitted line by a little through noise alone, and that's no sign of a
+// jump. So the line is moved just far enough to allow the known pairs among these, if that costs
+// little.
+pub fn moved_to_suit(line: Line, pairs: [Pair], known: [Pair], joiner: Joiner) -> Line {
+  own = pairs.filter(pair => pair.is_among(known))
+  worst = own.max_by(pair => joiner.error(line, pair)) else return line
+  excess = joiner.error(line, worst) - joiner.tolerance.micros()
+  if excess <= 0 { return line }
+
+  // The error is largest on the faster clock. One more microsecond makes up for rounding.
+  is_late = joiner.right[worst.right].time > line.to_right(joiner.left[worst.left].time)
+  shift = (excess + 1) * if is_late { 1us } else { -1us }
+  moved = if line.drift() < 0.0 {
+    Line { ..line, left: line.left - shift }
+  } else {
+    Line { ..line, right: line.right + shift }
+  }
+
+  lost = pairs.count(pair => joiner.allows(line, [pair]))
+    - pairs.count(pair => joiner.allows(moved, [pair]))
+  if joiner.allows(moved, own) and lost * pairs_per_loss <= pairs.size { moved } else { line }
 }

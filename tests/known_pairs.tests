@@ -29,6 +29,16 @@ test "a known pair that no line fits has a segment to itself" {
   expect found.unmatched_left == [501] and found.unmatched_right == [500]
 }
 
+test "a known pair that's only a little off the line doesn't start a segment" {
+  (late, rate) = (each(11ms, -11ms), each(995, 1000, 1005))
+  var right = uneven(200, 5).map(event => Event { time: event.time * rate / 1000 })
+  right[70].time += late
+  expect sizes(given(uneven(200, 5), right, [(70, 70)])) == [200]
+
+  right[70].time += late
+  expect sizes(given(uneven(200, 5), right, [(70, 70)])) == [70, 1, 129]
+}
+
 test "a known pair wins even if it rules out every other" {
   found = given(uneven(1000, 5), delayed(uneven(1000, 5), 100s), [(0, 999)])
   expect found.pairs == [Pair { left: 0, right: 999 }]
