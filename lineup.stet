@@ -17,6 +17,7 @@ import ./mapping/fit
 import ./pairing/leveling { leveled }
 import ./pairing/pairing { is_in_order, settle }
 import ./pairing/pinning { pinned }
+import ./search/doubts
 import ./search/recount
 import ./search/search
 
@@ -115,7 +116,7 @@ fn line_up(
 
   sketch = search.sketch(left, right, tolerance, max_drift, hints)
   var settled = settle(left, right, sketch.segments, tolerance, max_drift, sketch.set_aside, hints)
-  var rivals = sketch.rivals
+  var rivals = doubts.unsettled(sketch.rivals, settled.pairs, hints.known)
 
   // Too much drift only means no match if it cost more pairs than it left.
   lost_to_drift = sketch.set_aside.count(pair => not pair.is_among(settled.pairs))

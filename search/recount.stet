@@ -41,7 +41,8 @@ pub fn overlooked_match(
   none
 }
 
-// Returns the pairs of each rival. One may compete with the whole pairing, or with one segment.
+// Returns the pairs of each rival. One may compete with the whole pairing, or with one segment. It
+// has to fit any known pairs among those that it competes with.
 pub fn rivals_to(
   pairing: Pairing,
   left: [Event],
@@ -87,7 +88,10 @@ fn rival_in(tally: Tally, region: Region, chosen: [Pair], lines: [Line]) -> List
     sampled_moves(tally, region, chosen, line)
   }
 
+  known = chosen.filter(pair => pair.is_among(tally.hints.known))
   for moved in moves {
+    if not known.all(pair => tally.fits(moved, pair)) { continue }
+
     pairs = tally.pairs_along(moved, region)
     if is_near(pairs.size, chosen) { return pairs }
   }

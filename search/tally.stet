@@ -61,6 +61,10 @@ pub fn Tally.pairs_along(self, line: Line, region: Region) -> List<Pair> {
     .map(candidate => candidate.pair)
 }
 
+pub fn Tally.fits(self, line: Line, pair: Pair) -> Bool {
+  line.error(@left[pair.left].time, @right[pair.right].time) <= @tolerance.micros()
+}
+
 // For each two events of one kind, the microseconds by which the right one is later than the line
 // puts it, from least to most.
 fn Tally.misses(self, line: Line, region: Region) -> List<Int> {

@@ -66,7 +66,7 @@ test "a drift is followed from a known pair, though it gains whole pulses" {
   right = at_times(seconds.map(second => 100s + second * 1.0001s))
   found = given(ticks(20_000), right, [(3, 0)])
   expect sizes(found) == [18_821] and (found.segments[0].drift() * 1e6).round() == 100.0
-  expect (found.to_right(10_000s) - 10_101s).abs() <= 1ms
+  expect (found.to_right(10_000s) - 10_101s).abs() <= 1ms and not found.is_ambiguous()
 }
 
 test "so is the drift of a few events" {

@@ -73,6 +73,20 @@ pub fn Trial.new(seed: Int, events: [Event], left: Recorder, right: Recorder) ->
 
 pub fn Trial.align(self) -> Alignment { lineup.align(@left.events, @right.events, 10ms) }
 
+// The first event that both recorders saw, from this one on.
+pub fn Trial.true_pair(self, from: Size) -> (Int, Int) {
+  for left, source in @left.sources {
+    if source >= from and @right.sources.find(source) is some(right) { return (left, right) }
+  }
+
+  panic("a trial has an event in common after that")
+}
+
+// Aligns with a true pair at or after each of these events.
+pub fn Trial.align_knowing(self, sources: [Size]) -> Alignment {
+  given(@left.events, @right.events, sources.map(source => @true_pair(source)))
+}
+
 // The correct pairs, as a share of the true ones or of those found, whichever are more. It can't
 // always be 1, since two events that are within the noise of each other can't be told apart.
 pub fn Trial.accuracy(self, found: Alignment) -> F64 {

@@ -1,0 +1,48 @@
+// Known pairs only remove the doubt that they settle (rule 12).
+
+import lineup { Alignment, Event, OffsetRange, align_with }
+import ./trial { Jump, Recorder, Trial, at_times, delayed, given, known, random_events, ticks }
+
+fn pulses_with_jump(by: Duration) -> List<Event> {
+  delayed(ticks(100)[..50], 100s) + delayed(ticks(100)[50..], 100s + by)
+}
+
+test "a known pair settles pulses" {
+  expect not given(ticks(100), delayed(ticks(100), 103s), [(each(3, 90, 99), 0)]).is_ambiguous()
+}
+
+test "a known pair settles an hour of noisy pulses, with drift and misses" {
+  seed = each(0..5)
+  left = Recorder { pauses: [(0, 7 * seed), (3590, 3600)] }
+  right = Recorder { offset: 100s, drift: 0.0005, pauses: [(0, 11)] }
+  trial = Trial.new(seed, ticks(3600), left, right)
+  found = trial.align_knowing([seed * 890])
+  expect trial.accuracy(found) == 1.0 and found.segments.size == 1 and not found.is_ambiguous()
+}
+
+test "a known pair settles nothing beyond a jump, unless there's another or a range" {
+  right = pulses_with_jump(0.4s)
+  expect given(ticks(100), right, [each((0, 0), (99, 99))]).is_ambiguous()
+  expect not given(ticks(100), right, [(99, 99), (0, 0)]).is_ambiguous()
+
+  offsets = OffsetRange { least: 99.9s, most: 100.5s }
+  found = align_with(ticks(100), right, 10ms, offsets: offsets, known_pairs: known([(0, 0)]))
+  expect found.pairs.size == 100 and not found.is_ambiguous()
+  expect found.segments.map(segment => segment.offset()) == [100s, 100.4s]
+}
+
+test "nor does it settle a jump that's possible but not evident" {
+  left = at_times([0s, 3s, 10s, 12s, 21s, 26s, 39s, 50s])
+  right = left[..5] + delayed(left[5..], 1m)
+  expect given(left, right, [(1, 1)]).rivals is [rival] and rival.offset == 1m
+  expect not given(left, right, [(6, 6)]).is_ambiguous()
+}
+
+test "a clip that occurs twice is settled by a known pair in it, but not by one beyond a jump" {
+  (intro, clip) = (random_events(1, 200), delayed(random_events(2, 200), 5m))
+  right = intro + delayed(clip, 1h) + delayed(clip, 2h)
+  expect given(intro + clip, right, [(0, 0)]).is_ambiguous()
+
+  found = given(intro + clip, right, [(210, 410)])
+  expect found.pairs.size == 400 and found.segments[1].offset() == 2h and not found.is_ambiguous()
+}
