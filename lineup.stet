@@ -15,7 +15,7 @@ import ./hints as hinted { Hints }
 import ./known { Checker }
 import ./mapping/fit
 import ./pairing/leveling { leveled }
-import ./pairing/pairing { is_in_order, settle }
+import ./pairing/pairing { Pairing, is_in_order, settle }
 import ./pairing/pinning { pinned }
 import ./search/doubts
 import ./search/recount
@@ -61,7 +61,8 @@ pub fn align(
 ) -> Alignment fails NoMatch {
   claim if succeeds { is_sound(result, left, right, tolerance) }
 
-  line_up(left, right, tolerance, max_drift, Hints {})
+  found = line_up(left, right, tolerance, max_drift, Hints {})
+  alignment.assemble(left, right, found.pairing, found.rivals, tolerance)
 }
 
 // Does what `align` does, and keeps to what you already know.
@@ -83,7 +84,13 @@ pub fn align_with(
 
   ranged = Hints.new(tolerance, offsets)
   hints = Hints { ..ranged, known: Checker { left, right, hints: ranged }.checked(known_pairs) }
-  line_up(left, right, tolerance, max_drift, hints)
+  found = if hints.known.is_empty() {
+    line_up(left, right, tolerance, max_drift, hints)
+  } else {
+    line_up_and_compare(left, right, tolerance, max_drift, hints)
+  }
+
+  alignment.assemble(left, right, found.pairing, found.rivals, tolerance)
 }
 
 // The rules that every alignment keeps.
@@ -105,15 +112,47 @@ spec fn is_sound(found: Alignment, left: [Event], right: [Event], tolerance: Tol
     }
 }
 
+// The final pairs and lines, and the pairs of each rival.
+data Finding { pairing: Pairing, rivals: List<List<Pair>> }
+
+// A known pair may be a slip, so this also looks at what would be found without any.
+fn line_up_and_compare(
+  left: [Event],
+  right: [Event],
+  tolerance: Tolerance,
+  max_drift: MaxDrift,
+  hints: Hints,
+) -> Finding fails NoMatch {
+  unaided: Finding? = line_up(left, right, tolerance, max_drift, Hints {
+    ..hints,
+    known: [],
+  }) catch _ {
+    none
+  }
+
+  certain = if unaided is some(it) and it.rivals.is_empty() { unaided } else { none }
+
+  var found = if certain is some(it) and hints.known.all(pair => pair.is_among(it.pairing.pairs)) {
+    it
+  } else {
+    line_up(left, right, tolerance, max_drift, hints)
+  }
+
+  if certain is some(it) {
+    found.rivals =
+      doubts.overruled(it.pairing.pairs, left, right, tolerance, hints.known) + found.rivals
+  }
+
+  found
+}
+
 fn line_up(
   left: [Event],
   right: [Event],
   tolerance: Tolerance,
   max_drift: MaxDrift,
   hints: Hints,
-) -> Alignment fails NoMatch {
-  claim if succeeds { is_sound(result, left, right, tolerance) }
-
+) -> Finding fails NoMatch {
   sketch = search.sketch(left, right, tolerance, max_drift, hints)
   var settled = settle(left, right, sketch.segments, tolerance, max_drift, sketch.set_aside, hints)
   var rivals = doubts.unsettled(sketch.rivals, settled.pairs, hints.known)
@@ -136,5 +175,5 @@ fn line_up(
     rivals = recount.rivals_to(final, left, right, tolerance, hints)
   }
 
-  alignment.assemble(left, right, final, rivals, tolerance)
+  Finding { pairing: final, rivals }
 }

@@ -1,7 +1,9 @@
-// Known pairs only remove the doubt that they settle (rule 12).
+// Known pairs only remove the doubt that they settle (rule 12), and a slip is marked (rule 13).
 
 import lineup { Alignment, Event, OffsetRange, align_with }
-import ./trial { Jump, Recorder, Trial, at_times, delayed, given, known, random_events, ticks }
+import ./trial {
+  Jump, Recorder, Trial, at_times, delayed, given, known, random_events, ticks, uneven,
+}
 
 fn pulses_with_jump(by: Duration) -> List<Event> {
   delayed(ticks(100)[..50], 100s) + delayed(ticks(100)[50..], 100s + by)
@@ -45,4 +47,40 @@ test "a clip that occurs twice is settled by a known pair in it, but not by one 
 
   found = given(intro + clip, right, [(210, 410)])
   expect found.pairs.size == 400 and found.segments[1].offset() == 2h and not found.is_ambiguous()
+}
+
+test "a slip is marked, with the overruled offset as a rival" {
+  (left, right) = (uneven(1000, 5), delayed(uneven(1000, 5), 100s))
+  confirmed = given(left, right, [(500, 500)])
+  expect confirmed.pairs.size == 1000 and confirmed.segments.size == 1
+  expect not confirmed.is_ambiguous()
+
+  slip = each((500, 501), (501, 500), (0, 999), (999, 0))
+  expect given(left, right, [slip]).rivals is [rival] and rival.offset == 100s
+}
+
+test "a known pair that takes another's event is only a slip beyond twice the tolerance" {
+  (left, late) = (uneven(50, 5), each(5ms, 20ms, 20ms + 1us))
+  var right = delayed(left, 100s)
+  right.insert(21, Event { time: right[20].time + late })
+  found = given(left, right, [(20, 21)])
+  expect found.unmatched_right == [20] and found.is_ambiguous() == (late > 20ms)
+}
+
+test "a slip is judged against what the range alone would give" {
+  var right = delayed(ticks(100), 100s)
+  right.push(Event { time: 199.2s })
+  offsets = OffsetRange { least: 99.7s, most: 100.3s }
+  slip = known([(0, 0), (99, 100)])
+  found = align_with(ticks(100), right, 10ms, offsets: offsets, known_pairs: slip)
+  expect found.rivals is [rival] and rival.offset == 100s
+}
+
+test "known pairs that an unmarked result already has change nothing" {
+  seed = each(0..5)
+  right = Recorder { drift: 0.001, jumps: [Jump { at: 70, by: -9s }] }
+  trial = Trial.new(seed, random_events(seed, 150, 2), Recorder {}, right)
+  (found, unaided) = (trial.align_knowing([9, 60, 140]), trial.align())
+  expect found.pairs == unaided.pairs and not found.is_ambiguous()
+  expect found.to_right(1h) == unaided.to_right(1h)
 }
