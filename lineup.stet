@@ -143,6 +143,7 @@ fn line_up_and_compare(
       doubts.overruled(it.pairing.pairs, left, right, tolerance, hints.known) + found.rivals
   }
 
+  found.rivals.append(doubts.guesses(found.pairing, left, right, tolerance, hints))
   found
 }
 

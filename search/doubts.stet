@@ -1,7 +1,16 @@
 // Which doubts the caller's known pairs settle, and which they leave or raise. A rival is given as
 // its pairs, in order.
 
-import ../events { Event, Pair, Tolerance }
+import ../events { Event, Pair, Region, Tolerance }
+import ../hints { Hints }
+import ../mapping/line { Line }
+import ../pairing/pairing { Pairing }
+import ./contest { fits_nearly_as_well }
+import ./recount { converted_times }
+import ./tally { Tally }
+
+// It takes this many events that could be on either side of a jump to make its place a guess.
+const shortest_movable_run = 4
 
 // Drops the search's rivals to stretches that ended up in a segment with a known pair. They're off
 // that segment's line, so they don't fit the pair.
@@ -44,6 +53,56 @@ pub fn overruled(
 
 fn offset_of(pair: Pair, left: [Event], right: [Event]) -> Int {
   right[pair.right].time.micros() - left[pair.left].time.micros()
+}
+
+// The rivals that fit every known pair, since they only differ in where a jump between two is.
+pub fn guesses(
+  pairing: Pairing,
+  left: [Event],
+  right: [Event],
+  tolerance: Tolerance,
+  hints: Hints,
+) -> List<List<Pair>> {
+  taken = converted_times(pairing, left)
+  tally = Tally { left, right, tolerance, hints, taken }
+  (first, last) = (hints.known[0], hints.known[hints.known.size - 1])
+  segments = pairing.pairs.chunks_by(pair => pair.segment).map(pairs => copy pairs)
+
+  rooms = List.filled_by(segments.size, at => {
+    Region.whole(left.size, right.size).between(segments[..at], segments[at + 1..])
+  })
+
+  var rivals = List<List<Pair>>()
+  for at in 1..segments.size {
+    if not (first.left < segments[at][0].left <= last.left) { continue }
+
+    moved = movable_run(tally, segments[at - 1].reversed(), pairing.lines[at], rooms[at - 1])
+      else movable_run(tally, segments[at], pairing.lines[at - 1], rooms[at])
+    if moved is some(rival) { rivals.push(rival) }
+  }
+
+  rivals
+}
+
+// `pairs` lead away from a jump, and `line` is the other side's. This returns what that line makes
+// of the longest run of them whose events, in either list, it pairs nearly as well.
+fn movable_run(tally: Tally, pairs: [Pair], line: Line, room: Region) -> List<Pair>? {
+  free = pairs[..pairs.find_where(pair => pair.is_among(tally.hints.known)) else pairs.size]
+  others = tally.pairs_along(line, room)
+  paired_again(free, others, pair => pair.left) else paired_again(free, others, pair => pair.right)
+}
+
+fn paired_again(pairs: [Pair], others: [Pair], event_of: pure fn(Pair) -> Size) -> List<Pair>? {
+  events = Set.of(others.map(event_of))
+  var count = 0, longest = 0
+  for at, pair in pairs {
+    if events.has(event_of(pair)) { count += 1 }
+    if fits_nearly_as_well(F64(count), F64(at + 1)) { longest = at + 1 }
+  }
+
+  if longest < shortest_movable_run { return none }
+  run = Set.of(pairs[..longest].map(event_of))
+  others.filter(other => run.has(event_of(other)))
 }
 
 // Those of some pairs in order that are neither before `first` nor after `last`.

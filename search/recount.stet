@@ -70,7 +70,7 @@ pub fn rivals_to(
 
 // Where the pairing puts each left event on the right clock. An unmatched event goes by the segment
 // of the next pair, or else by the last segment.
-fn converted_times(pairing: Pairing, left: [Event]) -> List<Duration> {
+pub fn converted_times(pairing: Pairing, left: [Event]) -> List<Duration> {
   var times = List<Duration>(), next = 0
   for position, event in left {
     if pairing.pairs[next].left < position and next + 1 < pairing.pairs.size { next += 1 }

@@ -49,6 +49,26 @@ test "a clip that occurs twice is settled by a known pair in it, but not by one 
   expect found.pairs.size == 400 and found.segments[1].offset() == 2h and not found.is_ambiguous()
 }
 
+test "a jump of whole pulses could be anywhere between two known pairs" {
+  second = each((90, 93), (93, 90), (96, 99))
+  found = given(ticks(100), delayed(ticks(100), 100s), [(0, 0), second])
+  expect found.rivals is [rival] and found.segments.any(it => it.offset() == rival.offset)
+}
+
+test "its place is only a guess if four paired events lie between them" {
+  between = each(0..6)
+  found = given(ticks(100), delayed(ticks(100), 100s), [(49 - between, 49 - between), (50, 53)])
+  expect found.pairs.size == 97 and found.is_ambiguous() == (between >= 4)
+}
+
+test "a few pulses beside a jump make its place a guess, however long the segments are" {
+  count = each(0, 8)
+  before = uneven(100, 5) + delayed(ticks(count), 200s)
+  after = delayed(uneven(100, 7), 300s)
+  found = given(before + after, before + delayed(after, 1s), [(5, 5), (190, 190)])
+  expect found.segments.size == 2 and found.is_ambiguous() == (count == 8)
+}
+
 test "a slip is marked, with the overruled offset as a rival" {
   (left, right) = (uneven(1000, 5), delayed(uneven(1000, 5), 100s))
   confirmed = given(left, right, [(500, 500)])
