@@ -1,6 +1,7 @@
 // Finds the tracks that compete for a region, and picks the winner and its rival.
 
 import ../events { Pair, Region }
+import ../mapping/line { distance }
 import ./ranged
 import ./scene { Scene }
 import ./track { Track, follow, runs_through }
@@ -18,15 +19,16 @@ const near_share = 0.75
 // `rival` has the pairs of a track that fits nearly as well, and that the winner rules out.
 pub data Outcome { winner: Track, is_evident: Bool, rival: List<Pair>? }
 
-type Contest { region: Region, tracks: List<Track> = [] }
+type Contest { region: Region, guides: [Pair], tracks: List<Track> = [] }
   claim every track in @tracks { runs_through(track.pairs, @region) }
 
-// Returns none if nothing in the region can be paired.
-pub fn hold(scene: Scene, region: Region) -> Outcome? {
+// Returns none if nothing in the region can be paired. `guides` are pairs just outside it that the
+// winner's line should pass through, if it has the choice.
+pub fn hold(scene: Scene, region: Region, guides: [Pair] = []) -> Outcome? {
   claim if result is some(found) { runs_through(found.winner.pairs, region) }
 
   share = ranged.share_of(scene.forward, region)
-  var contest = Contest { region }
+  var contest = Contest { region, guides }
   contest.try_anchors(scene, spread_over(region.left_start, region.left_end, first_anchors))
   contest.try_anchors(scene, of_rarest_kinds(scene, region))
   if not contest.tracks.any(track => track.is_evident(scene, region, share)) {
@@ -39,6 +41,7 @@ pub fn hold(scene: Scene, region: Region) -> Outcome? {
   leader = try contest.leader(scene)
   for seed in spread_over(0, leader.pairs.size, rival_anchors).map(at => leader.pairs[at]) {
     contest.try_anchor(scene, seed.left, seed.right)
+    for guide in guides { contest.try_through(scene, guide, leader, seed) }
   }
 
   winner = try contest.leader(scene)
@@ -50,17 +53,35 @@ pub fn hold(scene: Scene, region: Region) -> Outcome? {
 }
 
 // Chooses among the tracks that have nearly the most support. It favors those that pair the most
-// kinds, so that a lone marker decides among ticks. Then it favors those that leave events on both
-// sides for other segments, or a repeat could pair one list's start with the other's end.
+// kinds, so that a lone marker decides among ticks, and next those that carry on from a guide. Then
+// it favors those that leave events on both sides for other segments, or a repeat could pair one
+// list's start with the other's end.
 fn Contest.leader(self, scene: Scene) -> Track? {
   claim if result is some(track) { runs_through(track.pairs, @region) }
 
-  most = try @tracks.map(track => track.support).max()
+  strongest = try @tracks.max_by(track => track.support)
   @tracks.max_by(track => {
     kinds = Set.of(track.pairs.map(pair => scene.forward.left.marks[pair.left].kind))
     room = @region.before(track.first()).most_pairs() + @region.after(track.last()).most_pairs()
-    (track.support >= most * near_share, kinds.size, track.support + F64(room) / 2.0)
+    carries_on = @carries_on(scene, track, strongest)
+    is_near = carries_on or track.support >= strongest.support * near_share
+    (is_near, kinds.size, carries_on, track.support + F64(room) / 2.0)
   })
+}
+
+// A track that passes through a guide needs no jump, so it only has to be nearly as clean as the
+// strongest, and not nearly as long.
+fn Contest.carries_on(self, scene: Scene, track: Track, strongest: Track) -> Bool {
+  passes = @guides.any(guide => {
+    (left, right) = scene.forward.times(guide)
+    (expected, leeway) = track.fit.predict(left, scene.tolerance / 2.0)
+    F64(distance(expected, right)) <= scene.tolerance + leeway
+  })
+
+  passes
+    and track.support / F64(track.pairs.size)
+      >= near_share * strongest.support / F64(strongest.pairs.size)
+    and track.is_evident(scene, @region)
 }
 
 fn Contest.rival_to(self, scene: Scene, winner: Track) -> List<Pair>? {
@@ -111,6 +132,19 @@ fn Contest.try_anchor(edit self, scene: Scene, anchor: Size, expected: Size) {
     if @tracks.any(track => is_long(track) and track.pair_near(anchor) == seed) { continue }
     if follow(scene, @region, [seed]) is some(track) { @tracks.push(track) }
   }
+}
+
+// Tries the partner that a track's seed would get if its line were moved to pass through a guide.
+fn Contest.try_through(edit self, scene: Scene, guide: Pair, track: Track, seed: Pair) {
+  proved require @region.left_start <= seed.left < @region.left_end
+
+  claim @region == old @region
+
+  view = scene.forward
+  (left, right) = view.times(guide)
+  time = view.times(seed).1 + (right - track.fit.predict(left, scene.tolerance / 2.0).0)
+  nearest = view.partners_in(@region, seed.left).min_by(seen => distance(seen.time, time))
+  if nearest is some(seen) { @try_anchor(scene, seed.left, seen.position) }
 }
 
 // A short track may have come to a burst from a wrong pair across a silence, and so stopped there.

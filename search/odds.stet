@@ -15,6 +15,9 @@ const least_looseness = 0.2
 // A recorder that's paused misses many events at one stroke, so that costs no more than this many.
 const pause_misses = 4.0
 
+// Evidence has to be this many times rarer than what chance would make once.
+const safety_factor = 10.0
+
 pub type Odds {
   // How many right events of each kind there are in a microsecond.
   densities: List<F64>,
@@ -61,11 +64,20 @@ pub fn Odds.doubt(self, kind: Size, leeway: F64) -> F64 {
 // share of the region's combinations that it can try.
 pub fn Odds.evident_support(self, region: Region, looseness: F64 = 1.0, share: F64 = 1.0) -> F64 {
   chance = max(least_chance, @chance * looseness.clamp(least_looseness, 1.0))
-  safety_factor = 10.0
   tries = F64(region.left_size()) * F64(region.right_size()) * share
   break_even = @miss_cost() / (1.0 + @miss_cost())
   if chance >= break_even { return F64.infinity() }
   F64(free_pairs) + (1.0 + safety_factor * tries).ln() / (break_even / chance).ln()
+}
+
+// Whether chance is unlikely to pair this many of some events along any of a few lines.
+pub fn Odds.is_evident_count(self, pairs: Int, events: Int, lines: Int) -> Bool {
+  var expected = F64(lines)
+  for found in 1..=pairs - free_pairs {
+    expected *= @chance * F64(events - free_pairs) / F64(found)
+  }
+
+  expected * safety_factor <= 1.0
 }
 
 // A run gains support while over about 40% of its events are paired, or more if chance pairs many.

@@ -8,6 +8,7 @@ import ../pairing/chain { Candidate, splice }
 import ./contest
 import ./odds { free_pairs }
 import ./overdrift
+import ./pivot
 import ./scene { Scene }
 import ./split
 import ./track { Track, follow, runs_through }
@@ -69,7 +70,8 @@ fn Sketch.map(self, move: fn(Pair) -> Pair) -> Sketch {
 fn sketch_scene(take scene: Scene) -> Sketch {
   whole = Region.whole(scene.forward.left.marks.size, scene.forward.right.marks.size)
   var runs = from_known_pairs(scene, whole), contested = List<List<Pair>>()
-  if runs.is_empty() {
+  has_known_pairs = not runs.is_empty()
+  if not has_known_pairs {
     outcome = contest.hold(scene, whole) else return Sketch {}
 
     // A few events can't rule out chance, so there the caller's word that they match is taken.
@@ -85,10 +87,13 @@ fn sketch_scene(take scene: Scene) -> Sketch {
     decreases work_in(regions)
 
     if region.most_pairs() <= free_pairs { continue }
-    found = contest.hold(scene, region) else continue
+
+    // A track also ends at a pause or a bad stretch, and a known pair's line may go on beyond that.
+    guides = if has_known_pairs { pairs_around(region, whole) } else { List<Pair>() }
+    found = contest.hold(scene, region, guides) else continue
 
     // A known pair beyond a jump doesn't undo a match that was taken on the caller's word.
-    is_main = not scene.forward.hints.known.is_empty() and found.winner.pairs.size > main_size
+    is_main = has_known_pairs and found.winner.pairs.size > main_size
     if found.is_evident or (is_main and pairs_half(found.winner, whole)) {
       regions.append(regions_left_by(found.winner.pairs, region))
       runs.push(found.winner.pairs)
@@ -100,7 +105,8 @@ fn sketch_scene(take scene: Scene) -> Sketch {
   }
 
   rivals.append(contested)
-  segments = segments_of(scene, runs).flat_map(pairs => split.at_changes(scene, pairs))
+  var segments = segments_of(scene, runs).flat_map(pairs => split.at_changes(scene, pairs))
+  add_scattered_pairs(scene, edit segments, whole)
   stretches = overdrift.stretches(scene, segments, whole)
   Sketch { segments, rivals }.without(stretches)
 }
@@ -115,13 +121,36 @@ fn from_known_pairs(scene: Scene, whole: Region) -> List<List<Pair>> {
     if known.get(segment - 1) is some(previous) { region = region.after(previous) }
     if known.get(segment + 1) is some(next) { region = region.before(next) }
 
+    var track = follow(scene, region, [seed])
+    if (track?.pairs.size else 0) < pivot.reach
+        and pivot.best_line(scene, region, seed) is some(seeds)
+        and follow(scene, region, seeds) is some(other)
+        and other.support > (track?.support else 0.0) {
+      track = other
+    }
+
     // A track can slide off its seed onto a line nearby.
-    var pairs = follow(scene, region, [seed])?.pairs else []
+    var pairs: List<Pair> = track?.pairs else []
     if not seed.is_among(pairs) { pairs.insert(pairs.count(pair => pair.precedes(seed)), seed) }
     splice(edit chosen, pairs.map(pair => Candidate { pair: Pair { ..pair, segment }, score: 1 }))
   }
 
   chosen.chunks_by(it => it.pair.segment).map(run => run.map(it => it.pair))
+}
+
+// The events that agree with a known pair may be too scattered for a track. They're only taken now
+// that the contests have shown where the other segments are.
+fn add_scattered_pairs(scene: Scene, edit segments: List<List<Pair>>, whole: Region) {
+  for at in 0..segments.size {
+    if segments[at].size >= pivot.reach { continue }
+
+    known = segments[at].filter(pair => pair.is_among(scene.forward.hints.known))
+    room = whole.between(segments[..at], segments[at + 1..])
+    pairs = pivot.best_line(scene, room, known.first() else continue) else continue
+    if pairs.size > segments[at].size and known.all(pair => pair.is_among(pairs)) {
+      segments[at] = pairs
+    }
+  }
 }
 
 // Takes out what the search made of these stretches. A segment that reaches into one keeps the rest
@@ -177,6 +206,20 @@ fn regions_left_by(pairs: [Pair], region: Region) -> List<Region> {
   }
 
   regions + [rest]
+}
+
+// The pairs that left a region between them.
+fn pairs_around(region: Region, whole: Region) -> List<Pair> {
+  var pairs = List<Pair>()
+  if region.left_start > 0 {
+    pairs.push(Pair { left: region.left_start - 1, right: region.right_start - 1 })
+  }
+
+  if region.left_end < whole.left_end {
+    pairs.push(Pair { left: region.left_end, right: region.right_end })
+  }
+
+  pairs
 }
 
 // Puts the runs' pairs in order. A track can also end for want of events, so neighbors that one

@@ -54,6 +54,13 @@ pub fn View.allows(self, pair: Pair) -> Bool {
 // The right events that are of a left event's kind.
 pub fn View.partners_of(self, left: Size) -> [Sighting] { @right.by_kind[@left.marks[left].kind] }
 
+pub fn View.partners_in(self, region: Region, left: Size) -> [Sighting] {
+  partners = @partners_of(left)
+  start = partners.partition_point(seen => seen.position < region.right_start)
+  end = partners.partition_point(seen => seen.position < region.right_end)
+  partners[start..end]
+}
+
 pub fn View.extend_fit(self, take fit: Fit, pairs: [Pair]) -> Fit {
   for pair in pairs {
     (left, right) = @times(pair)

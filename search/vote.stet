@@ -26,11 +26,7 @@ type Ballot { right: Size, votes: F64 }
 pub fn likely_pairs(scene: Scene, region: Region, anchor: Size, expected: Size) -> List<Pair> {
   claim every pair in result { pair.left == anchor }
 
-  partners = scene.forward.partners_of(anchor)
-  start = partners.partition_point(seen => seen.position < region.right_start)
-  end = partners.partition_point(seen => seen.position < region.right_end)
-
-  var ballots = partners[start..end].filter_map(seen => {
+  var ballots = scene.forward.partners_in(region, anchor).filter_map(seen => {
     pair = Pair { left: anchor, right: seen.position }
     if not scene.forward.allows(pair) { return none }
     Ballot { right: seen.position, votes: votes_for(scene, region, pair) }

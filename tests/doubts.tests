@@ -33,7 +33,12 @@ test "a known pair settles nothing beyond a jump, unless there's another or a ra
   expect found.segments.map(segment => segment.offset()) == [100s, 100.4s]
 }
 
-test "nor does it settle a jump that's possible but not evident" {
+test "a jump of whole pulses that's too large to be a pause stays in doubt" {
+  found = given(ticks(100), pulses_with_jump(each(1h, -1h)), [(0, 0)])
+  expect found.pairs.size == 100 and found.is_ambiguous()
+}
+
+test "a known pair doesn't settle a jump that's possible but not evident" {
   left = at_times([0s, 3s, 10s, 12s, 21s, 26s, 39s, 50s])
   right = left[..5] + delayed(left[5..], 1m)
   expect given(left, right, [(1, 1)]).rivals is [rival] and rival.offset == 1m

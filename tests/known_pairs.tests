@@ -1,7 +1,7 @@
 // Which pairs are made, given some that the caller knows.
 
 import lineup { Alignment, BadKnownPair, Event, OffsetRange, Pair, RepeatedTime, align, align_with }
-import ./trial { at_times, delayed, given, known, random_events, ticks, uneven }
+import ./trial { Recorder, Trial, at_times, delayed, given, known, random_events, ticks, uneven }
 
 fn eight() -> List<Event> { at_times([0s, 7s, 11s, 24s, 30s, 45s, 53s, 70s]) }
 
@@ -73,6 +73,33 @@ test "so is the drift of a few events" {
   right = delayed(eight(), 100s) + at_times([5000s, 5100.5s, 5301.5s])
   found = given(eight() + at_times([100s, 200s, 400s]), right, [each((8, 8), (9, 9), (10, 10))])
   expect sizes(found) == [8, 3]
+}
+
+test "even if they're scattered among others" {
+  left = at_times([0s, 13s, 41s, 100s, 122s, 171s, 200s])
+  right = at_times([0s, 27s, 64s, 100.5s, 147s, 155s, 201s])
+  expect given(left, right, [(0, 0)]).pairs.map(pair => pair.left) == [0, 3, 6]
+
+  seed = each(0..10)
+  sparse = Recorder { miss_rate: 0.75 }
+  trial = Trial.new(seed, random_events(seed, 1000), sparse, Recorder { ..sparse, drift: 0.002 })
+  expect trial.accuracy(trial.align_knowing([300])) >= 0.85
+}
+
+test "pulses that start long after a known pair are lined up by their own drift" {
+  exact = Recorder { miss_rate: 0.0 }
+  right = Recorder { ..exact, drift: each(0.0, 0.0007), pauses: [(1, 3)] }
+  trial = Trial.new(1, ticks(1) + delayed(ticks(200), 1000s), exact, right)
+  found = trial.align_knowing([0])
+  expect trial.accuracy(found) == 1.0 and not found.is_ambiguous()
+}
+
+test "a known pair's line goes on beyond a long pause, though a jump there would pair more" {
+  left = Recorder { pauses: [(20, 200)] }
+  right = Recorder { drift: each(0.0, 0.001), pauses: [(each(700, 950), 1000)] }
+  trial = Trial.new(each(0..3), ticks(1000), left, right)
+  found = trial.align_knowing([3])
+  expect trial.accuracy(found) == 1.0 and found.segments.size == 1 and not found.is_ambiguous()
 }
 
 test "each side of a jump is lined up from its own known pair" {
