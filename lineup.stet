@@ -143,7 +143,7 @@ fn line_up_and_compare(
       doubts.overruled(it.pairing.pairs, left, right, tolerance, hints.known) + found.rivals
   }
 
-  found.rivals.append(doubts.guesses(found.pairing, left, right, tolerance, hints))
+  found.rivals.append(doubts.moved_jumps(found.pairing, left, right, tolerance, hints))
   found
 }
 
@@ -174,6 +174,10 @@ fn line_up(
 
   if rivals.is_empty() and final.lines != settled.lines {
     rivals = recount.rivals_to(final, left, right, tolerance, hints)
+  }
+
+  if rivals.is_empty() {
+    rivals = doubts.other_drifts(final, left, right, tolerance, max_drift, hints)
   }
 
   Finding { pairing: final, rivals }

@@ -3,11 +3,13 @@
 
 import ../events { Event, Pair, Region, Tolerance }
 import ../hints { Hints }
-import ../mapping/line { Line }
+import ../mapping/fit { MaxDrift }
+import ../mapping/line { Line, distance }
+import ../pairing/joining { fit_through }
 import ../pairing/pairing { Pairing }
 import ./contest { fits_nearly_as_well }
-import ./recount { converted_times }
-import ./tally { Tally }
+import ./recount { converted_times, is_near, sampled_moves }
+import ./tally { Tally, short_size }
 
 // It takes this many events that could be on either side of a jump to make its place a guess.
 const shortest_movable_run = 4
@@ -56,7 +58,7 @@ fn offset_of(pair: Pair, left: [Event], right: [Event]) -> Int {
 }
 
 // The rivals that fit every known pair, since they only differ in where a jump between two is.
-pub fn guesses(
+pub fn moved_jumps(
   pairing: Pairing,
   left: [Event],
   right: [Event],
@@ -103,6 +105,74 @@ fn paired_again(pairs: [Pair], others: [Pair], event_of: pure fn(Pair) -> Size) 
   if longest < shortest_movable_run { return none }
   run = Set.of(pairs[..longest].map(event_of))
   others.filter(other => run.has(event_of(other)))
+}
+
+// The rivals that fit a segment's known pairs, but have another drift. Over a long silence, a
+// slight one can move the events beyond it by whole pulses.
+pub fn other_drifts(
+  pairing: Pairing,
+  left: [Event],
+  right: [Event],
+  tolerance: Tolerance,
+  max_drift: MaxDrift,
+  hints: Hints,
+) -> List<List<Pair>> {
+  if hints.known.is_empty() { return [] }
+
+  taken = converted_times(pairing, left)
+  tally = Tally { left, right, tolerance, hints, taken }
+  segments = pairing.pairs.chunks_by(pair => pair.segment).map(pairs => copy pairs)
+
+  var rivals = List<List<Pair>>()
+  for at, pairs in segments {
+    room = Region.whole(left.size, right.size).between(segments[..at], segments[at + 1..])
+    if other_drift(tally, pairs, pairing.lines[at], room, max_drift) is some(rival) {
+      rivals.push(rival)
+    }
+  }
+
+  rivals
+}
+
+fn other_drift(
+  tally: Tally,
+  pairs: [Pair],
+  line: Line,
+  room: Region,
+  max_drift: MaxDrift,
+) -> List<Pair>? {
+  known = pairs.filter(pair => pair.is_among(tally.hints.known))
+  forward = pairs[try pairs.find(try known.first())..]
+  backward = pairs[..1 + try pairs.find(try known.last())].reversed()
+  for outward in [forward, backward[..]] {
+    for cut in long_silences(tally.left, outward) {
+      (near, far) = (outward[cut - 1], outward[cut])
+      beyond = if near.precedes(far) { room.after(near) } else { room.before(near) }
+      for moved in sampled_moves(tally, beyond, outward[cut..].first_items(short_size), line) {
+        sample = tally.pairs_along(moved, beyond.around(far, short_size))
+        other = sample.min_by(pair => (pair.left - far.left).abs()) else continue
+        turned = fit_through(tally.left, tally.right, outward[..cut] + [other], max_drift).line()
+        if not (known + [other]).all(pair => tally.fits(turned, pair)) { continue }
+
+        rival = tally.pairs_along(turned, room)
+        if is_near(rival.size, pairs.filter(pair => not tally.fits(turned, pair))) { return rival }
+      }
+    }
+  }
+
+  none
+}
+
+// The positions of the pairs that follow a silence longer than all that came before it. The drift
+// so far may be too rough to cross one.
+fn long_silences(left: [Event], pairs: [Pair]) -> List<Size> {
+  var ends = List<Size>()
+  for at in 1..pairs.size {
+    (start, before) = (left[pairs[0].left].time, left[pairs[at - 1].left].time)
+    if distance(before, left[pairs[at].left].time) > distance(start, before) { ends.push(at) }
+  }
+
+  ends
 }
 
 // Those of some pairs in order that are neither before `first` nor after `last`.

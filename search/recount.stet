@@ -107,13 +107,13 @@ fn all_moves(tally: Tally, region: Region, chosen: [Pair], line: Line) -> List<L
 }
 
 // Scattered rivals come from a rhythm in the events, so a short part of a long region shows them.
-fn sampled_moves(tally: Tally, region: Region, chosen: [Pair], line: Line) -> List<Line> {
+pub fn sampled_moves(tally: Tally, region: Region, chosen: [Pair], line: Line) -> List<Line> {
   sample = region.around(chosen[chosen.size / 2], short_size / 2)
   sampled = chosen.count(pair => sample.has(pair))
   moves = tally.moves_of(line, sample, count => F64(count) >= sample_share * F64(sampled))
   moves.first_items(most_sampled_moves)
 }
 
-fn is_near(count: Int, chosen: [Pair]) -> Bool {
+pub fn is_near(count: Int, chosen: [Pair]) -> Bool {
   count > 0 and fits_nearly_as_well(F64(count), F64(chosen.size))
 }

@@ -54,6 +54,20 @@ test "a clip that occurs twice is settled by a known pair in it, but not by one 
   expect found.pairs.size == 400 and found.segments[1].offset() == 2h and not found.is_ambiguous()
 }
 
+test "pulses beyond a silence stay in doubt if another drift fits them and the known pair" {
+  count = each(6, 30, 200)
+  events = ticks(count) + delayed(ticks(count), 24h)
+  last = (2 * count - 1, 2 * count - 1)
+  expect given(events, events, [each((0, 0), last)]).is_ambiguous()
+  expect not given(events, events, [(0, 0), last]).is_ambiguous()
+}
+
+test "but they're settled if they're long enough to show the drift" {
+  (before, after) = each((200, 6), (6, 200))
+  events = ticks(before) + delayed(ticks(after), 20m)
+  expect not given(events, events, [(0, 0)]).is_ambiguous()
+}
+
 test "a jump of whole pulses could be anywhere between two known pairs" {
   second = each((90, 93), (93, 90), (96, 99))
   found = given(ticks(100), delayed(ticks(100), 100s), [(0, 0), second])
