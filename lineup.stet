@@ -123,24 +123,23 @@ fn line_up_and_compare(
   max_drift: MaxDrift,
   hints: Hints,
 ) -> Finding fails NoMatch {
-  unaided: Finding? = line_up(left, right, tolerance, max_drift, Hints {
-    ..hints,
-    known: [],
-  }) catch _ {
-    none
-  }
-
+  ranged = Hints { ..hints, known: [] }
+  unaided: Finding? = line_up(left, right, tolerance, max_drift, ranged) catch _ { none }
   certain = if unaided is some(it) and it.rivals.is_empty() { unaided } else { none }
 
-  var found = if certain is some(it) and hints.known.all(pair => pair.is_among(it.pairing.pairs)) {
+  // Known pairs that only confirm a result change nothing, unless it's so thin that they may add to
+  // it.
+  var found = if certain is some(it)
+      and hints.known.all(pair => pair.is_among(it.pairing.pairs))
+      and 2 * it.pairing.pairs.size >= min(left.size, right.size) {
     it
   } else {
     line_up(left, right, tolerance, max_drift, hints)
   }
 
   if certain is some(it) {
-    found.rivals =
-      doubts.overruled(it.pairing.pairs, left, right, tolerance, hints.known) + found.rivals
+    overruled = doubts.overruled(it.pairing.pairs, left, right, tolerance, hints.known)
+    found.rivals = overruled + found.rivals
   }
 
   found.rivals.append(doubts.moved_jumps(found.pairing, left, right, tolerance, hints))
@@ -158,9 +157,17 @@ fn line_up(
   var settled = settle(left, right, sketch.segments, tolerance, max_drift, sketch.set_aside, hints)
   var rivals = doubts.unsettled(sketch.rivals, settled.pairs, hints.known)
 
-  // Too much drift only means no match if it cost more pairs than it left.
-  lost_to_drift = sketch.set_aside.count(pair => not pair.is_among(settled.pairs))
-  if settled.pairs.is_empty() or lost_to_drift > settled.pairs.size {
+  // Known pairs win back parts of a stretch, but don't turn too much drift into a row of jumps.
+  outside = hints.known.filter(pair => not pair.is_among(sketch.set_aside))
+  drifts_too_much = if outside.size == hints.known.size {
+    sketch.loses_more_than(settled.pairs)
+  } else {
+    fewer = Hints { ..hints, known: outside }
+    rest = settle(left, right, sketch.segments, tolerance, max_drift, sketch.set_aside, fewer)
+    sketch.loses_more_than(rest.pairs)
+  }
+
+  if settled.pairs.is_empty() or drifts_too_much {
     overlooked = recount.overlooked_match(left, right, tolerance, hints) else fail NoMatch {}
     settled = pinned(overlooked, left, right, tolerance, hints.known)
     rivals.clear()

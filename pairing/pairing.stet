@@ -88,12 +88,29 @@ fn pair_once(
   for segment, line in lines {
     region = reach_of(segments, segment, Region.whole(left.size, right.size), hints.known)
     var offered = candidates.along(left, right, region, line, segment, tolerance, hints)
-    offered.retain(found => found.pair.goes_with(set_aside))
+    keep_off(edit offered, set_aside, segments[segment], hints.known)
     splice(edit chosen, best_chain(offered))
   }
 
   pairing = Pairing { lines, pairs: chosen.map(candidate => candidate.pair) }
   pinned(pairing, left, right, tolerance, hints.known)
+}
+
+// Drops those of a segment's candidates that the pairs which were set aside rule out.
+fn keep_off(edit offered: List<Candidate>, set_aside: [Pair], segment: [Pair], known: [Pair]) {
+  own = segment.filter(pair => pair.is_among(known))
+
+  // A known pair's segment inside such a stretch could only reach beyond it by chance.
+  if not own.is_empty() and segment.all(pair => pair.is_among(set_aside)) {
+    offered.retain(found => found.pair.is_among(set_aside))
+  }
+
+  // They have no say near a known pair that contradicts them.
+  contrary = own.filter(pair => not pair.goes_with(set_aside))
+  offered.retain(found => {
+    found.pair.goes_with(set_aside)
+      or contrary.any(pair => (pair.left - found.pair.left).abs() <= boundary_reach)
+  })
 }
 
 // The events that a segment may pair: its own, and a little way into its neighbors', though not as

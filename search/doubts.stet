@@ -154,7 +154,7 @@ fn other_drift(
         turned = fit_through(tally.left, tally.right, outward[..cut] + [other], max_drift).line()
         if not (known + [other]).all(pair => tally.fits(turned, pair)) { continue }
 
-        rival = tally.pairs_along(turned, room)
+        rival = tally.pairs_along(turned, room).filter(pair => not pair.goes_with(pairs))
         if is_near(rival.size, pairs.filter(pair => not tally.fits(turned, pair))) { return rival }
       }
     }

@@ -59,6 +59,11 @@ pub fn positions_with_kind_in(events: [Event], others: [Event]) -> List<Size> {
   positions
 }
 
+// Too much drift only means no match if it cost more pairs than it left.
+pub fn Sketch.loses_more_than(self, pairs: [Pair]) -> Bool {
+  @set_aside.count(pair => not pair.is_among(pairs)) > pairs.size
+}
+
 fn Sketch.map(self, move: fn(Pair) -> Pair) -> Sketch {
   Sketch {
     segments: @segments.map(pairs => pairs.map(move)),

@@ -86,6 +86,13 @@ test "even if they're scattered among others" {
   expect trial.accuracy(trial.align_knowing([300])) >= 0.85
 }
 
+test "a known pair adds to a thin result that already has it" {
+  left = Recorder { miss_rate: 0.7, pauses: [(0, 13)] }
+  right = Recorder { miss_rate: 0.7, pauses: [(980, 1000)], drift: -0.002 }
+  trial = Trial.new(63, random_events(63, 1000), left, right)
+  expect trial.accuracy(trial.align_knowing([300])) >= 0.9
+}
+
 test "pulses that start long after a known pair are lined up by their own drift" {
   exact = Recorder { miss_rate: 0.0 }
   right = Recorder { ..exact, drift: each(0.0, 0.0007), pauses: [(1, 3)] }

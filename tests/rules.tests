@@ -1,6 +1,8 @@
 // The rules in NOTES.md, as a caller sees them, on input of any shape.
 
-import lineup { Alignment, Event, MaxDrift, Span, Tolerance, align }
+import lineup {
+  Alignment, Event, KnownPair, MaxDrift, NoMatch, OffsetRange, Span, Tolerance, align, align_with,
+}
 import random
 import ./slow { held_spans }
 import ./trial { Jump, Recorder, Trial, at_times, random_events }
@@ -10,6 +12,74 @@ type Small = Int where 0 <= it <= 40
 // Recordings needn't match, but nothing may panic, and any alignment has to keep the rules.
 fn expect_rules(left: [Event], right: [Event], tolerance: Tolerance, max_drift: MaxDrift = 0.01) {
   found = align(left, right, tolerance, max_drift) catch _ { return }
+  expect_rules_of(found, left, right, tolerance, max_drift)
+}
+
+// Draws a range, known pairs or both, which are valid but needn't be true.
+fn expect_rules_with_hints(
+  seed: Int,
+  left: [Event],
+  right: [Event],
+  tolerance: Tolerance,
+  max_drift: MaxDrift = 0.01,
+) {
+  if left.is_empty() or right.is_empty() { return }
+
+  var rng = random.stream(seed, 9)
+  drawn = List.filled_by(2 + rng.below(8), _ => {
+    at = rng.below(left.size)
+    near = (at + rng.between(-2, 2)).clamp(0, right.size - 1)
+    KnownPair { left: at, right: if rng.chance(0.7) { near } else { rng.below(right.size) } }
+  })
+
+  ends = drawn[..2].map(pair => right[pair.right].time - left[pair.left].time).sorted()
+  offsets: OffsetRange? = if rng.chance(0.5) {
+    OffsetRange { least: ends[0], most: ends[1] }
+  } else {
+    none
+  }
+
+  var known = List<KnownPair>()
+  for pair in drawn[2..] {
+    if left[pair.left].kind == right[pair.right].kind
+        and is_in_range(left[pair.left], right[pair.right], offsets, tolerance)
+        and known.all(
+          other => (other.left - pair.left).sign() == (other.right - pair.right).sign()
+        ) {
+      known.push(pair)
+    }
+  }
+
+  found = align_with(left, right, tolerance, max_drift, offsets, known) catch NoMatch(_) {
+    // No drift is too much at the widest limit.
+    expect known.is_empty()
+      or align_with(left, right, tolerance, 0.5, offsets, known).pairs.size > 0
+    return
+  }
+
+  expect_rules_of(found, left, right, tolerance, max_drift)
+  expect known.all(it => found.pairs.any(pair => pair.left == it.left and pair.right == it.right))
+  expect found.pairs.all(
+    pair => is_in_range(left[pair.left], right[pair.right], offsets, tolerance)
+  )
+  if offsets is some(range) {
+    expect found.rivals.all(it => range.least - tolerance <= it.offset <= range.most + tolerance)
+  }
+}
+
+fn is_in_range(left: Event, right: Event, offsets: OffsetRange?, tolerance: Tolerance) -> Bool {
+  range = offsets else return true
+  offset = right.time.micros() - left.time.micros()
+  (offset - offset.clamp(range.least.micros(), range.most.micros())).abs() <= tolerance.micros()
+}
+
+fn expect_rules_of(
+  found: Alignment,
+  left: [Event],
+  right: [Event],
+  tolerance: Tolerance,
+  max_drift: MaxDrift,
+) {
   for at, pair in found.pairs {
     if found.pairs.get(at + 1) is some(next) {
       expect pair.left < next.left and pair.right < next.right and pair.segment <= next.segment
@@ -39,8 +109,8 @@ fn expect_rules(left: [Event], right: [Event], tolerance: Tolerance, max_drift: 
       // Rule 7: there's no call for a segment whose pairs would all fit the line next to it.
       expect pairs.any(pair => {
         (on_left, on_right) = (left[pair.left].time, right[pair.right].time)
-        (neighbor.to_right(on_left) - on_right).abs() > tolerance
-          or (neighbor.to_left(on_right) - on_left).abs() > tolerance
+        (neighbor.to_right(on_left).micros() - on_right.micros()).abs() > tolerance.micros()
+          or (neighbor.to_left(on_right).micros() - on_left.micros()).abs() > tolerance.micros()
       })
     }
 
@@ -134,36 +204,44 @@ test "any events" (
   right: List<Event>,
   tolerance: Tolerance,
   max_drift: MaxDrift,
+  seed: u16,
 ) {
   expect_rules(left, right, tolerance, max_drift)
+  expect_rules_with_hints(seed, left, right, tolerance, max_drift)
 }
 
 test "crowded, tied and unsorted times" (
   left: List<(Small, Bool)>,
   right: List<(Small, Bool)>,
   tolerance: Small,
+  seed: u16,
 ) {
-  expect_rules(
-    left.map(((time, kind)) => Event { time: time * 4us, kind: "{kind}" }),
-    right.map(((time, kind)) => Event { time: time * 4us, kind: "{kind}" }),
-    tolerance * 1us,
-  )
+  lists = [left, right].map(drawn => drawn.map(((time, kind)) => Event {
+    time: time * 4us,
+    kind: "{kind}",
+  }))
+
+  expect_rules(lists[0], lists[1], tolerance * 1us)
+  expect_rules_with_hints(seed, lists[0], lists[1], tolerance * 1us)
 }
 
 test "jumps anywhere" (seed: u16, jumps: List<(Small, i16)>) {
   right = Recorder { jumps: jumps.map(((at, by)) => Jump { at: at * 3, by: by * 1ms }) }
   trial = Trial.new(seed, random_events(seed, 120, 2), Recorder {}, right)
   expect_rules(trial.left.events, trial.right.events, 10ms)
+  expect_rules_with_hints(seed, trial.left.events, trial.right.events, 10ms)
 }
 
 test "times at the ends of a Duration's range" {
   longest = (1 << 60) * 1us
   times = [-longest, 1us - longest, 0s, 1us, longest - 1us, longest]
   var rng = random.new(1)
-  for _ in 0..300 {
+  for seed in 0..300 {
     left = List.filled_by(1 + rng.below(8), _ => Event { time: times[rng.below(6)] })
     right = List.filled_by(1 + rng.below(8), _ => Event { time: times[rng.below(6)] })
-    expect_rules(left, right, times[2 + rng.below(4)], 0.5)
+    tolerance = times[2 + rng.below(4)]
+    expect_rules(left, right, tolerance, 0.5)
+    expect_rules_with_hints(seed, left, right, tolerance, 0.5)
   }
 }
 

@@ -3,7 +3,7 @@
 
 import lineup { Alignment, Event, NoMatch, RepeatedTime, align }
 import random
-import ./trial { uneven }
+import ./trial { given, uneven }
 
 // A drift in thousandths that's beyond the default limit, whichever clock is the faster.
 type Excess = Int where 11 <= it <= 100
@@ -212,4 +212,35 @@ test "too much drift in over half of the events is refused" (seed: u16, size: Mo
   sign = each(1, -1)
   (left, right) = twins(seed, 5, Stretch.drawn(seed, size), (_, gap) => gap * sign * drift / 1000)
   expect align(left, right, 10ms) fails NoMatch {}
+}
+
+test "a known pair inside a stretch that's left out gets a segment, with the events that agree" {
+  left = uneven(1000)
+  right = hurrying(left, 400, 600)
+  expect align(left, right, 10ms).unmatched_left.has(500)
+
+  found = given(left, right, [(500, 500)])
+  expect found.segments is [_, own, _]
+    and own.left.covers(left[498].time)
+    and own.left.covers(left[502].time)
+  expect only_misses_within(found, 401, 600) and not found.is_ambiguous()
+  expect pairs_only_twins(found)
+}
+
+test "so does one that contradicts the stretch" {
+  left = uneven(1000)
+  var right = hurrying(left, 400, 600)
+  for at in 500..503 {
+    right[at + 1].time = right[501].time + left[at].time - left[500].time
+  }
+
+  found = given(left, right, [(500, 501)])
+  expect found.pairs.any(pair => pair.left == 502 and pair.right == 503)
+}
+
+test "too much drift is no match, however many pairs are known" {
+  left = uneven(400)
+  step = each(400, 5, 1)
+  positions = List.filled_by(400 / step, at => (at * step, at * step))
+  expect given(left, hurrying(left, each(0, 100), 399), positions) fails NoMatch {}
 }
