@@ -40,12 +40,17 @@ pub fn overruled(
   known: [Pair],
 ) -> List<List<Pair>> {
   certain.chunks_by(pair => pair.segment).filter_map(pairs => {
+    offsets = pairs.map(pair => offset_of(pair, left, right))
+    (least, most) = (try offsets.min(), try offsets.max())
     for winner in in_the_way(known, pairs[0], pairs[pairs.size - 1]) {
-      losers = in_the_way(pairs, winner, winner).filter(pair => {
-        (offset_of(pair, left, right) - offset_of(winner, left, right)).abs()
-          > 2 * tolerance.micros()
-      })
+      lowest = offset_of(winner, left, right) - 2 * tolerance.micros()
+      highest = offset_of(winner, left, right) + 2 * tolerance.micros()
 
+      // Without this, many known pairs in one crowd would take quadratic time.
+      if lowest <= least and most <= highest { continue }
+
+      losers = in_the_way(pairs, winner, winner)
+        .filter(pair => not (lowest <= offset_of(pair, left, right) <= highest))
       if not losers.is_empty() { return losers }
     }
 
