@@ -1,6 +1,6 @@
 // Which results are marked ambiguous (rule 6) or refused, against a slow count of every offset.
 
-import lineup { Alignment, Event, align }
+import lineup { Alignment, Event, KnownPair, OffsetRange, align, align_with }
 import random
 import ./slow { is_nearly_as_many, most_at_one_offset, pairs_by_offset }
 import ./trial { Jump, Recorder, Trial, at_times, ticks }
@@ -163,4 +163,55 @@ test "in long lists, a rival with four fifths as many pairs is marked, and one w
   strongest = counts.values().max() else 0
   if 5 * strongest >= 4 * found.pairs.size { expect found.is_ambiguous() }
   if 2 * strongest <= found.pairs.size { expect not found.is_ambiguous() }
+}
+
+test "in short lists, the match and the rivals are those that a slow count finds in range" (
+  left: Few,
+  right: Few,
+  tolerance: Small,
+  least: Small,
+  width: Small,
+) {
+  lists = [left, right].map(drawn => {
+    drawn
+      .map(((time, kind)) => Event { time: time * 50ms, kind: "{kind}" })
+      .sorted_by(it => it.time)
+  })
+
+  (slack, start) = (tolerance * 1ms, (least - 18) * 20ms)
+  offsets = OffsetRange { least: start, most: start + width * 20ms }
+  found: Alignment? = align_with(lists[0], lists[1], slack, offsets: offsets) catch _ { none }
+  strongest = most_at_one_offset(lists[0], lists[1], slack, (from, to) => {
+    not (offsets.least - slack <= to - from <= offsets.most + slack)
+      or (found is some(it)
+        and it.segments.any(segment => (segment.to_right(from) - to).abs() <= slack))
+  })
+
+  if found is some(it) {
+    expect it.is_ambiguous() or not is_nearly_as_many(strongest, it.pairs.size)
+  } else {
+    expect strongest == 0 or 2 * strongest < min(left.size, right.size)
+  }
+}
+
+test "any known pair of two short lists gives its offset's pairs, marked just if it's a slip" {
+  lists = List.filled_by(16, bits => {
+    at_seconds([0] + [1, 2, 3, 4].filter(second => (bits >> (second - 1)) & 1 == 1))
+  })
+
+  (left, right) = (lists[each(0..16)], lists[each(0..16)])
+  counts = pairs_by_offset(left, right)
+  unaided: Alignment? = align(left, right, 10ms) catch _ { none }
+  for at, on_left in left {
+    for other, on_right in right {
+      found = align_with(left, right, 10ms, known_pairs: [KnownPair { left: at, right: other }])
+      expect counts.get(on_right.time - on_left.time) == found.pairs.size
+      expect found.to_right(on_left.time) == on_right.time
+
+      is_slip = unaided is some(it)
+        and not it.is_ambiguous()
+        and it.pairs.any(pair => (pair.left - at).sign() != (pair.right - other).sign())
+      expect found.is_ambiguous() == is_slip
+    }
+  }
 }
