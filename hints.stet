@@ -1,6 +1,7 @@
 // What the caller already knows about the clocks, and which pairs that still allows.
 
-import ./events { Pair, Tolerance }
+import ./events { Event, Pair, Tolerance }
+import ./pairing/pairing { is_in_order }
 
 // No two times are this many microseconds apart.
 const beyond_any_offset = 1 << 62
@@ -38,6 +39,21 @@ pub fn Hints.has_range(self) -> Bool { @most_offset < beyond_any_offset }
 
 pub fn Hints.is_in_range(self, left: Duration, right: Duration) -> Bool {
   @least_offset <= right.micros() - left.micros() <= @most_offset
+}
+
+pub spec fn Hints.are_in_range(self, left: [Event], right: [Event], pairs: [Pair]) -> Bool {
+  every pair in pairs {
+    pair.left < left.size
+      and pair.right < right.size
+      and @is_in_range(left[pair.left].time, right[pair.right].time)
+  }
+}
+
+// The known pairs keep the rules of all pairs.
+pub spec fn Hints.are_valid(self, left: [Event], right: [Event]) -> Bool {
+  is_in_order(@known)
+    and @are_in_range(left, right, @known)
+    and every pair in @known { left[pair.left].kind == right[pair.right].kind }
 }
 
 // Whether a pair whose events have these times may be made.

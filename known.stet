@@ -39,8 +39,48 @@ BadKnownPair is Shown {
 // What a known pair has to suit.
 pub data Checker { left: [Event], right: [Event], hints: read Hints }
 
+// The pair at this position suits the lists and the range, and every pair that was given before it.
+pub spec fn is_good(
+  left: [Event],
+  right: [Event],
+  hints: Hints,
+  given: [KnownPair],
+  at: Int,
+) -> Bool {
+  pair = given[at]
+  0 <= pair.left < left.size
+    and 0 <= pair.right < right.size
+    and left[pair.left].kind == right[pair.right].kind
+    and hints.is_in_range(left[pair.left].time, right[pair.right].time)
+    and every earlier in 0..at { are_compatible(given[earlier], pair) }
+}
+
+spec fn are_compatible(a: KnownPair, b: KnownPair) -> Bool {
+  a == b or (a.left < b.left and a.right < b.right) or (a.left > b.left and a.right > b.right)
+}
+
+spec fn are_same(given: [KnownPair], pairs: [Pair]) -> Bool {
+  (every one in given {
+    any pair in pairs { pair.left == one.left and pair.right == one.right }
+  })
+    and (every pair in pairs {
+      any one in given { pair.left == one.left and pair.right == one.right }
+    })
+}
+
 // Returns the pairs in order, with no repeats.
 pub fn Checker.checked(self, given: [KnownPair]) -> List<Pair> fails BadKnownPair {
+  claim if succeeds { are_same(given, result) and is_in_order(result) }
+  claim if succeeds {
+    every at in 0..given.size { is_good(@left, @right, @hints, given, at) }
+  }
+
+  claim if fails BadKnownPair { at, pair, .. } {
+    given.get(at) == pair
+      and not is_good(@left, @right, @hints, given, at)
+      and every earlier in 0..at { is_good(@left, @right, @hints, given, earlier) }
+  }
+
   if @in_order(given) is some(pairs) { return pairs }
 
   // Comparing each pair with all those before it would take quadratic time.
@@ -53,13 +93,42 @@ pub fn Checker.checked(self, given: [KnownPair]) -> List<Pair> fails BadKnownPai
 
 // Returns none if any of them is bad.
 fn Checker.in_order(self, given: [KnownPair]) -> List<Pair>? {
+  claim if result is some(pairs) { are_same(given, pairs) and is_in_order(pairs) }
+  claim (result is not none)
+    == every at in 0..given.size { is_good(@left, @right, @hints, given, at) }
+
   if given.any(pair => @flaw_in(pair) is not none) { return none }
 
   var pairs = given.map(pair => Pair { left: pair.left, right: pair.right })
   pairs.sort_by_int(pair => pair.left)
 
+  prove are_same(given, pairs)
+
+  without_repeats(pairs)
+}
+
+// Takes pairs in order of their left events. Returns none if two cross, or share just one event.
+fn without_repeats(pairs: [Pair]) -> List<Pair>? {
+  proved require every later in 0..pairs.size {
+    every earlier in 0..later { pairs[earlier].left <= pairs[later].left }
+  }
+
+  claim if result is some(kept) {
+    is_in_order(kept)
+      and (every pair in pairs { kept.has(pair) })
+      and (every pair in kept { pairs.has(pair) })
+  } else {
+    any a in pairs {
+      any b in pairs { a != b and not a.precedes(b) and not b.precedes(a) }
+    }
+  }
+
   var kept = List<Pair>()
-  for pair in pairs {
+  for at, pair in pairs {
+    invariant is_in_order(kept)
+    invariant every done in pairs[..at] { kept.has(done) }
+    invariant every one in kept { pairs[..at].has(one) }
+
     if kept.last() is some(last) and not last.precedes(pair) {
       if last != pair { return none }
     } else {
@@ -78,6 +147,8 @@ fn Checker.flaw_in(self, pair: KnownPair) -> Flaw? {
 }
 
 fn clash(pair: KnownPair, earlier: [KnownPair]) -> Flaw {
+  claim any other in earlier { not are_compatible(other, pair) }
+
   for other in earlier {
     if (other.left == pair.left) != (other.right == pair.right) { return :shares_event(other) }
     if (other.left < pair.left) != (other.right < pair.right) { return :crosses(other) }

@@ -38,7 +38,8 @@ pub type BadKnownPair = known.BadKnownPair
 pub type Flaw = known.Flaw
 
 // A list is empty, the two share no kind, they agree no more than unrelated ones would, or most of
-// their pairs are in stretches that drift beyond the limit.
+// their pairs are in stretches that drift beyond the limit. With a range of offsets only the pairs
+// in range count, and with a known pair it can only mean too much drift.
 pub data NoMatch {}
 
 NoMatch is Shown {
@@ -82,6 +83,23 @@ pub fn align_with(
 ) -> Alignment fails NoMatch | BadRange | BadKnownPair {
   claim if succeeds { is_sound(result, left, right, tolerance) }
 
+  // What the caller says is never overruled.
+  claim if succeeds {
+    every given in known_pairs {
+      any pair in result.pairs { pair.left == given.left and pair.right == given.right }
+    }
+  }
+
+  claim if succeeds and offsets is some(range) {
+    every pair in result.pairs {
+      range.least.micros() - tolerance.micros()
+        <= right[pair.right].time.micros() - left[pair.left].time.micros()
+        <= range.most.micros() + tolerance.micros()
+    }
+  }
+
+  claim (fails BadRange { .. }) == (offsets is some(range) and range.least > range.most)
+
   ranged = Hints.new(tolerance, offsets)
   hints = Hints { ..ranged, known: Checker { left, right, hints: ranged }.checked(known_pairs) }
   found = if hints.known.is_empty() {
@@ -115,6 +133,18 @@ spec fn is_sound(found: Alignment, left: [Event], right: [Event], tolerance: Tol
 // The final pairs and lines, and the pairs of each rival.
 data Finding { pairing: Pairing, rivals: List<List<Pair>> }
 
+spec fn Finding.is_valid(
+  self,
+  left: [Event],
+  right: [Event],
+  tolerance: Tolerance,
+  hints: Hints,
+) -> Bool {
+  not @pairing.pairs.is_empty()
+    and @pairing.is_sound(left, right, tolerance)
+    and @pairing.keeps_to(left, right, hints)
+}
+
 // A known pair may be a slip, so this also looks at what would be found without any.
 fn line_up_and_compare(
   left: [Event],
@@ -123,6 +153,10 @@ fn line_up_and_compare(
   max_drift: MaxDrift,
   hints: Hints,
 ) -> Finding fails NoMatch {
+  proved require hints.are_valid(left, right)
+
+  claim if succeeds { result.is_valid(left, right, tolerance, hints) }
+
   ranged = Hints { ..hints, known: [] }
   unaided: Finding? = line_up(left, right, tolerance, max_drift, ranged) catch _ { none }
   certain = if unaided is some(it) and it.rivals.is_empty() { unaided } else { none }
@@ -153,6 +187,10 @@ fn line_up(
   max_drift: MaxDrift,
   hints: Hints,
 ) -> Finding fails NoMatch {
+  proved require hints.are_valid(left, right)
+
+  claim if succeeds { result.is_valid(left, right, tolerance, hints) }
+
   sketch = search.sketch(left, right, tolerance, max_drift, hints)
   var settled = settle(left, right, sketch.segments, tolerance, max_drift, sketch.set_aside, hints)
   var rivals = doubts.unsettled(sketch.rivals, settled.pairs, hints.known)
@@ -169,7 +207,7 @@ fn line_up(
 
   if settled.pairs.is_empty() or drifts_too_much {
     overlooked = recount.overlooked_match(left, right, tolerance, hints) else fail NoMatch {}
-    settled = pinned(overlooked, left, right, tolerance, hints.known)
+    settled = pinned(overlooked, left, right, tolerance, hints)
     rivals.clear()
   }
 

@@ -1,7 +1,9 @@
 // Laws that span several calls. This file is only here for its proofs.
 
 import ./alignment { is_within }
-import ./lineup { Alignment, Event, MaxDrift, Span, Tolerance, align }
+import ./lineup {
+  Alignment, Event, KnownPair, MaxDrift, OffsetRange, Span, Tolerance, align, align_with,
+}
 
 // Whichever pair is picked, the alignment's own conversion takes one of its times to the other.
 pub fn pairs_agree_on_the_right_clock(
@@ -32,6 +34,26 @@ pub fn pairs_agree_on_the_left_clock(
   pair = found.pairs.get(pick) else return proof_only(true)
   converted = found.to_left(right[pair.right].time)
   proof_only(is_within(converted, left[pair.left].time, tolerance))
+}
+
+// So it does whatever the caller says, and that includes the known pairs.
+pub fn pairs_agree_with_any_hints(
+  left: [Event],
+  right: [Event],
+  tolerance: Tolerance,
+  max_drift: MaxDrift,
+  offsets: OffsetRange?,
+  known_pairs: [KnownPair],
+  pick: Size,
+  is_to_right: Bool,
+) -> ProofOnly<Bool> {
+  claim if succeeds { result }
+
+  found = align_with(left, right, tolerance, max_drift, offsets, known_pairs)
+  pair = found.pairs.get(pick) else return proof_only(true)
+  (on_left, on_right) = (left[pair.left].time, right[pair.right].time)
+  converted = if is_to_right { found.to_right(on_left) } else { found.to_left(on_right) }
+  proof_only(is_within(converted, if is_to_right { on_right } else { on_left }, tolerance))
 }
 
 // A time near a jump only gets an answer if it doesn't matter which side it was on.

@@ -40,7 +40,9 @@ pub fn along(
   hints: Hints,
 ) -> List<Candidate> {
   claim every found in result {
-    found.pair.segment == segment and is_allowed(left, right, line, tolerance, found.pair)
+    found.pair.segment == segment
+      and is_allowed(left, right, line, tolerance, found.pair)
+      and hints.is_in_range(left[found.pair.left].time, right[found.pair.right].time)
   }
 
   var partners_by_kind = partners_in(right, region), candidates = List<Candidate>()

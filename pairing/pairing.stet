@@ -36,6 +36,13 @@ pub spec fn Pairing.is_sound(self, left: [Event], right: [Event], tolerance: Tol
   }
 }
 
+// It has every known pair, and no pair out of range.
+pub spec fn Pairing.keeps_to(self, left: [Event], right: [Event], hints: Hints) -> Bool {
+  hints.are_in_range(left, right, @pairs) and every known in hints.known {
+    any pair in @pairs { pair.left == known.left and pair.right == known.right }
+  }
+}
+
 // Fits each segment's line and pairs the events along it. That's done at least twice, since a rough
 // pair may be on the wrong side of a jump, and would pull the first line off.
 //
@@ -50,7 +57,9 @@ pub fn settle(
   set_aside: [Pair] = [],
   hints: Hints = Hints {},
 ) -> Pairing {
-  claim result.is_sound(left, right, tolerance)
+  proved require hints.are_valid(left, right)
+
+  claim result.is_sound(left, right, tolerance) and result.keeps_to(left, right, hints)
 
   joiner = Joiner { left, right, tolerance, max_drift }
   var segments = rough, refits = if hints.known.is_empty() { 1 } else { refits_with_known_pairs }
@@ -77,7 +86,9 @@ fn pair_once(
   set_aside: [Pair],
   hints: Hints,
 ) -> Pairing {
-  claim result.is_sound(left, right, tolerance)
+  proved require hints.are_valid(left, right)
+
+  claim result.is_sound(left, right, tolerance) and result.keeps_to(left, right, hints)
 
   joiner = Joiner { left, right, tolerance, max_drift }
   lines = segments.map(pairs => {
@@ -86,6 +97,12 @@ fn pair_once(
 
   var chosen = List<Candidate>()
   for segment, line in lines {
+    invariant is_chain(chosen) and every found in chosen {
+      found.pair.segment < lines.size
+        and is_allowed(left, right, lines[found.pair.segment], tolerance, found.pair)
+        and hints.is_in_range(left[found.pair.left].time, right[found.pair.right].time)
+    }
+
     region = reach_of(segments, segment, Region.whole(left.size, right.size), hints.known)
     var offered = candidates.along(left, right, region, line, segment, tolerance, hints)
     keep_off(edit offered, set_aside, segments[segment], hints.known)
@@ -93,7 +110,7 @@ fn pair_once(
   }
 
   pairing = Pairing { lines, pairs: chosen.map(candidate => candidate.pair) }
-  pinned(pairing, left, right, tolerance, hints.known)
+  pinned(pairing, left, right, tolerance, hints)
 }
 
 // Drops those of a segment's candidates that the pairs which were set aside rule out.

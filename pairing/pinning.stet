@@ -1,9 +1,11 @@
 // Gives each of the caller's known pairs a place in a pairing, whatever the lines make of it.
 
 import ../events { Event, Pair, Tolerance }
+import ../hints { Hints }
 import ../mapping/line { Line }
+import ./candidates { is_allowed }
 import ./joining { Joiner }
-import ./pairing { Pairing }
+import ./pairing { Pairing, is_in_order }
 
 // A line may be moved to suit its known pairs if that costs no more than one pair in this many.
 const pairs_per_loss = 100
@@ -18,53 +20,144 @@ pub fn pinned(
   left: [Event],
   right: [Event],
   tolerance: Tolerance,
-  known: [Pair],
+  hints: Hints,
 ) -> Pairing {
-  if known.is_empty() { return pairing }
+  proved require hints.are_valid(left, right), pairing.is_sound(left, right, tolerance)
+  proved require hints.are_in_range(left, right, pairing.pairs)
 
-  joiner = Joiner { left, right, tolerance, max_drift: 0.0 }
-  regrouped(merged(pairing, left, right, known), joiner)
+  claim result.is_sound(left, right, tolerance) and result.keeps_to(left, right, hints)
+  claim if hints.known.is_empty() { result == old pairing }
+
+  if hints.known.is_empty() { return pairing }
+
+  placed = with_lines(hints.known, pairing, left, right, tolerance)
+  merged = Pairing { lines: placed.lines, pairs: filled_in(placed.pairs, pairing.pairs) }
+  prove merged.keeps_to(left, right, hints)
+
+  regrouped(merged, Joiner { left, right, tolerance, max_drift: 0.0 })
 }
 
-// Each pair that's added has a new line, so the segments' numbers are no longer in order.
-fn merged(pairing: Pairing, left: [Event], right: [Event], known: [Pair]) -> Pairing {
-  var lines = copy pairing.lines
-  var pairs = pairing.pairs.filter(pair => pair.goes_with(known))
-  for pair in known {
-    if pair.is_among(pairing.pairs) { continue }
+spec fn pair_the_same_events(pairs: [Pair], others: [Pair]) -> Bool {
+  pairs.size == others.size and every at in 0..pairs.size {
+    pairs[at].left == others[at].left and pairs[at].right == others[at].right
+  }
+}
 
-    pairs.push(Pair { ..pair, segment: lines.size })
-    lines.push(Line { left: left[pair.left].time, right: right[pair.right].time })
+// Gives each known pair the line that it has in the pairing, or else a new one. So the segments'
+// numbers are no longer in order.
+fn with_lines(
+  known: [Pair],
+  pairing: Pairing,
+  left: [Event],
+  right: [Event],
+  tolerance: Tolerance,
+) -> Pairing {
+  proved require pairing.is_sound(left, right, tolerance)
+  proved require every pair in known {
+    pair.left < left.size
+      and pair.right < right.size
+      and left[pair.left].kind == right[pair.right].kind
   }
 
-  pairs.sort_by_int(pair => pair.left)
+  claim pair_the_same_events(result.pairs, known)
+  claim result.lines.size >= pairing.lines.size
+    and every at, line in pairing.lines { result.lines[at] == line }
+  claim every pair in result.pairs {
+    pair.segment < result.lines.size
+      and is_allowed(left, right, result.lines[pair.segment], tolerance, pair)
+  }
+
+  var lines = copy pairing.lines, pairs = List<Pair>()
+  for done, pair in known {
+    invariant pair_the_same_events(pairs, known[..done])
+
+    at = pairing.pairs.partition_point(found => found.left < pair.left)
+    if pairing.pairs.get(at) is some(found)
+        and found.left == pair.left
+        and found.right == pair.right {
+      pairs.push(found)
+    } else {
+      pairs.push(Pair { ..pair, segment: lines.size })
+      lines.push(Line { left: left[pair.left].time, right: right[pair.right].time })
+    }
+  }
+
   Pairing { lines, pairs }
 }
 
+// All of `fixed`, and those of the other pairs that fit between them.
+fn filled_in(fixed: [Pair], others: [Pair]) -> List<Pair> {
+  claim if is_in_order(fixed) { is_in_order(result) }
+  claim every pair in fixed { result.has(pair) }
+  claim every pair in result { fixed.has(pair) or others.has(pair) }
+
+  var pairs = List<Pair>(), next: Size = 0
+  for other in others {
+    while next < fixed.size and fixed[next].left <= other.left {
+      pairs.push(fixed[next])
+      next += 1
+    }
+
+    if (pairs.is_empty() or pairs[pairs.size - 1].precedes(other))
+        and (next == fixed.size or other.precedes(fixed[next])) {
+      pairs.push(other)
+    }
+  }
+
+  pairs + fixed[next..]
+}
+
 // Numbers the segments in order, and leaves none whose pairs a neighbor's line allows.
-fn regrouped(take pairing: Pairing, joiner: Joiner) -> Pairing {
+fn regrouped(pairing: Pairing, joiner: Joiner) -> Pairing {
+  proved require pairing.is_sound(joiner.left, joiner.right, joiner.tolerance)
+
+  claim pair_the_same_events(result.pairs, pairing.pairs)
+  claim result.is_sound(joiner.left, joiner.right, joiner.tolerance)
+
   var runs = List<Run>(), start: Size = 0
   for at, pair in pairing.pairs {
+    invariant start <= at
+      and (start == at or at < pairing.pairs.size)
+      and covers(runs, pairing.pairs, start, joiner)
+    invariant every earlier in start..at {
+      pairing.pairs[earlier].segment == pairing.pairs[at].segment
+    }
+
     if pairing.pairs.get(at + 1)?.segment == pair.segment { continue }
 
-    add_run(
-      edit runs,
-      Run { line: pairing.lines[pair.segment], start, end: at + 1 },
-      pairing.pairs,
-      joiner,
-    )
+    run = Run { line: pairing.lines[pair.segment], start, end: at + 1 }
+    add_run(edit runs, run, pairing.pairs, joiner)
     start = at + 1
   }
 
-  for segment, run in runs {
-    for at in run.start..run.end { pairing.pairs[at].segment = segment }
-  }
+  pairs = List.filled_by(pairing.pairs.size, at => {
+    Pair { ..pairing.pairs[at], segment: runs.partition_point(run => run.end <= at) }
+  })
 
-  Pairing { ..pairing, lines: runs.map(run => run.line) }
+  Pairing { lines: runs.map(run => run.line), pairs }
+}
+
+// The runs follow each other from the first pair to `end`, and each one's line allows its pairs.
+spec fn covers(runs: [Run], pairs: [Pair], end: Int, joiner: Joiner) -> Bool {
+  end == (runs.last()?.end else 0) and every at, run in runs {
+    run.start == (if at == 0 { 0 } else { runs[at - 1].end }) and run.is_sound(pairs, joiner)
+  }
+}
+
+spec fn Run.is_sound(self, pairs: [Pair], joiner: Joiner) -> Bool {
+  @start <= @end <= pairs.size and every at in @start..@end {
+    is_allowed(joiner.left, joiner.right, @line, joiner.tolerance, pairs[at])
+  }
 }
 
 fn add_run(edit runs: List<Run>, take run: Run, pairs: [Pair], joiner: Joiner) {
+  proved require covers(runs, pairs, run.start, joiner), run.is_sound(pairs, joiner)
+
+  claim covers(runs, pairs, (old run).end, joiner)
+
   while runs.last() is some(last) {
+    invariant covers(runs, pairs, run.start, joiner)
+    invariant run.is_sound(pairs, joiner) and run.end == (old run).end
     decreases runs.size
 
     if joiner.allows(last.line, pairs[run.start..run.end]) {

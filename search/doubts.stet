@@ -157,7 +157,9 @@ fn other_drift(
         sample = tally.pairs_along(moved, beyond.around(far, short_size))
         other = sample.min_by(pair => (pair.left - far.left).abs()) else continue
         turned = fit_through(tally.left, tally.right, outward[..cut] + [other], max_drift).line()
-        if not (known + [other]).all(pair => tally.fits(turned, pair)) { continue }
+        if not (tally.fits(turned, other) and known.all(pair => tally.fits(turned, pair))) {
+          continue
+        }
 
         rival = tally.pairs_along(turned, room).filter(pair => not pair.goes_with(pairs))
         if is_near(rival.size, pairs.filter(pair => not tally.fits(turned, pair))) { return rival }

@@ -23,7 +23,9 @@ pub fn overlooked_match(
   hints: Hints,
 ) -> Pairing? {
   claim if result is some(found) {
-    not found.pairs.is_empty() and found.is_sound(left, right, tolerance)
+    not found.pairs.is_empty()
+      and found.is_sound(left, right, tolerance)
+      and hints.are_in_range(left, right, found.pairs)
   }
 
   whole = Region.whole(left.size, right.size)

@@ -194,7 +194,9 @@ spec fn work_in(regions: [Region]) -> Int {
 
 // The parts of a region where some pairs leave events unpaired on both sides.
 fn regions_left_by(pairs: [Pair], region: Region) -> List<Region> {
-  claim if runs_through(pairs, region) { work_in(result) < work_in([region]) }
+  claim if not pairs.is_empty() and runs_through(pairs, region) {
+    work_in(result) < work_in([region])
+  }
 
   var regions = List<Region>(), rest = region
   for at, pair in pairs {

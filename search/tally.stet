@@ -50,7 +50,7 @@ pub fn Tally.moves_of(self, line: Line, region: Region, is_enough: fn(Int) -> Bo
 
 // The most pairs that a line can make in the region.
 pub fn Tally.pairs_along(self, line: Line, region: Region) -> List<Pair> {
-  claim is_in_order(result)
+  claim is_in_order(result) and @hints.are_in_range(@left, @right, result)
   claim every pair in result {
     pair.segment == 0 and is_allowed(@left, @right, line, @tolerance, pair)
   }
