@@ -37,6 +37,8 @@ pub fn Hints.new(tolerance: Tolerance, offsets: OffsetRange?) -> Hints fails Bad
 
 pub fn Hints.has_range(self) -> Bool { @most_offset < beyond_any_offset }
 
+pub fn Hints.is_empty(self) -> Bool { not @has_range() and @known.is_empty() }
+
 pub fn Hints.is_in_range(self, left: Duration, right: Duration) -> Bool {
   @least_offset <= right.micros() - left.micros() <= @most_offset
 }

@@ -46,7 +46,9 @@ pub fn View.times(self, pair: Pair) -> (Duration, Duration) {
 }
 
 // Whether the caller's hints allow a pair.
-pub fn View.allows(self, pair: Pair) -> Bool {
+pub inline fn View.allows(self, pair: Pair) -> Bool {
+  if @hints.is_empty() { return true }
+
   (left, right) = @times(pair)
   @hints.allows(pair, left, right)
 }

@@ -40,7 +40,7 @@ pub fn likely_pairs(scene: Scene, region: Region, anchor: Size, expected: Size) 
   (leaders + neighbors).map(ballot => Pair { left: anchor, right: ballot.right })
 }
 
-pub fn votes_for(scene: Scene, region: Region, pair: Pair) -> F64 {
+pub inline fn votes_for(scene: Scene, region: Region, pair: Pair) -> F64 {
   view = scene.forward
   after = count_votes(scene, view, region, pair)
   count_votes(scene, scene.backward, view.mirror_region(region), view.mirror_pair(pair)) + after
