@@ -41,3 +41,4 @@ None.
 - A range leaves chance fewer tries, so a match or a jump in a narrow one is evident with fewer pairs, and at best with three.
 - A run that makes a jump's place a guess stops short of any known pair, and may be of either list's events. They have to get other partners at the other side's offset, so a slight jump that leaves the pairs as they are isn't marked.
 - A rival with another drift can fit a known pair, if a long silence lies between them. It competes with just the pairs that it would change.
+- A known pair settles nothing beyond a place where one kind's times go back by more than the tolerance, even if no segment starts there.

@@ -222,7 +222,7 @@ fn line_up(
   }
 
   if rivals.is_empty() {
-    rivals = doubts.other_drifts(final, left, right, tolerance, max_drift, hints)
+    rivals = doubts.beyond_known_pairs(final, left, right, tolerance, max_drift, hints)
   }
 
   Finding { pairing: final, rivals }

@@ -112,9 +112,9 @@ fn paired_again(pairs: [Pair], others: [Pair], event_of: pure fn(Pair) -> Size) 
   others.filter(other => run.has(event_of(other)))
 }
 
-// The rivals that fit a segment's known pairs, but have another drift. Over a long silence, a
-// slight one can move the events beyond it by whole pulses.
-pub fn other_drifts(
+// The rivals to a part of a segment that its known pairs don't vouch for, since a set-back or a
+// long silence lies between.
+pub fn beyond_known_pairs(
   pairing: Pairing,
   left: [Event],
   right: [Event],
@@ -131,43 +131,83 @@ pub fn other_drifts(
   var rivals = List<List<Pair>>()
   for at, pairs in segments {
     room = Region.whole(left.size, right.size).between(segments[..at], segments[at + 1..])
-    if other_drift(tally, pairs, pairing.lines[at], room, max_drift) is some(rival) {
-      rivals.push(rival)
+    known = pairs.filter(pair => pair.is_among(hints.known))
+    first = pairs.find_where(pair => pair.is_among(known)) else continue
+    last = pairs.find_last_where(pair => pair.is_among(known)) else continue
+    (line, backward) = (pairing.lines[at], pairs[..last + 1].reversed())
+    for outward in [pairs[first..], backward[..]] {
+      found = beyond_set_back(tally, outward[last - first..], line, room)
+        else other_drift(tally, pairs, known, outward, line, room, max_drift)
+      if found is some(rival) { rivals.push(rival) }
     }
   }
 
   rivals
 }
 
-fn other_drift(
-  tally: Tally,
-  pairs: [Pair],
-  line: Line,
-  room: Region,
-  max_drift: MaxDrift,
-) -> List<Pair>? {
-  known = pairs.filter(pair => pair.is_among(tally.hints.known))
-  forward = pairs[try pairs.find(try known.first())..]
-  backward = pairs[..1 + try pairs.find(try known.last())].reversed()
-  for outward in [forward, backward[..]] {
-    for cut in long_silences(tally.left, outward) {
-      (near, far) = (outward[cut - 1], outward[cut])
-      beyond = if near.precedes(far) { room.after(near) } else { room.before(near) }
-      for moved in sampled_moves(tally, beyond, outward[cut..].first_items(short_size), line) {
-        sample = tally.pairs_along(moved, beyond.around(far, short_size))
-        other = sample.min_by(pair => (pair.left - far.left).abs()) else continue
-        turned = fit_through(tally.left, tally.right, outward[..cut] + [other], max_drift).line()
-        if not (tally.fits(turned, other) and known.all(pair => tally.fits(turned, pair))) {
-          continue
-        }
-
-        rival = tally.pairs_along(turned, room).filter(pair => not pair.goes_with(pairs))
-        if is_near(rival.size, pairs.filter(pair => not tally.fits(turned, pair))) { return rival }
+// A line goes straight on across a set-back of whole pulses, and only the order of the times shows
+// it. `outward` leads away from the outermost known pair.
+fn beyond_set_back(tally: Tally, outward: [Pair], line: Line, room: Region) -> List<Pair>? {
+  for cut in 1..outward.size {
+    (near, far) = (outward[cut - 1], outward[cut])
+    if is_set_back(tally.left, near.left, far.left, tally.tolerance)
+        or is_set_back(tally.right, near.right, far.right, tally.tolerance) {
+      beyond = far_side(room, near, far)
+      for moved in sampled_moves(tally, beyond, outward[cut..], line) {
+        rival = tally.pairs_along(moved, beyond)
+        if is_near(rival.size, outward[cut..]) { return rival }
       }
+
+      break
     }
   }
 
   none
+}
+
+fn is_set_back(events: [Event], one: Size, other: Size, tolerance: Tolerance) -> Bool {
+  for at in min(one, other)..max(one, other) {
+    if events[at].kind == events[at + 1].kind
+        and events[at + 1].time < events[at].time - tolerance {
+      return true
+    }
+  }
+
+  false
+}
+
+// Over a long silence, a slight change of drift can move the events beyond it by whole pulses, and
+// still fit the known pairs. `outward` has those of `pairs` that lead away from a known one.
+fn other_drift(
+  tally: Tally,
+  pairs: [Pair],
+  known: [Pair],
+  outward: [Pair],
+  line: Line,
+  room: Region,
+  max_drift: MaxDrift,
+) -> List<Pair>? {
+  for cut in long_silences(tally.left, outward) {
+    far = outward[cut]
+    beyond = far_side(room, outward[cut - 1], far)
+    for moved in sampled_moves(tally, beyond, outward[cut..].first_items(short_size), line) {
+      sample = tally.pairs_along(moved, beyond.around(far, short_size))
+      other = sample.min_by(pair => (pair.left - far.left).abs()) else continue
+      turned = fit_through(tally.left, tally.right, outward[..cut] + [other], max_drift).line()
+      if not (tally.fits(turned, other) and known.all(pair => tally.fits(turned, pair))) {
+        continue
+      }
+
+      rival = tally.pairs_along(turned, room).filter(pair => not pair.goes_with(pairs))
+      if is_near(rival.size, pairs.filter(pair => not tally.fits(turned, pair))) { return rival }
+    }
+  }
+
+  none
+}
+
+fn far_side(room: Region, near: Pair, far: Pair) -> Region {
+  if near.precedes(far) { room.after(near) } else { room.before(near) }
 }
 
 // The positions of the pairs that follow a silence longer than all that came before it. The drift

@@ -38,6 +38,12 @@ test "a jump of whole pulses that's too large to be a pause stays in doubt" {
   expect found.pairs.size == 100 and found.is_ambiguous()
 }
 
+test "so does a set-back of whole pulses, though one line fits both sides" {
+  (right, end) = (pulses_with_jump(each(-2s, -10s, -30s)), each(0, 99))
+  expect given(ticks(100), right, [(end, end)]).is_ambiguous()
+  expect given(right, ticks(100), [(end, end)]).is_ambiguous()
+}
+
 test "a known pair doesn't settle a jump that's possible but not evident" {
   left = at_times([0s, 3s, 10s, 12s, 21s, 26s, 39s, 50s])
   right = left[..5] + delayed(left[5..], 1m)
