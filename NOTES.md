@@ -1,7 +1,7 @@
 # Notes
 
 ## Open questions
-None.
+1. Should one known pair leave pulses marked wherever a recorder missed some? A jump forward by whole pulses looks just like that, so it isn't seen, and the pairs beyond it are wrong with no mark. Today it isn't marked, since missed pulses have to be settled by one known pair. README.md advises a known pair at each end.
 
 ## Rules that must always hold
 1. No event is paired twice, and pairs never cross, even at one instant.
@@ -37,8 +37,11 @@ None.
 - Among offsets that nearly tie, the one that pairs the most kinds is chosen, so one marker decides among ticks. The result is still marked ambiguous.
 - A rival may compete with all the pairs, or with one segment's among the events between its neighbors. It may even have more pairs than the offset that was chosen.
 - Where a drift is left out, a rival counts whether it fits with that drift or without it.
-- Only one rival of each stretch is listed, which is the strongest that was found.
+- Only one rival of each stretch is listed, which is the strongest that was found. Known pairs may add one for each segment that they overrule, which counts just the overruled pairs, and one for each other doubt that they leave.
 - A range leaves chance fewer tries, so a match or a jump in a narrow one is evident with fewer pairs, and at best with three.
 - A run that makes a jump's place a guess stops short of any known pair, and may be of either list's events. They have to get other partners at the other side's offset, so a slight jump that leaves the pairs as they are isn't marked.
 - A rival with another drift can fit a known pair, if a long silence lies between them. It competes with just the pairs that it would change.
 - A known pair settles nothing beyond a place where one kind's times go back by more than the tolerance, even if no segment starts there.
+- A segment's line is moved to fit a known pair that it only just misses, unless that costs over one pair in a hundred. The known pair then gets a segment of its own.
+- The pairs that known ones win back in a stretch of too much drift still count as lost to it, so no number of them prevents `NoMatch`.
+- Known pairs change no pair or line of an unmarked result that already has them, if it pairs half of the shorter list.

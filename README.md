@@ -49,6 +49,56 @@ A conversion is only as good as the pairs around it, and these can be wrong with
 - **A time far beyond the pairs.** It's extrapolated with the segment's drift, which a short clip can't measure. See "Drift in a short clip".
 - **A time in a long silence.** A jump there is taken for drift if one line fits the events on both sides.
 
+## Saying what you already know
+
+Evenly spaced pulses fit many offsets, so `align` marks them ambiguous. `align_with` takes the same arguments, and also a range of `offsets`, some `known_pairs`, or both.
+
+```stet
+import clocks/lineup { Event, KnownPair, OffsetRange }
+
+fn main() {
+  // The logger's clock is 100 s ahead, and it started and stopped three pulses later.
+  camera = List.filled_by(100, n => Event { time: n * 1s })
+  logger = List.filled_by(100, n => Event { time: 103s + n * 1s })
+
+  guess = lineup.align(camera, logger, 10ms)
+  Console.print("{guess.to_right(0s)} {guess.is_ambiguous()}")  // 103s true
+
+  roughly = OffsetRange { least: 99.7s, most: 100.3s }
+  by_range = lineup.align_with(camera, logger, 10ms, offsets: roughly)
+  Console.print("{by_range.to_right(0s)} {by_range.is_ambiguous()}")  // 100s false
+
+  same = KnownPair { left: 3, right: 0 }
+  by_pair = lineup.align_with(camera, logger, 10ms, known_pairs: [same])
+  Console.print("{by_pair.to_right(0s)} {by_pair.is_ambiguous()}")  // 100s false
+}
+```
+
+**A range** is the least and the most that the right clock is ahead, and either may be negative. A pair is in range if its right time minus its left time is within the tolerance of it. No other pair is made or counted toward a rival, and the call fails with `NoMatch` if there's no match in range.
+
+**A known pair** gives the positions of a left event and a right one, counted from 0. They may come in any order, and a repeat counts once. Each is in the result, and the events around it are lined up from it. One that no neighboring segment fits gets a segment of its own, even inside a stretch that's left out. With a known pair, `NoMatch` can only mean too much drift.
+
+| Failure | When |
+|-|-|
+| `BadRange` | The least offset is over the most. |
+| `BadKnownPair` | It has the first bad `pair`, its position `at` in your list, and its `flaw`. That's `:outside_list`, `:kinds_differ` or `:out_of_range`, or else `:crosses(other)` or `:shares_event(other)` with one given before it. |
+
+A rival no longer counts if it doesn't fit a known pair among the pairs that it competes with. The result is still marked in these cases:
+
+- **There's a rival in range beyond a jump.** Give a known pair on each side of every jump. A change of drift that starts a segment counts as a jump.
+- **The place of a jump between two known pairs is a guess,** since four or more paired events next to it would pair nearly as well at the other side's offset.
+- **Another drift fits too.** Over a long silence, it can move a short train of pulses by whole ones. Give a known pair in the first train and the last.
+- **A known pair may be your slip.** Without your known pairs the result would be unmarked, and would have a pair that crosses one or takes its event, at an offset over twice the tolerance from its own. Yours still wins, and the overruled offset is a rival.
+
+These are the limits:
+
+- **A range has to cover all drift and jumps.** Events whose true offset is outside it are left unmatched, or among pulses may be paired whole pulses off with no mark.
+- **A range only settles pulses if it leaves out the offsets a pulse away.** If the clocks drift by a pulse or more, use a known pair.
+- **A wrong hint among pulses isn't noticed,** since nothing contradicts it. Nor is a known pair between unrelated lists, so distrust a result that pairs few events.
+- **A jump of a whole number of pulses can look just like missed ones.** With a known pair on one side only, the other side is then off by that jump, with no mark. A known pair at each end shows it.
+- **A known pair may not settle pulses of which many were missed.** In trials none were marked where each recorder missed 10%, but 4% were at 20%, a fifth at 30% and most at half. A range settled all of those.
+- **Known pairs can take twice as long,** since the lists are also lined up without them, to look for a slip.
+
 ## Times beside a jump
 
 The pairs only show that a jump came somewhere between two segments, so a conversion doesn't guess the side:
@@ -96,20 +146,23 @@ The rule has these limits:
 
 ## What's proved
 
-`align` and the conversions always end, for any input. `stet add` still counts two loops that may not terminate, because it doesn't run the proofs. `stet prove deps` does.
+`align`, `align_with` and the conversions always end, for any input. `stet add` still counts two loops that may not terminate, because it doesn't run the proofs. `stet prove deps` does.
 
-Whenever `align` returns, for any input:
+Whenever `align` or `align_with` returns, for any input:
 
 - No event is paired twice, and pairs are in the order of both lists.
 - An event is only paired with one of its own kind.
 - Every pair agrees within the tolerance, in both directions, when its segment converts it. The same goes for the alignment's own conversions, whenever they give an answer.
 - The unmatched events are exactly those that are in no pair.
+- The result has every known pair, and no pair out of range. Known pairs keep the rules above.
 - Leaving out a drift never costs a pair.
 - The alignment's conversions fail exactly when two segments that may hold the time disagree by more than the tolerance, or several cover it. In the first case the failure names all that may hold it, in order. When they succeed, they give the answer of the segment that covers the time, or else of a nearest one.
 - A time between two neighboring segments, or one that both may hold after a set-back, only converts if the two agree on it within the tolerance.
 - `Segment.to_right` and `Segment.to_left` never reverse two times. Going there and back is off by at most a microsecond, unless it reaches the end of a Duration's range of 36,000 years.
 
-The proofs stop there. They don't say that `align` finds a match when there is one, that it doesn't panic, or how long it takes.
+A range is refused exactly when its least is over its most. Known pairs are refused exactly when one is bad, and the failure names the first. Which reason it gives, and that a range reaches the whole tolerance beyond its ends, are only tested.
+
+The proofs stop there. They don't say that a call finds a match when there is one, that it doesn't panic, or how long it takes.
 
 ## What's only tested
 
@@ -117,6 +170,7 @@ The search is a heuristic. It's tested on made-up recordings whose answers are k
 
 - **Finding the true pairs, drift and jumps,** and refusing unrelated lists.
 - **The ambiguity mark, and matching short lists.** Both are compared with a slow count of every offset. With up to 100 events on each side, `align` tries every offset itself before it leaves a result unmarked or refuses the lists, though it may undercount where over 17 events crowd within the tolerance. Longer ones are sampled: a rival with four fifths as many pairs was always marked, but one just over three quarters can be missed.
+- **Finding the best match in range, lining up the events around a known pair, and the marks that hints settle or raise.** Short lists are compared with a slow count. In long ones, a match of a few events can be missed under a range that's over about 60 events wide.
 - **That a segment only starts at a jump or a change of drift,** including with a drift just over `max_drift`, and that its spans end at its pairs.
 - **That a segment holds just the times that the rule gives it,** against a plain model, and that missed events beside drawn jumps don't convert wrongly, outside the rule's limits.
 - **Which drifts are left out,** and that the offset is then the mean.
@@ -133,8 +187,10 @@ Trials showed these limits:
 - A burst with only two or three events in common, beyond a silence at either end of the recording, can be left unmatched or paired wrongly, with no mark.
 - Unrelated lists of up to about 20 events can match by chance, and longer ones under a loose tolerance. So did about 1% of long ones whose events came in bursts of five or six, and most that had a crowded spell or fell on a common beat. Most such results are marked ambiguous, but not all, so distrust one that pairs few of the events.
 
-With a million events on each side, it took 5 seconds with no jumps, 11 with nine jumps, 16 for evenly spaced events and 23 to refuse unrelated ones, within 1.5 GB.
+With a million events on each side, it took 5 seconds with no jumps, 11 with nine jumps, 16 for evenly spaced events and 23 to refuse unrelated ones, within 1.5 GB. A million pulses took 1 second with a narrow range, and 11 with known pairs. The slowest that were tried took 45, with known pairs in lists that were unrelated or drifted too much.
 
 ## The code
 
 search/ votes on offsets, follows the likely ones, and searches again in what the winner leaves over. search/split.stet looks for slight jumps inside each segment, and search/overdrift.stet then finds the stretches that drift too much, which are set aside. pairing/ turns that sketch into the final pairs, and pairing/leveling.stet leaves out the drifts that noise could explain. search/recount.stet checks for what the search overlooked. mapping/ fits and applies a line, and alignment.stet holds the result.
+
+known.stet checks the caller's known pairs, and hints.stet says which pairs those and the range allow. search/ranged.stet and search/pivot.stet vote within a range and around a known pair. pairing/pinning.stet puts each known pair in the result, and search/doubts.stet works out which doubts they settle or raise.
