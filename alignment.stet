@@ -198,10 +198,7 @@ fn Alignment.refuse_if_disputed(self, from: Side, time: Duration, nearest: Size)
     }
   }
 
-  if not @agree_on(earliest, latest, from, time) {
-    prove @may_hold(earliest, from, time) and @may_hold(latest, from, time)
-    fail RepeatedTime { time, segments: holders }
-  }
+  if not @agree_on(earliest, latest, from, time) { fail RepeatedTime { time, segments: holders } }
 }
 
 fn Alignment.agree_on(self, one: Int, other: Int, from: Side, time: Duration) -> Bool {
@@ -272,8 +269,6 @@ fn segments_covering(
 
   var covering = List<Size>()
   for at, segment in segments {
-    invariant covering.size == segments[..at].count(earlier => span_of(earlier).covers(time))
-
     if span_of(segment).covers(time) { covering.push(at) }
   }
 

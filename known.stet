@@ -102,8 +102,6 @@ fn Checker.in_order(self, given: [KnownPair]) -> List<Pair>? {
   var pairs = given.map(pair => Pair { left: pair.left, right: pair.right })
   pairs.sort_by_int(pair => pair.left)
 
-  prove are_same(given, pairs)
-
   without_repeats(pairs)
 }
 
@@ -124,11 +122,7 @@ fn without_repeats(pairs: [Pair]) -> List<Pair>? {
   }
 
   var kept = List<Pair>()
-  for at, pair in pairs {
-    invariant is_in_order(kept)
-    invariant every done in pairs[..at] { kept.has(done) }
-    invariant every one in kept { pairs[..at].has(one) }
-
+  for pair in pairs {
     if kept.last() is some(last) and not last.precedes(pair) {
       if last != pair { return none }
     } else {

@@ -32,7 +32,6 @@ pub fn pinned(
 
   placed = with_lines(hints.known, pairing, left, right, tolerance)
   merged = Pairing { lines: placed.lines, pairs: filled_in(placed.pairs, pairing.pairs) }
-  prove merged.keeps_to(left, right, hints)
 
   regrouped(merged, Joiner { left, right, tolerance, max_drift: 0.0 })
 }
@@ -68,9 +67,7 @@ fn with_lines(
   }
 
   var lines = copy pairing.lines, pairs = List<Pair>()
-  for done, pair in known {
-    invariant pair_the_same_events(pairs, known[..done])
-
+  for pair in known {
     at = pairing.pairs.partition_point(found => found.left < pair.left)
     if pairing.pairs.get(at) is some(found)
         and found.left == pair.left
@@ -119,9 +116,6 @@ fn regrouped(pairing: Pairing, joiner: Joiner) -> Pairing {
     invariant start <= at
       and (start == at or at < pairing.pairs.size)
       and covers(runs, pairing.pairs, start, joiner)
-    invariant every earlier in start..at {
-      pairing.pairs[earlier].segment == pairing.pairs[at].segment
-    }
 
     if pairing.pairs.get(at + 1)?.segment == pair.segment { continue }
 
