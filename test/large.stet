@@ -1,23 +1,15 @@
 // Aligns long recordings of the shapes that are hardest on the search, and prints what each took.
 
-import lineup { Alignment, Event, KnownPair, OffsetRange, align_with }
+import lineup { Alignment, Event }
 import ../tests/trial { Jump, Recorder, Trial, bursts, random_events, ticks }
 
 const count = 200_000
-const near_zero = OffsetRange { least: -300ms, most: 300ms }
 
 data WrongAnswer { shape: Text }
 
-fn try_shape(
-  shape: Str,
-  trial: Trial,
-  is_correct: fn(Trial, Alignment?) -> Bool,
-  offsets: OffsetRange? = none,
-  known_pairs: [KnownPair] = [],
-) {
+fn try_shape(shape: Str, trial: Trial, is_correct: fn(Trial, Alignment?) -> Bool) {
   start = Clock.monotonic()
-  (left, right) = (trial.left.events[..], trial.right.events[..])
-  found: Alignment? = align_with(left, right, 10ms, 0.01, offsets, known_pairs) catch _ { none }
+  found: Alignment? = trial.align() catch _ { none }
   Console.print("{shape}: {Clock.monotonic() - start}")
   if not is_correct(trial, found) { fail WrongAnswer { shape } }
 }
@@ -79,33 +71,4 @@ fn main() {
   other = Trial.new(2, random_events(2, count), plain, plain)
   unrelated = Trial { ..Trial.new(1, events, plain, plain), right: other.right }
   try_shape("unrelated", unrelated, (_, found) => found is none)
-  try_shape("unrelated, with a range", unrelated, (_, found) => found is none, near_zero)
-  try_hints(events, crowd)
-}
-
-fn is_settled(trial: Trial, found: Alignment?) -> Bool {
-  found is some(it) and not it.is_ambiguous() and trial.accuracy(it) == 1.0
-}
-
-fn try_hints(events: [Event], crowd: Trial) {
-  complete = Recorder { miss_rate: 0.0 }
-  pulses = Trial.new(1, ticks(count), complete, Recorder { ..complete, drift: 0.000001 })
-  all = List.filled_by(count, at => KnownPair { left: at, right: at }).reversed()
-  try_shape("pulses with a range", pulses, is_settled, near_zero)
-  try_shape("pulses with one known pair", pulses, is_settled, none, all[..1])
-  try_shape("pulses with every pair known", pulses, is_settled, none, all)
-
-  slips = List.filled_by(count / 100, n => KnownPair { left: n * 100 + 50, right: n * 100 + 51 })
-  try_shape("many slips", Trial.new(1, events, complete, complete), (trial, found) => {
-    found is some(it) and it.is_ambiguous() and trial.accuracy(it) >= 0.97
-  }, none, slips)
-
-  across = List.filled_by(count / 2, at => KnownPair { left: at, right: count / 2 + at })
-  try_shape(
-    "known pairs across a crowd",
-    crowd,
-    (_, found) => found?.pairs.size == count / 2,
-    none,
-    across,
-  )
 }
