@@ -1,7 +1,7 @@
 # Notes
 
 ## Open questions
-1. Should one known pair leave pulses marked wherever a recorder missed some? A jump forward by whole pulses looks just like that, so it isn't seen, and the pairs beyond it are wrong with no mark. Today it isn't marked, since missed pulses have to be settled by one known pair. README.md advises a known pair at each end.
+1. Should the merged list use an event's time to tell its side of a jump, where its place can't? An unmatched event between one segment's last pair and the next one's first could be in either. The ticket says to go by place alone, and rule 9 forbids a guess. So today it gets both segments' answers and no worked-out time, unless they agree. Its time would often rule one side out, if only one clock jumped, and only once.
 
 ## Rules that must always hold
 1. No event is paired twice, and pairs never cross, even at one instant.
@@ -12,11 +12,13 @@
 6. A guess is never passed off as certain: if a rival offset fits nearly as well, and what the caller said doesn't rule it out, the result is marked ambiguous.
 7. Without a mark of ambiguity, a new segment starts only where one offset and drift evidently stopped fitting. A known pair that doesn't fit is evidence enough.
 8. A short bad stretch never costs the rest of the recording.
-9. A time that could be on either side of a jump between segments is never converted by guessing the side, unless both answers agree within the tolerance. README.md says which times a segment may hold, and the nearest segment always may.
+9. A time that could be on either side of a jump between segments is never converted by guessing the side, unless both answers agree within the tolerance. README.md says which times a segment may hold, and the nearest segment always may. In the merged list, an event could be on either side if the pairs before and after it in its list are in different segments.
 10. Leaving out a drift never costs a pair.
 11. What the caller says is never overruled: a result has every known pair, and no pair out of range. Known pairs keep rules 1 to 3, and one that can't is refused.
 12. What the caller says only removes the doubt that it settles. A known pair settles nothing beyond a jump, and the result is marked if the place of a jump between two known pairs is a guess.
 13. A slip of the caller's never passes as certain: if a known pair overrules a pair of a result that would be unmarked, by over twice the tolerance, the result is marked.
+14. Every event of both recordings is in exactly one entry of the merged list, with its own kind and recorded time.
+15. The merged list keeps the order of both recordings.
 
 ## Other rules
 - Order is the order of recording. The lists are never sorted, even if a clock was set back.
@@ -45,3 +47,5 @@
 - A segment's line is moved to fit a known pair that it only just misses, unless that costs over one pair in a hundred. The known pair then gets a segment of its own.
 - The pairs that known ones win back in a stretch of too much drift still count as lost to it, so no number of them prevents `NoMatch`.
 - Known pairs change no pair or line of an unmarked result that already has them, if it pairs half of the shorter list.
+- If the two segments around an unmatched event agree on it within the tolerance, the merged list gives the earlier one's answer.
+- A right event whose left time is in doubt only goes before the next unmatched left event if both of its answers are earlier. Otherwise it counts as a tie.
