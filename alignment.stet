@@ -1,6 +1,8 @@
 // The result of lining up two recordings, and the conversions that it offers.
 
-import ./events { Event, Pair, Tolerance }
+part merging
+
+import ./events { Event, Pair, Region, Tolerance }
 import ./mapping/line { Line, distance, is_inside_range, round_trip_is_within_a_microsecond }
 import ./pairing/pairing { Pairing }
 

@@ -76,3 +76,27 @@ test "a failure names every segment that may hold the time, whether or not they'
   found = with_segments([(0s, 10s, 0s), (20s, 30s, 1s), (40s, 50s, 2s), (0s, 60s, 1m)])
   expect found.to_right(15s) fails RepeatedTime { time: 15s, segments: [0, 1, 3] }
 }
+
+// Each list has one unmatched event between two segments, whose offsets are 0 and `jump`.
+fn merged_across(jump: Duration) -> List<Entry> {
+  left = [0s, 10s, 20s].map(time => Event { time })
+  right = [0s, 19s, 20s + jump].map(time => Event { time })
+  pairing = Pairing {
+    lines: [Line { left: 0s, right: 0s }, Line { left: 0s, right: jump }],
+    pairs: [Pair { left: 0, right: 0 }, Pair { left: 2, right: 2, segment: 1 }],
+  }
+
+  assemble(left, right, pairing, [], 10ms).merged(left, right)
+}
+
+test "the merged list gives the earlier segment's answer if the next is within the tolerance" {
+  entries = merged_across(each(10ms, -10ms))
+  expect entries[1].right == :worked_out(10s) and entries[2].left == :worked_out(19s)
+}
+
+test "the merged list leaves a time in doubt if the answers are any further apart" {
+  jump = each(10_001us, -10_001us)
+  entries = merged_across(jump)
+  expect entries[1].right == :in_doubt(10s, 10s + jump)
+  expect entries[2].left == :in_doubt(19s, 19s - jump)
+}

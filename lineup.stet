@@ -31,6 +31,9 @@ pub type Alignment = alignment.Alignment
 pub type Segment = alignment.Segment
 pub type Span = alignment.Span
 pub type RepeatedTime = alignment.RepeatedTime
+pub type Entry = alignment.Entry
+pub type Reading = alignment.Reading
+pub type WrongLengths = alignment.WrongLengths
 pub type OffsetRange = hinted.OffsetRange
 pub type BadRange = hinted.BadRange
 pub type KnownPair = known.KnownPair
