@@ -1,7 +1,8 @@
-// The merged list, on recordings that are written out.
+// The merged list. rules.tests also compares it with a plain model, on input of any shape.
 
-import lineup { Entry, Event, OffsetRange, Reading, WrongLengths, align, align_with }
-import ./trial { at_times, delayed, given, ticks }
+import lineup { Alignment, Entry, Event, OffsetRange, Reading, WrongLengths, align, align_with }
+import random
+import ./trial { Jump, Recorder, Trial, at_times, bursts, delayed, given, random_events, ticks }
 
 const eight: List<Duration> = [0s, 7s, 11s, 24s, 30s, 45s, 53s, 70s]
 
@@ -133,4 +134,66 @@ test "a right event that's in doubt only goes first if it's earlier by both answ
     == "[71 or 11]/171 73/[173 or 233] 18/[118 or 178] [75 or 15]/175"
   (set_back, steady) = around_set_back([18s], [175s, 179s])
   expect written(merged(steady, set_back)[8..11]) == "175/[75 or 15] [118 or 178]/18 179/[79 or 19]"
+}
+
+// An event that's in doubt has to have its true time as one of its answers.
+fn is_true_to(reading: Reading, truth: Duration) -> Bool {
+  match reading {
+    :recorded(_, time) => time == truth
+    :worked_out(time) => (time - truth).abs() <= 10ms
+    :in_doubt(earlier, later) => min((earlier - truth).abs(), (later - truth).abs()) <= 10ms
+  }
+}
+
+test "no entry among true pairs has a wrong time, wherever a clock jumped" (seed: u16) {
+  var rng = random.new(seed)
+  events = bursts(seed, 1, 200, 0s)
+  jumps = List.filled_by(rng.between(1, 3), n => Jump {
+    at: 50 * n + rng.between(40, 60),
+    by: rng.between(50, 600) * [1ms, -1ms, 100ms, -100ms][rng.below(4)],
+  })
+
+  exact = Recorder { noise: 0s, miss_rate: 0.0 }
+  (left, right) = each((Recorder { ..exact, jumps }, exact), (exact, Recorder { ..exact, jumps }))
+  truth = Trial.new(seed, events, left, right)
+  trial = Trial.new(
+    seed,
+    events,
+    Recorder { ..left, miss_rate: 0.15 },
+    Recorder { ..right, miss_rate: 0.15 },
+  )
+  found = trial.align()
+  are_true =
+    found.pairs.map(pair => trial.left.sources[pair.left] == trial.right.sources[pair.right])
+  var passed = 0
+  for entry in found.merged(trial.left.events, trial.right.events) {
+    // Two unrelated events beside a jump can happen to agree, and are then paired like any others.
+    // The unmatched ones next to that pair take its side of the jump.
+    is_pair = entry.left.position() is not none and entry.right.position() is not none
+    rests_on: List<Int> = if is_pair { [passed] } else { [passed - 1, passed] }
+    if is_pair { passed += 1 }
+    if rests_on.any(at => are_true.get(at) == false) { continue }
+
+    if entry.left.position() is some(at) {
+      expect is_true_to(entry.right, truth.right.events[trial.left.sources[at]].time)
+    }
+
+    if entry.right.position() is some(at) {
+      expect is_true_to(entry.left, truth.left.events[trial.right.sources[at]].time)
+    }
+  }
+}
+
+fn converts(found: Alignment, time: Duration) -> Bool {
+  _ = found.to_right(time) catch _ { return false }
+  true
+}
+
+test "in an hour with a set-back of a minute, nearly all that won't convert get a time" {
+  set_back = Recorder { drift: 0.0001, jumps: [Jump { at: 1800, by: -1m }] }
+  trial = Trial.new(1, random_events(1, 3600), set_back, Recorder { offset: 100s })
+  found = trial.align()
+  entries = found.merged(trial.left.events, trial.right.events)
+  expect trial.left.events.count(event => not converts(found, event.time)) > 100
+  expect entries.count(entry => entry.left.time() is none or entry.right.time() is none) <= 2
 }

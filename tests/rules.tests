@@ -120,6 +120,7 @@ fn expect_rules_of(
 
   expect is_each_once(found.pairs.map(pair => pair.left) + found.unmatched_left, left.size)
   expect is_each_once(found.pairs.map(pair => pair.right) + found.unmatched_right, right.size)
+  expect found.merged(left, right) == slow.merged(found, left, right)
 }
 
 // Tries the first and last times that each segment may hold, and those just beyond them.
