@@ -4,7 +4,7 @@ part merging
 
 import ./events { Event, Pair, Region, Tolerance }
 import ./mapping/line { Line, distance, is_inside_range, round_trip_is_within_a_microsecond }
-import ./pairing/pairing { Pairing }
+import ./pairing/pairing { Pairing, is_in_order }
 
 // Which recorder's clock a time is on.
 type Side = left | right
@@ -34,6 +34,7 @@ pub type Alignment {
   pub readonly rivals: List<Rival>,
   pub readonly tolerance: Tolerance,
 } where not segments.is_empty()
+  claim is_in_order(@pairs)
 
 // This time could be on either side of a jump, whether or not a clock really showed it twice. Each
 // of these segments can convert it.
@@ -285,8 +286,10 @@ pub fn assemble(
   tolerance: Tolerance,
 ) -> Alignment {
   require not pairing.pairs.is_empty()
+  proved require is_in_order(pairing.pairs)
 
   claim result.pairs == pairing.pairs and result.accounts_for(left.size, right.size)
+  claim result.lengths() == (left.size, right.size)
   claim every pair in pairing.pairs { is_placed(left, right, pairing.lines, result.segments, pair) }
 
   Alignment {
@@ -340,18 +343,27 @@ fn Segment.add_pair(edit self, left: Duration, right: Duration) {
 }
 
 fn positions_except(size: Size, taken: [Size]) -> List<Size> {
+  proved require every later in 0..taken.size {
+    every earlier in 0..later { taken[earlier] != taken[later] }
+  }
+
   claim every position: Size {
     result.has(position) == (position < size and not taken.has(position))
   }
 
+  claim result.size == size - taken.size
+
   var is_taken = List.filled(size, false), positions = List<Size>()
   for at, position in taken {
     invariant every other in 0..size { is_taken[other] == taken[..at].has(other) }
+    invariant is_taken.count(it => not it) == size - at
 
     is_taken[position] = true
   }
 
   for position in 0..size {
+    invariant positions.size == is_taken[..position].count(it => not it)
+
     if not is_taken[position] { positions.push(position) }
   }
 

@@ -119,6 +119,7 @@ spec fn is_sound(found: Alignment, left: [Event], right: [Event], tolerance: Tol
   not found.pairs.is_empty()
     and is_in_order(found.pairs)
     and found.accounts_for(left.size, right.size)
+    and found.lengths() == (left.size, right.size)
     and found.tolerance == tolerance
     and every pair in found.pairs {
       pair.left < left.size

@@ -44,13 +44,26 @@ WrongLengths is Shown {
 // A time that a recorder missed is worked out by the segment of the pairs around the event in its
 // own list. If those are in two segments that disagree, it's left in doubt.
 pub fn Alignment.merged(self, left: [Event], right: [Event]) -> List<Entry> fails WrongLengths {
-  expected = (@pairs.size + @unmatched_left.size, @pairs.size + @unmatched_right.size)
+  claim fails == (@lengths() != (left.size, right.size))
+
+  // Each event is in exactly one entry, in the order of its recording.
+  claim if succeeds { lists_up_to(result, left.size, right.size) }
+  claim if succeeds {
+    every entry in result { @explains(entry, left, right) }
+  }
+
+  expected = @lengths()
   given = (left.size, right.size)
   if given != expected { fail WrongLengths { expected, given } }
 
   var entries = List<Entry>(), rest = Region.whole(left.size, right.size)
   for at, pair in @pairs {
-    Gap.before_pair(self, at).add_unmatched(edit entries, left, right, rest.before(pair))
+    invariant @starts_gap(at, rest) and rest.left_end == left.size and rest.right_end == right.size
+    invariant rest.left_start <= left.size and rest.right_start <= right.size
+    invariant lists_up_to(entries, rest.left_start, rest.right_start)
+    invariant every entry in entries { @explains(entry, left, right) }
+
+    @add_unmatched(edit entries, left, right, at, rest.before(pair))
     entries.push(Entry {
       kind: left[pair.left].kind,
       left: :recorded(pair.left, left[pair.left].time),
@@ -60,8 +73,60 @@ pub fn Alignment.merged(self, left: [Event], right: [Event]) -> List<Entry> fail
     rest = rest.after(pair)
   }
 
-  Gap.before_pair(self, @pairs.size).add_unmatched(edit entries, left, right, rest)
+  @add_unmatched(edit entries, left, right, @pairs.size, rest)
   entries
+}
+
+// The lengths of the left and right lists that were lined up.
+internal fn Alignment.lengths(self) -> (Int, Int) {
+  (@pairs.size + @unmatched_left.size, @pairs.size + @unmatched_right.size)
+}
+
+// Adds the events of a region, which lies just before the pair at `next`, or after the last one.
+fn Alignment.add_unmatched(
+  self,
+  edit entries: List<Entry>,
+  left: [Event],
+  right: [Event],
+  next: Size,
+  region: Region,
+) {
+  proved require @starts_gap(next, region)
+  proved require region.left_start <= region.left_end and region.right_start <= region.right_end
+  proved require if @pairs.get(next) is some(pair) {
+    region.left_end == pair.left and region.right_end == pair.right
+  }
+
+  proved require lists_up_to(entries, region.left_start, region.right_start)
+  proved require every entry in entries { @explains(entry, left, right) }
+
+  claim lists_up_to(entries, region.left_end, region.right_end)
+  claim every entry in entries { @explains(entry, left, right) }
+
+  gap = Gap.before_pair(self, next)
+  var on_left = region.left_start, on_right = region.right_start
+  while on_left < region.left_end or on_right < region.right_end {
+    invariant region.left_start <= on_left <= region.left_end
+    invariant region.right_start <= on_right <= region.right_end
+    invariant lists_up_to(entries, on_left, on_right)
+    invariant every entry in entries { @explains(entry, left, right) }
+    decreases (region.left_end - on_left) + (region.right_end - on_right)
+
+    is_right_next = on_left == region.left_end
+      or (on_right < region.right_end
+        and gap.to_left(right[on_right].time).is_surely_before(left[on_left].time))
+    if is_right_next {
+      Event { time, kind } = right[on_right]
+      prove @fills_in(gap.to_left(time), :right, on_right, time, next)
+      entries.push(Entry { kind, left: gap.to_left(time), right: :recorded(on_right, time) })
+      on_right += 1
+    } else {
+      Event { time, kind } = left[on_left]
+      prove @fills_in(gap.to_right(time), :left, on_left, time, next)
+      entries.push(Entry { kind, left: :recorded(on_left, time), right: gap.to_right(time) })
+      on_left += 1
+    }
+  }
 }
 
 // The place between two neighboring pairs, with their segments, which only differ at a jump.
@@ -73,32 +138,6 @@ fn Gap.before_pair(found: Alignment, at: Size) -> Gap {
     earlier: found.segments[found.pairs[max(at - 1, 0)].segment],
     later: found.segments[found.pairs[min(at, found.pairs.size - 1)].segment],
     tolerance: found.tolerance,
-  }
-}
-
-fn Gap.add_unmatched(
-  self,
-  edit entries: List<Entry>,
-  left: [Event],
-  right: [Event],
-  region: Region,
-) {
-  var on_left = region.left_start, on_right = region.right_start
-  while on_left < region.left_end or on_right < region.right_end {
-    decreases (region.left_end - on_left) + (region.right_end - on_right)
-
-    is_right_next = on_left == region.left_end
-      or (on_right < region.right_end
-        and @to_left(right[on_right].time).is_surely_before(left[on_left].time))
-    if is_right_next {
-      Event { time, kind } = right[on_right]
-      entries.push(Entry { kind, left: @to_left(time), right: :recorded(on_right, time) })
-      on_right += 1
-    } else {
-      Event { time, kind } = left[on_left]
-      entries.push(Entry { kind, left: :recorded(on_left, time), right: @to_right(time) })
-      on_left += 1
-    }
   }
 }
 
@@ -119,5 +158,74 @@ fn Reading.is_surely_before(self, other: Duration) -> Bool {
   match self {
     :recorded(_, time) | :worked_out(time) => time < other
     :in_doubt(earlier, later) => earlier < other and later < other
+  }
+}
+
+// On each side, the entries' positions are 0, 1, 2 and so on, up to just before these ends.
+spec fn lists_up_to(entries: [Entry], left_end: Int, right_end: Int) -> Bool {
+  counts_up_to(entries.filter_map(entry => entry.left.position()), left_end)
+    and counts_up_to(entries.filter_map(entry => entry.right.position()), right_end)
+}
+
+spec fn counts_up_to(positions: [Size], end: Int) -> Bool {
+  positions.size == end and every at, position in positions { position == at }
+}
+
+// The entry is one of the pairs or an unmatched event, with the kind and times that it should have.
+spec fn Alignment.explains(self, entry: Entry, left: [Event], right: [Event]) -> Bool {
+  if entry.left is :recorded(at, time) {
+    at < left.size
+      and left[at].time == time
+      and left[at].kind == entry.kind
+      and if entry.right is :recorded(partner, its_time) {
+        partner < right.size
+          and right[partner].time == its_time
+          and any pair in @pairs { pair.left == at and pair.right == partner }
+      } else {
+        any next in 0..=@pairs.size { @fills_in(entry.right, :left, at, time, next) }
+      }
+  } else {
+    entry.right is :recorded(at, time)
+      and at < right.size
+      and right[at].time == time
+      and right[at].kind == entry.kind
+      and any next in 0..=@pairs.size { @fills_in(entry.left, :right, at, time, next) }
+  }
+}
+
+// The event at this position lies between the pair at `next` and the one before it, and the reading
+// is what their segments make of its time. It's only a time if the side of a jump doesn't matter.
+spec fn Alignment.fills_in(
+  self,
+  reading: Reading,
+  from: Side,
+  position: Int,
+  time: Duration,
+  next: Int,
+) -> Bool {
+  before = @pairs.get(if next == 0 { 0 } else { next - 1 }) else return false
+  after = @pairs.get(if next == @pairs.size { next - 1 } else { next }) else return false
+  earlier = @segments.get(before.segment) else return false
+  later = @segments.get(after.segment) else return false
+  (one, other) = (earlier.convert(from, time), later.convert(from, time))
+  (next == 0 or position_on(from, before) < position)
+    and (next == @pairs.size or position < position_on(from, after))
+    and if is_within(one, other, @tolerance) {
+      reading == :worked_out(one)
+    } else {
+      reading == :in_doubt(one, other)
+    }
+}
+
+spec fn position_on(side: Side, pair: Pair) -> Int {
+  if side is :left { pair.left } else { pair.right }
+}
+
+// The region starts just after the pair before `next`, or with the lists if there's none.
+spec fn Alignment.starts_gap(self, next: Int, region: Region) -> Bool {
+  if @pairs.get(next - 1) is some(pair) {
+    region.left_start == pair.left + 1 and region.right_start == pair.right + 1
+  } else {
+    next == 0 and region.left_start == 0 and region.right_start == 0
   }
 }

@@ -2,7 +2,8 @@
 
 import ./alignment { is_within }
 import ./lineup {
-  Alignment, Event, KnownPair, MaxDrift, OffsetRange, Span, Tolerance, align, align_with,
+  Alignment, Entry, Event, KnownPair, MaxDrift, OffsetRange, Span, Tolerance, WrongLengths, align,
+  align_with,
 }
 
 // Whichever pair is picked, the alignment's own conversion takes one of its times to the other.
@@ -54,6 +55,35 @@ pub fn pairs_agree_with_any_hints(
   (on_left, on_right) = (left[pair.left].time, right[pair.right].time)
   converted = if is_to_right { found.to_right(on_left) } else { found.to_left(on_right) }
   proof_only(is_within(converted, if is_to_right { on_right } else { on_left }, tolerance))
+}
+
+// The lists that were lined up are never refused, and a pair's entry has the kind of both events.
+pub fn merging_keeps_both_kinds(
+  left: [Event],
+  right: [Event],
+  tolerance: Tolerance,
+  max_drift: MaxDrift,
+  offsets: OffsetRange?,
+  known_pairs: [KnownPair],
+  has_hints: Bool,
+) -> List<Entry> {
+  claim never (fails WrongLengths { .. })
+  claim if succeeds {
+    every entry in result {
+      (if entry.left is :recorded(at, time) { left.get(at) == Event { time, kind: entry.kind } })
+        and (if entry.right is :recorded(at, time) {
+          right.get(at) == Event { time, kind: entry.kind }
+        })
+    }
+  }
+
+  found = if has_hints {
+    align_with(left, right, tolerance, max_drift, offsets, known_pairs)
+  } else {
+    align(left, right, tolerance, max_drift)
+  }
+
+  found.merged(left, right)
 }
 
 // A time near a jump only gets an answer if it doesn't matter which side it was on.
