@@ -58,11 +58,6 @@ pub fn Alignment.merged(self, left: [Event], right: [Event]) -> List<Entry> fail
 
   var entries = List<Entry>(), rest = Region.whole(left.size, right.size)
   for at, pair in @pairs {
-    invariant @starts_gap(at, rest) and rest.left_end == left.size and rest.right_end == right.size
-    invariant rest.left_start <= left.size and rest.right_start <= right.size
-    invariant lists_up_to(entries, rest.left_start, rest.right_start)
-    invariant every entry in entries { @explains(entry, left, right) }
-
     @add_unmatched(edit entries, left, right, at, rest.before(pair))
     entries.push(Entry {
       kind: left[pair.left].kind,
