@@ -40,14 +40,69 @@ demo/main.stet is a longer example, with kinds, a drift and a jump.
 | `unmatched_left`, `unmatched_right` | The positions of the other events. |
 | `segments` | The stretches between jumps. Each has a `left` and a `right` span, `pair_count`, `offset()`, `drift()`, and its own `to_right` and `to_left`. |
 | `to_right(time)`, `to_left(time)` | Convert by the segment that covers the time, or else by the nearest. If the time could be on either side of a jump, they fail with `RepeatedTime`, which lists the segments to choose from. |
+| `merged(left, right)` | One list of every pair and unmatched event. See "One list of everything". |
 | `tolerance` | The one that `align` was given. |
 | `is_ambiguous()`, `rivals` | Whether other offsets fit nearly as well, and which. **Check this before you trust the result.** |
 
 A conversion is only as good as the pairs around it, and these can be wrong without a mark or a failure:
 
-- **A few times beside a set-back,** as the next section says.
+- **A few times beside a set-back,** as "Times beside a jump" says.
 - **A time far beyond the pairs.** It's extrapolated with the segment's drift, which a short clip can't measure. See "Drift in a short clip".
 - **A time in a long silence.** A jump there is taken for drift if one line fits the events on both sides.
+
+## One list of everything
+
+`merged` takes the two lists again, and fills in what each recorder missed. It fails with `WrongLengths` if either isn't as long as the one that was lined up.
+
+```stet
+import clocks/lineup { Event, Reading }
+
+fn describe(reading: Reading) -> Text {
+  match reading {
+    :recorded(position, time) => "{time} (#{position})"
+    :worked_out(time) => "[{time}]"
+    :in_doubt(before_jump, after_jump) => "[{before_jump} or {after_jump}]"
+  }
+}
+
+fn main() {
+  camera = [1s, 4s, 9s, 11s, 20s].map(time => Event { time, kind: "clap" })
+  logger = [61s, 69s, 71s, 75s, 80s].map(time => Event { time, kind: "clap" })
+
+  found = lineup.align(camera, logger, 10ms)
+  if found.is_ambiguous() { Console.print("this list is only a guess") }
+  for entry in found.merged(camera, logger) {
+    Console.print("{entry.kind}: {describe(entry.left)} / {describe(entry.right)}")
+  }
+}
+```
+
+```
+clap: 1s (#0) / 61s (#0)
+clap: 4s (#1) / [64s]
+clap: 9s (#2) / 69s (#1)
+clap: 11s (#3) / 71s (#2)
+clap: [15s] / 75s (#3)
+clap: 20s (#4) / 80s (#4)
+```
+
+There's one `Entry` for each pair, and one for each unmatched event. It has the `kind`, and a `left` and a `right` `Reading`:
+
+| A `Reading` | What it means | `position()` | `time()` |
+|-|-|-|-|
+| `:recorded(position, time)` | This recorder saw it. | Its position in that list | Exactly as recorded |
+| `:worked_out(time)` | This recorder missed it. | none | Converted from the other's |
+| `:in_doubt(before_jump, after_jump)` | This recorder missed it, and it could be on either side of a jump. These are each side's answers. | none | none |
+
+- **A missed time goes by the event's place in its list,** and not by its time, so it's worked out even where a set-back makes `to_right` or `to_left` fail. It's converted by the segment of the pairs around it. Before the first pair that's the first segment, and after the last pair it's the last.
+- **Between one segment's last pair and the next one's first,** that place doesn't say which side of the jump an event was on. It gets the earlier segment's answer if the two agree within the tolerance, and is otherwise `:in_doubt`.
+- **Each list keeps its order.** Where both have unmatched events between the same two pairs, or at the same end, the next entry is whichever list's next one is earlier on the left clock. On a tie it's the left list's.
+
+These are the limits:
+
+- **The list is only as good as the pairs.** An ambiguous result gives one too. Two events that are paired by chance beside a jump can put the unmatched ones next to them on the wrong side of it, with no mark. A jump that starts no segment isn't known, and the limits on drift and on stretches that are left out apply here too.
+- **Where an event is in doubt, so is its order among the other list's unmatched events.** A right event only goes first if both of its answers are earlier.
+- **Only the lists' lengths are checked.** If they're equally long, swapping them isn't noticed.
 
 ## Saying what you already know
 
@@ -146,7 +201,7 @@ The rule has these limits:
 
 ## What's proved
 
-`align`, `align_with` and the conversions always end, for any input. `stet add` still counts two loops that may not terminate, because it doesn't run the proofs. `stet prove deps` does.
+`align`, `align_with`, `merged` and the conversions always end, for any input. `stet add` still counts two loops that may not terminate, because it doesn't run the proofs. `stet prove deps` does.
 
 Whenever `align` or `align_with` returns, for any input:
 
@@ -162,6 +217,12 @@ Whenever `align` or `align_with` returns, for any input:
 
 A range is refused exactly when its least is over its most. Known pairs are refused exactly when one is bad, and the failure names the first. Which reason it gives, and that a range reaches the whole tolerance beyond its ends, are only tested.
 
+`merged` refuses exactly those lists whose lengths aren't the ones that were lined up. Whenever it returns, given the lists that were lined up:
+
+- Every event of both recordings is in exactly one entry, with its own kind and recorded time. Two events share an entry exactly when they're a pair.
+- The entries keep the order of both recordings.
+- A missed time is converted by the segment of the pair before the event in its list, or of the first pair if there's none. It's in doubt instead exactly when the next pair's segment disagrees by more than the tolerance.
+
 The proofs stop there. They don't say that a call finds a match when there is one, that it doesn't panic, or how long it takes.
 
 ## What's only tested
@@ -173,6 +234,7 @@ The search is a heuristic. It's tested on made-up recordings whose answers are k
 - **Finding the best match in range, lining up the events around a known pair, and the marks that hints settle or raise.** Short lists are compared with a slow count. In long ones, a match of a few events can be missed under a range that's over about 60 events wide.
 - **That a segment only starts at a jump or a change of drift,** including with a drift just over `max_drift`, and that its spans end at its pairs.
 - **That a segment holds just the times that the rule gives it,** against a plain model, and that missed events beside drawn jumps don't convert wrongly, outside the rule's limits.
+- **How the merged list orders one list's unmatched events among the other's,** against a plain model, and that the times it works out among true pairs are the true ones.
 - **Which drifts are left out,** and that the offset is then the mean.
 - **Lining up bursts of events across long silences,** with drift, and with jumps in the silences.
 - **The rule on dropped frames and too much drift,** on bursts and spells of drawn places, lengths and sizes.
@@ -187,10 +249,10 @@ Trials showed these limits:
 - A burst with only two or three events in common, beyond a silence at either end of the recording, can be left unmatched or paired wrongly, with no mark.
 - Unrelated lists of up to about 20 events can match by chance, and longer ones under a loose tolerance. So did about 1% of long ones whose events came in bursts of five or six, and most that had a crowded spell or fell on a common beat. Most such results are marked ambiguous, but not all, so distrust one that pairs few of the events.
 
-With a million events on each side, it took 5 seconds with no jumps, 11 with nine jumps, 16 for evenly spaced events and 23 to refuse unrelated ones, within 1.5 GB. A million pulses took 1 second with a narrow range, and 11 with known pairs. The slowest that were tried took 45, with known pairs in lists that were unrelated or drifted too much.
+With a million events on each side, it took 5 seconds with no jumps, 11 with nine jumps, 16 for evenly spaced events and 23 to refuse unrelated ones, within 1.5 GB. A million pulses took 1 second with a narrow range, and 11 with known pairs. The slowest that were tried took 45, with known pairs in lists that were unrelated or drifted too much. Merging a million events on each side took 0.04 seconds.
 
 ## The code
 
-search/ votes on offsets, follows the likely ones, and searches again in what the winner leaves over. search/split.stet looks for slight jumps inside each segment, and search/overdrift.stet then finds the stretches that drift too much, which are set aside. pairing/ turns that sketch into the final pairs, and pairing/leveling.stet leaves out the drifts that noise could explain. search/recount.stet checks for what the search overlooked. mapping/ fits and applies a line, and alignment.stet holds the result.
+search/ votes on offsets, follows the likely ones, and searches again in what the winner leaves over. search/split.stet looks for slight jumps inside each segment, and search/overdrift.stet then finds the stretches that drift too much, which are set aside. pairing/ turns that sketch into the final pairs, and pairing/leveling.stet leaves out the drifts that noise could explain. search/recount.stet checks for what the search overlooked. mapping/ fits and applies a line, alignment.stet holds the result, and its part merging.stet makes the merged list.
 
 known.stet checks the caller's known pairs, and hints.stet says which pairs those and the range allow. search/ranged.stet and search/pivot.stet vote within a range and around a known pair. pairing/pinning.stet puts each known pair in the result, and search/doubts.stet works out which doubts they settle or raise.
