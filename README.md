@@ -201,7 +201,7 @@ The rule has these limits:
 
 ## What's proved
 
-`align`, `align_with`, `merged` and the conversions always end, for any input. `stet add` still counts two loops that may not terminate, because it doesn't run the proofs. `stet prove deps` does.
+`align`, `align_with`, `merged` and the conversions always end, for any input. `stet add` still counts one loop that may not terminate, because it doesn't run the proofs. `stet prove deps` does.
 
 Whenever `align` or `align_with` returns, for any input:
 
