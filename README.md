@@ -201,7 +201,7 @@ The rule has these limits:
 
 ## What's proved
 
-`align`, `align_with`, `merged` and the conversions always end, for any input. `stet add` still counts one loop that may not terminate, because it doesn't run the proofs. `stet prove deps` does.
+The proofs show that a result is consistent, but not that it's the true one. Finding the right pairs and jumps, and marking a guess as ambiguous, are only tested. If a jump is missed, times beyond it convert wrongly. If a pair is missed, its event is in the merged list twice, once for each recorder.
 
 Whenever `align` or `align_with` returns, for any input:
 
@@ -210,20 +210,27 @@ Whenever `align` or `align_with` returns, for any input:
 - Every pair agrees within the tolerance, in both directions, when its segment converts it. The same goes for the alignment's own conversions, whenever they give an answer.
 - The unmatched events are exactly those that are in no pair.
 - The result has every known pair, and no pair out of range. Known pairs keep the rules above.
-- Leaving out a drift never costs a pair.
-- The alignment's conversions fail exactly when two segments that may hold the time disagree by more than the tolerance, or several cover it. In the first case the failure names all that may hold it, in order. When they succeed, they give the answer of the segment that covers the time, or else of a nearest one.
-- A time between two neighboring segments, or one that both may hold after a set-back, only converts if the two agree on it within the tolerance.
+- Leaving out a drift that noise could explain never costs a pair.
+
+When you give a range or known pairs:
+
+- A range is refused exactly when its least is over its most.
+- Known pairs are refused exactly when one is bad, and the failure names the first. The reason that it gives is only tested, and so is accepting a pair that's outside the range by no more than the tolerance.
+
+When you convert a time:
+
+- The alignment's conversions fail exactly when several segments cover the time, or two that may hold it disagree by more than the tolerance. If they disagree, the failure names all that may hold it, in order. Working out which segments may hold a time, by the rule in "Times beside a jump", is only tested, apart from the next point.
+- A time between two neighboring segments only converts if the two agree on it within the tolerance. The same goes for a time that the clock could have shown on either side of a set-back between them.
+- An answer comes from the segment that covers the time, or else from a nearest one.
 - `Segment.to_right` and `Segment.to_left` never reverse two times. Going there and back is off by at most a microsecond, unless it reaches the end of a Duration's range of 36,000 years.
 
-A range is refused exactly when its least is over its most. Known pairs are refused exactly when one is bad, and the failure names the first. Which reason it gives, and that a range reaches the whole tolerance beyond its ends, are only tested.
+`merged` refuses exactly those lists whose lengths aren't the ones that were lined up. Given the lists that were lined up, whenever it returns:
 
-`merged` refuses exactly those lists whose lengths aren't the ones that were lined up. Whenever it returns, given the lists that were lined up:
-
-- Every event of both recordings is in exactly one entry, with its own kind and recorded time. Two events share an entry exactly when they're a pair.
+- Every event of each list is in exactly one entry, with its own kind and recorded time. Two events share an entry exactly when they're a pair.
 - The entries keep the order of both recordings.
-- A missed time is converted by the segment of the pair before the event in its list, or of the first pair if there's none. It's in doubt instead exactly when the next pair's segment disagrees by more than the tolerance.
+- A missed time is worked out by the segment of the pair before the event in its list, or of the first pair if there's none. It's in doubt instead exactly when the next pair's segment disagrees by more than the tolerance.
 
-The proofs stop there. They don't say that a call finds a match when there is one, that it doesn't panic, or how long it takes.
+`align`, `align_with`, `merged` and the conversions always end, for any input, though the proofs don't say how soon, or rule out a panic. `stet add` still counts one loop that may not terminate, because it doesn't run the proofs. `stet prove deps` does.
 
 ## What's only tested
 
