@@ -1,7 +1,7 @@
 # Notes
 
 ## Open questions
-1. Should the merged list use an event's time to tell its side of a jump, where its place can't? An unmatched event between one segment's last pair and the next one's first could be in either. The ticket says to go by place alone, and rule 9 forbids a guess. So today it gets both segments' answers and no worked-out time, unless they agree. Its time would often rule one side out, if only one clock jumped, and only once.
+None.
 
 ## Rules that must always hold
 1. No event is paired twice, and pairs never cross, even at one instant.
@@ -12,7 +12,7 @@
 6. A guess is never passed off as certain: if a rival offset fits nearly as well, and what the caller said doesn't rule it out, the result is marked ambiguous.
 7. Without a mark of ambiguity, a new segment starts only where one offset and drift evidently stopped fitting. A known pair that doesn't fit is evidence enough.
 8. A short bad stretch never costs the rest of the recording.
-9. A time that could be on either side of a jump between segments is never converted by guessing the side, unless both answers agree within the tolerance. README.md says which times a segment may hold, and the nearest segment always may. In the merged list, an event could be on either side if the pairs before and after it in its list are in different segments.
+9. A time that could be on either side of a jump between segments is never converted by guessing the side, unless both answers agree within the tolerance. README.md says which times a segment may hold, and the nearest segment always may. In the merged list, an event could be on either side if the pairs before and after it in its list are in different segments, whatever its time.
 10. Leaving out a drift never costs a pair.
 11. What the caller says is never overruled: a result has every known pair, and no pair out of range. Known pairs keep rules 1 to 3, and one that can't is refused.
 12. What the caller says only removes the doubt that it settles. A known pair settles nothing beyond a jump, and the result is marked if the place of a jump between two known pairs is a guess.
