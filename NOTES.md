@@ -19,6 +19,7 @@ None.
 13. A slip of the caller's never passes as certain: if a known pair overrules a pair of a result that would be unmarked, by over twice the tolerance, the result is marked.
 14. Every event of both recordings is in exactly one entry of the merged list, with its own kind and recorded time.
 15. The merged list keeps the order of both recordings.
+16. A jump that the events make evident is never missed without a mark, even if the clock is later put right.
 
 ## Other rules
 - Order is the order of recording. The lists are never sorted, even if a clock was set back.
