@@ -16,7 +16,7 @@ const least_looseness = 0.2
 const pause_misses = 4.0
 
 // Evidence has to be this many times rarer than what chance would make once.
-const safety_factor = 10.0
+pub const safety_factor = 10.0
 
 pub type Odds {
   // How many right events of each kind there are in a microsecond.

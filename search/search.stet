@@ -11,6 +11,7 @@ import ./overdrift
 import ./pivot
 import ./scene { Scene }
 import ./split
+import ./strays { without_strays }
 import ./track { Track, follow, runs_through }
 
 // Some pairs of each segment, in order, and of each rival. It's empty if the recordings don't
@@ -85,9 +86,13 @@ fn sketch_scene(take scene: Scene) -> Sketch {
     if outcome.rival is some(rival) { contested.push(rival) }
   }
 
+  var main_size = runs.map(run => run.size).max() else panic("there's a run")
+  for at in 0..runs.size {
+    runs[at] = without_strays(scene, runs[at], whole.between(runs[..at], runs[at + 1..]))
+  }
+
   // Each winner leaves regions before, inside and after it, where a clock may have jumped.
   var regions = regions_left_by(runs.flat_map(run => run), whole), rivals = List<List<Pair>>()
-  var main_size = runs.map(run => run.size).max() else panic("there's a run")
   while regions.pop() is some(region) {
     decreases work_in(regions)
 
@@ -100,8 +105,9 @@ fn sketch_scene(take scene: Scene) -> Sketch {
     // A known pair beyond a jump doesn't undo a match that was taken on the caller's word.
     is_main = has_known_pairs and found.winner.pairs.size > main_size
     if found.is_evident or (is_main and pairs_half(found.winner, whole)) {
-      regions.append(regions_left_by(found.winner.pairs, region))
-      runs.push(found.winner.pairs)
+      run = without_strays(scene, found.winner.pairs, region)
+      regions.append(regions_left_by(run, region))
+      runs.push(run)
       if found.rival is some(rival) { contested.push(rival) }
       if is_main { main_size = found.winner.pairs.size }
     } else if may_be_a_jump(found.winner, region, main_size) {

@@ -1,0 +1,51 @@
+// Measures how far events repeat. Those that fall on a beat, or come in like groups, agree at wrong
+// offsets far more often than random ones would.
+
+import ../events { Pair, Region }
+import ../mapping/line { distance }
+import ./odds { free_pairs, safety_factor }
+import ./scene { Scene }
+import ./view { View }
+
+// This many pairs are moved by up to this many places in each direction.
+const sample_size = 16
+const most_places = 16
+
+// Whether these events repeat so much that chance could make such a run somewhere in the region, if
+// it could try this share of the combinations there.
+pub fn could_explain(scene: Scene, pairs: [Pair], region: Region, share: F64) -> Bool {
+  chance = chance_for(scene, pairs)
+  (first, last) = (pairs[0], pairs[pairs.size - 1])
+  misses = min(last.left - first.left, last.right - first.right) + 1 - pairs.size
+
+  // This is the logarithm of how many such runs to expect, however their misses are placed.
+  var expected = (safety_factor * F64(region.left_size()) * F64(region.right_size()) * share).ln()
+  for found in 1..=pairs.size - free_pairs {
+    expected += (chance * F64(found + misses) / F64(found)).ln()
+  }
+
+  expected > 0.0
+}
+
+// The share of some pairs' events that still find a partner if the first is given a wrong one.
+fn chance_for(scene: Scene, pairs: [Pair]) -> F64 {
+  sample = pairs[max(pairs.size - sample_size, 0) / 2..].first_items(sample_size)
+  mirrored = sample.reversed().map(pair => scene.forward.mirror_pair(pair))
+  tries = echoes(scene.forward, sample, scene.tolerance)
+    + echoes(scene.backward, mirrored, scene.tolerance)
+  if tries.is_empty() { 0.0 } else { F64(tries.count(is_found => is_found)) / F64(tries.size) }
+}
+
+// Moves the first pair's right event onto each of the next few, and says whether the others land on
+// events too.
+fn echoes(view: View, pairs: [Pair], tolerance: F64) -> List<Bool> {
+  first = view.right.marks[pairs[0].right]
+  view.right.by_kind[first.kind][first.rank + 1..].first_items(most_places).flat_map(other => {
+    pairs[1..].map(pair => {
+      mark = view.right.marks[pair.right]
+      time = mark.time + (other.time - first.time)
+      view.nearest_right(mark.kind, time, pair.right) is some(seen)
+        and F64(distance(seen.time, time)) <= tolerance
+    })
+  })
+}
