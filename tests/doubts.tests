@@ -2,7 +2,8 @@
 
 import lineup { Alignment, Event, OffsetRange, align_with }
 import ./trial {
-  Jump, Recorder, Trial, at_times, delayed, given, known, random_events, ticks, uneven,
+  Jump, Recorder, Trial, at_times, delayed, given, in_order, jumping, known, of_kind, random_events,
+  ticks, uneven,
 }
 
 fn pulses_with_jump(by: Duration) -> List<Event> {
@@ -42,6 +43,21 @@ test "so does a set-back of whole pulses, though one line fits both sides" {
   (right, end) = (pulses_with_jump(each(-2s, -10s, -30s)), each(0, 99))
   expect given(ticks(100), right, [(end, end)]).is_ambiguous()
   expect given(right, ticks(100), [(end, end)]).is_ambiguous()
+}
+
+test "and one among pulses of two kinds" {
+  lamp = in_order(of_kind(ticks(100), "on") + of_kind(delayed(ticks(100), 0.2s), "off"))
+  expect given(lamp, jumping(lamp, 50s, -5s), [(0, 0)]).is_ambiguous()
+
+  steady = given(lamp, delayed(lamp, 100s), [(0, 0)])
+  expect steady.pairs.size == 200 and steady.segments.size == 1 and not steady.is_ambiguous()
+}
+
+test "and one with an event of another kind in between" {
+  left = of_kind(ticks(100), "on")
+  var right = jumping(left, 50s, -5s)
+  right.insert(50, Event { time: 144.5s, kind: "set" })
+  expect given(left, right, [(0, 0)]).is_ambiguous()
 }
 
 test "a known pair doesn't settle a jump that's possible but not evident" {

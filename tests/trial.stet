@@ -59,6 +59,19 @@ pub fn delayed(events: [Event], delay: Duration) -> List<Event> {
   events.map(event => Event { ..event, time: event.time + delay })
 }
 
+pub fn of_kind(events: [Event], kind: Str) -> List<Event> {
+  events.map(event => Event { time: event.time, kind })
+}
+
+pub fn in_order(events: [Event]) -> List<Event> { events.sorted_by(event => event.time) }
+
+// The twins on a clock that's 100 s ahead, until it jumps at a time on the other clock.
+pub fn jumping(events: [Event], from: Duration, by: Duration) -> List<Event> {
+  events.map(event => {
+    Event { ..event, time: event.time + 100s + if event.time < from { 0s } else { by } }
+  })
+}
+
 pub fn known(positions: [(Int, Int)]) -> List<KnownPair> {
   positions.map(((left, right)) => KnownPair { left, right })
 }
