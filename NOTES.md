@@ -20,6 +20,7 @@ None.
 14. Every event of both recordings is in exactly one entry of the merged list, with its own kind and recorded time.
 15. The merged list keeps the order of both recordings.
 16. A jump that the events make evident is never missed without a mark, even if the clock is later put right.
+17. A known pair settles nothing beyond a place where one kind's times go back by more than the tolerance, whatever other kinds come in between, and even if no segment starts there.
 
 ## Other rules
 - Order is the order of recording. The lists are never sorted, even if a clock was set back.
@@ -44,7 +45,6 @@ None.
 - A range leaves chance fewer tries, so a match or a jump in a narrow one is evident with fewer pairs, and at best with three.
 - A run that makes a jump's place a guess stops short of any known pair, and may be of either list's events. They have to get other partners at the other side's offset, so a slight jump that leaves the pairs as they are isn't marked.
 - A rival with another drift can fit a known pair, if a long silence lies between them. It competes with just the pairs that it would change.
-- A known pair settles nothing beyond a place where one kind's times go back by more than the tolerance, even if no segment starts there.
 - A segment's line is moved to fit a known pair that it only just misses, unless that costs over one pair in a hundred. The known pair then gets a segment of its own.
 - The pairs that known ones win back in a stretch of too much drift still count as lost to it, so no number of them prevents `NoMatch`.
 - Known pairs change no pair or line of an unmarked result that already has them, if it pairs half of the shorter list.

@@ -1,6 +1,7 @@
 // Known pairs only remove the doubt that they settle (rule 12), and a slip is marked (rule 13).
 
 import lineup { Alignment, Event, OffsetRange, align_with }
+import random
 import ./trial {
   Jump, Recorder, Trial, at_times, delayed, given, in_order, jumping, known, of_kind, random_events,
   ticks, uneven,
@@ -58,6 +59,44 @@ test "and one with an event of another kind in between" {
   var right = jumping(left, 50s, -5s)
   right.insert(50, Event { time: 144.5s, kind: "set" })
   expect given(left, right, [(0, 0)]).is_ambiguous()
+}
+
+test "no known pair settles the pulses beyond a set-back, whatever else was recorded" (seed: u16) {
+  var rng = random.new(seed)
+  trains = List.filled_by(rng.between(1, 3), kind => {
+    of_kind(delayed(ticks(100), rng.below(10) * 100ms), "{kind}")
+  })
+
+  steady = in_order(trains.flat_map(train => train))
+  (at, by, last) = (rng.between(20_000, 40_000) * 1ms, rng.between(2, 6) * 1s, steady.size - 1)
+  var other = jumping(steady, at, -by)
+
+  // A clock that's put right again fits a known pair at each end.
+  (ends, is_put_right) = each(([0, 0], false), ([last, last], false), ([0, last], true))
+  if is_put_right {
+    for position in last * 3 / 4..=last { other[position].time += by }
+  }
+
+  // The other list has no notes, and each has the time of the event before it or after it.
+  noted = other.flat_map(event => {
+    note = Event { time: event.time, kind: "note at {event.time} by {rng.below(1000)}" }
+    [note, event, note]
+  })
+
+  expect given(steady, noted, ends.map(end => (end, 3 * end + 1))).is_ambiguous()
+  expect given(noted, steady, ends.map(end => (3 * end + 1, end))).is_ambiguous()
+}
+
+test "uneven events don't settle the pulses beyond a set-back either, even after a stray time" {
+  left = uneven(300, 5) + delayed(ticks(100), 400s)
+  var right = jumping(left, 450s, -5s)
+  right[20].time -= each(0s, 3s)
+  expect given(left, right, [(0, 0)]).is_ambiguous() and given(left, right, []).is_ambiguous()
+}
+
+test "if both clocks are set back together, a known pair on each side settles the pulses" {
+  left = pulses_with_jump(-5.5s)
+  expect not given(left, delayed(left, 1m), [(0, 0), (99, 99)]).is_ambiguous()
 }
 
 test "a known pair doesn't settle a jump that's possible but not evident" {
