@@ -229,5 +229,9 @@ fn line_up(
     rivals = doubts.beyond_known_pairs(final, left, right, tolerance, max_drift, hints)
   }
 
+  if rivals.is_empty() {
+    rivals = doubts.beside_set_backs(final, left, right, tolerance, hints)
+  }
+
   Finding { pairing: final, rivals }
 }

@@ -1,5 +1,5 @@
-// Which doubts the caller's known pairs settle, and which they leave or raise. A rival is given as
-// its pairs, in order.
+// Which doubts the caller's known pairs settle, and which they or a set-back leave or raise. A
+// rival is given as its pairs, in order.
 
 import ../events { Event, Pair, Region, Tolerance }
 import ../hints { Hints }
@@ -9,6 +9,7 @@ import ../pairing/joining { fit_through }
 import ../pairing/pairing { Pairing }
 import ./contest { fits_nearly_as_well }
 import ./recount { converted_times, is_near, sampled_moves }
+import ./set_backs { Cut, SetBacks }
 import ./tally { Tally, short_size }
 
 // It takes this many events that could be on either side of a jump to make its place a guess.
@@ -127,6 +128,7 @@ pub fn beyond_known_pairs(
   taken = converted_times(pairing, left)
   tally = Tally { left, right, tolerance, hints, taken }
   segments = pairing.pairs.chunks_by(pair => pair.segment).map(pairs => copy pairs)
+  shown = SetBacks.new(left, right, tolerance)
 
   var rivals = List<List<Pair>>()
   for at, pairs in segments {
@@ -136,7 +138,8 @@ pub fn beyond_known_pairs(
     last = pairs.find_last_where(pair => pair.is_among(known)) else continue
     (line, backward) = (pairing.lines[at], pairs[..last + 1].reversed())
     for outward in [pairs[first..], backward[..]] {
-      found = beyond_set_back(tally, outward[last - first..], line, room)
+      free = outward[last - first..]
+      found = beyond_set_backs(tally, free, shown.among(free), line, room)
         else other_drift(tally, pairs, known, outward, line, room, max_drift)
       if found is some(rival) { rivals.push(rival) }
     }
@@ -145,35 +148,78 @@ pub fn beyond_known_pairs(
   rivals
 }
 
-// A line goes straight on across a set-back of whole pulses, and only the order of the times shows
-// it. `outward` leads away from the outermost known pair.
-fn beyond_set_back(tally: Tally, outward: [Pair], line: Line, room: Region) -> List<Pair>? {
-  for cut in 1..outward.size {
-    (near, far) = (outward[cut - 1], outward[cut])
-    if is_set_back(tally.left, near.left, far.left, tally.tolerance)
-        or is_set_back(tally.right, near.right, far.right, tally.tolerance) {
-      beyond = far_side(room, near, far)
-      for moved in sampled_moves(tally, beyond, outward[cut..], line) {
-        rival = tally.pairs_along(moved, beyond)
-        if is_near(rival.size, outward[cut..]) { return rival }
+// If just one clock was set back inside a segment, then its line is wrong on one side of that
+// place, even if known pairs or uneven events vouch for it further on. This returns the rivals
+// there.
+pub fn beside_set_backs(
+  pairing: Pairing,
+  left: [Event],
+  right: [Event],
+  tolerance: Tolerance,
+  hints: Hints,
+) -> List<List<Pair>> {
+  shown = SetBacks.new(left, right, tolerance)
+  taken = converted_times(pairing, left)
+  tally = Tally { left, right, tolerance, hints, taken }
+
+  var rivals = List<List<Pair>>()
+  for pairs in pairing.pairs.chunks_by(pair => pair.segment) {
+    var start = 0
+    for end in 1..pairs.size {
+      if end < pairs.size - 1 and not pairs[end].is_among(hints.known) { continue }
+
+      line = pairing.lines[pairs[end].segment]
+      if beside_set_back(tally, pairs[start..end + 1], shown, line) is some(rival) {
+        rivals.push(rival)
       }
 
-      break
+      start = end
     }
+  }
+
+  rivals
+}
+
+// Only the first and last of these pairs may be known ones.
+fn beside_set_back(tally: Tally, pairs: [Pair], shown: SetBacks, line: Line) -> List<Pair>? {
+  last = pairs.size - 1
+  inside = Region.whole(tally.left.size, tally.right.size).after(pairs[0]).before(pairs[last])
+  backward = pairs[1..].reversed()
+  for outward in [pairs[..last], backward[..]] {
+    cuts = shown.among(outward)
+      .filter(cut => not cut.is_on_both_clocks and outward.size - cut.at >= shortest_movable_run)
+    if beyond_set_backs(tally, outward, cuts, line, inside) is some(rival) { return rival }
   }
 
   none
 }
 
-fn is_set_back(events: [Event], one: Size, other: Size, tolerance: Tolerance) -> Bool {
-  for at in min(one, other)..max(one, other) {
-    if events[at].kind == events[at + 1].kind
-        and events[at + 1].time < events[at].time - tolerance {
-      return true
+// A line goes straight on across a set-back of whole pulses, and only the order of the times shows
+// it. `outward` leads away from a pair that's trusted. A rival may compete with all that's beyond
+// its first cut, or with what lies between one and the next.
+fn beyond_set_backs(
+  tally: Tally,
+  outward: [Pair],
+  cuts: [Cut],
+  line: Line,
+  room: Region,
+) -> List<Pair>? {
+  var parts: List<(Size, Size)> = [(try cuts.first()?.at, outward.size)]
+  for at, cut in cuts {
+    end = cuts.get(at + 1)?.at else outward.size
+    if cuts.size > 1 and end - cut.at >= shortest_movable_run { parts.push((cut.at, end)) }
+  }
+
+  for (start, end) in parts {
+    var beyond = far_side(room, outward[start - 1], outward[start])
+    if outward.get(end) is some(next) { beyond = far_side(beyond, next, outward[end - 1]) }
+    for moved in sampled_moves(tally, beyond, outward[start..end], line) {
+      rival = tally.pairs_along(moved, beyond)
+      if is_near(rival.size, outward[start..end]) { return rival }
     }
   }
 
-  false
+  none
 }
 
 // Over a long silence, a slight change of drift can move the events beyond it by whole pulses, and
