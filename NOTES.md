@@ -37,6 +37,7 @@ None.
 - For lists that are too short to rule out chance, the caller's word is taken, so unrelated ones can match, and not always with a mark.
 - Such lists match if one offset pairs half of the shorter one. So do any of up to 100 events each, whatever the drift. If that's the only match, it has one segment and no drift.
 - Kinds that only one list has are left unmatched, and don't count against a match.
+- Nor does a kind that's each recorder's own noise, if other kinds evidently match without it. That takes at least five pairs. Noise that happens to agree is still paired, and counts toward a rival.
 - Where pairs compete, closer ones are favored: an exact pair counts twice as much as one at the edge of the tolerance. Two unrelated events that happen to agree are paired like any others.
 - Among offsets that nearly tie, the one that pairs the most kinds is chosen, so one marker decides among ticks. The result is still marked ambiguous.
 - A rival may compete with all the pairs, or with one segment's among the events between its neighbors. It may even have more pairs than the offset that was chosen.
