@@ -12,6 +12,7 @@ const first_anchors = 8
 const further_anchors = 64
 const rare_anchors = 4
 const rival_anchors = 3
+const glance_end_anchors = 4
 
 // A track that does this well, as a share of what another does, fits nearly as well.
 const near_share = 0.75
@@ -50,6 +51,18 @@ pub fn hold(scene: Scene, region: Region, guides: [Pair] = []) -> Outcome? {
     is_evident: winner.is_evident(scene, region, share),
     rival: contest.rival_to(scene, winner),
   }
+}
+
+// The best track of a far cheaper search, which only finds one that goes through much of the region
+// or reaches an end.
+pub fn glance(scene: Scene, region: Region) -> Track? {
+  anchors = spread_over(region.left_start, region.left_end, first_anchors)
+    + at_both_ends(region).first_items(glance_end_anchors)
+  tracks = anchors.filter_map(anchor => {
+    follow(scene, region, likely_pairs(scene, region, anchor, region.right_start).first_items(1))
+  })
+
+  tracks.max_by(track => track.support)
 }
 
 // Chooses among the tracks that have nearly the most support. It favors those that pair the most

@@ -27,6 +27,9 @@ pub fn could_explain(scene: Scene, pairs: [Pair], region: Region, share: F64) ->
   expected > 0.0
 }
 
+// Whether most of these events would be paired at any offset that pairs one.
+pub fn is_steady_beat(scene: Scene, pairs: [Pair]) -> Bool { chance_for(scene, pairs) >= 0.6 }
+
 // The share of some pairs' events that still find a partner if the first is given a wrong one.
 fn chance_for(scene: Scene, pairs: [Pair]) -> F64 {
   sample = pairs[max(pairs.size - sample_size, 0) / 2..].first_items(sample_size)

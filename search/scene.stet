@@ -1,9 +1,10 @@
 // What every step of the search needs to know.
 
-import ../events { Event, Pair, Tolerance }
+import ../events { Event, Pair, Region, Tolerance }
 import ../hints { Hints }
 import ../mapping/fit { Fit, MaxDrift }
 import ./odds { Odds }
+import ./selection { Selection }
 import ./view { View }
 
 pub data Scene {
@@ -12,6 +13,7 @@ pub data Scene {
   odds: Odds,
   // In microseconds, with one added for the rounding of the times themselves.
   tolerance: F64,
+  given_tolerance: Tolerance,
   max_drift: MaxDrift,
 }
 
@@ -22,10 +24,23 @@ pub fn Scene.new(
   max_drift: MaxDrift,
   hints: Hints = Hints {},
 ) -> Scene {
-  forward = View.new(left, right, hints)
+  Scene.of(View.new(left, right, hints), tolerance, max_drift)
+}
+
+// A scene of just some events, whose known pairs are the given ones.
+pub fn Scene.only(self, selection: Selection, known: [Pair] = []) -> Scene {
+  Scene.of(@forward.only(selection, known), @given_tolerance, @max_drift)
+}
+
+fn Scene.of(take forward: View, given_tolerance: Tolerance, max_drift: MaxDrift) -> Scene {
   backward = forward.mirrored()
-  odds = Odds.new(forward, tolerance)
-  Scene { forward, backward, odds, tolerance: F64(tolerance.micros() + 1), max_drift }
+  odds = Odds.new(forward, given_tolerance)
+  tolerance = F64(given_tolerance.micros() + 1)
+  Scene { forward, backward, odds, tolerance, given_tolerance, max_drift }
+}
+
+pub fn Scene.whole(self) -> Region {
+  Region.whole(@forward.left.marks.size, @forward.right.marks.size)
 }
 
 pub fn Scene.fit(self, view: View, pairs: [Pair]) -> Fit {

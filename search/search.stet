@@ -6,10 +6,13 @@ import ../hints { Hints }
 import ../mapping/fit { MaxDrift }
 import ../pairing/chain { Candidate, splice }
 import ./contest
+import ./markers
 import ./odds { free_pairs }
 import ./overdrift
 import ./pivot
+import ./rhythm
 import ./scene { Scene }
+import ./selection { Selection }
 import ./split
 import ./strays { without_strays }
 import ./track { Track, follow, runs_through }
@@ -30,23 +33,23 @@ pub fn sketch(
   hints: Hints,
 ) -> Sketch {
   // A kind that only one recorder watches isn't something that the other missed.
-  left_positions = positions_with_kind_in(left, right)
-  right_positions = positions_with_kind_in(right, left)
-  shared_left = left_positions.map(position => left[position])
-  shared_right = right_positions.map(position => right[position])
-  shared_hints = hints.moved(pair => Pair {
-    left: left_positions.partition_point(position => position < pair.left),
-    right: right_positions.partition_point(position => position < pair.right),
-  })
+  watched = Selection {
+    left: positions_with_kind_in(left, right),
+    right: positions_with_kind_in(right, left),
+  }
+
+  shared_left = watched.left.map(position => left[position])
+  shared_right = watched.right.map(position => right[position])
+  shared_hints = hints.moved(pair => watched.inward(pair))
 
   // Anchors come from the scene's left, and the shorter list's are likelier to have a partner.
   if shared_left.size <= shared_right.size {
     found = sketch_scene(Scene.new(shared_left, shared_right, tolerance, max_drift, shared_hints))
-    found.map(pair => Pair { left: left_positions[pair.left], right: right_positions[pair.right] })
+    found.map(pair => watched.outward(pair))
   } else {
     swapped = shared_hints.moved(pair => Pair { left: pair.right, right: pair.left }).negated()
     found = sketch_scene(Scene.new(shared_right, shared_left, tolerance, max_drift, swapped))
-    found.map(pair => Pair { left: left_positions[pair.right], right: right_positions[pair.left] })
+    found.map(pair => watched.outward(Pair { left: pair.right, right: pair.left }))
   }
 }
 
@@ -74,7 +77,68 @@ fn Sketch.map(self, move: fn(Pair) -> Pair) -> Sketch {
 }
 
 fn sketch_scene(take scene: Scene) -> Sketch {
-  whole = Region.whole(scene.forward.left.marks.size, scene.forward.right.marks.size)
+  var found = contested_runs(scene)
+  if scene.forward.left.by_kind.size > 1 {
+    found.drop_runs_of_noise(scene)
+    for region in regions_left_by(in_order(found.segments), scene.whole()) {
+      beyond_noise = among_markers(scene, region) else continue
+      found.segments.extend(beyond_noise.segments)
+      found.rivals.extend(beyond_noise.rivals)
+      found.set_aside.extend(beyond_noise.set_aside)
+    }
+  }
+
+  found.tidied(scene)
+}
+
+// Noise with a rhythm can make a thin match by chance, which would keep the markers from pairing.
+fn Sketch.drop_runs_of_noise(edit self, scene: Scene) {
+  (paired, whole) = (@segments.sum(run => run.size), scene.whole())
+  if paired == 0 or 2 * paired >= whole.most_pairs() { return }
+
+  marked = Set.of(markers.among_noise(scene, whole)?.left else return)
+  @segments.retain(run => {
+    run.count(pair => marked.has(pair.left)) > free_pairs
+      or run.any(pair => pair.is_among(scene.forward.hints.known))
+      or not rhythm.could_explain(scene, run, whole, 1.0)
+  })
+
+  kept = in_order(@segments)
+  if kept.size < paired {
+    @rivals.retain(rival => not rival.all(pair => pair.fits_between(kept)))
+  }
+}
+
+// Searches a region again without its noise. As in a contest, the pairs around it are guides if the
+// caller knows any pair.
+fn among_markers(scene: Scene, region: Region) -> Sketch? {
+  inside = try markers.among_noise(scene, region)
+  has_known_pairs = not scene.forward.hints.known.is_empty()
+  guides = if has_known_pairs { pairs_around(region, scene.whole()) } else { List<Pair>() }
+  selection = Selection.union([inside, Selection.of(guides)])
+  quiet = scene.only(selection, guides)
+
+  var found = contested_runs(quiet).tidied(quiet).map(pair => selection.outward(pair))
+  for edit pairs in found.segments { pairs.retain(pair => region.has(pair)) }
+  found
+}
+
+// Turns runs into segments, and sets aside the stretches that drift too much.
+fn Sketch.tidied(self, take scene: Scene) -> Sketch {
+  whole = scene.whole()
+  var segments = segments_of(scene, @segments).flat_map(pairs => split.at_changes(scene, pairs))
+  add_scattered_pairs(scene, edit segments, whole)
+  stretches = overdrift.stretches(scene, segments, whole)
+
+  var tidy = Sketch { segments, rivals: @rivals }.without(stretches)
+  tidy.set_aside.append(@set_aside.filter(pair => pair.fits_between(tidy.set_aside)))
+  tidy.set_aside.sort_by_int(pair => pair.left)
+  tidy
+}
+
+// Returns each winner's run as a segment, in no particular order.
+fn contested_runs(scene: Scene) -> Sketch {
+  whole = scene.whole()
   var runs = from_known_pairs(scene, whole), contested = List<List<Pair>>()
   has_known_pairs = not runs.is_empty()
   if not has_known_pairs {
@@ -115,11 +179,7 @@ fn sketch_scene(take scene: Scene) -> Sketch {
     }
   }
 
-  rivals.append(contested)
-  var segments = segments_of(scene, runs).flat_map(pairs => split.at_changes(scene, pairs))
-  add_scattered_pairs(scene, edit segments, whole)
-  stretches = overdrift.stretches(scene, segments, whole)
-  Sketch { segments, rivals }.without(stretches)
+  Sketch { segments: runs, rivals: rivals + contested }
 }
 
 // Follows each known pair as far as its neighbors, and shares out the events that two of them
@@ -235,16 +295,20 @@ fn pairs_around(region: Region, whole: Region) -> List<Pair> {
   pairs
 }
 
-// Puts the runs' pairs in order. A track can also end for want of events, so neighbors that one
-// line explains are joined.
-fn segments_of(scene: Scene, runs: [List<Pair>]) -> List<List<Pair>> {
+// All the runs' pairs, each with its run's position as its segment.
+fn in_order(runs: [List<Pair>]) -> List<Pair> {
   var pairs = List<Pair>()
   for segment, run in runs {
     for pair in run { pairs.push(Pair { ..pair, segment }) }
   }
 
   pairs.sort_by_int(pair => pair.left)
+  pairs
+}
 
+// A track can also end for want of events, so neighbors that one line explains are joined.
+fn segments_of(scene: Scene, runs: [List<Pair>]) -> List<List<Pair>> {
+  pairs = in_order(runs)
   var segments = List<List<Pair>>(), last_fit = scene.fit(scene.forward, [])
   for run in pairs.chunks_by(pair => pair.segment) {
     run_fit = scene.fit(scene.forward, run)

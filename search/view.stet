@@ -4,6 +4,7 @@
 import ../events { Event, Pair, Region }
 import ../hints { Hints }
 import ../mapping/fit { Fit }
+import ./selection { Selection }
 
 // An event whose kind has been numbered. `rank` is its position among its recording's of that kind.
 pub data Mark { time: Duration, kind: Size, rank: Size }
@@ -20,6 +21,17 @@ pub fn View.new(left: [Event], right: [Event], hints: Hints = Hints {}) -> View 
   for event in left { _ = kinds.get_or_insert(event.kind, kinds.size) }
   for event in right { _ = kinds.get_or_insert(event.kind, kinds.size) }
   View { left: Recording.of(left, kinds), right: Recording.of(right, kinds), hints }
+}
+
+// A view of just some events, whose known pairs are the given ones.
+pub fn View.only(self, selection: Selection, known: [Pair]) -> View {
+  hints = Hints {
+    least_offset: @hints.least_offset,
+    most_offset: @hints.most_offset,
+    known: known.map(pair => selection.inward(pair)),
+  }
+
+  View.new(@left.events_at(selection.left), @right.events_at(selection.right), hints)
 }
 
 pub fn View.mirrored(self) -> View {
@@ -116,6 +128,10 @@ fn Recording.of(events: [Event], kinds: Map<Text, Size>) -> Recording {
   }
 
   recording
+}
+
+fn Recording.events_at(self, positions: [Size]) -> List<Event> {
+  positions.map(at => Event { time: @marks[at].time, kind: "{@marks[at].kind}" })
 }
 
 fn Recording.mirrored(self) -> Recording {
