@@ -19,7 +19,7 @@ None.
 13. A slip of the caller's never passes as certain: if a known pair overrules a pair of a result that would be unmarked, by over twice the tolerance, the result is marked.
 14. Every event of both recordings is in exactly one entry of the merged list, with its own kind and recorded time.
 15. The merged list keeps the order of both recordings.
-16. A jump that the events make evident is never missed without a mark, even if the clock is later put right.
+16. A jump that the events make evident is never missed without a mark, even if the clock is later put right, or pulses fit the old offset beyond it.
 17. A known pair settles nothing beyond a place where one kind's times go back by more than the tolerance, whatever other kinds come in between, and even if no segment starts there.
 
 ## Other rules
@@ -31,6 +31,7 @@ None.
 - A result that's marked ambiguous may have a segment where no clock jumped.
 - An event with no kind is only paired with another that has none.
 - Without a known pair beyond it, a jump is evident once the pairs beyond it are unlikely to be chance. With no range that takes at least four, and more if events are crowded or missed. Fewer are left unmatched, and are reported as a rival if they're at least three and half as many as the main segment's, or if they fit nearly as well.
+- Among pulses, the other events decide where a jump of whole pulses is. The pulses between the last of those before it and the first after it may go either way. A kind that's always late by a part of a pulse isn't a jump, and is left unmatched.
 - Each segment has its own drift. A drift that wanders by more than the tolerance starts a new segment, as a jump does. A slight jump or change needn't, if one line across it loses only a few pairs.
 - A stretch is only left out for drifting beyond `max_drift` if the limit would break it into segments or cost it many pairs, and jumps don't explain it as well. A neighboring segment may still pair its events as that drift would, but in no way that crosses those pairs.
 - A pause in either recorder doesn't start a segment, and nor does a silence in both. A jump during a silence counts as drift if one line fits both sides.
