@@ -198,6 +198,7 @@ fn line_up(
   sketch = search.sketch(left, right, tolerance, max_drift, hints)
   var settled = settle(left, right, sketch.segments, tolerance, max_drift, sketch.set_aside, hints)
   var rivals = doubts.unsettled(sketch.rivals, settled.pairs, hints.known)
+  rivals.append(sketch.witnesses_against(settled.pairs))
 
   // Known pairs win back parts of a stretch, but don't turn too much drift into a row of jumps.
   outside = hints.known.filter(pair => not pair.is_among(sketch.set_aside))

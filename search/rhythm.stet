@@ -2,7 +2,6 @@
 // offsets far more often than random ones would.
 
 import ../events { Pair, Region }
-import ../mapping/line { distance }
 import ./odds { free_pairs, safety_factor }
 import ./scene { Scene }
 import ./view { View }
@@ -44,11 +43,7 @@ fn chance_for(scene: Scene, pairs: [Pair]) -> F64 {
 fn echoes(view: View, pairs: [Pair], tolerance: F64) -> List<Bool> {
   first = view.right.marks[pairs[0].right]
   view.right.by_kind[first.kind][first.rank + 1..].first_items(most_places).flat_map(other => {
-    pairs[1..].map(pair => {
-      mark = view.right.marks[pair.right]
-      time = mark.time + (other.time - first.time)
-      view.nearest_right(mark.kind, time, pair.right) is some(seen)
-        and F64(distance(seen.time, time)) <= tolerance
-    })
+    delay = other.time - first.time
+    pairs[1..].map(pair => view.right.echo_of(pair.right, delay, tolerance) is not none)
   })
 }

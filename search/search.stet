@@ -5,6 +5,7 @@ import ../events { Event, Pair, Region, Tolerance }
 import ../hints { Hints }
 import ../mapping/fit { MaxDrift }
 import ../pairing/chain { Candidate, splice }
+import ./beat
 import ./contest
 import ./markers
 import ./odds { free_pairs }
@@ -19,10 +20,12 @@ import ./track { Track, follow, runs_through }
 
 // Some pairs of each segment, in order, and of each rival. It's empty if the recordings don't
 // match. `set_aside` has the pairs of the stretches that seem to drift beyond the limit, in order.
+// Each of `witnesses` shows a jump that pulses hide, and is a rival if it ends up unpaired.
 pub data Sketch {
   segments: List<List<Pair>> = [],
   rivals: List<List<Pair>> = [],
   set_aside: List<Pair> = [],
+  witnesses: List<List<Pair>> = [],
 }
 
 pub fn sketch(
@@ -68,27 +71,61 @@ pub fn Sketch.loses_more_than(self, pairs: [Pair]) -> Bool {
   @set_aside.count(pair => not pair.is_among(pairs)) > pairs.size
 }
 
+pub fn Sketch.witnesses_against(self, pairs: [Pair]) -> List<List<Pair>> {
+  @witnesses.filter(witness => 2 * witness.count(pair => pair.is_among(pairs)) < witness.size)
+}
+
 fn Sketch.map(self, move: fn(Pair) -> Pair) -> Sketch {
   Sketch {
     segments: @segments.map(pairs => pairs.map(move)),
     rivals: @rivals.map(pairs => pairs.map(move)),
     set_aside: @set_aside.map(move),
+    witnesses: @witnesses.map(pairs => pairs.map(move)),
   }
 }
 
 fn sketch_scene(take scene: Scene) -> Sketch {
+  var found = runs_among_noise(scene)
+  found.show_hidden_jumps(scene)
+  found.tidied(scene)
+}
+
+fn runs_among_noise(scene: Scene) -> Sketch {
   var found = contested_runs(scene)
-  if scene.forward.left.by_kind.size > 1 {
-    found.drop_runs_of_noise(scene)
-    for region in regions_left_by(in_order(found.segments), scene.whole()) {
-      beyond_noise = among_markers(scene, region) else continue
-      found.segments.extend(beyond_noise.segments)
-      found.rivals.extend(beyond_noise.rivals)
-      found.set_aside.extend(beyond_noise.set_aside)
-    }
+  if scene.forward.left.by_kind.size < 2 { return found }
+
+  found.drop_runs_of_noise(scene)
+  for region in regions_left_by(in_order(found.segments), scene.whole()) {
+    beyond_noise = among_markers(scene, region) else continue
+    found.segments.extend(beyond_noise.segments)
+    found.rivals.extend(beyond_noise.rivals)
+    found.set_aside.extend(beyond_noise.set_aside)
   }
 
-  found.tidied(scene)
+  found
+}
+
+// Lines up the events that aren't pulses. If they put the pulses at another offset somewhere, their
+// segments replace the runs that they overlap, and the old offset stays as a rival.
+fn Sketch.show_hidden_jumps(edit self, scene: Scene) {
+  (pairs, known) = (in_order(@segments), scene.forward.hints.known[..])
+  if pairs.is_empty() { return }
+
+  shown = sketch_of(scene, beat.other_events(scene, pairs) else return, known, runs_among_noise)
+  fitting = shown.segments.filter(segment => {
+    beat.fits_pulses(scene, segment, pairs) or segment.any(pair => pair.is_among(known))
+  })
+
+  hidden = fitting.filter(segment => beat.shows_jump(scene, segment, pairs))
+  @witnesses = hidden + shown.rivals.filter(rival => beat.shows_jump(scene, rival, pairs))
+  if hidden.is_empty() { return }
+
+  for segment in hidden { @rivals.push(beat.alongside(pairs, segment)) }
+  chosen = in_order(fitting)
+  @segments.retain(
+    run => run.all(pair => pair.fits_between(chosen) and not is_inside(pair, fitting))
+  )
+  @segments.append(fitting)
 }
 
 // Noise with a rhythm can make a thin match by chance, which would keep the markers from pairing.
@@ -115,12 +152,21 @@ fn among_markers(scene: Scene, region: Region) -> Sketch? {
   inside = try markers.among_noise(scene, region)
   has_known_pairs = not scene.forward.hints.known.is_empty()
   guides = if has_known_pairs { pairs_around(region, scene.whole()) } else { List<Pair>() }
-  selection = Selection.union([inside, Selection.of(guides)])
-  quiet = scene.only(selection, guides)
-
-  var found = contested_runs(quiet).tidied(quiet).map(pair => selection.outward(pair))
+  var found = sketch_of(scene, inside, guides, contested_runs)
   for edit pairs in found.segments { pairs.retain(pair => region.has(pair)) }
   found
+}
+
+// Searches just some events, along with those of some pairs that are taken as known.
+fn sketch_of(
+  scene: Scene,
+  events: Selection,
+  known: [Pair],
+  find_runs: fn(Scene) -> Sketch,
+) -> Sketch {
+  selection = Selection.union([events, Selection.of(known)])
+  part = scene.only(selection, known)
+  find_runs(part).tidied(part).map(pair => selection.outward(pair))
 }
 
 // Turns runs into segments, and sets aside the stretches that drift too much.
@@ -130,7 +176,7 @@ fn Sketch.tidied(self, take scene: Scene) -> Sketch {
   add_scattered_pairs(scene, edit segments, whole)
   stretches = overdrift.stretches(scene, segments, whole)
 
-  var tidy = Sketch { segments, rivals: @rivals }.without(stretches)
+  var tidy = Sketch { segments, rivals: @rivals, witnesses: @witnesses }.without(stretches)
   tidy.set_aside.append(@set_aside.filter(pair => pair.fits_between(tidy.set_aside)))
   tidy.set_aside.sort_by_int(pair => pair.left)
   tidy
@@ -217,7 +263,13 @@ fn add_scattered_pairs(scene: Scene, edit segments: List<List<Pair>>, whole: Reg
 
     known = segments[at].filter(pair => pair.is_among(scene.forward.hints.known))
     room = whole.between(segments[..at], segments[at + 1..])
-    pairs = pivot.best_line(scene, room, known.first() else continue) else continue
+    seed = known.first() else continue
+
+    // A segment of sparse markers reaches further than the pivot's line would.
+    nearby = room.around(seed, pivot.reach)
+    if segments[at].count(pair => not nearby.has(pair)) > free_pairs { continue }
+
+    pairs = pivot.best_line(scene, room, seed) else continue
     if pairs.size > segments[at].size and known.all(pair => pair.is_among(pairs)) {
       segments[at] = pairs
     }

@@ -9,11 +9,10 @@ pub fn Selection.of(pairs: [Pair]) -> Selection {
   Selection { left: pairs.map(pair => pair.left), right: pairs.map(pair => pair.right) }
 }
 
-// No two of the parts may share an event.
 pub fn Selection.union(parts: [Selection]) -> Selection {
   Selection {
-    left: parts.flat_map(part => part.left).sorted(),
-    right: parts.flat_map(part => part.right).sorted(),
+    left: each_once(parts.flat_map(part => part.left)),
+    right: each_once(parts.flat_map(part => part.right)),
   }
 }
 
@@ -31,4 +30,10 @@ pub fn Selection.inward(self, pair: Pair) -> Pair {
 // Where such a pair is among all the events.
 pub fn Selection.outward(self, pair: Pair) -> Pair {
   Pair { left: @left[pair.left], right: @right[pair.right] }
+}
+
+fn each_once(take positions: List<Size>) -> List<Size> {
+  positions.sort_by_int(position => position)
+  positions.dedup()
+  positions
 }

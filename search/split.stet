@@ -58,7 +58,7 @@ fn savings(scene: Scene, whole: Fit, pairs: [Pair]) -> List<F64> {
 }
 
 // How many events the line through some pairs would pair, from the first of them to the last.
-fn pair_count(scene: Scene, pairs: [Pair]) -> Int {
+pub fn pair_count(scene: Scene, pairs: [Pair]) -> Int {
   (view, first, last) = (scene.forward, pairs[0], pairs[pairs.size - 1])
   fit = scene.fit(view, pairs)
   line = fit.line()

@@ -4,6 +4,7 @@
 import ../events { Event, Pair, Region }
 import ../hints { Hints }
 import ../mapping/fit { Fit }
+import ../mapping/line { distance }
 import ./selection { Selection }
 
 // An event whose kind has been numbered. `rank` is its position among its recording's of that kind.
@@ -84,11 +85,22 @@ pub fn View.extend_fit(self, take fit: Fit, pairs: [Pair]) -> Fit {
   fit
 }
 
-// The right event of this kind that's nearest to a time, among those after a position. It searches
-// outward from that position, so it isn't misled by a clock that shows the time again much later.
 pub fn View.nearest_right(self, kind: Size, time: Duration, after: Size) -> Sighting? {
-  all = @right.by_kind[kind]
-  last = @right.marks[after]
+  @right.nearest(kind, time, after)
+}
+
+// The position of an event of the same kind that comes so much later.
+pub fn Recording.echo_of(self, position: Size, delay: Duration, tolerance: F64) -> Size? {
+  mark = @marks[position]
+  seen = try @nearest(mark.kind, mark.time + delay, position)
+  if F64(distance(seen.time, mark.time + delay)) <= tolerance { seen.position } else { none }
+}
+
+// The event of this kind that's nearest to a time, among those after a position. It searches
+// outward from that position, so it isn't misled by a clock that shows the time again much later.
+fn Recording.nearest(self, kind: Size, time: Duration, after: Size) -> Sighting? {
+  all = @by_kind[kind]
+  last = @marks[after]
   start = if last.kind == kind {
     last.rank + 1
   } else {
