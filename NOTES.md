@@ -21,6 +21,7 @@ None.
 15. The merged list keeps the order of both recordings.
 16. A jump that the events make evident is never missed without a mark, even if the clock is later put right, or pulses fit the old offset beyond it.
 17. A known pair settles nothing beyond a place where one kind's times go back by more than the tolerance, whatever other kinds come in between, and even if no segment starts there.
+18. Where one offset and an allowed drift fit every true pair within the tolerance, an unmarked result has one segment.
 
 ## Other rules
 - Order is the order of recording. The lists are never sorted, even if a clock was set back.
