@@ -33,6 +33,17 @@ pub fn Region.whole(left_size: Size, right_size: Size) -> Region {
   Region { left_start: 0, left_end: left_size, right_start: 0, right_end: right_size }
 }
 
+// The part from the first of some pairs to the last, with both included.
+pub fn Region.spanning(pairs: [Pair]) -> Region {
+  (first, last) = (pairs[0], pairs[pairs.size - 1])
+  Region {
+    left_start: first.left,
+    left_end: last.left + 1,
+    right_start: first.right,
+    right_end: last.right + 1,
+  }
+}
+
 pub fn Region.before(self, pair: Pair) -> Region {
   Region { ..self, left_end: pair.left, right_end: pair.right }
 }

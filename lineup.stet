@@ -14,10 +14,13 @@ import ./events
 import ./hints as hinted { Hints }
 import ./known { Checker }
 import ./mapping/fit
+import ./pairing/centering { centered }
+import ./pairing/joining { Joiner }
 import ./pairing/leveling { leveled }
 import ./pairing/pairing { Pairing, is_in_order, settle }
 import ./pairing/pinning { pinned }
 import ./search/doubts
+import ./search/odds { free_pairs }
 import ./search/recount
 import ./search/search
 
@@ -195,10 +198,17 @@ fn line_up(
 
   claim if succeeds { result.is_valid(left, right, tolerance, hints) }
 
-  sketch = search.sketch(left, right, tolerance, max_drift, hints)
+  var sketch = search.sketch(left, right, tolerance, max_drift, hints)
   var settled = settle(left, right, sketch.segments, tolerance, max_drift, sketch.set_aside, hints)
-  var rivals = doubts.unsettled(sketch.rivals, settled.pairs, hints.known)
-  rivals.append(sketch.witnesses_against(settled.pairs))
+  joiner = Joiner { left, right, tolerance, max_drift }
+  if centered(settled, joiner, sketch.set_aside, hints) is some(better) {
+    settled = better
+    sketch.rivals = doubts.still_near(sketch.rivals, settled, left, right, tolerance, hints)
+  }
+
+  // The other edge of the timing errors can pass for a rival, and then be paired after all.
+  var rivals = doubts.unsettled(sketch.rivals, settled.pairs, hints.known) + sketch.witnesses
+  rivals.retain(rival => 2 * rival.count(pair => pair.is_among(settled.pairs)) <= rival.size)
 
   // Known pairs win back parts of a stretch, but don't turn too much drift into a row of jumps.
   outside = hints.known.filter(pair => not pair.is_among(sketch.set_aside))
@@ -214,6 +224,12 @@ fn line_up(
     overlooked = recount.overlooked_match(left, right, tolerance, hints) else fail NoMatch {}
     settled = pinned(overlooked, left, right, tolerance, hints)
     rivals.clear()
+
+    // A drift alone could gain a pair or two by chance.
+    if centered(settled, joiner, [], hints) is some(better)
+        and better.pairs.size > settled.pairs.size + free_pairs {
+      settled = better
+    }
   }
 
   // A drift that's left out may still be real, so a rival counts with it or without it.

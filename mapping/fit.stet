@@ -7,6 +7,9 @@ pub const widest_drift = 0.5
 // A limit on the seconds that the faster clock gains in each second of the slower one.
 pub type MaxDrift = F64 where 0.0 <= it <= widest_drift
 
+// The drift at which the left clock is faster by the limit.
+pub fn slowest_drift(max_drift: MaxDrift) -> F64 { 1.0 / (1.0 + max_drift) - 1.0 }
+
 // Everything is measured from the first pair, so that times since 1970 lose no precision. A pair's
 // `elapsed` is how far the left clock has moved, and its `gain` is how much further the right has.
 pub type Fit {
@@ -41,7 +44,7 @@ pub fn Fit.add(edit self, left: Duration, right: Duration) {
 
 // The best drift within the limit. Pairs that are all at one instant show none.
 pub fn Fit.drift(self) -> F64 {
-  slowest = 1.0 / (1.0 + @max_drift) - 1.0
+  slowest = slowest_drift(@max_drift)
   if @spread > 0.0 { (@covariation / @spread).clamp(slowest, @max_drift) } else { 0.0 }
 }
 
@@ -95,6 +98,6 @@ fn Fit.gain(self, left: Duration, right: Duration) -> F64 {
   F64((right.micros() - @first_right.micros()) - (left.micros() - @first_left.micros()))
 }
 
-fn rounded(number: F64) -> Int {
+pub fn rounded(number: F64) -> Int {
   number.round().to_int() else panic("the ranges of Duration and MaxDrift keep a fit within Int")
 }

@@ -13,7 +13,7 @@ import ./pinning { moved_to_suit, pinned }
 const boundary_reach = 32
 
 // Some line goes through any two pairs, so it takes a third to show that there's a segment.
-const fewest_segment_pairs = 3
+pub const fewest_segment_pairs = 3
 
 // A known pair may start a segment in any pass, which then needs more to gather the events that
 // agree with it and to learn their drift.
@@ -94,6 +94,23 @@ fn pair_once(
   lines = segments.map(pairs => {
     moved_to_suit(fit_through(left, right, pairs, max_drift).line(), pairs, hints.known, joiner)
   })
+
+  pair_along(left, right, lines, segments, tolerance, set_aside, hints)
+}
+
+// Pairs the events along each line, in and around its segment's rough pairs.
+pub fn pair_along(
+  left: [Event],
+  right: [Event],
+  take lines: List<Line>,
+  segments: [List<Pair>],
+  tolerance: Tolerance,
+  set_aside: [Pair],
+  hints: Hints,
+) -> Pairing {
+  proved require hints.are_valid(left, right)
+
+  claim result.is_sound(left, right, tolerance) and result.keeps_to(left, right, hints)
 
   var chosen = List<Candidate>()
   for segment, line in lines {

@@ -105,7 +105,7 @@ fn filled_in(fixed: [Pair], others: [Pair]) -> List<Pair> {
 }
 
 // Numbers the segments in order, and leaves none whose pairs a neighbor's line allows.
-fn regrouped(pairing: Pairing, joiner: Joiner) -> Pairing {
+pub fn regrouped(pairing: Pairing, joiner: Joiner) -> Pairing {
   proved require pairing.is_sound(joiner.left, joiner.right, joiner.tolerance)
 
   claim pair_the_same_events(result.pairs, pairing.pairs)

@@ -31,6 +31,38 @@ pub fn unsettled(take rivals: List<List<Pair>>, pairs: [Pair], known: [Pair]) ->
   rivals
 }
 
+// The search's rivals may have competed with just a fragment of what a centered line pairs, so this
+// counts them again. One may lie along an edge of its own errors, and so gets twice the tolerance.
+pub fn still_near(
+  rivals: [List<Pair>],
+  pairing: Pairing,
+  left: [Event],
+  right: [Event],
+  tolerance: Tolerance,
+  hints: Hints,
+) -> List<List<Pair>> {
+  taken = converted_times(pairing, left)
+  tally = Tally { left, right, tolerance: tolerance * 2, hints, taken }
+  rivals.filter(rival => {
+    displaced = in_the_way(pairing.pairs, rival[0], rival[rival.size - 1])
+    seed = rival[rival.size / 2]
+    at = displaced.partition_point(pair => pair.left < seed.left)
+    segment = (displaced.get(at) else displaced.last())?.segment else return true
+
+    sample = Region.whole(left.size, right.size).around(seed, short_size)
+    start = pairing.pairs.partition_point(pair => pair.left < sample.left_start)
+    end = pairing.pairs.partition_point(pair => pair.left < sample.left_end)
+    chosen = pairing.pairs[start..end].filter(pair => pair.segment == segment)
+    line = Line {
+      ..pairing.lines[segment],
+      left: left[seed.left].time,
+      right: right[seed.right].time,
+    }
+
+    is_near(tally.pairs_along(line, sample).size, chosen)
+  })
+}
+
 // `certain` has pairs that were found without the known ones. Each of its segments is a rival if a
 // known pair rules out some of its pairs, at an offset too far from theirs to be the same one.
 pub fn overruled(

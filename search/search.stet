@@ -71,10 +71,6 @@ pub fn Sketch.loses_more_than(self, pairs: [Pair]) -> Bool {
   @set_aside.count(pair => not pair.is_among(pairs)) > pairs.size
 }
 
-pub fn Sketch.witnesses_against(self, pairs: [Pair]) -> List<List<Pair>> {
-  @witnesses.filter(witness => 2 * witness.count(pair => pair.is_among(pairs)) < witness.size)
-}
-
 fn Sketch.map(self, move: fn(Pair) -> Pair) -> Sketch {
   Sketch {
     segments: @segments.map(pairs => pairs.map(move)),

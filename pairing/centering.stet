@@ -1,0 +1,208 @@
+// Timing errors that are nearly as large as the tolerance put a fitted line off center. It then
+// loses the events on its far side, or takes a few of them in a row for a jump. This puts one line
+// down the middle of such segments, if that pairs their events as well as they did.
+
+import ../events { Pair, Region }
+import ../hints { Hints }
+import ../mapping/band { middle_line }
+import ../mapping/fit { Fit, rounded }
+import ../mapping/line { Line, distance }
+import ./candidates
+import ./chain { best_chain }
+import ./joining { Joiner, fit_through }
+import ./pairing { Pairing, fewest_segment_pairs, pair_along }
+import ./pinning { regrouped }
+
+// A line along one edge of the errors is two tolerances from the other edge, and may be tilted too.
+const reach_in_tolerances = 3
+
+// A line is followed outward from this many pairs, and reaches up to three times as far at each
+// refit.
+const seed_size = 16
+const most_refits = 24
+
+// Least squares converts more exactly, so a line isn't moved far to gain under one pair in this
+// many.
+const pairs_per_gain = 100
+
+type Part { line: Line, pairs: List<Pair> }
+type Centerer { joiner: Joiner, set_aside: [Pair], hints: read Hints }
+
+// Returns none if there's nothing to change.
+pub fn centered(pairing: Pairing, joiner: Joiner, set_aside: [Pair], hints: Hints) -> Pairing? {
+  proved require hints.are_valid(joiner.left, joiner.right)
+
+  claim if result is some(found) {
+    found.is_sound(joiner.left, joiner.right, joiner.tolerance)
+      and found.keeps_to(joiner.left, joiner.right, hints)
+  }
+
+  parts = try Centerer { joiner, set_aside, hints }.proposed_parts(pairing)
+  (lines, segments) = (parts.map(part => part.line), parts.map(part => part.pairs))
+  regrouped(
+    pair_along(joiner.left, joiner.right, lines, segments, joiner.tolerance, set_aside, hints),
+    joiner,
+  )
+}
+
+fn Centerer.proposed_parts(self, pairing: Pairing) -> List<Part>? {
+  whole = Region.whole(@joiner.left.size, @joiner.right.size)
+  groups = @between_clear_jumps(pairing.pairs)
+  var parts = List<Part>(), has_changed = false
+  for at, group in groups {
+    room = whole.between(groups[..at], groups[at + 1..])
+    is_one_segment = group[0].segment == group[group.size - 1].segment
+    if (if is_one_segment { @moved(group, room) } else { @merged(group, room) }) is some(part) {
+      parts.push(part)
+      has_changed = true
+    } else {
+      for pairs in group.chunks_by(pair => pair.segment) {
+        parts.push(Part { line: pairing.lines[pairs[0].segment], pairs })
+      }
+    }
+  }
+
+  if has_changed { parts } else { none }
+}
+
+// Groups the segments that lie roughly along one line, and any short one whose events it reaches.
+fn Centerer.between_clear_jumps(self, pairs: [Pair]) -> List<List<Pair>> {
+  limit = (2.0 * F64(@joiner.tolerance.micros())).powi(2)
+  var groups = List<List<Pair>>(), so_far = @fit([])
+  for segment in pairs.chunks_by(pair => pair.segment) {
+    var joint = copy so_far
+    for pair in segment {
+      joint.add(@joiner.left[pair.left].time, @joiner.right[pair.right].time)
+    }
+
+    if edit groups.last() is some(group)
+        and joint.added_squares(so_far) <= limit * F64(group.size)
+        and joint.added_squares(@fit(segment)) <= limit * F64(segment.size) {
+      group.extend(segment)
+      so_far = joint
+    } else if edit groups.last() is some(group) and @reaches_across(so_far.line(), segment) {
+      group.extend(segment)
+    } else {
+      groups.push(segment)
+      so_far = @fit(segment)
+    }
+  }
+
+  groups
+}
+
+// Chance can bend a short segment far off the line that its events are really on.
+fn Centerer.reaches_across(self, line: Line, segment: [Pair]) -> Bool {
+  segment.size <= seed_size
+    and 2 * @pairs_along(line, Region.spanning(segment), reach_in_tolerances).size > segment.size
+}
+
+// One line for several segments, unless it costs them more than a few chance pairs.
+fn Centerer.merged(self, group: [Pair], room: Region) -> Part? {
+  part = try @best_middle(@followed(group, room), group, room)
+  spares_each = group.chunks_by(pair => pair.segment).all(segment => {
+    (first, last) = (segment[0], segment[segment.size - 1])
+    made = part.pairs.partition_point(pair => pair.left <= last.left)
+      - part.pairs.partition_point(pair => pair.left < first.left)
+    segment.size - made
+      <= max(@luck(segment.size, Region.spanning(segment)), fewest_segment_pairs - 1)
+  })
+
+  if spares_each and part.pairs.size + @luck(group.size, room) >= group.size { part } else { none }
+}
+
+// Another line for one segment, if it takes in most of the events that the fitted one just misses.
+// Errors that are beyond the tolerance don't call for one, and nor does the start of too much
+// drift.
+fn Centerer.moved(self, segment: [Pair], room: Region) -> Part? {
+  notable_gain = segment.size / pairs_per_gain
+  near_misses = @near_misses(segment, room)
+  if near_misses <= @luck(segment.size + near_misses, room)
+      or near_misses < min(notable_gain, (room.most_pairs() - segment.size) / 2) {
+    return none
+  }
+
+  near = @followed(segment, room)
+  part = try @best_middle(near, segment, room)
+  gain = part.pairs.count(pair => not pair.is_among(@set_aside)) - segment.size
+  luck = @luck(part.pairs.size, room)
+  if gain <= luck or gain + luck * luck < near.size - part.pairs.size { return none }
+  if gain >= notable_gain or @is_slight_move(part.line, segment) { part } else { none }
+}
+
+fn Centerer.is_slight_move(self, line: Line, segment: [Pair]) -> Bool {
+  fitted = @fit(segment).line()
+  [segment[0], segment[segment.size - 1]].all(end => {
+    time = @joiner.left[end.left].time
+    distance(line.to_right(time), fitted.to_right(time)) <= @joiner.tolerance.micros() / 4
+  })
+}
+
+// The better of the lines down the middle of the pairs that are near, and of those that were made.
+// It has to fit the known ones.
+fn Centerer.best_middle(self, near: [Pair], made: [Pair], room: Region) -> Part? {
+  known = made.filter(pair => pair.is_among(@hints.known))
+  parts = [near, made].filter_map(given => {
+    times = given.map(pair => (@joiner.left[pair.left].time, @joiner.right[pair.right].time))
+    line = middle_line(times, F64(@joiner.tolerance.micros()), @joiner.max_drift)
+    pairs = @pairs_along(line, room, 1)
+    if pairs.is_empty() or not @joiner.allows(line, known) { return none }
+    Part { line, pairs }
+  })
+
+  parts.max_by(part => part.pairs.size)
+}
+
+// About how many more pairs one line could make than another by chance, among the room's events
+// that are left over once so many are paired.
+fn Centerer.luck(self, paired: Int, room: Region) -> Int {
+  span = distance(@joiner.left[room.left_start].time, @joiner.left[room.left_end - 1].time)
+  window = F64(2 * @joiner.tolerance.micros() + 1)
+  combinations = F64(room.left_size() - paired) * F64(room.right_size() - paired)
+  expected = combinations * window / (F64(span) + window)
+  rounded(2.5 * expected.sqrt() + 0.2)
+}
+
+// How many of the room's unmatched events have a partner in reach of the pairs' line.
+fn Centerer.near_misses(self, pairs: [Pair], room: Region) -> Int {
+  line = @fit(pairs).line()
+  var count = 0, rest = room
+  for pair in pairs {
+    count += @pairs_along(line, rest.before(pair), reach_in_tolerances).size
+    rest = rest.after(pair)
+  }
+
+  count + @pairs_along(line, rest, reach_in_tolerances).size
+}
+
+// The pairs in reach of a line that's refitted as it's followed outward. It starts where the given
+// pairs are densest, since the scattered ones may be chance.
+fn Centerer.followed(self, pairs: [Pair], room: Region) -> List<Pair> {
+  size = min(seed_size, pairs.size)
+  lengths = List.filled_by(pairs.size - size + 1, at => pairs[at + size - 1].left - pairs[at].left)
+  start = lengths.find_min_by(length => length) else panic("there are pairs")
+
+  var near = copy pairs[start..start + size]
+  for _ in 0..most_refits {
+    reach = max(near.size, seed_size) * room.left_size() / pairs.size
+    (from, to) = (room.around(near[0], reach), room.around(near[near.size - 1], reach))
+    region = Region { ..from, left_end: to.left_end, right_end: to.right_end }
+    more = @pairs_along(@fit(near).line(), region, reach_in_tolerances)
+    if more.size <= near.size { break }
+    near = more
+  }
+
+  near
+}
+
+fn Centerer.pairs_along(self, line: Line, region: Region, tolerances: Size) -> List<Pair> {
+  if region.most_pairs() <= 0 { return [] }
+
+  reach = @joiner.tolerance * tolerances
+  best_chain(candidates.along(@joiner.left, @joiner.right, region, line, 0, reach, @hints))
+    .map(candidate => candidate.pair)
+}
+
+fn Centerer.fit(self, pairs: [Pair]) -> Fit {
+  fit_through(@joiner.left, @joiner.right, pairs, @joiner.max_drift)
+}
