@@ -142,13 +142,10 @@ fn Sketch.drop_runs_of_noise(edit self, scene: Scene) {
   }
 }
 
-// Searches a region again without its noise. As in a contest, the pairs around it are guides if the
-// caller knows any pair.
+// Searches a region again without its noise, starting from the pairs around it.
 fn among_markers(scene: Scene, region: Region) -> Sketch? {
   inside = try markers.among_noise(scene, region)
-  has_known_pairs = not scene.forward.hints.known.is_empty()
-  guides = if has_known_pairs { pairs_around(region, scene.whole()) } else { List<Pair>() }
-  var found = sketch_of(scene, inside, guides, contested_runs)
+  var found = sketch_of(scene, inside, pairs_around(region, scene.whole()), contested_runs)
   for edit pairs in found.segments { pairs.retain(pair => region.has(pair)) }
   found
 }

@@ -80,3 +80,12 @@ test "unrelated recordings don't match, however many kinds chance can pick from"
   (left, right) = (random_events(seed, count, kinds), random_events(seed + 99, count, kinds))
   expect align(left, right, 10ms) fails NoMatch {}
 }
+
+test "evenly spaced markers carry a line through a spell of noise" {
+  even = List.filled_by(130, at => Event { time: at * 10s - 199.998s, kind: "flash" })
+  before = delayed(uneven(190, scale: 5), -200s)
+  left = in_order(before + even[..110] + noise(2000))
+  found = align(left, in_order(before + even + noise(6000)), 10ms)
+  expect paired_flashes(found, left) == 110
+  expect found.segments.size == 1 and not found.is_ambiguous()
+}
