@@ -127,6 +127,9 @@ fn Centerer.moved(self, segment: [Pair], room: Region) -> Part? {
   gain = part.pairs.count(pair => not pair.is_among(@set_aside)) - segment.size
   luck = @luck(part.pairs.size, room)
   if gain <= luck or gain + luck * luck < near.size - part.pairs.size { return none }
+
+  // Among noise, some line makes more chance pairs than this one, but they're other pairs.
+  if 4 * segment.count(pair => not pair.is_among(part.pairs)) > segment.size { return none }
   if gain >= notable_gain or @is_slight_move(part.line, segment) { part } else { none }
 }
 

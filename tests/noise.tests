@@ -89,3 +89,11 @@ test "evenly spaced markers carry a line through a spell of noise" {
   expect paired_flashes(found, left) == 110
   expect found.segments.size == 1 and not found.is_ambiguous()
 }
+
+test "a few markers aren't given up for a line that pairs more noise" {
+  seed = each(0..40)
+  few = of_kind(uneven(6, scale: 800), "flash")
+  left = in_order(few + random_events(seed, 1000))
+  found = align(left, in_order(few + random_events(seed + 99, 1000)), 10ms)
+  expect paired_flashes(found, left) == 6
+}
