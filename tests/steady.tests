@@ -1,7 +1,8 @@
 // Clocks that differ by an offset and a drift, and don't jump.
 
 import lineup { Event, NoMatch, Pair, align }
-import ./trial { Recorder, Trial, at_times, random_events }
+import random
+import ./trial { Recorder, Trial, at_times, random_events, ticks }
 
 test "each recorder missed an event" {
   found = align(at_times([1s, 4s, 9s, 11s, 20s]), at_times([61s, 69s, 71s, 75s, 80s]), 10ms)
@@ -102,6 +103,17 @@ test "whatever the drift, steady clocks are never said for certain to have jumpe
   }
 
   expect found.segments.size == 1 or (drift.abs() > 0.01 and found.is_ambiguous())
+}
+
+test "nor are they where a beat lets a wrong offset pair a few events in a row" {
+  set_time_limit(120s)
+
+  seed = each(0..400)
+  var rng = random.new(seed)
+  events = ticks(200).filter(_ => rng.chance(0.5))
+  missing = Recorder { miss_rate: 0.35 }
+  found = Trial.new(seed, events, missing, missing).align() catch _ { return }
+  expect found.segments.size == 1 or found.is_ambiguous()
 }
 
 test "either recorder may have seen only a short clip, or only a tenth of the events" {
