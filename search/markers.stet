@@ -73,8 +73,8 @@ fn evident_track(scene: Scene, selection: Selection, tries: F64) -> Track? {
   track = try contest.glance(alone, whole)
   share = tries * ranged.share_of(alone.forward, whole)
 
-  // A rhythm is only measured roughly. Markers on a steady beat match as they would with no noise.
-  may_be_chance = rhythm.could_explain(alone, track.pairs, whole, share * caution)
+  // Markers on a steady beat match as they would with no noise.
+  may_be_chance = rhythm.could_explain(alone, track.pairs, whole, share * rhythm.caution)
     and not rhythm.is_steady_beat(alone, track.pairs)
   if track.is_evident(alone, whole, share) and not may_be_chance { track } else { none }
 }

@@ -10,6 +10,11 @@ import ./view { View }
 const sample_size = 16
 const most_places = 16
 
+// A rhythm is only measured roughly, so this many times the tries make sure of ruling it out.
+pub const caution = 30.0
+
+const longest_by_chance = 32
+
 // Whether these events repeat so much that chance could make such a run somewhere in the region, if
 // it could try this share of the combinations there.
 pub fn could_explain(scene: Scene, pairs: [Pair], region: Region, share: F64) -> Bool {
@@ -24,6 +29,33 @@ pub fn could_explain(scene: Scene, pairs: [Pair], region: Region, share: F64) ->
   }
 
   expected > 0.0
+}
+
+// If a short segment may only be chance, this returns what a neighbor's line pairs in its place.
+// It's none if that's too little to show that the line goes on.
+pub fn rival_from(scene: Scene, neighbor: [Pair], segment: [Pair], room: Region) -> List<Pair>? {
+  view = scene.forward
+  if segment.size > longest_by_chance or segment.any(pair => pair.is_among(view.hints.known)) {
+    return none
+  }
+
+  (fit, nearby) =
+    (scene.fit(view, neighbor), room.around(segment[segment.size / 2], longest_by_chance))
+  var pairs = List<Pair>()
+  for left in nearby.left_start..nearby.left_end {
+    for seen in view.partners_in(nearby, left) {
+      pair = Pair { left, right: seen.position }
+      if scene.agrees(fit, pair) and view.allows(pair) and pair.fits_between(pairs) {
+        pairs.push(pair)
+      }
+    }
+  }
+
+  if pairs.size >= free_pairs and could_explain(scene, segment, room, caution) {
+    pairs
+  } else {
+    none
+  }
 }
 
 // Whether most of these events would be paired at any offset that pairs one.

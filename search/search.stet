@@ -20,7 +20,7 @@ import ./track { Track, follow, runs_through }
 
 // Some pairs of each segment, in order, and of each rival. It's empty if the recordings don't
 // match. `set_aside` has the pairs of the stretches that seem to drift beyond the limit, in order.
-// Each of `witnesses` shows a jump that pulses hide, and is a rival if it ends up unpaired.
+// Each of `witnesses` speaks for or against a jump, and is a rival that no known pair settles.
 pub data Sketch {
   segments: List<List<Pair>> = [],
   rivals: List<List<Pair>> = [],
@@ -167,12 +167,25 @@ fn Sketch.tidied(self, take scene: Scene) -> Sketch {
   whole = scene.whole()
   var segments = segments_of(scene, @segments).flat_map(pairs => split.at_changes(scene, pairs))
   add_scattered_pairs(scene, edit segments, whole)
+  witnesses = @witnesses + doubts_about_jumps(scene, segments)
   stretches = overdrift.stretches(scene, segments, whole)
 
-  var tidy = Sketch { segments, rivals: @rivals, witnesses: @witnesses }.without(stretches)
+  var tidy = Sketch { segments, rivals: @rivals, witnesses }.without(stretches)
   tidy.set_aside.append(@set_aside.filter(pair => pair.fits_between(tidy.set_aside)))
   tidy.set_aside.sort_by_int(pair => pair.left)
   tidy
+}
+
+// Where events fall on a beat, a wrong offset can pair a few in a row better than the true one.
+fn doubts_about_jumps(scene: Scene, segments: [List<Pair>]) -> List<List<Pair>> {
+  var rivals = List<List<Pair>>()
+  for at, segment in segments {
+    room = scene.whole().between(segments[..at], segments[at + 1..])
+    neighbor = segments.get(at - 1) else segments.get(at + 1) else continue
+    if rhythm.rival_from(scene, neighbor, segment, room) is some(rival) { rivals.push(rival) }
+  }
+
+  rivals
 }
 
 // Returns each winner's run as a segment, in no particular order.
