@@ -204,6 +204,7 @@ fn line_up(
   if centered(settled, joiner, sketch.set_aside, hints) is some(better) {
     settled = better
     sketch.rivals = doubts.still_near(sketch.rivals, settled, left, right, tolerance, hints)
+    sketch.witnesses = doubts.still_near(sketch.witnesses, settled, left, right, tolerance, hints)
   }
 
   // The other edge of the timing errors can pass for a rival, and then be paired after all.

@@ -25,6 +25,8 @@ const most_refits = 24
 // many.
 const pairs_per_gain = 100
 
+const sample_size = 1000
+
 type Part { line: Line, pairs: List<Pair> }
 type Centerer { joiner: Joiner, set_aside: [Pair], hints: read Hints }
 
@@ -115,18 +117,15 @@ fn Centerer.merged(self, group: [Pair], room: Region) -> Part? {
 // Errors that are beyond the tolerance don't call for one, and nor does the start of too much
 // drift.
 fn Centerer.moved(self, segment: [Pair], room: Region) -> Part? {
-  notable_gain = segment.size / pairs_per_gain
-  near_misses = @near_misses(segment, room)
-  if near_misses <= @luck(segment.size + near_misses, room)
-      or near_misses < min(notable_gain, (room.most_pairs() - segment.size) / 2) {
-    return none
-  }
+  (notable_gain, unmatched) = (segment.size / pairs_per_gain, room.most_pairs() - segment.size)
+  if @near_misses(segment, room) < max(min(notable_gain, unmatched / 2), 1) { return none }
 
   near = @followed(segment, room)
   part = try @best_middle(near, segment, room)
   gain = part.pairs.count(pair => not pair.is_among(@set_aside)) - segment.size
+  still_missed = near.size - part.pairs.size - @chance_near_misses(part.pairs.size, room)
   luck = @luck(part.pairs.size, room)
-  if gain <= luck or gain + luck * luck < near.size - part.pairs.size { return none }
+  if gain <= luck or gain + luck < still_missed { return none }
 
   // Among noise, some line makes more chance pairs than this one, but they're other pairs.
   if 4 * segment.count(pair => not pair.is_among(part.pairs)) > segment.size { return none }
@@ -144,10 +143,11 @@ fn Centerer.is_slight_move(self, line: Line, segment: [Pair]) -> Bool {
 // The better of the lines down the middle of the pairs that are near, and of those that were made.
 // It has to fit the known ones.
 fn Centerer.best_middle(self, near: [Pair], made: [Pair], room: Region) -> Part? {
+  if @is_hopeless(near, made) { return none }
+
   known = made.filter(pair => pair.is_among(@hints.known))
   parts = [near, made].filter_map(given => {
-    times = given.map(pair => (@joiner.left[pair.left].time, @joiner.right[pair.right].time))
-    line = middle_line(times, F64(@joiner.tolerance.micros()), @joiner.max_drift)
+    line = @middle_of(given)
     pairs = @pairs_along(line, room, 1)
     if pairs.is_empty() or not @joiner.allows(line, known) { return none }
     Part { line, pairs }
@@ -156,17 +156,38 @@ fn Centerer.best_middle(self, near: [Pair], made: [Pair], room: Region) -> Part?
   parts.max_by(part => part.pairs.size)
 }
 
-// About how many more pairs one line could make than another by chance, among the room's events
-// that are left over once so many are paired.
-fn Centerer.luck(self, paired: Int, room: Region) -> Int {
-  span = distance(@joiner.left[room.left_start].time, @joiner.left[room.left_end - 1].time)
-  window = F64(2 * @joiner.tolerance.micros() + 1)
-  combinations = F64(room.left_size() - paired) * F64(room.right_size() - paired)
-  expected = combinations * window / (F64(span) + window)
-  rounded(2.5 * expected.sqrt() + 0.2)
+// A sample shows far sooner if no line would make as many pairs, and gain a fair share of the rest.
+fn Centerer.is_hopeless(self, near: [Pair], made: [Pair]) -> Bool {
+  if made.size < 2 * sample_size { return false }
+
+  all = if near.size > made.size { near } else { made }
+  line = @middle_of(all.chunks(all.size / sample_size).map(pairs => pairs[0]))
+  lost = all.count(pair => not @joiner.allows(line, [pair]))
+  lost > (all.size - made.size) / 2 + all.size / pairs_per_gain
 }
 
-// How many of the room's unmatched events have a partner in reach of the pairs' line.
+fn Centerer.middle_of(self, pairs: [Pair]) -> Line {
+  times = pairs.map(pair => (@joiner.left[pair.left].time, @joiner.right[pair.right].time))
+  middle_line(times, F64(@joiner.tolerance.micros()), @joiner.max_drift)
+}
+
+// How many pairs a line makes by chance among a room's other events, if so many are paired.
+fn Centerer.chance_pairs(self, paired: Int, room: Region) -> F64 {
+  span = distance(@joiner.left[room.left_start].time, @joiner.left[room.left_end - 1].time)
+  window = F64(2 * @joiner.tolerance.micros() + 1)
+  F64(room.left_size() - paired) * F64(room.right_size() - paired) * window / (F64(span) + window)
+}
+
+// About the most that one line's chance pairs outnumber another's by.
+fn Centerer.luck(self, paired: Int, room: Region) -> Int {
+  rounded(2.5 * @chance_pairs(paired, room).sqrt() + 0.2)
+}
+
+fn Centerer.chance_near_misses(self, paired: Int, room: Region) -> Int {
+  rounded(F64(reach_in_tolerances - 1) * @chance_pairs(paired, room))
+}
+
+// How many more of the room's unmatched events have a partner in reach than chance would give one.
 fn Centerer.near_misses(self, pairs: [Pair], room: Region) -> Int {
   line = @fit(pairs).line()
   var count = 0, rest = room
@@ -175,7 +196,8 @@ fn Centerer.near_misses(self, pairs: [Pair], room: Region) -> Int {
     rest = rest.after(pair)
   }
 
-  count + @pairs_along(line, rest, reach_in_tolerances).size
+  count += @pairs_along(line, rest, reach_in_tolerances).size
+  count - @chance_near_misses(pairs.size + count, room)
 }
 
 // The pairs in reach of a line that's refitted as it's followed outward. It starts where the given
