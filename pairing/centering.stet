@@ -16,15 +16,14 @@ import ./pinning { regrouped }
 // A line along one edge of the errors is two tolerances from the other edge, and may be tilted too.
 const reach_in_tolerances = 3
 
-// A line is followed outward from this many pairs, and reaches up to three times as far at each
-// refit.
+// A line is followed outward from this many pairs, and each refit can triple them.
 const seed_size = 16
 const most_refits = 24
 
-// Least squares converts more exactly, so a line isn't moved far to gain under one pair in this
-// many.
+// Least squares is more exact, so a line isn't moved far to gain under one pair in this many.
 const pairs_per_gain = 100
 
+// A long segment's line is first tried on about this many of its pairs.
 const sample_size = 1000
 
 type Part { line: Line, pairs: List<Pair> }
@@ -114,8 +113,7 @@ fn Centerer.merged(self, group: [Pair], room: Region) -> Part? {
 }
 
 // Another line for one segment, if it takes in most of the events that the fitted one just misses.
-// Errors that are beyond the tolerance don't call for one, and nor does the start of too much
-// drift.
+// Errors beyond the tolerance don't call for one, and nor does the start of too much drift.
 fn Centerer.moved(self, segment: [Pair], room: Region) -> Part? {
   (notable_gain, unmatched) = (segment.size / pairs_per_gain, room.most_pairs() - segment.size)
   if @near_misses(segment, room) < max(min(notable_gain, unmatched / 2), 1) { return none }

@@ -1,6 +1,8 @@
 // Finds roughly which events go together. Nothing here has to be exact, since ../pairing makes the
 // final pairs and keeps the package's guarantees whatever it's given.
 
+part second_looks
+
 import ../events { Event, Pair, Region, Tolerance }
 import ../hints { Hints }
 import ../mapping/fit { MaxDrift }
@@ -84,82 +86,6 @@ fn sketch_scene(take scene: Scene) -> Sketch {
   var found = runs_among_noise(scene)
   found.show_hidden_jumps(scene)
   found.tidied(scene)
-}
-
-fn runs_among_noise(scene: Scene) -> Sketch {
-  var found = contested_runs(scene)
-  if scene.forward.left.by_kind.size < 2 { return found }
-
-  found.drop_runs_of_noise(scene)
-  for region in regions_left_by(in_order(found.segments), scene.whole()) {
-    beyond_noise = among_markers(scene, region) else continue
-    found.segments.extend(beyond_noise.segments)
-    found.rivals.extend(beyond_noise.rivals)
-    found.set_aside.extend(beyond_noise.set_aside)
-  }
-
-  found
-}
-
-// Lines up the events that aren't pulses. If they put the pulses at another offset somewhere, their
-// segments replace the runs that they overlap, and the old offset stays as a rival.
-fn Sketch.show_hidden_jumps(edit self, scene: Scene) {
-  (pairs, known) = (in_order(@segments), scene.forward.hints.known[..])
-  if pairs.is_empty() { return }
-
-  shown = sketch_of(scene, beat.other_events(scene, pairs) else return, known, runs_among_noise)
-  fitting = shown.segments.filter(segment => {
-    beat.fits_pulses(scene, segment, pairs) or segment.any(pair => pair.is_among(known))
-  })
-
-  hidden = fitting.filter(segment => beat.shows_jump(scene, segment, pairs))
-  @witnesses = hidden + shown.rivals.filter(rival => beat.shows_jump(scene, rival, pairs))
-  if hidden.is_empty() { return }
-
-  for segment in hidden { @rivals.push(beat.alongside(pairs, segment)) }
-  chosen = in_order(fitting)
-  @segments.retain(
-    run => run.all(pair => pair.fits_between(chosen) and not is_inside(pair, fitting))
-  )
-  @segments.append(fitting)
-}
-
-// Noise with a rhythm can make a thin match by chance, which would keep the markers from pairing.
-fn Sketch.drop_runs_of_noise(edit self, scene: Scene) {
-  (paired, whole) = (@segments.sum(run => run.size), scene.whole())
-  if paired == 0 or 2 * paired >= whole.most_pairs() { return }
-
-  marked = Set.of(markers.among_noise(scene, whole)?.left else return)
-  @segments.retain(run => {
-    run.count(pair => marked.has(pair.left)) > free_pairs
-      or run.any(pair => pair.is_among(scene.forward.hints.known))
-      or not rhythm.could_explain(scene, run, whole, 1.0)
-  })
-
-  kept = in_order(@segments)
-  if kept.size < paired {
-    @rivals.retain(rival => not rival.all(pair => pair.fits_between(kept)))
-  }
-}
-
-// Searches a region again without its noise, starting from the pairs around it.
-fn among_markers(scene: Scene, region: Region) -> Sketch? {
-  inside = try markers.among_noise(scene, region)
-  var found = sketch_of(scene, inside, pairs_around(region, scene.whole()), contested_runs)
-  for edit pairs in found.segments { pairs.retain(pair => region.has(pair)) }
-  found
-}
-
-// Searches just some events, along with those of some pairs that are taken as known.
-fn sketch_of(
-  scene: Scene,
-  events: Selection,
-  known: [Pair],
-  find_runs: fn(Scene) -> Sketch,
-) -> Sketch {
-  selection = Selection.union([events, Selection.of(known)])
-  part = scene.only(selection, known)
-  find_runs(part).tidied(part).map(pair => selection.outward(pair))
 }
 
 // Turns runs into segments, and sets aside the stretches that drift too much.
