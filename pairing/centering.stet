@@ -151,7 +151,19 @@ fn Centerer.best_middle(self, near: [Pair], made: [Pair], room: Region) -> Part?
     Part { line, pairs }
   })
 
-  parts.max_by(part => part.pairs.size)
+  best = try parts.max_by(part => part.pairs.size)
+  if is_trade(best.pairs, near, made) { none } else { best }
+}
+
+// Whether some pairs give up true ones, to take in a part of a stretch that their line can't
+// follow. Chance pairs are scattered, while such a line misses several events in a row.
+fn is_trade(pairs: [Pair], near: [Pair], made: [Pair]) -> Bool {
+  paired = Set.of(pairs.map(pair => pair.left))
+  missed = Set.of(near.map(pair => pair.left).filter(left => not paired.has(left)))
+  in_a_row = missed.count(left => missed.has(left + 1))
+  in_a_row > 1
+    and 4 * in_a_row > max(pairs.size - made.size, missed.size)
+    and made.any(pair => not paired.has(pair.left))
 }
 
 // A sample shows far sooner if no line would make as many pairs, and gain a fair share of the rest.

@@ -193,6 +193,12 @@ test "a burst of dropped frames, anywhere, leaves the rest paired" (seed: u16) {
   expect lost_outside(align(left, right, tolerance), bad, margin: 15) == 0
 }
 
+test "the end of a burst doesn't tilt the line after it so far that it loses pairs" {
+  bad = Stretch { first: 306, last: 349 }
+  (left, right) = twins(334, 1, bad, (place, _) => if place % 6 == 0 { -33ms } else { 0s })
+  expect lost_outside(align(left, right, 17ms), bad) == 0
+}
+
 test "too much drift in under half of the events costs only those" (
   seed: u16,
   size: Few,
