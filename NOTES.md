@@ -1,7 +1,8 @@
 # Notes
 
 ## Open questions
-None.
+1. Should evenly spaced markers match among noise? The events can't tell them from unrelated recordings that each have the same heartbeat, and those were refused before. Today they match and are marked, as they are if the noise has different names.
+2. Does "whatever the noise is called" include the markers' own name? Today it doesn't: markers that are under about 40% of their own kind are still refused.
 
 ## Rules that must always hold
 1. No event is paired twice, and pairs never cross, even at one instant.
@@ -38,16 +39,17 @@ None.
 - A pause in either recorder doesn't start a segment, and nor does a silence in both. A jump during a silence counts as drift if one line fits both sides.
 - For lists that are too short to rule out chance, the caller's word is taken, so unrelated ones can match, and not always with a mark.
 - Such lists match if one offset pairs half of the shorter one. So do any of up to 100 events each, whatever the drift. If that's the only match, it has one segment and no drift.
-- Kinds that only one list has are left unmatched, and don't count against a match.
+- Kinds that only one list has are left unmatched, and don't count against a match, except that they count toward the 100 events above.
 - Nor does a kind that's each recorder's own noise, if other kinds evidently match without it. That takes at least five pairs. Noise that happens to agree is still paired, and counts toward a rival.
 - Where pairs compete, closer ones are favored: an exact pair counts twice as much as one at the edge of the tolerance. Two unrelated events that happen to agree are paired like any others.
 - Among offsets that nearly tie, the one that pairs the most kinds is chosen, so one marker decides among ticks. The result is still marked ambiguous.
 - A rival may compete with all the pairs, or with one segment's among the events between its neighbors. It may even have more pairs than the offset that was chosen.
 - Where a drift is left out, a rival counts whether it fits with that drift or without it.
-- Only one rival of each stretch is listed, which is the strongest that was found. Known pairs may add one for each segment that they overrule, which counts just the overruled pairs, and one for each other doubt that they leave.
+- Only one rival of each stretch is listed, which is the strongest that was found. Known pairs may add one for each segment that they overrule, which counts just the overruled pairs, and one for each other doubt that they leave. So may a set-back, a jump of whole pulses, and a short segment that a beat could explain. The last has the neighbor's offset as its rival, however few pairs that makes.
 - A range leaves chance fewer tries, so a match or a jump in a narrow one is evident with fewer pairs, and at best with three.
 - A run that makes a jump's place a guess stops short of any known pair, and may be of either list's events. They have to get other partners at the other side's offset, so a slight jump that leaves the pairs as they are isn't marked.
 - A rival with another drift can fit a known pair, if a long silence lies between them. It competes with just the pairs that it would change.
+- With or without known pairs, a set-back of one clock that starts no segment gets the result marked, if four or more pairs on one side of it have a rival.
 - A segment's line is moved to fit a known pair that it only just misses, unless that costs over one pair in a hundred. The known pair then gets a segment of its own.
 - The pairs that known ones win back in a stretch of too much drift still count as lost to it, so no number of them prevents `NoMatch`.
 - Known pairs change no pair or line of an unmarked result that already has them, if it pairs half of the shorter list.

@@ -30,7 +30,7 @@ demo/main.stet is a longer example, with kinds, a drift and a jump.
 `align(left, right, tolerance, max_drift: 0.01)` returns an `Alignment`. It fails with `NoMatch` if a list is empty, if it finds no agreement between them, or if the clocks drift too much for most of the events.
 
 - An `Event` has a `time`, which is a Duration since its own clock's zero, and may have a `kind`, such as `"flash"`. For a Moment, pass `moment - Moment.epoch()`.
-- Give each list **in the order that it was recorded**. Don't sort it, since its clock may have been set back. Pairs never cross, so put events that happen at one instant in the same order in both lists, such as by kind.
+- Give each list **in the order that it was recorded**. Don't sort it, since its clock may have been set back. Pairs never cross, so put events that happen at one instant in the same order in both lists, such as by kind. In opposite orders only one of each group is paired, and groups of three give `NoMatch`.
 - `tolerance` should cover both recorders' timing errors together, and be under about a third of the usual gap between events of one kind.
 - `max_drift` is how much faster either clock may run. The default of 0.01 means 1%, and the most is 0.5. Raise it if your clocks may drift further apart than that.
 
@@ -100,7 +100,7 @@ There's one `Entry` for each pair, and one for each unmatched event. It has the 
 
 These are the limits:
 
-- **The list is only as good as the pairs.** An ambiguous result gives one too. Two events that are paired by chance beside a jump can put the unmatched ones next to them on the wrong side of it, with no mark. A jump that starts no segment isn't known, and the limits on drift and on stretches that are left out apply here too.
+- **The list is only as good as the pairs.** An ambiguous result gives one too. Two events that are paired by chance beside a jump can put the unmatched ones next to them on the wrong side of it, with no mark. A jump that starts no segment isn't known, so the few events beyond one are listed twice, and events can be out of order where both clocks were set back together. The limits on drift and on stretches that are left out apply here too.
 - **Where an event is in doubt, so is its order among the other list's unmatched events.** A right event only goes first if both of its answers are earlier.
 - **Only the lists' lengths are checked.** If they're equally long, swapping them isn't noticed.
 
@@ -140,7 +140,7 @@ fn main() {
 
 A rival no longer counts if it doesn't fit a known pair among the pairs that it competes with. The result is still marked in these cases:
 
-- **There's a rival in range beyond a jump.** Give a known pair on each side of every jump. A change of drift that starts a segment counts as a jump.
+- **There's a rival in range beyond a jump.** Give a known pair on each side of every jump. A change of drift that starts a segment counts as a jump. So does any place where one kind's times go back by more than the tolerance, whatever other kinds come in between.
 - **The place of a jump between two known pairs is a guess,** since four or more paired events next to it would pair nearly as well at the other side's offset.
 - **Another drift fits too.** Over a long silence, it can move a short train of pulses by whole ones. Give a known pair in the first train and the last.
 - **A known pair may be your slip.** Without your known pairs the result would be unmarked, and would have a pair that crosses one or takes its event, at an offset over twice the tolerance from its own. Yours still wins, and the overruled offset is a rival.
@@ -150,7 +150,7 @@ These are the limits:
 - **A range has to cover all drift and jumps.** Events whose true offset is outside it are left unmatched, or among pulses may be paired whole pulses off with no mark.
 - **A range only settles pulses if it leaves out the offsets a pulse away.** If the clocks drift by a pulse or more, use a known pair.
 - **A wrong hint among pulses isn't noticed,** since nothing contradicts it. Nor is a known pair between unrelated lists, so distrust a result that pairs few events.
-- **A jump of a whole number of pulses can look just like missed ones.** With a known pair on one side only, the other side is then off by that jump, with no mark. A known pair at each end shows it.
+- **A jump of a whole number of pulses can look just like missed ones,** if no other events show it. With a known pair on one side only, the other side is then off by that jump, with no mark. That includes a leap second, where a time is repeated but doesn't go back. A known pair at each end shows it.
 - **A known pair may not settle pulses of which many were missed.** In trials none were marked where each recorder missed 10%, but 4% were at 20%, a fifth at 30% and most at half. A range settled all of those.
 - **Known pairs can take twice as long,** since the lists are also lined up without them, to look for a slip.
 
@@ -182,6 +182,28 @@ The rule has these limits:
 
 - **A short clip can hide a real drift.** Four claps in three seconds don't show one of 20 parts in a million, so a time an hour later is 72 ms off. Under a tolerance of 10 ms they don't show one of 0.4% either, and that costs 14 s. A looser tolerance hides more, so put a marker at each end of what you'll convert.
 - **Noise can still pass for a drift** if the timing errors are nearly as large as the tolerance. Pass `max_drift: 0.0` to fit none.
+
+## Timing errors near the tolerance
+
+A line is usually fitted by least squares. If that splits the events into segments or loses pairs, and one line down the middle of the errors does as well or better, that one is used. So events that are 9 ms early or late are one segment under a tolerance of 10 ms.
+
+- **A jump of up to twice the tolerance can pass for timing errors.** Times among the pairs still convert to within the tolerance.
+- **A few stray times may stay unmatched,** though one line would fit them. A line isn't moved to gain what chance could, or by over a quarter of the tolerance to gain under one pair in a hundred.
+- **Such errors can still leave extra segments** if the clock also jumps by a few tolerances, or wanders. Among pulses they did in a fifth of trials, always with a mark. Among noise, a tenth of trials lost pairs, and some had no mark.
+
+## Markers among pulses or noise
+
+**A jump of whole pulses is found from the other events,** if they'd show it by themselves. They needn't have a kind of their own.
+
+- **The result is usually marked,** since the old offset still fits the pulses.
+- **The pulses next to the jump may go either way,** from the last other event before it to the first after it. If there's only one other event to a hundred pulses, and some pulses were missed, the jump may be further off or only be marked.
+- **With too few other events, only a set-back shows,** by the order of the times. The result is then marked, unless a range rules out the other offsets.
+
+**A kind that's each recorder's own noise doesn't prevent a match,** even if both call it the same. Where the events don't match as a whole, each kind is tried alone, and the rarest are tried together. Noise that happens to agree is paired too.
+
+- **It takes at least five markers, of other kinds than the noise.** Among noise of their own kind, they have to be about 40% of the events.
+- **Chance pairs of noise count like any others.** If there are about as many of them as of markers, the result is marked. They can also outweigh a marker next to a jump.
+- **Evenly spaced markers match at many offsets.** So unrelated recordings that each have a heartbeat of the same kind and period match, with a mark unless a hint settles it.
 
 ## Dropped frames and too much drift
 
@@ -237,9 +259,10 @@ When you convert a time:
 The search is a heuristic. It's tested on made-up recordings whose answers are known, and hasn't been tried on real ones.
 
 - **Finding the true pairs, drift and jumps,** and refusing unrelated lists.
-- **The ambiguity mark, and matching short lists.** Both are compared with a slow count of every offset. With up to 100 events on each side, `align` tries every offset itself before it leaves a result unmarked or refuses the lists, though it may undercount where over 17 events crowd within the tolerance. Longer ones are sampled: a rival with four fifths as many pairs was always marked, but one just over three quarters can be missed.
+- **The ambiguity mark, and matching short lists.** Both are compared with a slow count of every offset. With up to 100 events of all kinds on each side, `align` tries every offset itself before it leaves a result unmarked or refuses the lists, though it may undercount where over 17 events crowd within the tolerance. Longer ones are sampled: a rival with four fifths as many pairs was always marked, but one just over three quarters can be missed.
 - **Finding the best match in range, lining up the events around a known pair, and the marks that hints settle or raise.** Short lists are compared with a slow count. In long ones, a match of a few events can be missed under a range that's over about 60 events wide.
 - **That a segment only starts at a jump or a change of drift,** including with a drift just over `max_drift`, and that its spans end at its pairs.
+- **Finding a stretch after which the clock is put right, a jump of whole pulses, and markers among noise,** on drawn recordings. So are the mark beyond a set-back, and getting one segment where one line fits every pair.
 - **That a segment holds just the times that the rule gives it,** against a plain model, and that missed events beside drawn jumps don't convert wrongly, outside the rule's limits.
 - **How the merged list orders one list's unmatched events among the other's,** against a plain model, and that the times it works out among true pairs are the true ones.
 - **Which drifts are left out,** and that the offset is then the mean.
@@ -249,17 +272,23 @@ The search is a heuristic. It's tested on made-up recordings whose answers are k
 
 Trials showed these limits:
 
-- Where events fall on a regular beat and each recorder misses many of them, there can be extra segments, and there usually are if it misses half of a full beat. Nearly all such results are marked ambiguous, but up to 3% of trials had one with no mark. In short lists, under 1% had the wrong offset and no mark.
+- Where events fall on a regular beat and each recorder misses many of them, there can be extra segments, and there usually are if it misses half of a full beat. Nearly all such results are marked ambiguous, but up to one trial in 300 had one with no mark. In short lists, under 1% had the wrong offset and no mark.
 - A steady drift over `max_drift` isn't always refused. If it's slight or the lists are short, so that one line within the limit pairs most of the events, the result can be that one segment, with the others unmatched.
-- A jump of about the tolerance, or a slight change of drift, can leave a few events unmatched. That was nearly always under 10, and at worst 15.
+- Where events fall on a beat, a stretch of about a dozen at another offset can be too short to tell from chance. With an event on a fifth of the beats, up to 1% of such stretches were missed, with no mark.
+- A jump of about the tolerance, or a slight change of drift, can leave a few events unmatched. That was nearly always under 10, and at worst 15. Lists of 40 events lost up to nine pairs at a jump, with no mark.
+- A drift that wanders smoothly can leave long runs unmatched, with no mark, and the merged list then has those events twice. With half a second of wander in a day, a sixth of trials lost a run of over 15 events, and the longest was about 70.
+- Long recordings that barely overlap can be refused, or paired wrongly with a mark, if their events come in like groups, such as "on" and "off". With 200 of 5,000 events shared, about a quarter were. Passing just one of the kinds avoids it.
+- Nearly regular events can be refused. That happened in 2% of trials of a job that ran each minute, up to 0.1 s late and with 10% missed. A lower `max_drift` helps.
+- Kinds that only one list has still count toward its length. So a thousand such events can turn a short, scattered match into `NoMatch`, or take the mark off one.
+- A `max_drift` of 0.5 got under 1% of heartbeats refused, and as few chirps paired wrongly with no mark.
 - Very long lists with a jump every ten events can be refused. That happened with 400,000 events, though 50,000 were lined up.
 - A burst with only two or three events in common, beyond a silence at either end of the recording, can be left unmatched or paired wrongly, with no mark.
-- Unrelated lists of up to about 20 events can match by chance, and longer ones under a loose tolerance. So did about 1% of long ones whose events came in bursts of five or six, and most that had a crowded spell or fell on a common beat. Most such results are marked ambiguous, but not all, so distrust one that pairs few of the events.
+- Unrelated lists of up to about 20 events can match by chance, and longer ones under a loose tolerance. So did about 1% of long ones whose events came in bursts of five or six, and most that had a crowded spell or fell on a common beat, and half of those whose events came as "on" and "off". Most such results are marked ambiguous, but not all, so distrust one that pairs few of the events.
 
-With a million events on each side, it took 5 seconds with no jumps, 11 with nine jumps, 16 for evenly spaced events and 23 to refuse unrelated ones, within 1.5 GB. A million pulses took 1 second with a narrow range, and 11 with known pairs. The slowest that were tried took 45, with known pairs in lists that were unrelated or drifted too much. Merging a million events on each side took 0.04 seconds.
+With a million events on each side, it took 5 seconds with no jumps, 11 with nine jumps, 25 with nine set-backs, 16 for evenly spaced events and 23 to refuse unrelated ones, within 1.5 GB. A million pulses took 1 second with a narrow range, and 11 with known pairs. It took 14 to find a jump of one pulse, 29 to find markers among noise, and about 45 with a wandering drift, or with known pairs in lists that were unrelated or drifted too much. The slowest that was tried took 148, with a clock that was corrected 20,000 times. Timing errors near the tolerance took up to 12 seconds for 200,000 events. Merging a million events on each side took 0.04 seconds.
 
 ## The code
 
-search/ votes on offsets, follows the likely ones, and searches again in what the winner leaves over. search/split.stet looks for slight jumps inside each segment, and search/overdrift.stet then finds the stretches that drift too much, which are set aside. pairing/ turns that sketch into the final pairs, and pairing/leveling.stet leaves out the drifts that noise could explain. search/recount.stet checks for what the search overlooked. mapping/ fits and applies a line, alignment.stet holds the result, and its part merging.stet makes the merged list.
+search/ votes on offsets, follows the likely ones, and searches again in what the winner leaves over. search/strays.stet takes out the chance pairs that would hide a stretch. search/second_looks.stet searches again without the noise that search/markers.stet finds, or the pulses that search/beat.stet does. search/split.stet looks for slight jumps inside each segment, and search/overdrift.stet then finds the stretches that drift too much, which are set aside. pairing/ turns that sketch into the final pairs, pairing/centering.stet merges the segments that timing errors made, and pairing/leveling.stet leaves out the drifts that noise could explain. search/recount.stet checks for what the search overlooked. mapping/ fits and applies a line, alignment.stet holds the result, and its part merging.stet makes the merged list.
 
 known.stet checks the caller's known pairs, and hints.stet says which pairs those and the range allow. search/ranged.stet and search/pivot.stet vote within a range and around a known pair. pairing/pinning.stet puts each known pair in the result, and search/doubts.stet works out which doubts they settle or raise.
