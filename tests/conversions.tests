@@ -2,7 +2,9 @@
 
 import lineup { Alignment, RepeatedTime, align }
 import random
-import ./trial { Jump, Recorder, Trial, at_times, bursts }
+import ./trial {
+  Jump, Recorder, Trial, at_times, bursts, delayed, eight, jumping, seven_after_set_back,
+}
 
 // Converts from the first list's clock, which is the right one if the lists were swapped.
 fn convert(found: Alignment, time: Duration, is_swapped: Bool) -> Duration {
@@ -10,10 +12,9 @@ fn convert(found: Alignment, time: Duration, is_swapped: Bool) -> Duration {
 }
 
 test "a time that a clock may have shown twice fails, even beyond the pairs of one side" {
-  set_back = at_times([0s, 7s, 11s, 24s, 30s, 45s, 53s, 70s, 73s])
-    + at_times([18s, 20s, 29s, 32s, 46s, 51s, 67s, 77s, 89s])
-  steady = at_times([100s, 107s, 111s, 124s, 130s, 145s, 153s, 170s])
-    + at_times([180s, 189s, 192s, 206s, 211s, 227s, 237s, 249s])
+  after = at_times([20s, 29s, 32s, 46s, 51s, 67s, 77s, 89s])
+  set_back = eight() + at_times([73s, 18s]) + after
+  steady = delayed(eight(), 100s) + delayed(after, 160s)
   is_swapped = each(false, true)
   found = if is_swapped { align(steady, set_back, 10ms) } else { align(set_back, steady, 10ms) }
   expect found.pairs.size == 16 and found.segments.size == 2 and not found.is_ambiguous()
@@ -28,10 +29,8 @@ test "a time that a clock may have shown twice fails, even beyond the pairs of o
 }
 
 test "a time between the two sides of a jump forward fails" {
-  before = [0s, 7s, 11s, 24s, 30s, 45s, 53s, 70s]
-  after = [80s, 89s, 92s, 106s, 111s, 127s, 137s, 149s]
-  right = at_times(before.map(time => time + 100s) + after.map(time => time + 3700s))
-  found = align(at_times(before) + at_times(after), right, 10ms)
+  left = eight() + at_times([80s, 89s, 92s, 106s, 111s, 127s, 137s, 149s])
+  found = align(left, jumping(left, 80s, 1h), 10ms)
   expect not found.is_ambiguous()
   expect found.to_right(75s) fails RepeatedTime { segments: [0, 1], .. }
   expect found.to_left(1000s) fails RepeatedTime { segments: [0, 1], .. }
@@ -40,10 +39,8 @@ test "a time between the two sides of a jump forward fails" {
 }
 
 test "the nearest segment counts among those that may hold a time" {
-  before = [0s, 7s, 11s, 24s, 30s, 45s, 53s, 70s]
-  after = [20s, 29s, 32s, 46s, 51s, 67s, 72s]
-  set_back = at_times(before) + at_times(after)
-  steady = at_times(before.map(time => time + 100s) + after.map(time => time + 160s))
+  set_back = eight() + seven_after_set_back()
+  steady = delayed(eight(), 100s) + delayed(seven_after_set_back(), 160s)
   is_swapped = each(false, true)
   found = if is_swapped { align(steady, set_back, 10ms) } else { align(set_back, steady, 10ms) }
   expect found.pairs.size == 15 and found.segments.size == 2

@@ -7,10 +7,6 @@ import ./trial {
   ticks, uneven,
 }
 
-fn pulses_with_jump(by: Duration) -> List<Event> {
-  delayed(ticks(100)[..50], 100s) + delayed(ticks(100)[50..], 100s + by)
-}
-
 test "a known pair settles pulses" {
   expect not given(ticks(100), delayed(ticks(100), 103s), [(each(3, 90, 99), 0)]).is_ambiguous()
 }
@@ -25,7 +21,7 @@ test "a known pair settles an hour of noisy pulses, with drift and misses" {
 }
 
 test "a known pair settles nothing beyond a jump, unless there's another or a range" {
-  right = pulses_with_jump(0.4s)
+  right = jumping(ticks(100), 50s, 0.4s)
   expect given(ticks(100), right, [each((0, 0), (99, 99))]).is_ambiguous()
   expect not given(ticks(100), right, [(99, 99), (0, 0)]).is_ambiguous()
 
@@ -36,12 +32,12 @@ test "a known pair settles nothing beyond a jump, unless there's another or a ra
 }
 
 test "a jump of whole pulses that's too large to be a pause stays in doubt" {
-  found = given(ticks(100), pulses_with_jump(each(1h, -1h)), [(0, 0)])
+  found = given(ticks(100), jumping(ticks(100), 50s, each(1h, -1h)), [(0, 0)])
   expect found.pairs.size == 100 and found.is_ambiguous()
 }
 
 test "so does a set-back of whole pulses, though one line fits both sides" {
-  (right, end) = (pulses_with_jump(each(-2s, -10s, -30s)), each(0, 99))
+  (right, end) = (jumping(ticks(100), 50s, each(-2s, -10s, -30s)), each(0, 99))
   expect given(ticks(100), right, [(end, end)]).is_ambiguous()
   expect given(right, ticks(100), [(end, end)]).is_ambiguous()
 }
@@ -95,7 +91,7 @@ test "uneven events don't settle the pulses beyond a set-back either, even after
 }
 
 test "if both clocks are set back together, a known pair on each side settles the pulses" {
-  left = pulses_with_jump(-5.5s)
+  left = jumping(ticks(100), 50s, -5.5s)
   expect not given(left, delayed(left, 1m), [(0, 0), (99, 99)]).is_ambiguous()
 }
 

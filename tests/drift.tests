@@ -1,7 +1,7 @@
 // When a segment's drift is left out, and when it stays.
 
 import lineup { Alignment, Event, align }
-import ./trial { Jump, Recorder, Trial, at_times, bursts, uneven }
+import ./trial { Jump, Recorder, Trial, at_times, bursts, delayed, eight, uneven }
 
 type Claps = Int where 4 <= it <= 20
 
@@ -58,9 +58,10 @@ test "many pairs show a drift, even one that gains less than the tolerance in al
 }
 
 test "a slight drift stays if no offset alone would pair every event" {
-  left = at_times([0s, 7s, 11s, 24s, 30s, 45s, 53s, 70s])
-  right = at_times([100s, 106.989s, 111s, 124s, 130s, 145s, 153.011s, 170s])
-  found = align(left, right, 10ms)
+  var right = delayed(eight(), 100s)
+  right[1].time -= 11ms
+  right[6].time += 11ms
+  found = align(eight(), right, 10ms)
   expect found.pairs.size == 8 and per_million(found) == ["121"] and not found.is_ambiguous()
 }
 

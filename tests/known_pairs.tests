@@ -1,13 +1,13 @@
 // Which pairs are made, given some that the caller knows.
 
 import lineup { Alignment, BadKnownPair, Event, OffsetRange, Pair, RepeatedTime, align, align_with }
-import ./trial { Recorder, Trial, at_times, delayed, given, known, random_events, ticks, uneven }
-
-fn eight() -> List<Event> { at_times([0s, 7s, 11s, 24s, 30s, 45s, 53s, 70s]) }
+import ./trial {
+  Recorder, Trial, at_times, delayed, eight, given, jumping, known, random_events, ticks, uneven,
+}
 
 // Two events beyond a jump are too few to show it.
 fn ten() -> List<Event> { eight() + at_times([80s, 89s]) }
-fn ten_with_jump() -> List<Event> { delayed(eight(), 100s) + at_times([3780s, 3789s]) }
+fn ten_with_jump() -> List<Event> { jumping(ten(), 80s, 1h) }
 
 fn sizes(found: Alignment) -> List<Size> { found.segments.map(segment => segment.pair_count) }
 fn offsets_of(found: Alignment) -> List<Duration> { found.segments.map(it => it.offset()) }
@@ -110,7 +110,7 @@ test "a known pair's line goes on beyond a long pause, though a jump there would
 }
 
 test "each side of a jump is lined up from its own known pair" {
-  right = delayed(ticks(100)[..50], 100s) + delayed(ticks(100)[50..], 100.4s)
+  right = jumping(ticks(100), 50s, 0.4s)
   expect given(ticks(100), right, [(0, 0)]).segments[0].offset() == 100s
 
   found = given(ticks(100), right, [(99, 99), (0, 0)])

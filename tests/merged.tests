@@ -2,9 +2,10 @@
 
 import lineup { Alignment, Entry, Event, OffsetRange, Reading, WrongLengths, align, align_with }
 import random
-import ./trial { Jump, Recorder, Trial, at_times, bursts, delayed, given, random_events, ticks }
-
-const eight: List<Duration> = [0s, 7s, 11s, 24s, 30s, 45s, 53s, 70s]
+import ./trial {
+  Jump, Recorder, Trial, at_times, bursts, delayed, eight, given, in_order, random_events,
+  seven_after_set_back, ticks,
+}
 
 fn merged(left: [Event], right: [Event]) -> List<Entry> {
   align(left, right, 10ms).merged(left, right)
@@ -24,8 +25,10 @@ fn text_of(reading: Reading) -> Text {
 }
 
 fn eight_and(extra: [Event], delay: Duration = 0s) -> List<Event> {
-  (delayed(at_times(eight), delay) + extra).sorted_by(event => event.time)
+  in_order(delayed(eight(), delay) + extra)
 }
+
+fn eight_without(time: Duration) -> List<Event> { eight().filter(event => event.time != time) }
 
 test "there's an entry for each pair and each unmatched event, which says who saw it" {
   entries = merged(at_times([1s, 4s, 9s, 11s, 20s]), at_times([61s, 69s, 71s, 75s, 80s]))
@@ -51,15 +54,16 @@ test "on a tie the left event goes first" {
 }
 
 test "a pair has both of its own times" {
-  right = at_times([100s, 107s, 111s, 124.004s, 130s, 145s, 153s, 170s])
-  entries = merged(at_times(eight), right)
+  var right = delayed(eight(), 100s)
+  right[3].time += 4ms
+  entries = merged(eight(), right)
   expect entries.size == 8
   expect entries[3] == Entry { kind: "", left: :recorded(3, 24s), right: :recorded(3, 124.004s) }
 }
 
 test "a missed time is worked out with the drift" {
-  left = at_times(eight.filter(time => time != 53s))
-  right = at_times(eight.filter(time => time != 30s).map(time => 100s + time * 1005 / 1000))
+  left = eight_without(53s)
+  right = eight_without(30s).map(event => Event { time: 100s + event.time * 1005 / 1000 })
   entries = merged(left, right)
   expect entries.size == 8
   expect entries[4].left == :recorded(4, 30s) and entries[6].right == :recorded(5, 153.265s)
@@ -68,9 +72,9 @@ test "a missed time is worked out with the drift" {
 }
 
 test "a time that a clock showed twice is worked out by the event's place in its list" {
-  left = at_times(eight + [20s, 29s, 32s, 40s, 46s, 51s, 67s, 72s])
-  right = at_times([100s, 107s, 111s, 124s, 145s, 153s, 170s])
-    + at_times([180s, 189s, 192s, 206s, 211s, 220s, 227s, 232s])
+  left = eight() + at_times([20s, 29s, 32s, 40s, 46s, 51s, 67s, 72s])
+  right =
+    delayed(eight_without(30s), 100s) + at_times([180s, 189s, 192s, 206s, 211s, 220s, 227s, 232s])
   found = align(left, right, 10ms)
   expect written(found.merged(left, right))
     == "0/100 7/107 11/111 24/124 30/[130] 45/145 53/153 70/170 "
@@ -109,7 +113,7 @@ test "a refusal gives all four lengths" {
 
 // The left clock is set back by a minute, somewhere between the pairs 70/170 and 20/180.
 fn around_set_back(on_left: [Duration], on_right: [Duration]) -> (List<Event>, List<Event>) {
-  (before, after) = (at_times(eight), at_times([20s, 29s, 32s, 46s, 51s, 67s, 72s]))
+  (before, after) = (eight(), seven_after_set_back())
   right = delayed(before, 100s) + at_times(on_right) + delayed(after, 160s)
   (before + at_times(on_left) + after, right)
 }

@@ -1,7 +1,7 @@
 // A range of offsets.
 
 import lineup { Alignment, BadRange, Event, NoMatch, OffsetRange, align, align_with }
-import ./trial { Jump, Recorder, Trial, at_times, delayed, random_events, ticks }
+import ./trial { Jump, Recorder, Trial, at_times, delayed, jumping, random_events, ticks }
 
 fn in_range(left: [Event], right: [Event], least: Duration, most: Duration) -> Alignment {
   align_with(left, right, 10ms, offsets: OffsetRange { least, most })
@@ -46,7 +46,7 @@ test "a range whose least is over its most is refused" {
 }
 
 test "a range that covers a jump settles both sides of it" {
-  right = delayed(ticks(100)[..50], 100s) + delayed(ticks(100)[50..], 100.4s)
+  right = jumping(ticks(100), 50s, 0.4s)
   found = in_range(ticks(100), right, 99.9s, 100.5s)
   expect found.pairs.size == 100 and not found.is_ambiguous()
   expect found.segments.map(segment => segment.offset()) == [100s, 100.4s]

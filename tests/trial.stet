@@ -24,6 +24,12 @@ pub data Trial { left: Recording, right: Recording }
 
 pub fn at_times(times: [Duration]) -> List<Event> { times.map(time => Event { time }) }
 
+// A few events whose gaps only fit one offset.
+pub fn eight() -> List<Event> { at_times([0s, 7s, 11s, 24s, 30s, 45s, 53s, 70s]) }
+
+// The events that follow those on a clock that's set back by a minute.
+pub fn seven_after_set_back() -> List<Event> { at_times([20s, 29s, 32s, 46s, 51s, 67s, 72s]) }
+
 // Events at random times, one a second on average.
 pub fn random_events(seed: Int, count: Size, kinds: Int = 1) -> List<Event> {
   var rng = random.stream(seed, 0), time = 0s
