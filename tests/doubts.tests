@@ -90,6 +90,15 @@ test "uneven events don't settle the pulses beyond a set-back either, even after
   expect given(left, right, [(0, 0)]).is_ambiguous() and given(left, right, []).is_ambiguous()
 }
 
+test "times that go back by just the tolerance aren't a set-back, but a microsecond more is" {
+  var right = delayed(ticks(49), 100s) + at_times([149.005s, 148.995s]) + delayed(ticks(49), 150s)
+  found = given(ticks(100), right, [(0, 0)])
+  expect found.pairs.size == 99 and found.segments.size == 1 and not found.is_ambiguous()
+
+  right[50].time = 148.994999s
+  expect given(ticks(100), right, [(0, 0)]).is_ambiguous()
+}
+
 test "if both clocks are set back together, a known pair on each side settles the pulses" {
   left = jumping(ticks(100), 50s, -5.5s)
   expect not given(left, delayed(left, 1m), [(0, 0), (99, 99)]).is_ambiguous()

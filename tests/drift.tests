@@ -1,6 +1,6 @@
 // When a segment's drift is left out, and when it stays.
 
-import lineup { Alignment, Event, align }
+import lineup { Alignment, Event, MaxDrift, align }
 import ./trial { Jump, Recorder, Trial, at_times, bursts, delayed, eight, uneven }
 
 type Claps = Int where 4 <= it <= 20
@@ -9,9 +9,10 @@ fn per_million(found: Alignment) -> List<Text> {
   found.segments.map(segment => (segment.drift() * 1e6).to_fixed(0))
 }
 
-fn head_and_tail(right_tail: Duration) -> Alignment {
+fn head_and_tail(right_tail: Duration, max_drift: MaxDrift = 0.01) -> Alignment {
   left = [Event { time: 0s, kind: "head" }, Event { time: 3600s, kind: "tail" }]
-  align(left, [Event { time: 100s, kind: "head" }, Event { time: right_tail, kind: "tail" }], 10ms)
+  right = [Event { time: 100s, kind: "head" }, Event { time: right_tail, kind: "tail" }]
+  align(left, right, 10ms, max_drift)
 }
 
 test "four claps in three seconds show no drift" {
@@ -33,6 +34,14 @@ test "a gain of 15 ms is" {
   expect found.pairs.size == 2 and not found.is_ambiguous()
   expect (found.to_right(0s) - 100s).abs() <= 2us
   expect (found.to_right(3600s) - 3700.015s).abs() <= 2us
+}
+
+test "a gain of 16 ms between two markers is a drift, unless none is allowed" {
+  expect (head_and_tail(3700.016s).to_right(3600s) - 3700.016s).abs() <= 2us
+
+  found = head_and_tail(3700.016s, max_drift: 0.0)
+  expect found.pairs.size == 2 and not found.is_ambiguous()
+  expect found.segments is [only] and only.drift() == 0.0 and found.to_right(3600s) == 3700.008s
 }
 
 test "squares that add up to exactly the tolerance's show no drift, and a microsecond more does" {

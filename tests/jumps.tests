@@ -1,8 +1,10 @@
 // Clocks that jump, and things that only look like a jump.
 
-import lineup { Event, RepeatedTime, align }
+import lineup { Event, RepeatedTime, Span, align }
 import random
-import ./trial { Jump, Recorder, Trial, bursts, random_events, ticks }
+import ./trial {
+  Jump, Recorder, Trial, bursts, delayed, eight, random_events, seven_after_set_back, ticks,
+}
 
 test "a jump of either clock, in either direction, starts a segment" {
   seed = each(0..3)
@@ -46,6 +48,14 @@ test "a clock that restarts from zero is followed, and its repeated times aren't
   expect trial.accuracy(found) >= 0.99
   expect (found.to_right(events[100].time + 30s) - 30s).abs() < 2ms
   expect found.to_left(30s) fails RepeatedTime { segments: [0, 1], .. }
+}
+
+test "clocks that are set back together stay in one segment, and their times convert" {
+  left = eight() + seven_after_set_back()
+  found = align(left, delayed(left, 100s), 10ms)
+  expect found.pairs.size == 15 and not found.is_ambiguous()
+  expect found.segments is [only] and only.left == Span { first: 0s, last: 72s }
+  expect found.to_right(30s) == 130s and found.to_left(130s) == 30s
 }
 
 test "a long pause in either recorder isn't a jump" {

@@ -156,3 +156,20 @@ test "the first bad known pair fails the call" {
   beeping = right[..9] + [Event { time: 3789s, kind: "beep" }]
   expect given(left, beeping, [(9, 9)]) fails BadKnownPair { flaw: :kinds_differ, .. }
 }
+
+// Lines up the eight at an offset of 100 s, with one known pair and this range.
+fn known_within(least: Duration, most: Duration) -> Alignment {
+  offsets = OffsetRange { least, most }
+  align_with(eight(), delayed(eight(), 100s), 10ms, offsets: offsets, known_pairs: known([(3, 3)]))
+}
+
+test "a known pair may be outside the range by as much as the tolerance" {
+  (least, most) = each((100.01s, 101s), (99s, 99.99s))
+  found = known_within(least, most)
+  expect sizes(found) == [8] and not found.is_ambiguous()
+}
+
+test "a known pair is refused if it's outside the range by more than the tolerance" {
+  (least, most) = each((100.010001s, 101s), (99s, 99.989999s))
+  expect known_within(least, most) fails BadKnownPair { at: 0, flaw: :out_of_range, .. }
+}

@@ -2,7 +2,7 @@
 
 import lineup { Event, NoMatch, Pair, align }
 import random
-import ./trial { Recorder, Trial, at_times, random_events, ticks }
+import ./trial { Recorder, Trial, at_times, delayed, eight, random_events, ticks, uneven }
 
 test "each recorder missed an event" {
   found = align(at_times([1s, 4s, 9s, 11s, 20s]), at_times([61s, 69s, 71s, 75s, 80s]), 10ms)
@@ -145,4 +145,27 @@ test "events that come several at once don't make the rest look crowded" {
   events = each(bounced, List.filled(2, Event { time: 0s, kind: "start" }) + lone)
   found = align(events, events, 10ms)
   expect found.pairs.size == events.size and not found.is_ambiguous()
+}
+
+// An event of each kind, in this order, at each of a hundred times.
+fn simultaneous(kinds: [Str]) -> List<Event> {
+  uneven(100, scale: 5).flat_map(event => kinds.map(kind => Event { time: event.time, kind }))
+}
+
+test "simultaneous kinds all pair in the same order, and one of each two in opposite orders" {
+  (kinds, count) = each((["a", "b"], 200), (["b", "a"], 100))
+  found = align(simultaneous(["a", "b"]), delayed(simultaneous(kinds), 100s), 10ms)
+  expect found.pairs.size == count and found.segments.size == 1 and not found.is_ambiguous()
+}
+
+test "three simultaneous kinds in opposite orders don't match" {
+  right = delayed(simultaneous(["c", "b", "a"]), 100s)
+  expect align(simultaneous(["a", "b", "c"]), right, 10ms) fails NoMatch {}
+}
+
+test "times and offsets may be negative" {
+  found = align(delayed(eight(), -30s), delayed(eight(), -1000s), 10ms)
+  expect found.pairs.size == 8 and not found.is_ambiguous()
+  expect found.segments is [only] and only.offset() == -970s
+  expect found.to_right(0s) == -970s and found.to_left(0s) == 970s
 }
