@@ -36,13 +36,13 @@ test "a jump of whole pulses that's too large to be a pause stays in doubt" {
   expect found.pairs.size == 100 and found.is_ambiguous()
 }
 
-test "so does a set-back of whole pulses, though one line fits both sides" {
+test "a known pair doesn't settle a set-back of whole pulses, though one line fits both sides" {
   (right, end) = (jumping(ticks(100), 50s, each(-2s, -10s, -30s)), each(0, 99))
   expect given(ticks(100), right, [(end, end)]).is_ambiguous()
   expect given(right, ticks(100), [(end, end)]).is_ambiguous()
 }
 
-test "and one among pulses of two kinds" {
+test "a known pair doesn't settle a set-back among pulses of two kinds" {
   lamp = in_order(of_kind(ticks(100), "on") + of_kind(delayed(ticks(100), 0.2s), "off"))
   expect given(lamp, jumping(lamp, 50s, -5s), [(0, 0)]).is_ambiguous()
 
@@ -50,7 +50,7 @@ test "and one among pulses of two kinds" {
   expect steady.pairs.size == 200 and steady.segments.size == 1 and not steady.is_ambiguous()
 }
 
-test "and one with an event of another kind in between" {
+test "a known pair doesn't settle a set-back that has an event of another kind in between" {
   left = of_kind(ticks(100), "on")
   var right = jumping(left, 50s, -5s)
   right.insert(50, Event { time: 144.5s, kind: "set" })
@@ -83,7 +83,7 @@ test "no known pair settles the pulses beyond a set-back, whatever else was reco
   expect given(noted, steady, ends.map(end => (3 * end + 1, end))).is_ambiguous()
 }
 
-test "uneven events don't settle the pulses beyond a set-back either, even after a stray time" {
+test "uneven events don't settle the pulses beyond a set-back, even after a stray time" {
   left = uneven(300, 5) + delayed(ticks(100), 400s)
   var right = jumping(left, 450s, -5s)
   right[20].time -= each(0s, 3s)
@@ -128,7 +128,7 @@ test "pulses beyond a silence stay in doubt if another drift fits them and the k
   expect not given(events, events, [(0, 0), last]).is_ambiguous()
 }
 
-test "but they're settled if they're long enough to show the drift" {
+test "a known pair settles pulses beyond a silence if one train is long enough to show the drift" {
   (before, after) = each((200, 6), (6, 200))
   events = ticks(before) + delayed(ticks(after), 20m)
   expect not given(events, events, [(0, 0)]).is_ambiguous()
@@ -140,7 +140,7 @@ test "a jump of whole pulses could be anywhere between two known pairs" {
   expect found.rivals is [rival] and found.segments.any(it => it.offset() == rival.offset)
 }
 
-test "its place is only a guess if four paired events lie between them" {
+test "a jump's place is only a guess if four paired events lie between the known pairs" {
   between = each(0..6)
   found = given(ticks(100), delayed(ticks(100), 100s), [(49 - between, 49 - between), (50, 53)])
   expect found.pairs.size == 97 and found.is_ambiguous() == (between >= 4)

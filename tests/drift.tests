@@ -29,7 +29,7 @@ test "a gain of 14 ms between two markers isn't a drift" {
   expect found.segments is [only] and only.drift() == 0.0 and only.offset() == 100.007s
 }
 
-test "a gain of 15 ms is" {
+test "a gain of 15 ms between two markers is a drift" {
   found = head_and_tail(3700.015s)
   expect found.pairs.size == 2 and not found.is_ambiguous()
   expect (found.to_right(0s) - 100s).abs() <= 2us

@@ -67,7 +67,7 @@ test "a long pause in either recorder isn't a jump" {
   expect found.segments.size == 1 and trial.accuracy(found) >= 0.99
 }
 
-test "nor is a long stretch in which the recorders took turns, and saw nothing in common" {
+test "a long stretch in which the recorders took turns, and saw nothing in common, isn't a jump" {
   seed = each(0..3)
   left = Recorder { pauses: [(100, 500)] }
   right = Recorder { pauses: [(500, 900)], drift: 0.001 }
@@ -84,7 +84,7 @@ test "a jump of twice the tolerance is found, in the middle or near either end" 
   expect found.segments.size == 2 and trial.accuracy(found) >= 0.99
 }
 
-test "a jump of 15 ms starts a segment, though one line across it would pair most events" {
+test "a jump of 15 ms starts a segment where errors of 6 ms keep one line from fitting both sides" {
   left = List.filled_by(400, at => Event { time: at * 1s + at * at * at % 10007 % 900 * 1ms })
   right = List.filled_by(400, at => Event {
     time: left[at].time + (at * at % 13 - 6) * 1ms - if at < 160 { 0s } else { 15ms },
@@ -138,7 +138,7 @@ test "a jump isn't taken for too much drift, even if the drift is at the limit" 
   expect found.segments.size == 2 and trial.accuracy(found) >= 0.99
 }
 
-test "nor is one about the size of the tolerance, which a little more drift would nearly hide" {
+test "a jump of about the tolerance isn't taken for too much drift, which would nearly hide it" {
   seed = each(0..40)
   (count, by) = each((30, 16ms), (300, 12ms))
   right = Recorder { drift: 0.01, jumps: [Jump { at: 3 + seed * (count - 6) / 40, by }] }

@@ -69,13 +69,13 @@ test "a drift is followed from a known pair, though it gains whole pulses" {
   expect (found.to_right(10_000s) - 10_101s).abs() <= 1ms and not found.is_ambiguous()
 }
 
-test "so is the drift of a few events" {
+test "the drift of a few events is followed from a known pair" {
   right = delayed(eight(), 100s) + at_times([5000s, 5100.5s, 5301.5s])
   found = given(eight() + at_times([100s, 200s, 400s]), right, [each((8, 8), (9, 9), (10, 10))])
   expect sizes(found) == [8, 3]
 }
 
-test "even if they're scattered among others" {
+test "a drift is followed from a known pair through events that are scattered among others" {
   left = at_times([0s, 13s, 41s, 100s, 122s, 171s, 200s])
   right = at_times([0s, 27s, 64s, 100.5s, 147s, 155s, 201s])
   expect given(left, right, [(0, 0)]).pairs.map(pair => pair.left) == [0, 3, 6]

@@ -46,7 +46,7 @@ test "unmatched events take turns by the left clock, between pairs and at the en
       + "30/130 45/145 53/153 70/170 [90]/190"
 }
 
-test "on a tie the left event goes first" {
+test "on a tie the left event goes first in the merged list" {
   left = eight_and([Event { time: 15s, kind: "flash" }])
   entries = merged(left, eight_and([Event { time: 115s, kind: "beep" }], 100s))
   expect entries.size == 10 and written(entries[3..5]) == "15/[115] [15]/115"
@@ -104,7 +104,7 @@ test "lists of another length are refused" {
   expect found.merged(ticks(left), ticks(right)) fails WrongLengths { expected: (5, 6), .. }
 }
 
-test "a refusal gives all four lengths" {
+test "a refusal to merge gives all four lengths" {
   found = align(ticks(5), ticks(6), 10ms)
   expect found.merged(ticks(3), ticks(4)) fails WrongLengths { expected: (5, 6), given: (3, 4) }
   expect WrongLengths { expected: (5, 6), given: (3, 4) }.text()

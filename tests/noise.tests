@@ -25,7 +25,7 @@ test "flashes pair, though both recorders call their noise the same" {
   expect (found.to_right(500s) - 600s).abs() <= 10ms
 }
 
-test "the noise alone doesn't match" {
+test "two recorders' own noise doesn't match without markers" {
   expect align(noise(2000), delayed(noise(6000), 100s), 10ms) fails NoMatch {}
 }
 

@@ -66,7 +66,7 @@ test "a short match in range is found, though one outside pairs every event" {
   expect (found.to_right(left[1240].time) - left[1240].time - offset).abs() < 10ms
 }
 
-test "and so is a scattered one in short lists" {
+test "a scattered match in range is found in short lists, though one outside pairs every event" {
   left = at_times([0s, 4s, 6s, 9s, 10s, 13s])
   right = at_times([100s, 101s, 109s, 111s, 113s]) + delayed(left, 1h)
   found = in_range(left, right, 99.5s, 100.5s)

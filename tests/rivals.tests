@@ -80,7 +80,7 @@ test "a rival is marked, even if it only fits with a drift that's then left out"
   expect found.segments[0].drift() == 0.0 and found.is_ambiguous()
 }
 
-test "and so is one that only stands apart from the result once its drift is left out" {
+test "a rival is marked, even if it only stands apart from the result once a drift is left out" {
   events = [(60ms, "a"), (80ms, "a"), (110ms, "b"), (180ms, "a"), (180ms, "a")]
   others = [(60ms, "a"), (70ms, "b"), (120ms, "b"), (140ms, "b"), (180ms, "a")]
   lists = [events, others].map(list => list.map(((time, kind)) => Event { time, kind }))

@@ -200,7 +200,7 @@ fn is_each_once(positions: [Size], size: Size) -> Bool {
   positions.sorted() == all
 }
 
-test "any events" (
+test "the rules hold for any events" (
   left: List<Event>,
   right: List<Event>,
   tolerance: Tolerance,
@@ -211,7 +211,7 @@ test "any events" (
   expect_rules_with_hints(seed, left, right, tolerance, max_drift)
 }
 
-test "crowded, tied and unsorted times" (
+test "the rules hold for crowded, tied and unsorted times" (
   left: List<(Small, Bool)>,
   right: List<(Small, Bool)>,
   tolerance: Small,
@@ -226,14 +226,14 @@ test "crowded, tied and unsorted times" (
   expect_rules_with_hints(seed, lists[0], lists[1], tolerance * 1us)
 }
 
-test "jumps anywhere" (seed: u16, jumps: List<(Small, i16)>) {
+test "the rules hold wherever a clock jumps" (seed: u16, jumps: List<(Small, i16)>) {
   right = Recorder { jumps: jumps.map(((at, by)) => Jump { at: at * 3, by: by * 1ms }) }
   trial = Trial.new(seed, random_events(seed, 120, 2), Recorder {}, right)
   expect_rules(trial.left.events, trial.right.events, 10ms)
   expect_rules_with_hints(seed, trial.left.events, trial.right.events, 10ms)
 }
 
-test "times at the ends of a Duration's range" {
+test "the rules hold for times at the ends of a Duration's range" {
   longest = (1 << 60) * 1us
   times = [-longest, 1us - longest, 0s, 1us, longest - 1us, longest]
   var rng = random.new(1)
@@ -246,7 +246,7 @@ test "times at the ends of a Duration's range" {
   }
 }
 
-test "a mean offset that a float can't hold exactly" {
+test "the rules hold for a mean offset that a float can't hold exactly" {
   left = at_times([-979_983_278_915_751_761 * 1us, (1 << 60) * 1us])
   right = at_times([-172_938_225_690_959_314 * 1us, 0s])
   expect_rules(left, right, 979_983_278_915_819_712 * 1us, 0.1)

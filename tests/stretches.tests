@@ -81,7 +81,7 @@ test "three dropped frames don't lose the recording" {
   expect is_near(found.to_right(19.772s), 119.772s) and is_near(found.to_right(181.248s), 281.149s)
 }
 
-test "nor do five short ones" {
+test "five short dropped frames don't lose the recording" {
   left = uneven(1000)
   found = align(left, dropping(left, 17ms, [500, 504, 508, 512, 516]), 10ms)
   expect pairs_only_twins(found) and only_misses_within(found, 500, 516)
@@ -123,7 +123,7 @@ test "too much drift in most of the recording is refused" {
   expect align(left, hurrying(left, each(0, 100), 999), 10ms) fails NoMatch {}
 }
 
-test "just under half may drift too much, but not just over" {
+test "just under half of the events may drift too much, but not just over half" {
   left = uneven(1000, scale: 5)
   expect only_misses_within(align(left, hurrying(left, 250, 745), 10ms), 251, 745)
   expect align(left, hurrying(left, 250, 755), 10ms) fails NoMatch {}
@@ -139,7 +139,7 @@ test "stretches count together, and only against the events that both recorders 
   expect align(first[..500], left, 10ms) fails NoMatch {}
 }
 
-test "a spell among events that drift only a little less isn't a row of jumps either" {
+test "a spell of too much drift isn't a row of jumps where the rest drifts only a little less" {
   bad = Stretch { first: 100, last: 260 }
   (left, right) = twins(each(0..30), 5, bad, (_, gap) => gap * 4 / 10_000)
   found = align(left, right, 10ms, max_drift: 0.0001)
@@ -159,7 +159,7 @@ test "a drift beyond the limit is let be if one line within the limit pairs it a
   expect found.segments.size == 1 and found.pairs.size == 400
 }
 
-test "a higher limit takes that drift in" {
+test "a drift of 1.2% throughout is one segment under a limit of 2%" {
   left = uneven(1000, scale: 5)
   found = align(left, hurrying(left, 0, 999), 10ms, max_drift: 0.02)
   expect found.segments.size == 1 and found.pairs.size == 1000 and pairs_only_twins(found)
@@ -233,7 +233,7 @@ test "a known pair inside a stretch that's left out gets a segment, with the eve
   expect pairs_only_twins(found)
 }
 
-test "so does one that contradicts the stretch" {
+test "a known pair that contradicts a stretch that's left out still takes the events that agree" {
   left = uneven(1000)
   var right = hurrying(left, 400, 600)
   for at in 500..503 {

@@ -15,7 +15,7 @@ test "events that are 9 ms early or late are one segment" {
   expect (found.to_right(3600s) - 3700s).abs() <= 10ms
 }
 
-test "a jump of 30 ms still starts a segment" {
+test "a jump of 30 ms starts a segment, and doesn't pass for timing errors" {
   left = uneven(100, scale: 5)
   found = align(left, delayed(left[..50], 100s) + delayed(left[50..], 100.03s), 10ms)
   expect found.pairs.size == 100 and found.segments.size == 2 and not found.is_ambiguous()
@@ -54,13 +54,13 @@ test "where one line fits every event, there's one segment with every pair" (see
   expect found.segments.size == 1 and found.pairs.size == count and not found.is_ambiguous()
 }
 
-test "each side of a real jump is one segment too" {
+test "each side of a real jump is one segment, despite errors near the tolerance" {
   (left, errors) = (uneven(200, scale: 5), Errors.two_valued.drawn(each(0..20), 200))
   right = List.filled_by(200, at => Event { time: left[at].time + at / 100 * 7s + errors[at] })
   expect align(left, right, 10ms).segments.map(segment => segment.pair_count) == [100, 100]
 }
 
-test "a clip that occurs twice is still ambiguous" {
+test "a clip that occurs twice is ambiguous, despite errors near the tolerance" {
   (clip, errors) = (uneven(100, scale: 5), Errors.two_valued.drawn(each(0..20), 100))
   noted = List.filled_by(100, at => Event { time: clip[at].time + errors[at] })
   long = clip + delayed(bursts(1, 1, 500, 0s), 200s) + delayed(clip, 1h)
