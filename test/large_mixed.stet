@@ -1,18 +1,10 @@
 // Aligns long recordings that need a second look, and prints what each took.
 
 import lineup { Alignment, Event }
+import ../tests/shapes { Input, try_shape }
 import ../tests/trial { in_order, jumping, random_events, ticks }
 
 const count = 200_000
-
-data WrongAnswer { shape: Text }
-
-fn try_shape(shape: Str, left: [Event], right: [Event], is_correct: fn(Alignment) -> Bool) {
-  start = Clock.monotonic()
-  found = lineup.align(left, right, 10ms)
-  Console.print("{shape}: {Clock.monotonic() - start}")
-  if not is_correct(found) { fail WrongAnswer { shape } }
-}
 
 fn pairs_nearly_every_clap(found: Alignment, left: [Event]) -> Bool {
   found.unmatched_left.count(position => left[position].kind == "clap") <= 10
@@ -22,13 +14,14 @@ fn main() {
   events = random_events(1, count)
   claps = events[..count / 10].map(event => Event { time: event.time * 9, kind: "clap" })
   pulses = in_order(ticks(count * 9 / 10) + claps)
-  try_shape("a jump of one pulse", pulses, jumping(pulses, count / 2 * 1s, 1s), found => {
-    found.segments.size == 2 and pairs_nearly_every_clap(found, pulses)
+  jumped = jumping(pulses, count / 2 * 1s, 1s)
+  try_shape("a jump of one pulse", Input { left: pulses, right: jumped }, found => {
+    found is some(it) and it.segments.size == 2 and pairs_nearly_every_clap(it, pulses)
   })
 
   noisy = [2, 3].map(seed => in_order(random_events(seed, count * 9 / 10) + copy claps))
-  try_shape("markers among noise", noisy[0], noisy[1], found => {
-    found.segments.size == 1 and pairs_nearly_every_clap(found, noisy[0])
+  try_shape("markers among noise", Input { left: noisy[0], right: noisy[1] }, found => {
+    found is some(it) and it.segments.size == 1 and pairs_nearly_every_clap(it, noisy[0])
   })
 
   noted = List.filled_by(count, at => Event {
@@ -37,7 +30,10 @@ fn main() {
   })
 
   // Of two events within 18 ms, one can fit the other's twin better than its own.
-  try_shape("errors of 9 ms", events, noted, found => {
-    found.segments.size == 1 and found.unmatched_left.size <= 10 and not found.is_ambiguous()
+  try_shape("errors of 9 ms", Input { left: events, right: noted }, found => {
+    found is some(it)
+      and it.segments.size == 1
+      and it.unmatched_left.size <= 10
+      and not it.is_ambiguous()
   })
 }
