@@ -13,8 +13,9 @@ pub fn Alignment.to_right(self, time: Duration) -> Duration fails RepeatedTime {
 
   claim if succeeds {
     any segment in @segments {
-      result == segment.to_right(time)
-        and every other in @segments { segment.left.gap_to(time) <= other.left.gap_to(time) }
+      result == segment.to_right(time) and every other in @segments {
+        segment.left.micros_from(time) <= other.left.micros_from(time)
+      }
     }
   }
 
@@ -32,44 +33,49 @@ pub fn Alignment.to_left(self, time: Duration) -> Duration fails RepeatedTime {
 
   claim if succeeds {
     any segment in @segments {
-      result == segment.to_left(time)
-        and every other in @segments { segment.right.gap_to(time) <= other.right.gap_to(time) }
+      result == segment.to_left(time) and every other in @segments {
+        segment.right.micros_from(time) <= other.right.micros_from(time)
+      }
     }
   }
 
   @segments[@segment_for(:right, time)].to_left(time)
 }
 
-// Two segments that may hold the time convert it to answers that are over the tolerance apart.
-spec fn Alignment.is_disputed(self, from: Side, time: Duration) -> Bool {
-  any one in 0..@segments.size {
-    any other in 0..@segments.size {
-      @may_hold(one, from, time)
-        and @may_hold(other, from, time)
-        and not @agree_on(one, other, from, time)
-    }
+// The whole rule for refusing a time. It's refused if the segments that may hold it disagree on it,
+// or else if several cover it. Otherwise the nearest segment converts it.
+fn Alignment.segment_for(self, side: Side, time: Duration) -> Size fails RepeatedTime {
+  claim fails == (@is_disputed(side, time) or @cover_count(side, time) > 1)
+  claim if @is_disputed(side, time) {
+    fails RepeatedTime { segments: named, .. } and @are_holders(named, side, time)
   }
+
+  claim if succeeds { @is_nearest(result, side, time) }
+
+  covering = @covering(side, time)
+  nearest = covering.first() else @nearest_to(side, time)
+  holders = @holders_of(side, time, nearest)
+  if @disagree_on(holders, side, time) { fail RepeatedTime { time, segments: holders } }
+  if covering.size > 1 { fail RepeatedTime { time, segments: covering } }
+  nearest
 }
 
-// These are the positions of all the segments that may hold the time, in order.
-spec fn Alignment.are_holders(self, positions: [Size], side: Side, time: Duration) -> Bool {
-  (every at in 1..positions.size { positions[at - 1] < positions[at] })
-    and (every at: Size {
-      positions.has(at) == (at < @segments.size and @may_hold(at, side, time))
-    })
-}
-
-spec fn Alignment.may_hold(self, at: Int, side: Side, time: Duration) -> Bool {
-  @reaches(at, side, time) or @is_nearest(at, side, time)
-}
-
-// Of segments that are equally near, it's the first.
-spec fn Alignment.is_nearest(self, at: Int, side: Side, time: Duration) -> Bool {
-  0 <= at < @segments.size and every other in 0..@segments.size {
-    gap = @segments[at].span(side).gap_to(time)
-    other_gap = @segments[other].span(side).gap_to(time)
-    gap < other_gap or (gap == other_gap and at <= other)
+fn Alignment.covering(self, side: Side, time: Duration) -> List<Size> {
+  claim result.size == @cover_count(side, time)
+  claim every at in result {
+    at < @segments.size and @segments[at].span(side).covers(time) and result[0] <= at
   }
+
+  claim every at, segment in @segments {
+    if segment.span(side).covers(time) { result.has(at) }
+  }
+
+  var positions = List<Size>()
+  for at, segment in @segments {
+    if segment.span(side).covers(time) { positions.push(at) }
+  }
+
+  positions
 }
 
 fn Alignment.nearest_to(self, side: Side, time: Duration) -> Size {
@@ -79,33 +85,7 @@ fn Alignment.nearest_to(self, side: Side, time: Duration) -> Size {
     else panic("an alignment has a segment")
 }
 
-fn Alignment.refuse_if_disputed(self, from: Side, time: Duration, nearest: Size)
-    fails RepeatedTime {
-  proved require @is_nearest(nearest, from, time)
-
-  claim fails == @is_disputed(from, time)
-  claim if fails RepeatedTime { segments: named, .. } { @are_holders(named, from, time) }
-
-  holders = @holders_of(from, time, nearest)
-  if holders.size < 2 { return }
-
-  earliest = holders.min_by(at => @segments[at].convert(from, time)) else panic("there are holders")
-  latest = holders.max_by(at => @segments[at].convert(from, time)) else panic("there are holders")
-  prove every at in 0..@segments.size {
-    if @may_hold(at, from, time) {
-      @segments[earliest].convert(from, time)
-        <= @segments[at].convert(from, time)
-        <= @segments[latest].convert(from, time)
-    }
-  }
-
-  if not @agree_on(earliest, latest, from, time) { fail RepeatedTime { time, segments: holders } }
-}
-
-fn Alignment.agree_on(self, one: Int, other: Int, from: Side, time: Duration) -> Bool {
-  apart = distance(@segments[one].convert(from, time), @segments[other].convert(from, time))
-  apart <= @tolerance.micros()
-}
+fn Span.distance_to(self, time: Duration) -> Int { distance(time, time.clamp(@first, @last)) }
 
 fn Alignment.holders_of(self, side: Side, time: Duration, nearest: Size) -> List<Size> {
   proved require @is_nearest(nearest, side, time)
@@ -144,42 +124,72 @@ fn Segment.gap_before(self, next: Segment, side: Side) -> Int {
   if own >= 0 { own } else { max(other, 0) }
 }
 
-fn Alignment.segment_for(self, side: Side, time: Duration) -> Size fails RepeatedTime {
-  claim if succeeds { @is_nearest(result, side, time) }
+fn Alignment.disagree_on(self, holders: [Size], from: Side, time: Duration) -> Bool {
+  proved require @are_holders(holders, from, time)
 
-  covering = segments_covering(@segments, time, segment => segment.span(side))
-  nearest = covering.first() else @nearest_to(side, time)
-  @refuse_if_disputed(side, time, nearest)
-  if covering.size > 1 { fail RepeatedTime { time, segments: covering } }
-  nearest
+  claim result == @is_disputed(from, time)
+
+  if holders.size < 2 { return false }
+
+  earliest = holders.min_by(at => @segments[at].convert(from, time)) else panic("there are holders")
+  latest = holders.max_by(at => @segments[at].convert(from, time)) else panic("there are holders")
+  prove every at in 0..@segments.size {
+    if @may_hold(at, from, time) {
+      @segments[earliest].convert(from, time)
+        <= @segments[at].convert(from, time)
+        <= @segments[latest].convert(from, time)
+    }
+  }
+
+  not @agree_on(earliest, latest, from, time)
 }
 
-fn segments_covering(
-  segments: [Segment],
-  time: Duration,
-  span_of: pure fn(Segment) -> Span,
-) -> List<Size> {
-  claim result.size == segments.count(segment => span_of(segment).covers(time))
-  claim every at in result {
-    at < segments.size and span_of(segments[at]).covers(time) and result[0] <= at
-  }
+fn Alignment.agree_on(self, one: Int, other: Int, from: Side, time: Duration) -> Bool {
+  apart = distance(@segments[one].convert(from, time), @segments[other].convert(from, time))
+  apart <= @tolerance.micros()
+}
 
-  claim every at, segment in segments {
-    if span_of(segment).covers(time) { result.has(at) }
+spec fn Alignment.cover_count(self, side: Side, time: Duration) -> Int {
+  match side {
+    :left => @segments.count(segment => segment.left.covers(time))
+    :right => @segments.count(segment => segment.right.covers(time))
   }
+}
 
-  var covering = List<Size>()
-  for at, segment in segments {
-    if span_of(segment).covers(time) { covering.push(at) }
+// Two segments that may hold the time convert it to answers that are over the tolerance apart.
+spec fn Alignment.is_disputed(self, from: Side, time: Duration) -> Bool {
+  any one in 0..@segments.size {
+    any other in 0..@segments.size {
+      @may_hold(one, from, time)
+        and @may_hold(other, from, time)
+        and not @agree_on(one, other, from, time)
+    }
   }
+}
 
-  covering
+// These are the positions of all the segments that may hold the time, in order.
+spec fn Alignment.are_holders(self, positions: [Size], side: Side, time: Duration) -> Bool {
+  (every at in 1..positions.size { positions[at - 1] < positions[at] })
+    and (every at: Size {
+      positions.has(at) == (at < @segments.size and @may_hold(at, side, time))
+    })
+}
+
+spec fn Alignment.may_hold(self, at: Int, side: Side, time: Duration) -> Bool {
+  @reaches(at, side, time) or @is_nearest(at, side, time)
+}
+
+// Of segments that are equally near, it's the first.
+spec fn Alignment.is_nearest(self, at: Int, side: Side, time: Duration) -> Bool {
+  0 <= at < @segments.size and every other in 0..@segments.size {
+    own = @segments[at].span(side).micros_from(time)
+    others = @segments[other].span(side).micros_from(time)
+    own < others or (own == others and at <= other)
+  }
 }
 
 // The microseconds from a time to the span's nearer end, or 0 if the span covers it.
-spec fn Span.gap_to(self, time: Duration) -> Int {
+spec fn Span.micros_from(self, time: Duration) -> Int {
   if @covers(time) { return 0 }
   min((@first.micros() - time.micros()).abs(), (@last.micros() - time.micros()).abs())
 }
-
-fn Span.distance_to(self, time: Duration) -> Int { distance(time, time.clamp(@first, @last)) }

@@ -86,7 +86,7 @@ fn Alignment.add_unmatched(
   next: Size,
   region: Region,
 ) {
-  proved require @starts_gap(next, region)
+  proved require @starts_after_previous(next, region)
   proved require region.left_start <= region.left_end and region.right_start <= region.right_end
   proved require if @pairs.get(next) is some(pair) {
     region.left_end == pair.left and region.right_end == pair.right
@@ -98,7 +98,7 @@ fn Alignment.add_unmatched(
   claim lists_up_to(entries, region.left_end, region.right_end)
   claim every entry in entries { @explains(entry, left, right) }
 
-  gap = Gap.before_pair(self, next)
+  around = Neighbors.before_pair(self, next)
   var on_left = region.left_start, on_right = region.right_start
   while on_left < region.left_end or on_right < region.right_end {
     invariant region.left_start <= on_left <= region.left_end
@@ -109,38 +109,38 @@ fn Alignment.add_unmatched(
 
     is_right_next = on_left == region.left_end
       or (on_right < region.right_end
-        and gap.to_left(right[on_right].time).is_surely_before(left[on_left].time))
+        and around.to_left(right[on_right].time).is_surely_before(left[on_left].time))
     if is_right_next {
       Event { time, kind } = right[on_right]
-      prove @fills_in(gap.to_left(time), :right, on_right, time, next)
-      entries.push(Entry { kind, left: gap.to_left(time), right: :recorded(on_right, time) })
+      prove @fills_in(around.to_left(time), :right, on_right, time, next)
+      entries.push(Entry { kind, left: around.to_left(time), right: :recorded(on_right, time) })
       on_right += 1
     } else {
       Event { time, kind } = left[on_left]
-      prove @fills_in(gap.to_right(time), :left, on_left, time, next)
-      entries.push(Entry { kind, left: :recorded(on_left, time), right: gap.to_right(time) })
+      prove @fills_in(around.to_right(time), :left, on_left, time, next)
+      entries.push(Entry { kind, left: :recorded(on_left, time), right: around.to_right(time) })
       on_left += 1
     }
   }
 }
 
-// The place between two neighboring pairs, with their segments, which only differ at a jump.
-data Gap { earlier: Segment, later: Segment, tolerance: Tolerance }
+// The segments of the pairs on either side of some unmatched events. They only differ at a jump.
+data Neighbors { earlier: Segment, later: Segment, tolerance: Tolerance }
 
-// At either end of the recordings, the one pair beside the gap stands for both.
-fn Gap.before_pair(found: Alignment, at: Size) -> Gap {
-  Gap {
+// At either end of the recordings, the one pair beside the events stands for both.
+fn Neighbors.before_pair(found: Alignment, at: Size) -> Neighbors {
+  Neighbors {
     earlier: found.segments[found.pairs[max(at - 1, 0)].segment],
     later: found.segments[found.pairs[min(at, found.pairs.size - 1)].segment],
     tolerance: found.tolerance,
   }
 }
 
-fn Gap.to_right(self, time: Duration) -> Reading {
+fn Neighbors.to_right(self, time: Duration) -> Reading {
   Reading.of_answers(@earlier.to_right(time), @later.to_right(time), @tolerance)
 }
 
-fn Gap.to_left(self, time: Duration) -> Reading {
+fn Neighbors.to_left(self, time: Duration) -> Reading {
   Reading.of_answers(@earlier.to_left(time), @later.to_left(time), @tolerance)
 }
 
@@ -217,7 +217,7 @@ spec fn position_on(side: Side, pair: Pair) -> Int {
 }
 
 // The region starts just after the pair before `next`, or with the lists if there's none.
-spec fn Alignment.starts_gap(self, next: Int, region: Region) -> Bool {
+spec fn Alignment.starts_after_previous(self, next: Int, region: Region) -> Bool {
   if @pairs.get(next - 1) is some(pair) {
     region.left_start == pair.left + 1 and region.right_start == pair.right + 1
   } else {
