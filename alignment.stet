@@ -4,6 +4,7 @@
 part assembling, converting, merging
 
 import ./events { Event, Pair, Region, Tolerance }
+import ./lists { Lists }
 import ./mapping/line { Line, distance, is_inside_range, round_trip_is_within_a_microsecond }
 import ./pairing/pairing { Pairing, is_in_order }
 

@@ -12,7 +12,7 @@ fn set_back() -> Alignment {
     ],
   }
 
-  assemble(left, right, pairing, [], 10ms)
+  assemble(Lists { left, right, tolerance: 10ms }, pairing, [])
 }
 
 test "an alignment lists its segments and its unmatched events" {
@@ -86,7 +86,7 @@ fn merged_across(jump: Duration) -> List<Entry> {
     pairs: [Pair { left: 0, right: 0 }, Pair { left: 2, right: 2, segment: 1 }],
   }
 
-  assemble(left, right, pairing, [], 10ms).merged(left, right)
+  assemble(Lists { left, right, tolerance: 10ms }, pairing, []).merged(left, right)
 }
 
 test "the merged list gives the earlier segment's answer if the next is within the tolerance" {

@@ -2,48 +2,42 @@
 
 part of alignment
 
-pub fn assemble(
-  left: [Event],
-  right: [Event],
-  pairing: Pairing,
-  rivals: [List<Pair>],
-  tolerance: Tolerance,
-) -> Alignment {
+pub fn assemble(lists: Lists, pairing: Pairing, rivals: [List<Pair>]) -> Alignment {
   require not pairing.pairs.is_empty()
   proved require is_in_order(pairing.pairs)
 
-  claim result.pairs == pairing.pairs and result.accounts_for(left.size, right.size)
-  claim result.lengths() == (left.size, right.size)
-  claim every pair in pairing.pairs { is_placed(left, right, pairing.lines, result.segments, pair) }
+  claim result.pairs == pairing.pairs and result.accounts_for(lists.left.size, lists.right.size)
+  claim result.lengths() == (lists.left.size, lists.right.size)
+  claim every pair in pairing.pairs { is_placed(lists, pairing.lines, result.segments, pair) }
 
   Alignment {
     pairs: pairing.pairs,
-    unmatched_left: positions_except(left.size, pairing.pairs.map(pair => pair.left)),
-    unmatched_right: positions_except(right.size, pairing.pairs.map(pair => pair.right)),
-    segments: segments_of(left, right, pairing),
-    rivals: rivals.map(pairs => rival_of(left, right, pairs)),
-    tolerance,
+    unmatched_left: positions_except(lists.left.size, pairing.pairs.map(pair => pair.left)),
+    unmatched_right: positions_except(lists.right.size, pairing.pairs.map(pair => pair.right)),
+    segments: segments_of(lists, pairing),
+    rivals: rivals.map(pairs => rival_of(lists, pairs)),
+    tolerance: lists.tolerance,
   }
 }
 
-fn rival_of(left: [Event], right: [Event], pairs: [Pair]) -> Rival {
-  start = left[pairs[0].left].time
+fn rival_of(lists: Lists, pairs: [Pair]) -> Rival {
+  start = lists.left[pairs[0].left].time
   Rival {
-    left: Span.at(start).including(left[pairs[pairs.size - 1].left].time),
-    offset: right[pairs[0].right].time - start,
+    left: Span.at(start).including(lists.left[pairs[pairs.size - 1].left].time),
+    offset: lists.right[pairs[0].right].time - start,
     pair_count: pairs.size,
   }
 }
 
-fn segments_of(left: [Event], right: [Event], pairing: Pairing) -> List<Segment> {
-  claim every pair in pairing.pairs { is_placed(left, right, pairing.lines, result, pair) }
+fn segments_of(lists: Lists, pairing: Pairing) -> List<Segment> {
+  claim every pair in pairing.pairs { is_placed(lists, pairing.lines, result, pair) }
 
   var segments = List<Segment>()
   for pair in pairing.pairs {
     invariant every index, segment in segments { pairing.lines.get(index) == segment.line }
 
-    left_time = left[pair.left].time
-    right_time = right[pair.right].time
+    left_time = lists.left[pair.left].time
+    right_time = lists.right[pair.right].time
     if pair.segment == segments.size {
       line = pairing.lines[pair.segment]
       segments.push(Segment {
@@ -101,17 +95,11 @@ fn positions_except(size: Size, taken: [Size]) -> List<Size> {
 }
 
 // The pair's segment has the pair's line, and covers its times.
-spec fn is_placed(
-  left: [Event],
-  right: [Event],
-  lines: [Line],
-  segments: [Segment],
-  pair: Pair,
-) -> Bool {
-  pair.left < left.size
-    and pair.right < right.size
+spec fn is_placed(lists: Lists, lines: [Line], segments: [Segment], pair: Pair) -> Bool {
+  pair.left < lists.left.size
+    and pair.right < lists.right.size
     and pair.segment < min(lines.size, segments.size)
     and segments[pair.segment].line == lines[pair.segment]
-    and segments[pair.segment].left.covers(left[pair.left].time)
-    and segments[pair.segment].right.covers(right[pair.right].time)
+    and segments[pair.segment].left.covers(lists.left[pair.left].time)
+    and segments[pair.segment].right.covers(lists.right[pair.right].time)
 }

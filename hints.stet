@@ -1,6 +1,7 @@
 // What the caller already knows about the clocks, and which pairs that still allows.
 
-import ./events { Event, Pair, Tolerance }
+import ./events { Pair, Tolerance }
+import ./lists { Lists }
 import ./pairing/pairing { is_in_order }
 
 // No two times are this many microseconds apart.
@@ -43,19 +44,19 @@ pub fn Hints.is_in_range(self, left: Duration, right: Duration) -> Bool {
   @least_offset <= right.micros() - left.micros() <= @most_offset
 }
 
-pub spec fn Hints.are_in_range(self, left: [Event], right: [Event], pairs: [Pair]) -> Bool {
+pub spec fn Hints.are_in_range(self, lists: Lists, pairs: [Pair]) -> Bool {
   every pair in pairs {
-    pair.left < left.size
-      and pair.right < right.size
-      and @is_in_range(left[pair.left].time, right[pair.right].time)
+    pair.left < lists.left.size
+      and pair.right < lists.right.size
+      and @is_in_range(lists.left[pair.left].time, lists.right[pair.right].time)
   }
 }
 
 // The known pairs keep the rules of all pairs.
-pub spec fn Hints.are_valid(self, left: [Event], right: [Event]) -> Bool {
+pub spec fn Hints.are_valid(self, lists: Lists) -> Bool {
   is_in_order(@known)
-    and @are_in_range(left, right, @known)
-    and every pair in @known { left[pair.left].kind == right[pair.right].kind }
+    and @are_in_range(lists, @known)
+    and every pair in @known { lists.left[pair.left].kind == lists.right[pair.right].kind }
 }
 
 // Whether a pair whose events have these times may be made.

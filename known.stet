@@ -1,7 +1,8 @@
 // Checks the pairs that the caller knows, and puts them in order.
 
-import ./events { Event, Pair }
+import ./events { Pair }
 import ./hints { Hints }
+import ./lists { Lists }
 import ./pairing/pairing { is_in_order }
 
 // The positions of a left event and a right one that are the same event, counted from 0.
@@ -37,21 +38,15 @@ BadKnownPair is Shown {
 }
 
 // What a known pair has to suit.
-pub data Checker { left: [Event], right: [Event], hints: read Hints }
+pub data Checker { lists: Lists, hints: read Hints }
 
 // The pair at this position suits the lists and the range, and every pair that was given before it.
-pub spec fn is_good(
-  left: [Event],
-  right: [Event],
-  hints: Hints,
-  given: [KnownPair],
-  at: Int,
-) -> Bool {
+pub spec fn is_good(lists: Lists, hints: Hints, given: [KnownPair], at: Int) -> Bool {
   pair = given[at]
-  0 <= pair.left < left.size
-    and 0 <= pair.right < right.size
-    and left[pair.left].kind == right[pair.right].kind
-    and hints.is_in_range(left[pair.left].time, right[pair.right].time)
+  0 <= pair.left < lists.left.size
+    and 0 <= pair.right < lists.right.size
+    and lists.left[pair.left].kind == lists.right[pair.right].kind
+    and hints.is_in_range(lists.left[pair.left].time, lists.right[pair.right].time)
     and every earlier in 0..at { are_compatible(given[earlier], pair) }
 }
 
@@ -72,13 +67,13 @@ spec fn are_same(given: [KnownPair], pairs: [Pair]) -> Bool {
 pub fn Checker.checked(self, given: [KnownPair]) -> List<Pair> fails BadKnownPair {
   claim if succeeds { are_same(given, result) and is_in_order(result) }
   claim if succeeds {
-    every at in 0..given.size { is_good(@left, @right, @hints, given, at) }
+    every at in 0..given.size { is_good(@lists, @hints, given, at) }
   }
 
   claim if fails BadKnownPair { at, pair, .. } {
     given.get(at) == pair
-      and not is_good(@left, @right, @hints, given, at)
-      and every earlier in 0..at { is_good(@left, @right, @hints, given, earlier) }
+      and not is_good(@lists, @hints, given, at)
+      and every earlier in 0..at { is_good(@lists, @hints, given, earlier) }
   }
 
   if @in_order(given) is some(pairs) { return pairs }
@@ -94,8 +89,7 @@ pub fn Checker.checked(self, given: [KnownPair]) -> List<Pair> fails BadKnownPai
 // Returns none if any of them is bad.
 fn Checker.in_order(self, given: [KnownPair]) -> List<Pair>? {
   claim if result is some(pairs) { are_same(given, pairs) and is_in_order(pairs) }
-  claim (result is not none)
-    == every at in 0..given.size { is_good(@left, @right, @hints, given, at) }
+  claim (result is not none) == every at in 0..given.size { is_good(@lists, @hints, given, at) }
 
   if given.any(pair => @flaw_in(pair) is not none) { return none }
 
@@ -134,8 +128,8 @@ fn without_repeats(pairs: [Pair]) -> List<Pair>? {
 }
 
 fn Checker.flaw_in(self, pair: KnownPair) -> Flaw? {
-  left = @left.get(pair.left) else return :outside_list
-  right = @right.get(pair.right) else return :outside_list
+  left = @lists.left.get(pair.left) else return :outside_list
+  right = @lists.right.get(pair.right) else return :outside_list
   if left.kind != right.kind { return :kinds_differ }
   if @hints.is_in_range(left.time, right.time) { none } else { :out_of_range }
 }

@@ -1,3 +1,5 @@
+import ./events { Event }
+
 type Position = Int where -1 <= it <= 8
 
 // Eight events on each side, a second apart. The last right one is a beep.
@@ -5,7 +7,8 @@ fn check(positions: [(Int, Int)]) -> List<Pair> {
   left = List.filled_by(8, at => Event { time: at * 1s })
   right = left[..7] + [Event { time: 7s, kind: "beep" }]
   hints = Hints { most_offset: 4_000_000 }
-  Checker { left, right, hints }.checked(positions.map(it => KnownPair { left: it.0, right: it.1 }))
+  lists = Lists { left, right, tolerance: 0s }
+  Checker { lists, hints }.checked(positions.map(it => KnownPair { left: it.0, right: it.1 }))
 }
 
 fn complaint(positions: [(Int, Int)]) -> Text {

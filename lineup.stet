@@ -13,9 +13,9 @@ import ./alignment
 import ./events
 import ./hints as hinted { Hints }
 import ./known { Checker }
+import ./lists { Lists }
 import ./mapping/fit
 import ./pairing/centering { centered }
-import ./pairing/joining { Joiner }
 import ./pairing/leveling { leveled }
 import ./pairing/pairing { Pairing, is_in_order, settle }
 import ./pairing/pinning { pinned }
@@ -68,8 +68,9 @@ pub fn align(
 ) -> Alignment fails NoMatch {
   claim if succeeds { is_sound(result, left, right, tolerance) }
 
-  found = line_up(left, right, tolerance, max_drift, Hints {})
-  alignment.assemble(left, right, found.pairing, found.rivals, tolerance)
+  lists = Lists { left, right, tolerance }
+  found = line_up(lists, max_drift, Hints {})
+  alignment.assemble(lists, found.pairing, found.rivals)
 }
 
 // Does what `align` does, and keeps to what you already know.
@@ -106,15 +107,16 @@ pub fn align_with(
 
   claim (fails BadRange { .. }) == (offsets is some(range) and range.least > range.most)
 
+  lists = Lists { left, right, tolerance }
   ranged = Hints.new(tolerance, offsets)
-  hints = Hints { ..ranged, known: Checker { left, right, hints: ranged }.checked(known_pairs) }
+  hints = Hints { ..ranged, known: Checker { lists, hints: ranged }.checked(known_pairs) }
   found = if hints.known.is_empty() {
-    line_up(left, right, tolerance, max_drift, hints)
+    line_up(lists, max_drift, hints)
   } else {
-    line_up_and_compare(left, right, tolerance, max_drift, hints)
+    line_up_and_compare(lists, max_drift, hints)
   }
 
-  alignment.assemble(left, right, found.pairing, found.rivals, tolerance)
+  alignment.assemble(lists, found.pairing, found.rivals)
 }
 
 // The rules that every alignment keeps.
@@ -140,71 +142,50 @@ spec fn is_sound(found: Alignment, left: [Event], right: [Event], tolerance: Tol
 // The final pairs and lines, and the pairs of each rival.
 data Finding { pairing: Pairing, rivals: List<List<Pair>> }
 
-spec fn Finding.is_valid(
-  self,
-  left: [Event],
-  right: [Event],
-  tolerance: Tolerance,
-  hints: Hints,
-) -> Bool {
-  not @pairing.pairs.is_empty()
-    and @pairing.is_sound(left, right, tolerance)
-    and @pairing.keeps_to(left, right, hints)
+spec fn Finding.is_valid(self, lists: Lists, hints: Hints) -> Bool {
+  not @pairing.pairs.is_empty() and @pairing.is_sound(lists) and @pairing.keeps_to(lists, hints)
 }
 
 // A known pair may be a slip, so this also looks at what would be found without any.
-fn line_up_and_compare(
-  left: [Event],
-  right: [Event],
-  tolerance: Tolerance,
-  max_drift: MaxDrift,
-  hints: Hints,
-) -> Finding fails NoMatch {
-  proved require hints.are_valid(left, right)
+fn line_up_and_compare(lists: Lists, max_drift: MaxDrift, hints: Hints) -> Finding fails NoMatch {
+  proved require hints.are_valid(lists)
 
-  claim if succeeds { result.is_valid(left, right, tolerance, hints) }
+  claim if succeeds { result.is_valid(lists, hints) }
 
   ranged = Hints { ..hints, known: [] }
-  unaided: Finding? = line_up(left, right, tolerance, max_drift, ranged) catch _ { none }
+  unaided: Finding? = line_up(lists, max_drift, ranged) catch _ { none }
   certain = if unaided is some(it) and it.rivals.is_empty() { unaided } else { none }
 
   // Known pairs that only confirm a result change nothing, unless it's so thin that they may add to
   // it.
   var found = if certain is some(it)
       and hints.known.all(pair => pair.is_among(it.pairing.pairs))
-      and 2 * it.pairing.pairs.size >= min(left.size, right.size) {
+      and 2 * it.pairing.pairs.size >= min(lists.left.size, lists.right.size) {
     it
   } else {
-    line_up(left, right, tolerance, max_drift, hints)
+    line_up(lists, max_drift, hints)
   }
 
   if certain is some(it) {
-    overruled = doubts.overruled(it.pairing.pairs, left, right, tolerance, hints.known)
+    overruled = doubts.overruled(it.pairing.pairs, lists, hints.known)
     found.rivals = overruled + found.rivals
   }
 
-  found.rivals.append(doubts.moved_jumps(found.pairing, left, right, tolerance, hints))
+  found.rivals.append(doubts.moved_jumps(found.pairing, lists, hints))
   found
 }
 
-fn line_up(
-  left: [Event],
-  right: [Event],
-  tolerance: Tolerance,
-  max_drift: MaxDrift,
-  hints: Hints,
-) -> Finding fails NoMatch {
-  proved require hints.are_valid(left, right)
+fn line_up(lists: Lists, max_drift: MaxDrift, hints: Hints) -> Finding fails NoMatch {
+  proved require hints.are_valid(lists)
 
-  claim if succeeds { result.is_valid(left, right, tolerance, hints) }
+  claim if succeeds { result.is_valid(lists, hints) }
 
-  var sketch = search.sketch(left, right, tolerance, max_drift, hints)
-  var settled = settle(left, right, sketch.segments, tolerance, max_drift, sketch.set_aside, hints)
-  joiner = Joiner { left, right, tolerance, max_drift }
-  if centered(settled, joiner, sketch.set_aside, hints) is some(better) {
+  var sketch = search.sketch(lists, max_drift, hints)
+  var settled = settle(lists, sketch.segments, max_drift, sketch.set_aside, hints)
+  if centered(settled, lists, max_drift, sketch.set_aside, hints) is some(better) {
     settled = better
-    sketch.rivals = doubts.still_near(sketch.rivals, settled, left, right, tolerance, hints)
-    sketch.witnesses = doubts.still_near(sketch.witnesses, settled, left, right, tolerance, hints)
+    sketch.rivals = doubts.still_near(sketch.rivals, settled, lists, hints)
+    sketch.witnesses = doubts.still_near(sketch.witnesses, settled, lists, hints)
   }
 
   // The other edge of the timing errors can pass for a rival, and then be paired after all.
@@ -217,39 +198,35 @@ fn line_up(
     sketch.loses_more_than(settled.pairs)
   } else {
     fewer = Hints { ..hints, known: outside }
-    rest = settle(left, right, sketch.segments, tolerance, max_drift, sketch.set_aside, fewer)
+    rest = settle(lists, sketch.segments, max_drift, sketch.set_aside, fewer)
     sketch.loses_more_than(rest.pairs)
   }
 
   if settled.pairs.is_empty() or drifts_too_much {
-    overlooked = recount.overlooked_match(left, right, tolerance, hints) else fail NoMatch {}
-    settled = pinned(overlooked, left, right, tolerance, hints)
+    overlooked = recount.overlooked_match(lists, hints) else fail NoMatch {}
+    settled = pinned(overlooked, lists, hints)
     rivals.clear()
 
     // A drift alone could gain a pair or two by chance.
-    if centered(settled, joiner, [], hints) is some(better)
+    if centered(settled, lists, max_drift, [], hints) is some(better)
         and better.pairs.size > settled.pairs.size + free_pairs {
       settled = better
     }
   }
 
   // A drift that's left out may still be real, so a rival counts with it or without it.
-  final = leveled(settled, left, right, tolerance)
-  if rivals.is_empty() {
-    rivals = recount.rivals_to(settled, left, right, tolerance, hints)
-  }
+  final = leveled(settled, lists)
+  if rivals.is_empty() { rivals = recount.rivals_to(settled, lists, hints) }
 
   if rivals.is_empty() and final.lines != settled.lines {
-    rivals = recount.rivals_to(final, left, right, tolerance, hints)
+    rivals = recount.rivals_to(final, lists, hints)
   }
 
   if rivals.is_empty() {
-    rivals = doubts.beyond_known_pairs(final, left, right, tolerance, max_drift, hints)
+    rivals = doubts.beyond_known_pairs(final, lists, max_drift, hints)
   }
 
-  if rivals.is_empty() {
-    rivals = doubts.beside_set_backs(final, left, right, tolerance, hints)
-  }
+  if rivals.is_empty() { rivals = doubts.beside_set_backs(final, lists, hints) }
 
   Finding { pairing: final, rivals }
 }

@@ -2,6 +2,7 @@
 
 import ../events { Event, Pair, Region, Tolerance }
 import ../hints { Hints }
+import ../lists { Lists }
 import ../mapping/line { Line }
 import ./chain { Candidate }
 
@@ -16,48 +17,41 @@ const base_score = 1_000_000.0
 type Partners { events: List<Partner> = [], turn: Size = 0 }
 type Partner { position: Size, time: Duration }
 
-pub spec fn is_allowed(
-  left: [Event],
-  right: [Event],
-  line: Line,
-  tolerance: Tolerance,
-  pair: Pair,
-) -> Bool {
-  pair.left < left.size
-    and pair.right < right.size
-    and left[pair.left].kind == right[pair.right].kind
-    and line.error(left[pair.left].time, right[pair.right].time) <= tolerance.micros()
+pub spec fn is_allowed(lists: Lists, line: Line, pair: Pair) -> Bool {
+  pair.left < lists.left.size
+    and pair.right < lists.right.size
+    and lists.left[pair.left].kind == lists.right[pair.right].kind
+    and line.error(lists.left[pair.left].time, lists.right[pair.right].time)
+      <= lists.tolerance.micros()
 }
 
 // Returns the region's possible pairs in order of their left events, each marked with `segment`.
 pub fn along(
-  left: [Event],
-  right: [Event],
+  lists: Lists,
   region: Region,
   line: Line,
   segment: Size,
-  tolerance: Tolerance,
   hints: Hints,
 ) -> List<Candidate> {
   claim every found in result {
     found.pair.segment == segment
-      and is_allowed(left, right, line, tolerance, found.pair)
-      and hints.is_in_range(left[found.pair.left].time, right[found.pair.right].time)
+      and is_allowed(lists, line, found.pair)
+      and hints.is_in_range(lists.left[found.pair.left].time, lists.right[found.pair.right].time)
   }
 
-  var partners_by_kind = partners_in(right, region), candidates = List<Candidate>()
+  var partners_by_kind = partners_in(lists.right, region), candidates = List<Candidate>()
   for position in region.left_start..region.left_end {
-    event = left[position]
+    event = lists.left[position]
     edit partners = partners_by_kind.get(event.kind) else continue
-    (start, end) = partners.offer(event.time, line, tolerance, hints)
+    (start, end) = partners.offer(event.time, line, lists.tolerance, hints)
     for partner in partners.events[start..end] {
-      other = right[partner.position]
+      other = lists.right[partner.position]
       error = line.error(event.time, other.time)
       pair = Pair { left: position, right: partner.position, segment }
       if other.kind == event.kind
-          and error <= tolerance.micros()
+          and error <= lists.tolerance.micros()
           and hints.allows(pair, event.time, other.time) {
-        candidates.push(Candidate { pair, score: score(error, tolerance) })
+        candidates.push(Candidate { pair, score: score(error, lists.tolerance) })
       }
     }
   }

@@ -3,7 +3,8 @@ import ./chain { best_chain }
 const minute_ahead = Line { left: 0s, right: 60s }
 
 fn offered(left: [Event], right: [Event]) -> List<Candidate> {
-  along(left, right, Region.whole(left.size, right.size), minute_ahead, 0, 10ms, Hints {})
+  lists = Lists { left, right, tolerance: 10ms }
+  along(lists, lists.whole(), minute_ahead, 0, Hints {})
 }
 
 test "a partner has to be of the same kind, and within the tolerance" {

@@ -4,12 +4,12 @@
 
 import ../events { Pair, Region }
 import ../hints { Hints }
+import ../lists { Lists }
 import ../mapping/band { middle_line }
-import ../mapping/fit { Fit, rounded }
+import ../mapping/fit { Fit, MaxDrift, rounded }
 import ../mapping/line { Line, distance }
 import ./candidates
 import ./chain { best_chain }
-import ./joining { Joiner, fit_through }
 import ./pairing { Pairing, fewest_segment_pairs, pair_along }
 import ./pinning { regrouped }
 
@@ -27,27 +27,27 @@ const pairs_per_gain = 100
 const sample_size = 1000
 
 type Part { line: Line, pairs: List<Pair> }
-type Centerer { joiner: Joiner, set_aside: [Pair], hints: read Hints }
+type Centerer { lists: Lists, max_drift: MaxDrift, set_aside: [Pair], hints: read Hints }
 
 // Returns none if there's nothing to change.
-pub fn centered(pairing: Pairing, joiner: Joiner, set_aside: [Pair], hints: Hints) -> Pairing? {
-  proved require hints.are_valid(joiner.left, joiner.right)
+pub fn centered(
+  pairing: Pairing,
+  lists: Lists,
+  max_drift: MaxDrift,
+  set_aside: [Pair],
+  hints: Hints,
+) -> Pairing? {
+  proved require hints.are_valid(lists)
 
-  claim if result is some(found) {
-    found.is_sound(joiner.left, joiner.right, joiner.tolerance)
-      and found.keeps_to(joiner.left, joiner.right, hints)
-  }
+  claim if result is some(found) { found.is_sound(lists) and found.keeps_to(lists, hints) }
 
-  parts = try Centerer { joiner, set_aside, hints }.proposed_parts(pairing)
+  parts = try Centerer { lists, max_drift, set_aside, hints }.proposed_parts(pairing)
   (lines, segments) = (parts.map(part => part.line), parts.map(part => part.pairs))
-  regrouped(
-    pair_along(joiner.left, joiner.right, lines, segments, joiner.tolerance, set_aside, hints),
-    joiner,
-  )
+  regrouped(pair_along(lists, lines, segments, set_aside, hints), lists)
 }
 
 fn Centerer.proposed_parts(self, pairing: Pairing) -> List<Part>? {
-  whole = Region.whole(@joiner.left.size, @joiner.right.size)
+  whole = @lists.whole()
   groups = @between_clear_jumps(pairing.pairs)
   var parts = List<Part>(), has_changed = false
   for at, group in groups {
@@ -68,12 +68,12 @@ fn Centerer.proposed_parts(self, pairing: Pairing) -> List<Part>? {
 
 // Groups the segments that lie roughly along one line, and any short one whose events it reaches.
 fn Centerer.between_clear_jumps(self, pairs: [Pair]) -> List<List<Pair>> {
-  limit = (2.0 * F64(@joiner.tolerance.micros())).powi(2)
+  limit = (2.0 * F64(@lists.tolerance.micros())).powi(2)
   var groups = List<List<Pair>>(), so_far = @fit([])
   for segment in pairs.chunks_by(pair => pair.segment) {
     var joint = copy so_far
     for pair in segment {
-      joint.add(@joiner.left[pair.left].time, @joiner.right[pair.right].time)
+      joint.add(@lists.left[pair.left].time, @lists.right[pair.right].time)
     }
 
     if edit groups.last() is some(group)
@@ -133,8 +133,8 @@ fn Centerer.moved(self, segment: [Pair], room: Region) -> Part? {
 fn Centerer.is_slight_move(self, line: Line, segment: [Pair]) -> Bool {
   fitted = @fit(segment).line()
   [segment[0], segment[segment.size - 1]].all(end => {
-    time = @joiner.left[end.left].time
-    distance(line.to_right(time), fitted.to_right(time)) <= @joiner.tolerance.micros() / 4
+    time = @lists.left[end.left].time
+    distance(line.to_right(time), fitted.to_right(time)) <= @lists.tolerance.micros() / 4
   })
 }
 
@@ -147,7 +147,7 @@ fn Centerer.best_middle(self, near: [Pair], made: [Pair], room: Region) -> Part?
   parts = [near, made].filter_map(given => {
     line = @middle_of(given)
     pairs = @pairs_along(line, room, 1)
-    if pairs.is_empty() or not @joiner.allows(line, known) { return none }
+    if pairs.is_empty() or not @lists.fits_all(line, known) { return none }
     Part { line, pairs }
   })
 
@@ -172,19 +172,19 @@ fn Centerer.is_hopeless(self, near: [Pair], made: [Pair]) -> Bool {
 
   all = if near.size > made.size { near } else { made }
   line = @middle_of(all.chunks(all.size / sample_size).map(pairs => pairs[0]))
-  lost = all.count(pair => not @joiner.allows(line, [pair]))
+  lost = all.count(pair => not @lists.fits(line, pair))
   lost > (all.size - made.size) / 2 + all.size / pairs_per_gain
 }
 
 fn Centerer.middle_of(self, pairs: [Pair]) -> Line {
-  times = pairs.map(pair => (@joiner.left[pair.left].time, @joiner.right[pair.right].time))
-  middle_line(times, F64(@joiner.tolerance.micros()), @joiner.max_drift)
+  times = pairs.map(pair => (@lists.left[pair.left].time, @lists.right[pair.right].time))
+  middle_line(times, F64(@lists.tolerance.micros()), @max_drift)
 }
 
 // How many pairs a line makes by chance among a room's other events, if so many are paired.
 fn Centerer.chance_pairs(self, paired: Int, room: Region) -> F64 {
-  span = distance(@joiner.left[room.left_start].time, @joiner.left[room.left_end - 1].time)
-  window = F64(2 * @joiner.tolerance.micros() + 1)
+  span = distance(@lists.left[room.left_start].time, @lists.left[room.left_end - 1].time)
+  window = F64(2 * @lists.tolerance.micros() + 1)
   F64(room.left_size() - paired) * F64(room.right_size() - paired) * window / (F64(span) + window)
 }
 
@@ -233,11 +233,8 @@ fn Centerer.followed(self, pairs: [Pair], room: Region) -> List<Pair> {
 fn Centerer.pairs_along(self, line: Line, region: Region, tolerances: Size) -> List<Pair> {
   if region.most_pairs() <= 0 { return [] }
 
-  reach = @joiner.tolerance * tolerances
-  best_chain(candidates.along(@joiner.left, @joiner.right, region, line, 0, reach, @hints))
+  best_chain(candidates.along(@lists.loosened(tolerances), region, line, 0, @hints))
     .map(candidate => candidate.pair)
 }
 
-fn Centerer.fit(self, pairs: [Pair]) -> Fit {
-  fit_through(@joiner.left, @joiner.right, pairs, @joiner.max_drift)
-}
+fn Centerer.fit(self, pairs: [Pair]) -> Fit { @lists.fit_through(pairs, @max_drift) }

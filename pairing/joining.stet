@@ -1,10 +1,11 @@
 // Does away with the segments that aren't called for, since no offset and drift stopped fitting.
 
-import ../events { Event, Pair, Tolerance }
-import ../mapping/fit { Fit, MaxDrift }
+import ../events { Pair }
+import ../lists { Lists }
+import ../mapping/fit { MaxDrift }
 import ../mapping/line { Line, distance }
 
-pub data Joiner { left: [Event], right: [Event], tolerance: Tolerance, max_drift: MaxDrift }
+pub data Joiner { lists: Lists, max_drift: MaxDrift }
 
 // Joins neighbors if one's line allows all of the other's pairs, or one line suits them both. A
 // track that lingered on the wrong side of a small jump leaves such a segment, and so does one that
@@ -13,8 +14,8 @@ pub fn Joiner.joined(self, lines: [Line], take segments: List<List<Pair>>) -> Li
   var kept = List<List<Pair>>()
   for pairs in take segments {
     if edit kept.last() is some(previous)
-        and (@allows(lines[previous[0].segment], pairs)
-          or @allows(lines[pairs[0].segment], previous)
+        and (@lists.fits_all(lines[previous[0].segment], pairs)
+          or @lists.fits_all(lines[pairs[0].segment], previous)
           or @share_a_line(previous, pairs)) {
       previous.append(pairs)
     } else {
@@ -50,7 +51,7 @@ pub fn Joiner.without_bridges(self, take segments: List<List<Pair>>) -> List<Lis
 // The position of the pair that ends it.
 fn Joiner.longest_silence(self, pairs: [Pair]) -> Int? {
   gaps = List.filled_by(pairs.size - 1, at => {
-    distance(@left[pairs[at].left].time, @left[pairs[at + 1].left].time)
+    distance(@lists.left[pairs[at].left].time, @lists.left[pairs[at + 1].left].time)
   })
 
   (try gaps.find_max_by(gap => gap)) + 1
@@ -58,23 +59,9 @@ fn Joiner.longest_silence(self, pairs: [Pair]) -> Int? {
 
 // Whether one line suits two runs about as well as their own lines do, and allows all their pairs.
 fn Joiner.share_a_line(self, first: [Pair], second: [Pair]) -> Bool {
-  joint = fit_through(@left, @right, first + second, @max_drift)
+  joint = @lists.fit_through(first + second, @max_drift)
   [first, second].all(pairs => {
-    joint.explains(fit_through(@left, @right, pairs, @max_drift), F64(@tolerance.micros() + 1))
-      and @allows(joint.line(), pairs)
+    joint.explains(@lists.fit_through(pairs, @max_drift), F64(@lists.tolerance.micros() + 1))
+      and @lists.fits_all(joint.line(), pairs)
   })
-}
-
-pub fn Joiner.allows(self, line: Line, pairs: [Pair]) -> Bool {
-  pairs.all(pair => @error(line, pair) <= @tolerance.micros())
-}
-
-pub fn Joiner.error(self, line: Line, pair: Pair) -> Int {
-  line.error(@left[pair.left].time, @right[pair.right].time)
-}
-
-pub fn fit_through(left: [Event], right: [Event], pairs: [Pair], max_drift: MaxDrift) -> Fit {
-  var fit = Fit.new(max_drift)
-  for pair in pairs { fit.add(left[pair.left].time, right[pair.right].time) }
-  fit
 }

@@ -1,12 +1,13 @@
 // Turns rough pairs, which only have to show where each segment lies, into the final ones.
 
-import ../events { Event, Pair, Region, Tolerance }
+import ../events { Pair, Region }
 import ../hints { Hints }
+import ../lists { Lists }
 import ../mapping/fit { MaxDrift }
 import ../mapping/line { Line }
 import ./candidates { is_allowed }
 import ./chain { Candidate, best_chain, is_chain, splice }
-import ./joining { Joiner, fit_through }
+import ./joining { Joiner }
 import ./pinning { moved_to_suit, pinned }
 
 // How many pairs a segment may win from each of its neighbors in one pass.
@@ -30,15 +31,15 @@ pub spec fn is_in_order(pairs: [Pair]) -> Bool {
   }
 }
 
-pub spec fn Pairing.is_sound(self, left: [Event], right: [Event], tolerance: Tolerance) -> Bool {
+pub spec fn Pairing.is_sound(self, lists: Lists) -> Bool {
   is_in_order(@pairs) and every pair in @pairs {
-    pair.segment < @lines.size and is_allowed(left, right, @lines[pair.segment], tolerance, pair)
+    pair.segment < @lines.size and is_allowed(lists, @lines[pair.segment], pair)
   }
 }
 
 // It has every known pair, and no pair out of range.
-pub spec fn Pairing.keeps_to(self, left: [Event], right: [Event], hints: Hints) -> Bool {
-  hints.are_in_range(left, right, @pairs) and every known in hints.known {
+pub spec fn Pairing.keeps_to(self, lists: Lists, hints: Hints) -> Bool {
+  hints.are_in_range(lists, @pairs) and every known in hints.known {
     any pair in @pairs { pair.left == known.left and pair.right == known.right }
   }
 }
@@ -49,24 +50,22 @@ pub spec fn Pairing.keeps_to(self, left: [Event], right: [Event], hints: Hints) 
 // `set_aside` has pairs that no segment stands for, in order. A line may make those too, but none
 // that they rule out, since it would pair some of their events by chance.
 pub fn settle(
-  left: [Event],
-  right: [Event],
+  lists: Lists,
   take rough: List<List<Pair>>,
-  tolerance: Tolerance,
   max_drift: MaxDrift,
   set_aside: [Pair] = [],
   hints: Hints = Hints {},
 ) -> Pairing {
-  proved require hints.are_valid(left, right)
+  proved require hints.are_valid(lists)
 
-  claim result.is_sound(left, right, tolerance) and result.keeps_to(left, right, hints)
+  claim result.is_sound(lists) and result.keeps_to(lists, hints)
 
-  joiner = Joiner { left, right, tolerance, max_drift }
+  joiner = Joiner { lists, max_drift }
   var segments = rough, refits = if hints.known.is_empty() { 1 } else { refits_with_known_pairs }
   loop {
     decreases (refits, segments.size)
 
-    pairing = pair_once(left, right, segments, tolerance, max_drift, set_aside, hints)
+    pairing = pair_once(lists, segments, max_drift, set_aside, hints)
     lasting = lasting_segments(pairing.pairs, hints.known)
     next = joiner.without_bridges(joiner.joined(pairing.lines, lasting))
 
@@ -78,56 +77,51 @@ pub fn settle(
 }
 
 fn pair_once(
-  left: [Event],
-  right: [Event],
+  lists: Lists,
   segments: [List<Pair>],
-  tolerance: Tolerance,
   max_drift: MaxDrift,
   set_aside: [Pair],
   hints: Hints,
 ) -> Pairing {
-  proved require hints.are_valid(left, right)
+  proved require hints.are_valid(lists)
 
-  claim result.is_sound(left, right, tolerance) and result.keeps_to(left, right, hints)
+  claim result.is_sound(lists) and result.keeps_to(lists, hints)
 
-  joiner = Joiner { left, right, tolerance, max_drift }
   lines = segments.map(pairs => {
-    moved_to_suit(fit_through(left, right, pairs, max_drift).line(), pairs, hints.known, joiner)
+    moved_to_suit(lists.fit_through(pairs, max_drift).line(), pairs, hints.known, lists)
   })
 
-  pair_along(left, right, lines, segments, tolerance, set_aside, hints)
+  pair_along(lists, lines, segments, set_aside, hints)
 }
 
 // Pairs the events along each line, in and around its segment's rough pairs.
 pub fn pair_along(
-  left: [Event],
-  right: [Event],
+  lists: Lists,
   take lines: List<Line>,
   segments: [List<Pair>],
-  tolerance: Tolerance,
   set_aside: [Pair],
   hints: Hints,
 ) -> Pairing {
-  proved require hints.are_valid(left, right)
+  proved require hints.are_valid(lists)
 
-  claim result.is_sound(left, right, tolerance) and result.keeps_to(left, right, hints)
+  claim result.is_sound(lists) and result.keeps_to(lists, hints)
 
   var chosen = List<Candidate>()
   for segment, line in lines {
     invariant is_chain(chosen) and every found in chosen {
       found.pair.segment < lines.size
-        and is_allowed(left, right, lines[found.pair.segment], tolerance, found.pair)
-        and hints.is_in_range(left[found.pair.left].time, right[found.pair.right].time)
+        and is_allowed(lists, lines[found.pair.segment], found.pair)
+        and hints.is_in_range(lists.left[found.pair.left].time, lists.right[found.pair.right].time)
     }
 
-    region = reach_of(segments, segment, Region.whole(left.size, right.size), hints.known)
-    var offered = candidates.along(left, right, region, line, segment, tolerance, hints)
+    region = reach_of(segments, segment, lists.whole(), hints.known)
+    var offered = candidates.along(lists, region, line, segment, hints)
     keep_off(edit offered, set_aside, segments[segment], hints.known)
     splice(edit chosen, best_chain(offered))
   }
 
   pairing = Pairing { lines, pairs: chosen.map(candidate => candidate.pair) }
-  pinned(pairing, left, right, tolerance, hints)
+  pinned(pairing, lists, hints)
 }
 
 // Drops those of a segment's candidates that the pairs which were set aside rule out.

@@ -1,11 +1,11 @@
 // Which doubts the caller's known pairs settle, and which they or a set-back leave or raise. A
 // rival is given as its pairs, in order.
 
-import ../events { Event, Pair, Region, Tolerance }
+import ../events { Event, Pair, Region }
 import ../hints { Hints }
+import ../lists { Lists }
 import ../mapping/fit { MaxDrift }
 import ../mapping/line { Line, distance }
-import ../pairing/joining { fit_through }
 import ../pairing/pairing { Pairing }
 import ./contest { fits_nearly_as_well }
 import ./recount { converted_times, is_near, sampled_moves }
@@ -36,27 +36,25 @@ pub fn unsettled(take rivals: List<List<Pair>>, pairs: [Pair], known: [Pair]) ->
 pub fn still_near(
   rivals: [List<Pair>],
   pairing: Pairing,
-  left: [Event],
-  right: [Event],
-  tolerance: Tolerance,
+  lists: Lists,
   hints: Hints,
 ) -> List<List<Pair>> {
-  taken = converted_times(pairing, left)
-  tally = Tally { left, right, tolerance: tolerance * 2, hints, taken }
+  taken = converted_times(pairing, lists.left)
+  tally = Tally { lists: lists.loosened(2), hints, taken }
   rivals.filter(rival => {
     displaced = in_the_way(pairing.pairs, rival[0], rival[rival.size - 1])
     seed = rival[rival.size / 2]
     at = displaced.partition_point(pair => pair.left < seed.left)
     segment = (displaced.get(at) else displaced.last())?.segment else return true
 
-    sample = Region.whole(left.size, right.size).around(seed, short_size)
+    sample = lists.whole().around(seed, short_size)
     start = pairing.pairs.partition_point(pair => pair.left < sample.left_start)
     end = pairing.pairs.partition_point(pair => pair.left < sample.left_end)
     chosen = pairing.pairs[start..end].filter(pair => pair.segment == segment)
     line = Line {
       ..pairing.lines[segment],
-      left: left[seed.left].time,
-      right: right[seed.right].time,
+      left: lists.left[seed.left].time,
+      right: lists.right[seed.right].time,
     }
 
     is_near(tally.pairs_along(line, sample).size, chosen)
@@ -65,25 +63,19 @@ pub fn still_near(
 
 // `certain` has pairs that were found without the known ones. Each of its segments is a rival if a
 // known pair rules out some of its pairs, at an offset too far from theirs to be the same one.
-pub fn overruled(
-  certain: [Pair],
-  left: [Event],
-  right: [Event],
-  tolerance: Tolerance,
-  known: [Pair],
-) -> List<List<Pair>> {
+pub fn overruled(certain: [Pair], lists: Lists, known: [Pair]) -> List<List<Pair>> {
   certain.chunks_by(pair => pair.segment).filter_map(pairs => {
-    offsets = pairs.map(pair => offset_of(pair, left, right))
+    offsets = pairs.map(pair => lists.offset_of(pair))
     (least, most) = (try offsets.min(), try offsets.max())
     for winner in in_the_way(known, pairs[0], pairs[pairs.size - 1]) {
-      lowest = offset_of(winner, left, right) - 2 * tolerance.micros()
-      highest = offset_of(winner, left, right) + 2 * tolerance.micros()
+      lowest = lists.offset_of(winner) - 2 * lists.tolerance.micros()
+      highest = lists.offset_of(winner) + 2 * lists.tolerance.micros()
 
       // Without this, many known pairs in one crowd would take quadratic time.
       if lowest <= least and most <= highest { continue }
 
       losers = in_the_way(pairs, winner, winner)
-        .filter(pair => not (lowest <= offset_of(pair, left, right) <= highest))
+        .filter(pair => not (lowest <= lists.offset_of(pair) <= highest))
       if not losers.is_empty() { return losers }
     }
 
@@ -91,25 +83,15 @@ pub fn overruled(
   })
 }
 
-fn offset_of(pair: Pair, left: [Event], right: [Event]) -> Int {
-  right[pair.right].time.micros() - left[pair.left].time.micros()
-}
-
 // The rivals that fit every known pair, since they only differ in where a jump between two is.
-pub fn moved_jumps(
-  pairing: Pairing,
-  left: [Event],
-  right: [Event],
-  tolerance: Tolerance,
-  hints: Hints,
-) -> List<List<Pair>> {
-  taken = converted_times(pairing, left)
-  tally = Tally { left, right, tolerance, hints, taken }
+pub fn moved_jumps(pairing: Pairing, lists: Lists, hints: Hints) -> List<List<Pair>> {
+  taken = converted_times(pairing, lists.left)
+  tally = Tally { lists, hints, taken }
   (first, last) = (hints.known[0], hints.known[hints.known.size - 1])
   segments = pairing.pairs.chunks_by(pair => pair.segment).map(pairs => copy pairs)
 
   rooms = List.filled_by(segments.size, at => {
-    Region.whole(left.size, right.size).between(segments[..at], segments[at + 1..])
+    lists.whole().between(segments[..at], segments[at + 1..])
   })
 
   var rivals = List<List<Pair>>()
@@ -149,22 +131,20 @@ fn paired_again(pairs: [Pair], others: [Pair], event_of: pure fn(Pair) -> Size) 
 // long silence lies between.
 pub fn beyond_known_pairs(
   pairing: Pairing,
-  left: [Event],
-  right: [Event],
-  tolerance: Tolerance,
+  lists: Lists,
   max_drift: MaxDrift,
   hints: Hints,
 ) -> List<List<Pair>> {
   if hints.known.is_empty() { return [] }
 
-  taken = converted_times(pairing, left)
-  tally = Tally { left, right, tolerance, hints, taken }
+  taken = converted_times(pairing, lists.left)
+  tally = Tally { lists, hints, taken }
   segments = pairing.pairs.chunks_by(pair => pair.segment).map(pairs => copy pairs)
-  shown = SetBacks.new(left, right, tolerance)
+  shown = SetBacks.new(lists)
 
   var rivals = List<List<Pair>>()
   for at, pairs in segments {
-    room = Region.whole(left.size, right.size).between(segments[..at], segments[at + 1..])
+    room = lists.whole().between(segments[..at], segments[at + 1..])
     known = pairs.filter(pair => pair.is_among(hints.known))
     first = pairs.find_where(pair => pair.is_among(known)) else continue
     last = pairs.find_last_where(pair => pair.is_among(known)) else continue
@@ -183,16 +163,10 @@ pub fn beyond_known_pairs(
 // If just one clock was set back inside a segment, then its line is wrong on one side of that
 // place, even if known pairs or uneven events vouch for it further on. This returns the rivals
 // there.
-pub fn beside_set_backs(
-  pairing: Pairing,
-  left: [Event],
-  right: [Event],
-  tolerance: Tolerance,
-  hints: Hints,
-) -> List<List<Pair>> {
-  shown = SetBacks.new(left, right, tolerance)
-  taken = converted_times(pairing, left)
-  tally = Tally { left, right, tolerance, hints, taken }
+pub fn beside_set_backs(pairing: Pairing, lists: Lists, hints: Hints) -> List<List<Pair>> {
+  shown = SetBacks.new(lists)
+  taken = converted_times(pairing, lists.left)
+  tally = Tally { lists, hints, taken }
 
   var rivals = List<List<Pair>>()
   for pairs in pairing.pairs.chunks_by(pair => pair.segment) {
@@ -215,7 +189,7 @@ pub fn beside_set_backs(
 // Only the first and last of these pairs may be known ones.
 fn beside_set_back(tally: Tally, pairs: [Pair], shown: SetBacks, line: Line) -> List<Pair>? {
   last = pairs.size - 1
-  inside = Region.whole(tally.left.size, tally.right.size).after(pairs[0]).before(pairs[last])
+  inside = tally.lists.whole().after(pairs[0]).before(pairs[last])
   backward = pairs[1..].reversed()
   for outward in [pairs[..last], backward[..]] {
     cuts = shown.among(outward)
@@ -265,19 +239,22 @@ fn other_drift(
   room: Region,
   max_drift: MaxDrift,
 ) -> List<Pair>? {
-  for cut in long_silences(tally.left, outward) {
+  for cut in long_silences(tally.lists.left, outward) {
     far = outward[cut]
     beyond = far_side(room, outward[cut - 1], far)
     for moved in sampled_moves(tally, beyond, outward[cut..].first_items(short_size), line) {
       sample = tally.pairs_along(moved, beyond.around(far, short_size))
       other = sample.min_by(pair => (pair.left - far.left).abs()) else continue
-      turned = fit_through(tally.left, tally.right, outward[..cut] + [other], max_drift).line()
-      if not (tally.fits(turned, other) and known.all(pair => tally.fits(turned, pair))) {
+      turned = tally.lists.fit_through(outward[..cut] + [other], max_drift).line()
+      if not (tally.lists.fits(turned, other)
+          and known.all(pair => tally.lists.fits(turned, pair))) {
         continue
       }
 
       rival = tally.pairs_along(turned, room).filter(pair => not pair.goes_with(pairs))
-      if is_near(rival.size, pairs.filter(pair => not tally.fits(turned, pair))) { return rival }
+      if is_near(rival.size, pairs.filter(pair => not tally.lists.fits(turned, pair))) {
+        return rival
+      }
     }
   }
 

@@ -1,12 +1,13 @@
 // Checks the search's answer by counting pairs. The search only follows likely offsets, and only
 // for as long as they do well, so it can overlook a match or a rival whose pairs are scattered.
 
-import ../events { Event, Pair, Region, Tolerance }
+import ../events { Event, Pair, Region }
 import ../hints { Hints }
+import ../lists { Lists }
 import ../mapping/line { Line, even_rate }
 import ../pairing/pairing { Pairing }
 import ./contest { fits_nearly_as_well }
-import ./search { positions_with_kind_in }
+import ./selection { Selection }
 import ./tally { Tally, is_short, short_size }
 
 // An offset is counted over a long region if it makes this share of the pairs that were chosen in a
@@ -16,25 +17,18 @@ const most_sampled_moves = 8
 
 // Finds an offset that pairs half of the shorter list, if the lists are short. No drift is fitted,
 // since a fitted line could leave the pairs that only just agree outside the tolerance.
-pub fn overlooked_match(
-  left: [Event],
-  right: [Event],
-  tolerance: Tolerance,
-  hints: Hints,
-) -> Pairing? {
+pub fn overlooked_match(lists: Lists, hints: Hints) -> Pairing? {
   claim if result is some(found) {
-    not found.pairs.is_empty()
-      and found.is_sound(left, right, tolerance)
-      and hints.are_in_range(left, right, found.pairs)
+    not found.pairs.is_empty() and found.is_sound(lists) and hints.are_in_range(lists, found.pairs)
   }
 
-  whole = Region.whole(left.size, right.size)
+  whole = lists.whole()
   if not is_short(whole) { return none }
 
-  shorter = min(positions_with_kind_in(left, right).size, positions_with_kind_in(right, left).size)
+  shorter = Selection.of_shared_kinds(lists).most_pairs()
   if shorter == 0 { return none }
 
-  tally = Tally { left, right, tolerance, hints, taken: [] }
+  tally = Tally { lists, hints, taken: [] }
   for line in tally.moves_of(Line { left: 0s, right: 0s }, whole, count => 2 * count >= shorter) {
     pairs = tally.pairs_along(line, whole)
     if 2 * pairs.size >= shorter { return Pairing { lines: [line], pairs } }
@@ -45,16 +39,10 @@ pub fn overlooked_match(
 
 // Returns the pairs of each rival. One may compete with the whole pairing, or with one segment. It
 // has to fit any known pairs among those that it competes with.
-pub fn rivals_to(
-  pairing: Pairing,
-  left: [Event],
-  right: [Event],
-  tolerance: Tolerance,
-  hints: Hints,
-) -> List<List<Pair>> {
-  taken = converted_times(pairing, left)
-  tally = Tally { left, right, tolerance, hints, taken }
-  whole = Region.whole(left.size, right.size)
+pub fn rivals_to(pairing: Pairing, lists: Lists, hints: Hints) -> List<List<Pair>> {
+  taken = converted_times(pairing, lists.left)
+  tally = Tally { lists, hints, taken }
+  whole = lists.whole()
   if rival_in(tally, whole, pairing.pairs, pairing.lines) is some(rival) { return [rival] }
 
   var rivals = List<List<Pair>>()
@@ -92,7 +80,7 @@ fn rival_in(tally: Tally, region: Region, chosen: [Pair], lines: [Line]) -> List
 
   known = chosen.filter(pair => pair.is_among(tally.hints.known))
   for moved in moves {
-    if not known.all(pair => tally.fits(moved, pair)) { continue }
+    if not known.all(pair => tally.lists.fits(moved, pair)) { continue }
 
     pairs = tally.pairs_along(moved, region)
     if is_near(pairs.size, chosen) { return pairs }

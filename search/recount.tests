@@ -1,3 +1,5 @@
+import ../events { Event }
+
 // Twenty events whose gaps all differ, so that no shifted copy pairs many of them by chance.
 fn clip(start: Duration = 0s, drift_per_mille: Int = 0) -> List<Event> {
   List.filled_by(20, at => {
@@ -11,7 +13,7 @@ fn diagonal(start: Size, end: Size, segment: Size = 0) -> List<Pair> {
 }
 
 fn rival_sizes(pairing: Pairing, left: [Event], right: [Event]) -> List<Int> {
-  rivals_to(pairing, left, right, 10ms, Hints {}).map(pairs => pairs.size)
+  rivals_to(pairing, Lists { left, right, tolerance: 10ms }, Hints {}).map(pairs => pairs.size)
 }
 
 const level = Line { left: 0s, right: 0s }

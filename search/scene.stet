@@ -1,7 +1,8 @@
 // What every step of the search needs to know.
 
-import ../events { Event, Pair, Region, Tolerance }
+import ../events { Pair, Region, Tolerance }
 import ../hints { Hints }
+import ../lists { Lists }
 import ../mapping/fit { Fit, MaxDrift }
 import ./odds { Odds }
 import ./selection { Selection }
@@ -17,14 +18,8 @@ pub data Scene {
   max_drift: MaxDrift,
 }
 
-pub fn Scene.new(
-  left: [Event],
-  right: [Event],
-  tolerance: Tolerance,
-  max_drift: MaxDrift,
-  hints: Hints = Hints {},
-) -> Scene {
-  Scene.of(View.new(left, right, hints), tolerance, max_drift)
+pub fn Scene.new(lists: Lists, max_drift: MaxDrift, hints: Hints = Hints {}) -> Scene {
+  Scene.of(View.new(lists.left, lists.right, hints), lists.tolerance, max_drift)
 }
 
 // A scene of just some events, whose known pairs are the given ones.

@@ -3,8 +3,9 @@
 
 part second_looks
 
-import ../events { Event, Pair, Region, Tolerance }
+import ../events { Pair, Region }
 import ../hints { Hints }
+import ../lists { Lists }
 import ../mapping/fit { MaxDrift }
 import ../pairing/chain { Candidate, splice }
 import ./beat
@@ -30,42 +31,22 @@ pub data Sketch {
   witnesses: List<List<Pair>> = [],
 }
 
-pub fn sketch(
-  left: [Event],
-  right: [Event],
-  tolerance: Tolerance,
-  max_drift: MaxDrift,
-  hints: Hints,
-) -> Sketch {
+pub fn sketch(lists: Lists, max_drift: MaxDrift, hints: Hints) -> Sketch {
   // A kind that only one recorder watches isn't something that the other missed.
-  watched = Selection {
-    left: positions_with_kind_in(left, right),
-    right: positions_with_kind_in(right, left),
-  }
-
-  shared_left = watched.left.map(position => left[position])
-  shared_right = watched.right.map(position => right[position])
+  watched = Selection.of_shared_kinds(lists)
+  left = watched.left.map(position => lists.left[position])
+  right = watched.right.map(position => lists.right[position])
   shared_hints = hints.moved(pair => watched.inward(pair))
 
   // Anchors come from the scene's left, and the shorter list's are likelier to have a partner.
-  if shared_left.size <= shared_right.size {
-    found = sketch_scene(Scene.new(shared_left, shared_right, tolerance, max_drift, shared_hints))
-    found.map(pair => watched.outward(pair))
+  if left.size <= right.size {
+    scene = Scene.new(Lists { ..lists, left, right }, max_drift, shared_hints)
+    sketch_scene(scene).map(pair => watched.outward(pair))
   } else {
     swapped = shared_hints.moved(pair => Pair { left: pair.right, right: pair.left }).negated()
-    found = sketch_scene(Scene.new(shared_right, shared_left, tolerance, max_drift, swapped))
-    found.map(pair => watched.outward(Pair { left: pair.right, right: pair.left }))
+    scene = Scene.new(Lists { ..lists, left: right, right: left }, max_drift, swapped)
+    sketch_scene(scene).map(pair => watched.outward(Pair { left: pair.right, right: pair.left }))
   }
-}
-
-pub fn positions_with_kind_in(events: [Event], others: [Event]) -> List<Size> {
-  kinds = Set.of(others.map(other => other.kind))
-  var positions = List<Size>()
-  for position, event in events {
-    if kinds.has(event.kind) { positions.push(position) }
-  }
-
-  positions
 }
 
 // Too much drift only means no match if it cost more pairs than it left.

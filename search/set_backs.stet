@@ -1,6 +1,7 @@
 // Finds where the order of a list's times shows that its clock was set back.
 
 import ../events { Event, Pair, Tolerance }
+import ../lists { Lists }
 
 // For each list, the position of the first event after each set-back, in order.
 pub type SetBacks { left: List<Size>, right: List<Size> }
@@ -8,8 +9,11 @@ pub type SetBacks { left: List<Size>, right: List<Size> }
 // A set-back lies between the pair at this position and the one before it.
 pub data Cut { at: Size, is_on_both_clocks: Bool }
 
-pub fn SetBacks.new(left: [Event], right: [Event], tolerance: Tolerance) -> SetBacks {
-  SetBacks { left: positions_in(left, tolerance), right: positions_in(right, tolerance) }
+pub fn SetBacks.new(lists: Lists) -> SetBacks {
+  SetBacks {
+    left: positions_in(lists.left, lists.tolerance),
+    right: positions_in(lists.right, lists.tolerance),
+  }
 }
 
 // The pairs may be in order or in reverse.

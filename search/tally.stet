@@ -1,8 +1,9 @@
 // Counts what every offset would pair. Unlike a vote this overlooks nothing, but it compares each
 // left event with each right one, so it's only for short lists.
 
-import ../events { Event, Pair, Region, Tolerance }
+import ../events { Pair, Region }
 import ../hints { Hints }
+import ../lists { Lists }
 import ../mapping/line { Line, distance }
 import ../pairing/candidates { is_allowed }
 import ../pairing/chain { Candidate, best_chain }
@@ -13,13 +14,7 @@ pub const short_size = 100
 
 // The recordings whose offsets are counted. If `taken` has a time on the right clock for a left
 // event, the partners that agree with that time are left out.
-pub data Tally {
-  left: [Event],
-  right: [Event],
-  tolerance: Tolerance,
-  hints: read Hints,
-  taken: [Duration],
-}
+pub data Tally { lists: Lists, hints: read Hints, taken: [Duration] }
 
 // Moving a line by `by` brings this many combinations within the tolerance. They can cross or share
 // an event, so there may be fewer pairs.
@@ -35,7 +30,7 @@ pub fn Tally.moves_of(self, line: Line, region: Region, is_enough: fn(Int) -> Bo
   var shifts = List<Shift>(), end = 0
   for start, least in misses {
     previous_end = end
-    while end < misses.size and misses[end] - least <= 2 * @tolerance.micros() { end += 1 }
+    while end < misses.size and misses[end] - least <= 2 * @lists.tolerance.micros() { end += 1 }
 
     // A run that ends where the previous one did is only a part of it.
     if end > previous_end and is_enough(end - start) {
@@ -50,19 +45,13 @@ pub fn Tally.moves_of(self, line: Line, region: Region, is_enough: fn(Int) -> Bo
 
 // The most pairs that a line can make in the region.
 pub fn Tally.pairs_along(self, line: Line, region: Region) -> List<Pair> {
-  claim is_in_order(result) and @hints.are_in_range(@left, @right, result)
-  claim every pair in result {
-    pair.segment == 0 and is_allowed(@left, @right, line, @tolerance, pair)
-  }
+  claim is_in_order(result) and @hints.are_in_range(@lists, result)
+  claim every pair in result { pair.segment == 0 and is_allowed(@lists, line, pair) }
 
-  var found = candidates.along(@left, @right, region, line, 0, @tolerance, @hints)
+  var found = candidates.along(@lists, region, line, 0, @hints)
   found.retain(candidate => not @is_taken(candidate.pair.left, candidate.pair.right))
   best_chain(found.map(candidate => Candidate { ..candidate, score: 1 }))
     .map(candidate => candidate.pair)
-}
-
-pub fn Tally.fits(self, line: Line, pair: Pair) -> Bool {
-  line.error(@left[pair.left].time, @right[pair.right].time) <= @tolerance.micros()
 }
 
 // For each two events of one kind, the microseconds by which the right one is later than the line
@@ -70,12 +59,12 @@ pub fn Tally.fits(self, line: Line, pair: Pair) -> Bool {
 fn Tally.misses(self, line: Line, region: Region) -> List<Int> {
   var misses = List<Int>()
   for left in region.left_start..region.left_end {
-    expected = line.to_right(@left[left].time).micros()
+    expected = line.to_right(@lists.left[left].time).micros()
     for right in region.right_start..region.right_end {
-      if @left[left].kind == @right[right].kind
-          and @hints.is_in_range(@left[left].time, @right[right].time)
+      if @lists.left[left].kind == @lists.right[right].kind
+          and @hints.is_in_range(@lists.left[left].time, @lists.right[right].time)
           and not @is_taken(left, right) {
-        misses.push(@right[right].time.micros() - expected)
+        misses.push(@lists.right[right].time.micros() - expected)
       }
     }
   }
@@ -85,5 +74,6 @@ fn Tally.misses(self, line: Line, region: Region) -> List<Int> {
 }
 
 fn Tally.is_taken(self, left: Size, right: Size) -> Bool {
-  @taken.get(left) is some(time) and distance(time, @right[right].time) <= @tolerance.micros()
+  @taken.get(left) is some(time)
+    and distance(time, @lists.right[right].time) <= @lists.tolerance.micros()
 }

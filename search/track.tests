@@ -1,10 +1,11 @@
 import ../events { Event }
+import ../lists { Lists }
 
 // Follows the pair (10, 10) through 60 uneven events, whose right times the closure gives.
 fn followed(right_time: fn(Int, Duration) -> Duration) -> Track {
   left = List.filled_by(60, at => Event { time: at * 1s + at * at * 7ms })
   right = List.filled_by(60, at => Event { time: right_time(at, left[at].time) })
-  scene = Scene.new(left, right, 1ms, 0.01)
+  scene = Scene.new(Lists { left, right, tolerance: 1ms }, 0.01)
   follow(scene, Region.whole(60, 60), [Pair { left: 10, right: 10 }]) else panic("no track")
 }
 

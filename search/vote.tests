@@ -1,7 +1,9 @@
 import ../events { Event }
+import ../lists { Lists }
 
 fn likely_rights(left: [Duration], right: [Duration], anchor: Size, expected: Size) -> List<Size> {
-  scene = Scene.new(left.map(time => Event { time }), right.map(time => Event { time }), 1ms, 0.01)
+  events = [left, right].map(times => times.map(time => Event { time }))
+  scene = Scene.new(Lists { left: events[0], right: events[1], tolerance: 1ms }, 0.01)
   likely_pairs(scene, Region.whole(left.size, right.size), anchor, expected).map(pair => pair.right)
 }
 

@@ -1,6 +1,6 @@
 // Aligns long recordings with ranges and known pairs, and prints what each took.
 
-import lineup { Alignment, Event, KnownPair, OffsetRange, align_with }
+import lineup { Alignment, Event, KnownPair, OffsetRange }
 import ../tests/shapes { Input, try_shape }
 import ../tests/trial { Recorder, Trial, random_events, ticks }
 
