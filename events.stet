@@ -52,12 +52,17 @@ pub fn Region.after(self, pair: Pair) -> Region {
   Region { ..self, left_start: pair.left + 1, right_start: pair.right + 1 }
 }
 
-// The part that's after some segments' pairs, and before some others'.
-pub fn Region.between(self, earlier: [List<Pair>], later: [List<Pair>]) -> Region {
+// The part that's after one pair and before another. With no pair on a side, that end stays.
+pub fn Region.between(self, earlier: Pair?, later: Pair?) -> Region {
   var region = self
-  if earlier.last() is some(pairs) { region = region.after(pairs[pairs.size - 1]) }
-  if later.first() is some(pairs) { region = region.before(pairs[0]) }
+  if earlier is some(pair) { region = region.after(pair) }
+  if later is some(pair) { region = region.before(pair) }
   region
+}
+
+// A segment's room is the part between its neighbors' pairs.
+pub fn Region.room_of(self, segments: [List<Pair>], at: Size) -> Region {
+  @between(segments.get(at - 1)?.last(), segments.get(at + 1)?.first())
 }
 
 // The part that's within so many events of a pair.

@@ -51,7 +51,7 @@ fn Centerer.proposed_parts(self, pairing: Pairing) -> List<Part>? {
   groups = @between_clear_jumps(pairing.pairs)
   var parts = List<Part>(), has_changed = false
   for at, group in groups {
-    room = whole.between(groups[..at], groups[at + 1..])
+    room = whole.room_of(groups, at)
     is_one_segment = group[0].segment == group[group.size - 1].segment
     if (if is_one_segment { @moved(group, room) } else { @merged(group, room) }) is some(part) {
       parts.push(part)

@@ -23,6 +23,18 @@ const refits_with_known_pairs = 6
 // A pair's `segment` is the position of its line.
 pub data Pairing { lines: List<Line>, pairs: List<Pair> }
 
+// One segment of a pairing, with the room between its neighbors.
+pub data Section { line: Line, pairs: [Pair], room: Region }
+
+pub fn Pairing.sections(self, whole: Region) -> List<Section> {
+  segments = @pairs.chunks_by(pair => pair.segment)
+  List.filled_by(segments.size, at => Section {
+    line: @lines[segments[at][0].segment],
+    pairs: segments[at],
+    room: whole.between(segments.get(at - 1)?.last(), segments.get(at + 1)?.first()),
+  })
+}
+
 pub spec fn is_in_order(pairs: [Pair]) -> Bool {
   every later in 0..pairs.size {
     every earlier in 0..later {

@@ -6,7 +6,7 @@ import ../hints { Hints }
 import ../lists { Lists }
 import ../mapping/fit { MaxDrift }
 import ../mapping/line { Line, distance }
-import ../pairing/pairing { Pairing }
+import ../pairing/pairing { Pairing, Section }
 import ./contest { fits_nearly_as_well }
 import ./recount { converted_times, is_near, sampled_moves }
 import ./set_backs { Cut, SetBacks }
@@ -88,18 +88,15 @@ pub fn moved_jumps(pairing: Pairing, lists: Lists, hints: Hints) -> List<List<Pa
   taken = converted_times(pairing, lists.left)
   tally = Tally { lists, hints, taken }
   (first, last) = (hints.known[0], hints.known[hints.known.size - 1])
-  segments = pairing.pairs.chunks_by(pair => pair.segment).map(pairs => copy pairs)
-
-  rooms = List.filled_by(segments.size, at => {
-    lists.whole().between(segments[..at], segments[at + 1..])
-  })
+  sections = pairing.sections(lists.whole())
 
   var rivals = List<List<Pair>>()
-  for at in 1..segments.size {
-    if not (first.left < segments[at][0].left <= last.left) { continue }
+  for at in 1..sections.size {
+    (before, after) = (sections[at - 1], sections[at])
+    if not (first.left < after.pairs[0].left <= last.left) { continue }
 
-    moved = movable_run(tally, segments[at - 1].reversed(), pairing.lines[at], rooms[at - 1])
-      else movable_run(tally, segments[at], pairing.lines[at - 1], rooms[at])
+    moved = movable_run(tally, before.pairs.reversed(), after.line, before.room)
+      else movable_run(tally, after.pairs, before.line, after.room)
     if moved is some(rival) { rivals.push(rival) }
   }
 
@@ -139,16 +136,15 @@ pub fn beyond_known_pairs(
 
   taken = converted_times(pairing, lists.left)
   tally = Tally { lists, hints, taken }
-  segments = pairing.pairs.chunks_by(pair => pair.segment).map(pairs => copy pairs)
   shown = SetBacks.new(lists)
 
   var rivals = List<List<Pair>>()
-  for at, pairs in segments {
-    room = lists.whole().between(segments[..at], segments[at + 1..])
+  for section in pairing.sections(lists.whole()) {
+    Section { line, pairs, room } = section
     known = pairs.filter(pair => pair.is_among(hints.known))
     first = pairs.find_where(pair => pair.is_among(known)) else continue
     last = pairs.find_last_where(pair => pair.is_among(known)) else continue
-    (line, backward) = (pairing.lines[at], pairs[..last + 1].reversed())
+    backward = pairs[..last + 1].reversed()
     for outward in [pairs[first..], backward[..]] {
       free = outward[last - first..]
       found = beyond_set_backs(tally, free, shown.among(free), line, room)

@@ -36,7 +36,7 @@ pub fn stretches(take scene: Scene, segments: [List<Pair>], whole: Region) -> Li
   scene.max_drift = widest_drift
   var sweep = Sweep { scene, limit, segments, rest: whole }
   for at, pairs in segments {
-    room = whole.between(segments[..at], segments[at + 1..])
+    room = whole.room_of(segments, at)
     (first, last) = (pairs[0], pairs[pairs.size - 1])
     sweep.try_gap(room.around(first, gap_reach).before(first))
     sweep.try_lead(pairs)
@@ -75,7 +75,7 @@ fn Sweep.try_line(edit self, line: [Pair]) {
   start = @segments.partition_point(pairs => pairs[pairs.size / 2].left < first)
   end = @segments.partition_point(pairs => pairs[pairs.size / 2].left <= last)
   fragments = @segments[start..end].map(pairs => pairs.filter(pair => first <= pair.left <= last))
-  room = @rest.between(@segments[..start], @segments[end..])
+  room = @rest.between(@segments.get(start - 1)?.last(), @segments.get(end)?.first())
   stretch = line.filter(pair => room.has(pair))
   if stretch.size > free_pairs and @is_beyond_limit(stretch) and @beats(stretch, fragments) {
     @rest = @rest.after(stretch[stretch.size - 1])

@@ -45,17 +45,9 @@ pub fn rivals_to(pairing: Pairing, lists: Lists, hints: Hints) -> List<List<Pair
   whole = lists.whole()
   if rival_in(tally, whole, pairing.pairs, pairing.lines) is some(rival) { return [rival] }
 
-  var rivals = List<List<Pair>>()
-  segments = pairing.pairs.chunks_by(pair => pair.segment)
-  if segments.size == 1 { return rivals }
-  for at, pairs in segments {
-    var room = whole
-    if segments.get(at - 1) is some(previous) { room = room.after(previous[previous.size - 1]) }
-    if segments.get(at + 1) is some(next) { room = room.before(next[0]) }
-    if rival_in(tally, room, pairs, pairing.lines) is some(rival) { rivals.push(rival) }
-  }
-
-  rivals
+  sections = pairing.sections(whole)
+  if sections.size == 1 { return [] }
+  sections.filter_map(section => rival_in(tally, section.room, section.pairs, pairing.lines))
 }
 
 // Where the pairing puts each left event on the right clock. An unmatched event goes by the segment

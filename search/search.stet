@@ -87,7 +87,7 @@ fn Sketch.tidied(self, take scene: Scene) -> Sketch {
 fn doubts_about_jumps(scene: Scene, segments: [List<Pair>]) -> List<List<Pair>> {
   var rivals = List<List<Pair>>()
   for at, segment in segments {
-    room = scene.whole().between(segments[..at], segments[at + 1..])
+    room = scene.whole().room_of(segments, at)
     neighbor = segments.get(at - 1) else segments.get(at + 1) else continue
     if rhythm.rival_from(scene, neighbor, segment, room) is some(rival) { rivals.push(rival) }
   }
@@ -111,7 +111,7 @@ fn contested_runs(scene: Scene) -> Sketch {
 
   var main_size = runs.map(run => run.size).max() else panic("there's a run")
   for at in 0..runs.size {
-    runs[at] = without_strays(scene, runs[at], whole.between(runs[..at], runs[at + 1..]))
+    runs[at] = without_strays(scene, runs[at], whole.room_of(runs, at))
   }
 
   // Each winner leaves regions before, inside and after it, where a clock may have jumped.
@@ -147,10 +147,7 @@ fn from_known_pairs(scene: Scene, whole: Region) -> List<List<Pair>> {
   known = scene.forward.hints.known
   var chosen = List<Candidate>()
   for segment, seed in known {
-    var region = whole
-    if known.get(segment - 1) is some(previous) { region = region.after(previous) }
-    if known.get(segment + 1) is some(next) { region = region.before(next) }
-
+    region = whole.between(known.get(segment - 1), known.get(segment + 1))
     var track = follow(scene, region, [seed])
     if (track?.pairs.size else 0) < pivot.reach
         and pivot.best_line(scene, region, seed) is some(seeds)
@@ -175,7 +172,7 @@ fn add_scattered_pairs(scene: Scene, edit segments: List<List<Pair>>, whole: Reg
     if segments[at].size >= pivot.reach { continue }
 
     known = segments[at].filter(pair => pair.is_among(scene.forward.hints.known))
-    room = whole.between(segments[..at], segments[at + 1..])
+    room = whole.room_of(segments, at)
     seed = known.first() else continue
 
     // A segment of sparse markers reaches further than the pivot's line would.
