@@ -8,9 +8,8 @@ import ../mapping/fit { MaxDrift }
 import ../mapping/line { Line, distance }
 import ../pairing/pairing { Pairing, Section }
 import ./contest { fits_nearly_as_well }
-import ./recount { converted_times, is_near, sampled_moves }
 import ./set_backs { Cut, SetBacks }
-import ./tally { Tally, short_size }
+import ./tally { Tally, is_near, short_size }
 
 // It takes this many events that could be on either side of a jump to make its place a guess.
 const shortest_movable_run = 4
@@ -39,8 +38,7 @@ pub fn still_near(
   lists: Lists,
   hints: Hints,
 ) -> List<List<Pair>> {
-  taken = converted_times(pairing, lists.left)
-  tally = Tally { lists: lists.loosened(2), hints, taken }
+  tally = Tally.against(pairing, lists.loosened(2), hints)
   rivals.filter(rival => {
     displaced = in_the_way(pairing.pairs, rival[0], rival[rival.size - 1])
     seed = rival[rival.size / 2]
@@ -85,8 +83,7 @@ pub fn overruled(certain: [Pair], lists: Lists, known: [Pair]) -> List<List<Pair
 
 // The rivals that fit every known pair, since they only differ in where a jump between two is.
 pub fn moved_jumps(pairing: Pairing, lists: Lists, hints: Hints) -> List<List<Pair>> {
-  taken = converted_times(pairing, lists.left)
-  tally = Tally { lists, hints, taken }
+  tally = Tally.against(pairing, lists, hints)
   (first, last) = (hints.known[0], hints.known[hints.known.size - 1])
   sections = pairing.sections(lists.whole())
 
@@ -134,8 +131,7 @@ pub fn beyond_known_pairs(
 ) -> List<List<Pair>> {
   if hints.known.is_empty() { return [] }
 
-  taken = converted_times(pairing, lists.left)
-  tally = Tally { lists, hints, taken }
+  tally = Tally.against(pairing, lists, hints)
   shown = SetBacks.new(lists)
 
   var rivals = List<List<Pair>>()
@@ -161,8 +157,7 @@ pub fn beyond_known_pairs(
 // there.
 pub fn beside_set_backs(pairing: Pairing, lists: Lists, hints: Hints) -> List<List<Pair>> {
   shown = SetBacks.new(lists)
-  taken = converted_times(pairing, lists.left)
-  tally = Tally { lists, hints, taken }
+  tally = Tally.against(pairing, lists, hints)
 
   var rivals = List<List<Pair>>()
   for pairs in pairing.pairs.chunks_by(pair => pair.segment) {
@@ -215,7 +210,7 @@ fn beyond_set_backs(
   for (start, end) in parts {
     var beyond = far_side(room, outward[start - 1], outward[start])
     if outward.get(end) is some(next) { beyond = far_side(beyond, next, outward[end - 1]) }
-    for moved in sampled_moves(tally, beyond, outward[start..end], line) {
+    for moved in tally.sampled_moves(beyond, outward[start..end], line) {
       rival = tally.pairs_along(moved, beyond)
       if is_near(rival.size, outward[start..end]) { return rival }
     }
@@ -238,7 +233,7 @@ fn other_drift(
   for cut in long_silences(tally.lists.left, outward) {
     far = outward[cut]
     beyond = far_side(room, outward[cut - 1], far)
-    for moved in sampled_moves(tally, beyond, outward[cut..].first_items(short_size), line) {
+    for moved in tally.sampled_moves(beyond, outward[cut..].first_items(short_size), line) {
       sample = tally.pairs_along(moved, beyond.around(far, short_size))
       other = sample.min_by(pair => (pair.left - far.left).abs()) else continue
       turned = tally.lists.fit_through(outward[..cut] + [other], max_drift).line()
