@@ -29,6 +29,12 @@ pub fn Pair.fits_between(self, pairs: [Pair]) -> Bool {
 // Whether this neither crosses any of some pairs that are in order, nor takes an event from one.
 pub fn Pair.goes_with(self, pairs: [Pair]) -> Bool { @fits_between(pairs) or @is_among(pairs) }
 
+// Those of some pairs in order that are neither before `first` nor after `last`.
+pub fn in_the_way(pairs: [Pair], first: Pair, last: Pair) -> [Pair] {
+  start = pairs.partition_point(pair => pair.precedes(first))
+  pairs[start..pairs.partition_point(pair => not last.precedes(pair))]
+}
+
 pub fn Region.whole(left_size: Size, right_size: Size) -> Region {
   Region { left_start: 0, left_end: left_size, right_start: 0, right_end: right_size }
 }

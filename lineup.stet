@@ -10,6 +10,10 @@ pub module
 must terminate
 
 import ./alignment
+import ./doubts/doubts
+import ./doubts/movable_jumps
+import ./doubts/sketched
+import ./doubts/slips
 import ./events
 import ./hints as hinted { Hints }
 import ./known { Checker }
@@ -19,7 +23,6 @@ import ./pairing/centering { centered }
 import ./pairing/leveling { leveled }
 import ./pairing/pairing { Pairing, is_in_order, settle }
 import ./pairing/pinning { pinned }
-import ./search/doubts
 import ./search/odds { free_pairs }
 import ./search/recount
 import ./search/search
@@ -167,11 +170,11 @@ fn line_up_and_compare(lists: Lists, max_drift: MaxDrift, hints: Hints) -> Findi
   }
 
   if certain is some(it) {
-    overruled = doubts.overruled(it.pairing.pairs, lists, hints.known)
+    overruled = slips.rivals_from(it.pairing.pairs, lists, hints.known)
     found.rivals = overruled + found.rivals
   }
 
-  found.rivals.append(doubts.moved_jumps(found.pairing, lists, hints))
+  found.rivals.append(movable_jumps.rivals_to(found.pairing, lists, hints))
   found
 }
 
@@ -184,12 +187,12 @@ fn line_up(lists: Lists, max_drift: MaxDrift, hints: Hints) -> Finding fails NoM
   var settled = settle(lists, sketch.segments, max_drift, sketch.set_aside, hints)
   if centered(settled, lists, max_drift, sketch.set_aside, hints) is some(better) {
     settled = better
-    sketch.rivals = doubts.still_near(sketch.rivals, settled, lists, hints)
-    sketch.witnesses = doubts.still_near(sketch.witnesses, settled, lists, hints)
+    sketch.rivals = sketched.still_near(sketch.rivals, settled, lists, hints)
+    sketch.witnesses = sketched.still_near(sketch.witnesses, settled, lists, hints)
   }
 
   // The other edge of the timing errors can pass for a rival, and then be paired after all.
-  var rivals = doubts.unsettled(sketch.rivals, settled.pairs, hints.known) + sketch.witnesses
+  var rivals = sketched.unsettled(sketch.rivals, settled.pairs, hints.known) + sketch.witnesses
   rivals.retain(rival => 2 * rival.count(pair => pair.is_among(settled.pairs)) <= rival.size)
 
   // Known pairs win back parts of a stretch, but don't turn too much drift into a row of jumps.

@@ -1,5 +1,4 @@
-// Which doubts the caller's known pairs settle, and which they or a set-back leave or raise. A
-// rival is given as its pairs, in order.
+// The doubts that a set-back or a long silence leaves. A rival is given as its pairs, in order.
 
 import ../events { Event, Pair, Region }
 import ../hints { Hints }
@@ -7,119 +6,11 @@ import ../lists { Lists }
 import ../mapping/fit { MaxDrift }
 import ../mapping/line { Line, distance }
 import ../pairing/pairing { Pairing, Section }
-import ./contest { fits_nearly_as_well }
 import ./set_backs { Cut, SetBacks }
-import ./tally { Tally, is_near, short_size }
+import ../search/tally { Tally, is_near, short_size }
 
 // It takes this many events that could be on either side of a jump to make its place a guess.
 const shortest_movable_run = 4
-
-// Drops the search's rivals to stretches that ended up in a segment with a known pair. They're off
-// that segment's line, so they don't fit the pair.
-pub fn unsettled(take rivals: List<List<Pair>>, pairs: [Pair], known: [Pair]) -> List<List<Pair>> {
-  if known.is_empty() { return rivals }
-
-  settled = Set.of(pairs.filter(pair => pair.is_among(known)).map(pair => pair.segment))
-  rivals.retain(rival => {
-    displaced = in_the_way(pairs, rival[0], rival[rival.size - 1])
-
-    // A line can make a few pairs by chance beyond a jump, and those settle nothing there.
-    2 * displaced.count(pair => settled.has(pair.segment)) <= rival.size
-  })
-
-  rivals
-}
-
-// The search's rivals may have competed with just a fragment of what a centered line pairs, so this
-// counts them again. One may lie along an edge of its own errors, and so gets twice the tolerance.
-pub fn still_near(
-  rivals: [List<Pair>],
-  pairing: Pairing,
-  lists: Lists,
-  hints: Hints,
-) -> List<List<Pair>> {
-  tally = Tally.against(pairing, lists.loosened(2), hints)
-  rivals.filter(rival => {
-    displaced = in_the_way(pairing.pairs, rival[0], rival[rival.size - 1])
-    seed = rival[rival.size / 2]
-    at = displaced.partition_point(pair => pair.left < seed.left)
-    segment = (displaced.get(at) else displaced.last())?.segment else return true
-
-    sample = lists.whole().around(seed, short_size)
-    start = pairing.pairs.partition_point(pair => pair.left < sample.left_start)
-    end = pairing.pairs.partition_point(pair => pair.left < sample.left_end)
-    chosen = pairing.pairs[start..end].filter(pair => pair.segment == segment)
-    line = Line {
-      ..pairing.lines[segment],
-      left: lists.left[seed.left].time,
-      right: lists.right[seed.right].time,
-    }
-
-    is_near(tally.pairs_along(line, sample).size, chosen)
-  })
-}
-
-// `certain` has pairs that were found without the known ones. Each of its segments is a rival if a
-// known pair rules out some of its pairs, at an offset too far from theirs to be the same one.
-pub fn overruled(certain: [Pair], lists: Lists, known: [Pair]) -> List<List<Pair>> {
-  certain.chunks_by(pair => pair.segment).filter_map(pairs => {
-    offsets = pairs.map(pair => lists.offset_of(pair))
-    (least, most) = (try offsets.min(), try offsets.max())
-    for winner in in_the_way(known, pairs[0], pairs[pairs.size - 1]) {
-      lowest = lists.offset_of(winner) - 2 * lists.tolerance.micros()
-      highest = lists.offset_of(winner) + 2 * lists.tolerance.micros()
-
-      // Without this, many known pairs in one crowd would take quadratic time.
-      if lowest <= least and most <= highest { continue }
-
-      losers = in_the_way(pairs, winner, winner)
-        .filter(pair => not (lowest <= lists.offset_of(pair) <= highest))
-      if not losers.is_empty() { return losers }
-    }
-
-    none
-  })
-}
-
-// The rivals that fit every known pair, since they only differ in where a jump between two is.
-pub fn moved_jumps(pairing: Pairing, lists: Lists, hints: Hints) -> List<List<Pair>> {
-  tally = Tally.against(pairing, lists, hints)
-  (first, last) = (hints.known[0], hints.known[hints.known.size - 1])
-  sections = pairing.sections(lists.whole())
-
-  var rivals = List<List<Pair>>()
-  for at in 1..sections.size {
-    (before, after) = (sections[at - 1], sections[at])
-    if not (first.left < after.pairs[0].left <= last.left) { continue }
-
-    moved = movable_run(tally, before.pairs.reversed(), after.line, before.room)
-      else movable_run(tally, after.pairs, before.line, after.room)
-    if moved is some(rival) { rivals.push(rival) }
-  }
-
-  rivals
-}
-
-// `pairs` lead away from a jump, and `line` is the other side's. This returns what that line makes
-// of the longest run of them whose events, in either list, it pairs nearly as well.
-fn movable_run(tally: Tally, pairs: [Pair], line: Line, room: Region) -> List<Pair>? {
-  free = pairs[..pairs.find_where(pair => pair.is_among(tally.hints.known)) else pairs.size]
-  others = tally.pairs_along(line, room)
-  paired_again(free, others, pair => pair.left) else paired_again(free, others, pair => pair.right)
-}
-
-fn paired_again(pairs: [Pair], others: [Pair], event_of: pure fn(Pair) -> Size) -> List<Pair>? {
-  events = Set.of(others.map(event_of))
-  var count = 0, longest = 0
-  for at, pair in pairs {
-    if events.has(event_of(pair)) { count += 1 }
-    if fits_nearly_as_well(F64(count), F64(at + 1)) { longest = at + 1 }
-  }
-
-  if longest < shortest_movable_run { return none }
-  run = Set.of(pairs[..longest].map(event_of))
-  others.filter(other => run.has(event_of(other)))
-}
 
 // The rivals to a part of a segment that its known pairs don't vouch for, since a set-back or a
 // long silence lies between.
@@ -266,10 +157,4 @@ fn long_silences(left: [Event], pairs: [Pair]) -> List<Size> {
   }
 
   ends
-}
-
-// Those of some pairs in order that are neither before `first` nor after `last`.
-fn in_the_way(pairs: [Pair], first: Pair, last: Pair) -> [Pair] {
-  start = pairs.partition_point(pair => pair.precedes(first))
-  pairs[start..pairs.partition_point(pair => not last.precedes(pair))]
 }
