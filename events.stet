@@ -66,6 +66,11 @@ pub fn Region.between(self, earlier: Pair?, later: Pair?) -> Region {
   region
 }
 
+// The part beyond one pair, on the side where another is.
+pub fn Region.beyond(self, near: Pair, toward: Pair) -> Region {
+  if near.precedes(toward) { @after(near) } else { @before(near) }
+}
+
 // A segment's room is the part between its neighbors' pairs.
 pub fn Region.room_of(self, segments: [List<Pair>], at: Size) -> Region {
   @between(segments.get(at - 1)?.last(), segments.get(at + 1)?.first())

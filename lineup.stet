@@ -226,10 +226,8 @@ fn line_up(lists: Lists, max_drift: MaxDrift, hints: Hints) -> Finding fails NoM
   }
 
   if rivals.is_empty() {
-    rivals = doubts.beyond_known_pairs(final, lists, max_drift, hints)
+    rivals = doubts.within_segments(final, lists, max_drift, hints)
   }
-
-  if rivals.is_empty() { rivals = doubts.beside_set_backs(final, lists, hints) }
 
   Finding { pairing: final, rivals }
 }
