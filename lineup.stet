@@ -10,22 +10,13 @@ pub module
 must terminate
 
 import ./alignment
-import ./doubts/doubts
-import ./doubts/movable_jumps
-import ./doubts/sketched
-import ./doubts/slips
 import ./events
 import ./hints as hinted { Hints }
 import ./known { Checker }
 import ./lists { Lists }
 import ./mapping/fit
-import ./pairing/centering { centered }
-import ./pairing/leveling { leveled }
-import ./pairing/pairing { Pairing, is_in_order, settle }
-import ./pairing/pinning { pinned }
-import ./search/odds { free_pairs }
-import ./search/recount
-import ./search/search
+import ./pairing/pairing { is_in_order }
+import ./stages
 
 pub type Rival = alignment.Rival
 
@@ -72,7 +63,7 @@ pub fn align(
   claim if succeeds { is_sound(result, left, right, tolerance) }
 
   lists = Lists { left, right, tolerance }
-  found = line_up(lists, max_drift, Hints {})
+  found = stages.line_up(lists, max_drift, Hints {}) else fail NoMatch {}
   alignment.assemble(lists, found.pairing, found.rivals)
 }
 
@@ -113,12 +104,7 @@ pub fn align_with(
   lists = Lists { left, right, tolerance }
   ranged = Hints.new(tolerance, offsets)
   hints = Hints { ..ranged, known: Checker { lists, hints: ranged }.checked(known_pairs) }
-  found = if hints.known.is_empty() {
-    line_up(lists, max_drift, hints)
-  } else {
-    line_up_and_compare(lists, max_drift, hints)
-  }
-
+  found = stages.line_up_and_compare(lists, max_drift, hints) else fail NoMatch {}
   alignment.assemble(lists, found.pairing, found.rivals)
 }
 
@@ -140,94 +126,4 @@ spec fn is_sound(found: Alignment, left: [Event], right: [Event], tolerance: Tol
           tolerance,
         )
     }
-}
-
-// The final pairs and lines, and the pairs of each rival.
-data Finding { pairing: Pairing, rivals: List<List<Pair>> }
-
-spec fn Finding.is_valid(self, lists: Lists, hints: Hints) -> Bool {
-  not @pairing.pairs.is_empty() and @pairing.is_sound(lists) and @pairing.keeps_to(lists, hints)
-}
-
-// A known pair may be a slip, so this also looks at what would be found without any.
-fn line_up_and_compare(lists: Lists, max_drift: MaxDrift, hints: Hints) -> Finding fails NoMatch {
-  proved require hints.are_valid(lists)
-
-  claim if succeeds { result.is_valid(lists, hints) }
-
-  ranged = Hints { ..hints, known: [] }
-  unaided: Finding? = line_up(lists, max_drift, ranged) catch _ { none }
-  certain = if unaided is some(it) and it.rivals.is_empty() { unaided } else { none }
-
-  // Known pairs that only confirm a result change nothing, unless it's so thin that they may add to
-  // it.
-  var found = if certain is some(it)
-      and hints.known.all(pair => pair.is_among(it.pairing.pairs))
-      and 2 * it.pairing.pairs.size >= min(lists.left.size, lists.right.size) {
-    it
-  } else {
-    line_up(lists, max_drift, hints)
-  }
-
-  if certain is some(it) {
-    overruled = slips.rivals_from(it.pairing.pairs, lists, hints.known)
-    found.rivals = overruled + found.rivals
-  }
-
-  found.rivals.append(movable_jumps.rivals_to(found.pairing, lists, hints))
-  found
-}
-
-fn line_up(lists: Lists, max_drift: MaxDrift, hints: Hints) -> Finding fails NoMatch {
-  proved require hints.are_valid(lists)
-
-  claim if succeeds { result.is_valid(lists, hints) }
-
-  var sketch = search.sketch(lists, max_drift, hints)
-  var settled = settle(lists, sketch.segments, max_drift, sketch.set_aside, hints)
-  if centered(settled, lists, max_drift, sketch.set_aside, hints) is some(better) {
-    settled = better
-    sketch.rivals = sketched.still_near(sketch.rivals, settled, lists, hints)
-    sketch.witnesses = sketched.still_near(sketch.witnesses, settled, lists, hints)
-  }
-
-  // The other edge of the timing errors can pass for a rival, and then be paired after all.
-  var rivals = sketched.unsettled(sketch.rivals, settled.pairs, hints.known) + sketch.witnesses
-  rivals.retain(rival => 2 * rival.count(pair => pair.is_among(settled.pairs)) <= rival.size)
-
-  // Known pairs win back parts of a stretch, but don't turn too much drift into a row of jumps.
-  outside = hints.known.filter(pair => not pair.is_among(sketch.set_aside))
-  drifts_too_much = if outside.size == hints.known.size {
-    sketch.loses_more_than(settled.pairs)
-  } else {
-    fewer = Hints { ..hints, known: outside }
-    rest = settle(lists, sketch.segments, max_drift, sketch.set_aside, fewer)
-    sketch.loses_more_than(rest.pairs)
-  }
-
-  if settled.pairs.is_empty() or drifts_too_much {
-    overlooked = recount.overlooked_match(lists, hints) else fail NoMatch {}
-    settled = pinned(overlooked, lists, hints)
-    rivals.clear()
-
-    // A drift alone could gain a pair or two by chance.
-    if centered(settled, lists, max_drift, [], hints) is some(better)
-        and better.pairs.size > settled.pairs.size + free_pairs {
-      settled = better
-    }
-  }
-
-  // A drift that's left out may still be real, so a rival counts with it or without it.
-  final = leveled(settled, lists)
-  if rivals.is_empty() { rivals = recount.rivals_to(settled, lists, hints) }
-
-  if rivals.is_empty() and final.lines != settled.lines {
-    rivals = recount.rivals_to(final, lists, hints)
-  }
-
-  if rivals.is_empty() {
-    rivals = doubts.within_segments(final, lists, max_drift, hints)
-  }
-
-  Finding { pairing: final, rivals }
 }

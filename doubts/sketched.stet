@@ -5,11 +5,33 @@ import ../hints { Hints }
 import ../lists { Lists }
 import ../mapping/line { Line }
 import ../pairing/pairing { Pairing }
+import ../search/search { Sketch }
 import ../search/tally { Tally, is_near, short_size }
+
+// Those of a sketch's rivals and witnesses that count against the pairing that was made from it.
+pub fn still_standing(
+  sketch: Sketch,
+  pairing: Pairing,
+  is_centered: Bool,
+  lists: Lists,
+  hints: Hints,
+) -> List<List<Pair>> {
+  var rivals = copy sketch.rivals, witnesses = copy sketch.witnesses
+  if is_centered {
+    rivals = still_near(rivals, pairing, lists, hints)
+    witnesses = still_near(witnesses, pairing, lists, hints)
+  }
+
+  rivals = unsettled(rivals, pairing.pairs, hints.known) + witnesses
+
+  // The other edge of the timing errors can pass for a rival, and then be paired after all.
+  rivals.retain(rival => 2 * rival.count(pair => pair.is_among(pairing.pairs)) <= rival.size)
+  rivals
+}
 
 // Drops the search's rivals to stretches that ended up in a segment with a known pair. They're off
 // that segment's line, so they don't fit the pair.
-pub fn unsettled(take rivals: List<List<Pair>>, pairs: [Pair], known: [Pair]) -> List<List<Pair>> {
+fn unsettled(take rivals: List<List<Pair>>, pairs: [Pair], known: [Pair]) -> List<List<Pair>> {
   if known.is_empty() { return rivals }
 
   settled = Set.of(pairs.filter(pair => pair.is_among(known)).map(pair => pair.segment))
@@ -25,7 +47,7 @@ pub fn unsettled(take rivals: List<List<Pair>>, pairs: [Pair], known: [Pair]) ->
 
 // The search's rivals may have competed with just a fragment of what a centered line pairs, so this
 // counts them again. One may lie along an edge of its own errors, and so gets twice the tolerance.
-pub fn still_near(
+fn still_near(
   rivals: [List<Pair>],
   pairing: Pairing,
   lists: Lists,
