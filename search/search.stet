@@ -1,7 +1,7 @@
 // Finds roughly which events go together. Nothing here has to be exact, since ../pairing makes the
 // final pairs and keeps the package's guarantees whatever it's given.
 
-part second_looks
+part runs, second_looks
 
 import ../events { Pair, Region }
 import ../hints { Hints }
@@ -9,7 +9,7 @@ import ../lists { Lists }
 import ../mapping/fit { MaxDrift }
 import ../pairing/chain { Candidate, splice }
 import ./beat
-import ./contest
+import ./contest { Outcome }
 import ./markers
 import ./odds { free_pairs }
 import ./overdrift
@@ -26,6 +26,14 @@ import ./track { Track, follow, runs_through }
 // Each of `witnesses` speaks for or against a jump, and is a rival that no known pair settles.
 pub data Sketch {
   segments: List<List<Pair>> = [],
+  rivals: List<List<Pair>> = [],
+  set_aside: List<Pair> = [],
+  witnesses: List<List<Pair>> = [],
+}
+
+// What becomes a Sketch. Its runs are in no particular order, and one may lie inside another.
+data Draft {
+  runs: List<List<Pair>> = [],
   rivals: List<List<Pair>> = [],
   set_aside: List<Pair> = [],
   witnesses: List<List<Pair>> = [],
@@ -70,9 +78,9 @@ fn sketch_scene(take scene: Scene) -> Sketch {
 }
 
 // Turns runs into segments, and sets aside the stretches that drift too much.
-fn Sketch.tidied(self, take scene: Scene) -> Sketch {
+fn Draft.tidied(self, take scene: Scene) -> Sketch {
   whole = scene.whole()
-  var segments = segments_of(scene, @segments).flat_map(pairs => split.at_changes(scene, pairs))
+  var segments = segments_of(scene, @runs).flat_map(pairs => split.at_changes(scene, pairs))
   add_scattered_pairs(scene, edit segments, whole)
   witnesses = @witnesses + doubts_about_jumps(scene, segments)
   stretches = overdrift.stretches(scene, segments, whole)
@@ -93,76 +101,6 @@ fn doubts_about_jumps(scene: Scene, segments: [List<Pair>]) -> List<List<Pair>> 
   }
 
   rivals
-}
-
-// Returns each winner's run as a segment, in no particular order.
-fn contested_runs(scene: Scene) -> Sketch {
-  whole = scene.whole()
-  var runs = from_known_pairs(scene, whole), contested = List<List<Pair>>()
-  has_known_pairs = not runs.is_empty()
-  if not has_known_pairs {
-    outcome = contest.hold(scene, whole) else return Sketch {}
-
-    // A few events can't rule out chance, so there the caller's word that they match is taken.
-    if not (outcome.is_evident or pairs_half(outcome.winner, whole)) { return Sketch {} }
-    runs.push(outcome.winner.pairs)
-    if outcome.rival is some(rival) { contested.push(rival) }
-  }
-
-  var main_size = runs.map(run => run.size).max() else panic("there's a run")
-  for at in 0..runs.size {
-    runs[at] = without_strays(scene, runs[at], whole.room_of(runs, at))
-  }
-
-  // Each winner leaves regions before, inside and after it, where a clock may have jumped.
-  var regions = regions_left_by(runs.flat_map(run => run), whole), rivals = List<List<Pair>>()
-  while regions.pop() is some(region) {
-    decreases work_in(regions)
-
-    if region.most_pairs() <= free_pairs { continue }
-
-    // A track also ends at a pause or a bad stretch, and a known pair's line may go on beyond that.
-    guides = if has_known_pairs { pairs_around(region, whole) } else { List<Pair>() }
-    found = contest.hold(scene, region, guides) else continue
-
-    // A known pair beyond a jump doesn't undo a match that was taken on the caller's word.
-    is_main = has_known_pairs and found.winner.pairs.size > main_size
-    if found.is_evident or (is_main and pairs_half(found.winner, whole)) {
-      run = without_strays(scene, found.winner.pairs, region)
-      regions.append(regions_left_by(run, region))
-      runs.push(run)
-      if found.rival is some(rival) { contested.push(rival) }
-      if is_main { main_size = found.winner.pairs.size }
-    } else if may_be_a_jump(found.winner, region, main_size) {
-      rivals.push(found.winner.pairs)
-    }
-  }
-
-  Sketch { segments: runs, rivals: rivals + contested }
-}
-
-// Follows each known pair as far as its neighbors, and shares out the events that two of them
-// reach.
-fn from_known_pairs(scene: Scene, whole: Region) -> List<List<Pair>> {
-  known = scene.forward.hints.known
-  var chosen = List<Candidate>()
-  for segment, seed in known {
-    region = whole.between(known.get(segment - 1), known.get(segment + 1))
-    var track = follow(scene, region, [seed])
-    if (track?.pairs.size else 0) < pivot.reach
-        and pivot.best_line(scene, region, seed) is some(seeds)
-        and follow(scene, region, seeds) is some(other)
-        and other.support > (track?.support else 0.0) {
-      track = other
-    }
-
-    // A track can slide off its seed onto a line nearby.
-    var pairs: List<Pair> = track?.pairs else []
-    if not seed.is_among(pairs) { pairs.insert(pairs.count(pair => pair.precedes(seed)), seed) }
-    splice(edit chosen, pairs.map(pair => Candidate { pair: Pair { ..pair, segment }, score: 1 }))
-  }
-
-  chosen.chunks_by(it => it.pair.segment).map(run => run.map(it => it.pair))
 }
 
 // The events that agree with a known pair may be too scattered for a track. They're only taken now
@@ -204,57 +142,6 @@ fn Sketch.without(take self, stretches: [List<Pair>]) -> Sketch {
 fn is_inside(pair: Pair, stretches: [List<Pair>]) -> Bool {
   at = stretches.partition_point(stretch => stretch[stretch.size - 1].left < pair.left)
   stretches.get(at) is some(stretch) and stretch[0].left <= pair.left
-}
-
-fn pairs_half(track: Track, region: Region) -> Bool { 2 * track.pairs.size >= region.most_pairs() }
-
-// A track that's too weak to start a segment still casts doubt on a main one that's little longer.
-fn may_be_a_jump(track: Track, region: Region, main_size: Int) -> Bool {
-  track.pairs.size > free_pairs and pairs_half(track, region) and 2 * track.pairs.size >= main_size
-}
-
-// A pair splits a region in two and takes one left event out of it, so this total falls.
-spec fn work_in(regions: [Region]) -> Int {
-  claim result >= 0
-
-  regions.sum(region => 2 * max(region.left_end - region.left_start, 0) + 1)
-}
-
-// The parts of a region where some pairs leave events unpaired on both sides.
-fn regions_left_by(pairs: [Pair], region: Region) -> List<Region> {
-  claim if not pairs.is_empty() and runs_through(pairs, region) {
-    work_in(result) < work_in([region])
-  }
-
-  var regions = List<Region>(), rest = region
-  for at, pair in pairs {
-    invariant rest.left_start == if at == 0 { region.left_start } else { pairs[at - 1].left + 1 }
-    invariant if runs_through(pairs, region) {
-      work_in(regions) + at <= 2 * (rest.left_start - region.left_start)
-    }
-
-    if pair.left > rest.left_start and pair.right > rest.right_start {
-      regions.push(rest.before(pair))
-    }
-
-    rest = rest.after(pair)
-  }
-
-  regions + [rest]
-}
-
-// The pairs that left a region between them.
-fn pairs_around(region: Region, whole: Region) -> List<Pair> {
-  var pairs = List<Pair>()
-  if region.left_start > 0 {
-    pairs.push(Pair { left: region.left_start - 1, right: region.right_start - 1 })
-  }
-
-  if region.left_end < whole.left_end {
-    pairs.push(Pair { left: region.left_end, right: region.right_end })
-  }
-
-  pairs
 }
 
 // All the runs' pairs, each with its run's position as its segment.

@@ -4,14 +4,14 @@
 part of search
 
 // The contests' runs, and those that markers show in the regions that they leave.
-fn runs_among_noise(scene: Scene) -> Sketch {
+fn runs_among_noise(scene: Scene) -> Draft {
   var found = contested_runs(scene)
   if scene.forward.left.by_kind.size < 2 { return found }
 
   found.drop_runs_of_noise(scene)
-  for region in regions_left_by(in_order(found.segments), scene.whole()) {
+  for region in regions_left_by(in_order(found.runs), scene.whole()) {
     beyond_noise = among_markers(scene, region) else continue
-    found.segments.extend(beyond_noise.segments)
+    found.runs.extend(beyond_noise.segments)
     found.rivals.extend(beyond_noise.rivals)
     found.set_aside.extend(beyond_noise.set_aside)
   }
@@ -20,18 +20,18 @@ fn runs_among_noise(scene: Scene) -> Sketch {
 }
 
 // Noise with a rhythm can make a thin match by chance, which would keep the markers from pairing.
-fn Sketch.drop_runs_of_noise(edit self, scene: Scene) {
-  (paired, whole) = (@segments.sum(run => run.size), scene.whole())
+fn Draft.drop_runs_of_noise(edit self, scene: Scene) {
+  (paired, whole) = (@runs.sum(run => run.size), scene.whole())
   if paired == 0 or 2 * paired >= whole.most_pairs() { return }
 
   marked = Set.of(markers.among_noise(scene, whole)?.left else return)
-  @segments.retain(run => {
+  @runs.retain(run => {
     run.count(pair => marked.has(pair.left)) > free_pairs
       or run.any(pair => pair.is_among(scene.forward.hints.known))
       or not rhythm.could_explain(scene, run, whole, 1.0)
   })
 
-  kept = in_order(@segments)
+  kept = in_order(@runs)
   if kept.size < paired {
     @rivals.retain(rival => not rival.all(pair => pair.fits_between(kept)))
   }
@@ -47,8 +47,8 @@ fn among_markers(scene: Scene, region: Region) -> Sketch? {
 
 // Lines up the events that aren't pulses. If they put the pulses at another offset somewhere, their
 // segments replace the runs that they overlap, and the old offset stays as a rival.
-fn Sketch.show_hidden_jumps(edit self, scene: Scene) {
-  (pairs, known) = (in_order(@segments), scene.forward.hints.known[..])
+fn Draft.show_hidden_jumps(edit self, scene: Scene) {
+  (pairs, known) = (in_order(@runs), scene.forward.hints.known[..])
   if pairs.is_empty() { return }
 
   shown = sketch_of(scene, beat.other_events(scene, pairs) else return, known, runs_among_noise)
@@ -62,11 +62,11 @@ fn Sketch.show_hidden_jumps(edit self, scene: Scene) {
 
   for segment in hidden { @rivals.push(beat.alongside(pairs, segment)) }
   chosen = in_order(fitting)
-  @segments.retain(run => {
+  @runs.retain(run => {
     run.all(pair => pair.fits_between(chosen) and not is_inside(pair, fitting))
   })
 
-  @segments.append(fitting)
+  @runs.append(fitting)
 }
 
 // Searches just some events, along with those of some pairs that are taken as known.
@@ -74,7 +74,7 @@ fn sketch_of(
   scene: Scene,
   events: Selection,
   known: [Pair],
-  find_runs: fn(Scene) -> Sketch,
+  find_runs: fn(Scene) -> Draft,
 ) -> Sketch {
   selection = Selection.union([events, Selection.of(known)])
   part = scene.only(selection, known)
