@@ -4,7 +4,7 @@
 import ../events { Region }
 import ./contest
 import ./ranged
-import ./rhythm
+import ./coincidence
 import ./scene { Scene }
 import ./selection { Selection }
 import ./track { Track }
@@ -12,8 +12,13 @@ import ./track { Track }
 // Fewer events than this can't stand out from chance once they've been picked from among others.
 const fewest_markers = 5
 
-// Chance has had its try at all the events, so all these tries together get far less of one.
-const caution = 30.0
+// Chance has had its try at all the events, so all these tries together get this many times less.
+const second_try_penalty = 30.0
+
+// Markers are evenly spaced if a wrong offset still pairs this share of them. That's about the
+// share of the beats that have one, so a steady beat with some misses counts, while events that
+// only fall on half of the beats don't.
+const evenly_spaced_share = 0.6
 
 // The region's events of every kind that evidently matches without the rest.
 pub fn among_noise(scene: Scene, region: Region) -> Selection? {
@@ -23,7 +28,7 @@ pub fn among_noise(scene: Scene, region: Region) -> Selection? {
   events = region.left_size() + region.right_size()
   if kinds.any(kind => kind.size() == events) { return none }
 
-  tries = caution * F64(1 + kinds.count(kind => kind.most_pairs() >= fewest_markers))
+  tries = second_try_penalty * F64(1 + kinds.count(kind => kind.most_pairs() >= fewest_markers))
   var markers = List<Selection>(), others = List<Selection>()
   for kind in take kinds {
     if evident_track(scene, kind, tries) is not none {
@@ -73,9 +78,13 @@ fn evident_track(scene: Scene, selection: Selection, tries: F64) -> Track? {
   track = try contest.glance(alone, whole)
   share = tries * ranged.share_of(alone.forward, whole)
 
-  // Markers on a steady beat match as they would with no noise.
-  may_be_chance = rhythm.could_explain(alone, track.pairs, whole, share * rhythm.caution)
-    and not rhythm.is_steady_beat(alone, track.pairs)
+  // Evenly spaced markers match as they would with no noise.
+  may_be_chance = coincidence.could_explain(
+    alone,
+    track.pairs,
+    whole,
+    share * coincidence.roughness_margin,
+  ) and coincidence.echo_share(alone, track.pairs) < evenly_spaced_share
   if track.is_evident(alone, whole, share) and not may_be_chance { track } else { none }
 }
 

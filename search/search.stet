@@ -8,13 +8,13 @@ import ../hints { Hints }
 import ../lists { Lists }
 import ../mapping/fit { MaxDrift }
 import ../pairing/chain { Candidate, splice }
-import ./beat
+import ./pulses
 import ./contest { Outcome }
 import ./markers
 import ./odds { free_pairs }
 import ./overdrift
 import ./pivot
-import ./rhythm
+import ./coincidence
 import ./scene { Scene }
 import ./selection { Selection }
 import ./split
@@ -97,7 +97,7 @@ fn doubts_about_jumps(scene: Scene, segments: [List<Pair>]) -> List<List<Pair>> 
   for at, segment in segments {
     room = scene.whole().room_of(segments, at)
     neighbor = segments.get(at - 1) else segments.get(at + 1) else continue
-    if rhythm.rival_from(scene, neighbor, segment, room) is some(rival) { rivals.push(rival) }
+    if coincidence.rival_from(scene, neighbor, segment, room) is some(rival) { rivals.push(rival) }
   }
 
   rivals

@@ -28,7 +28,7 @@ fn Draft.drop_runs_of_noise(edit self, scene: Scene) {
   @runs.retain(run => {
     run.count(pair => marked.has(pair.left)) > free_pairs
       or run.any(pair => pair.is_among(scene.forward.hints.known))
-      or not rhythm.could_explain(scene, run, whole, 1.0)
+      or not coincidence.could_explain(scene, run, whole, 1.0)
   })
 
   kept = in_order(@runs)
@@ -51,16 +51,16 @@ fn Draft.show_hidden_jumps(edit self, scene: Scene) {
   (pairs, known) = (in_order(@runs), scene.forward.hints.known[..])
   if pairs.is_empty() { return }
 
-  shown = sketch_of(scene, beat.other_events(scene, pairs) else return, known, runs_among_noise)
+  shown = sketch_of(scene, pulses.other_events(scene, pairs) else return, known, runs_among_noise)
   fitting = shown.segments.filter(segment => {
-    beat.fits_pulses(scene, segment, pairs) or segment.any(pair => pair.is_among(known))
+    pulses.fits_pulses(scene, segment, pairs) or segment.any(pair => pair.is_among(known))
   })
 
-  hidden = fitting.filter(segment => beat.shows_jump(scene, segment, pairs))
-  @witnesses = hidden + shown.rivals.filter(rival => beat.shows_jump(scene, rival, pairs))
+  hidden = fitting.filter(segment => pulses.shows_jump(scene, segment, pairs))
+  @witnesses = hidden + shown.rivals.filter(rival => pulses.shows_jump(scene, rival, pairs))
   if hidden.is_empty() { return }
 
-  for segment in hidden { @rivals.push(beat.alongside(pairs, segment)) }
+  for segment in hidden { @rivals.push(pulses.alongside(pairs, segment)) }
   chosen = in_order(fitting)
   @runs.retain(run => {
     run.all(pair => pair.fits_between(chosen) and not is_inside(pair, fitting))

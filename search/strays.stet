@@ -6,7 +6,7 @@ import ../events { Pair, Region }
 import ./contest
 import ./odds { Odds, free_pairs }
 import ./ranged
-import ./rhythm
+import ./coincidence
 import ./scene { Scene }
 import ./track { runs_through }
 
@@ -41,7 +41,7 @@ fn strays_in(scene: Scene, pairs: [Pair], region: Region) -> List<Pair> {
     from = pairs.get(start - 1).map(it => region.after(it)) else region.around(pairs[0], end_reach)
     to = pairs.get(end).map(it => region.before(it)) else region.around(pairs[end - 1], end_reach)
     room = Region { ..from, left_end: to.left_end, right_end: to.right_end }
-    strays.append(overruled(scene, pairs[start..end], room))
+    strays.append(blocking_a_track(scene, pairs[start..end], room))
   }
 
   strays
@@ -70,14 +70,14 @@ fn excess_misses(misses: [F64], allowed: F64) -> List<F64> {
 // Those of a region's pairs that are in the way of an evident track. Misses make thin stretches
 // too, and among events with a rhythm some other offset is likely to do well there, so that's
 // allowed for.
-fn overruled(scene: Scene, pairs: [Pair], region: Region) -> List<Pair> {
+fn blocking_a_track(scene: Scene, pairs: [Pair], region: Region) -> List<Pair> {
   if region.most_pairs() - pairs.size <= free_pairs { return [] }
 
   var track = contest.hold(scene, region)?.winner else return []
   track.support -= F64(pairs.count(pair => pair.is_among(track.pairs)))
   share = ranged.share_of(scene.forward, region)
   if not track.is_evident(scene, region, share)
-      or rhythm.could_explain(scene, track.pairs, region, share) {
+      or coincidence.could_explain(scene, track.pairs, region, share) {
     return []
   }
 

@@ -1,5 +1,5 @@
-// Measures how far events repeat. Those that fall on a beat, or come in like groups, agree at wrong
-// offsets far more often than random ones would.
+// Says whether a run could be a coincidence, given how far its events repeat. Those that fall on a
+// beat, or come in like groups, agree at wrong offsets far more often than random ones would.
 
 import ../events { Pair, Region }
 import ./odds { free_pairs, safety_factor }
@@ -11,14 +11,15 @@ const sample_size = 16
 const most_places = 16
 
 // A rhythm is only measured roughly, so this many times the tries make sure of ruling it out.
-pub const caution = 30.0
+pub const roughness_margin = 30.0
 
+// A longer segment is never put down to chance.
 const longest_by_chance = 32
 
 // Whether these events repeat so much that chance could make such a run somewhere in the region, if
 // it could try this share of the combinations there.
 pub fn could_explain(scene: Scene, pairs: [Pair], region: Region, share: F64) -> Bool {
-  chance = chance_for(scene, pairs)
+  chance = echo_share(scene, pairs)
   (first, last) = (pairs[0], pairs[pairs.size - 1])
   misses = min(last.left - first.left, last.right - first.right) + 1 - pairs.size
 
@@ -51,18 +52,15 @@ pub fn rival_from(scene: Scene, neighbor: [Pair], segment: [Pair], room: Region)
     }
   }
 
-  if pairs.size >= free_pairs and could_explain(scene, segment, room, caution) {
+  if pairs.size >= free_pairs and could_explain(scene, segment, room, roughness_margin) {
     pairs
   } else {
     none
   }
 }
 
-// Whether most of these events would be paired at any offset that pairs one.
-pub fn is_steady_beat(scene: Scene, pairs: [Pair]) -> Bool { chance_for(scene, pairs) >= 0.6 }
-
 // The share of some pairs' events that still find a partner if the first is given a wrong one.
-fn chance_for(scene: Scene, pairs: [Pair]) -> F64 {
+pub fn echo_share(scene: Scene, pairs: [Pair]) -> F64 {
   sample = pairs[max(pairs.size - sample_size, 0) / 2..].first_items(sample_size)
   mirrored = sample.reversed().map(pair => scene.forward.mirror_pair(pair))
   tries = echoes(scene.forward, sample, scene.tolerance)

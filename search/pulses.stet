@@ -50,7 +50,8 @@ pub fn shows_jump(scene: Scene, run: [Pair], pairs: [Pair]) -> Bool {
     and fits_pulses(scene, run, pairs)
 }
 
-// A run's line doesn't if its kind is just one that a recorder notes late.
+// Whether a run's line suits the pulses beside it. It doesn't if the run's kind is just one that a
+// recorder notes late.
 pub fn fits_pulses(scene: Scene, run: [Pair], pairs: [Pair]) -> Bool {
   fits_nearly_as_well(F64(split.pair_count(scene, run)), F64(alongside(pairs, run).size))
 }
