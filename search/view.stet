@@ -32,7 +32,15 @@ pub fn View.only(self, selection: Selection, known: [Pair]) -> View {
     known: known.map(pair => selection.inward(pair)),
   }
 
-  View.new(@left.events_at(selection.left), @right.events_at(selection.right), hints)
+  // The kinds are numbered afresh, so that a view of a few doesn't pay for thousands of others.
+  var kinds = Map<Size, Size>()
+  for at in selection.left { _ = kinds.get_or_insert(@left.marks[at].kind, kinds.size) }
+  for at in selection.right { _ = kinds.get_or_insert(@right.marks[at].kind, kinds.size) }
+  View {
+    left: @left.only(selection.left, kinds),
+    right: @right.only(selection.right, kinds),
+    hints,
+  }
 }
 
 pub fn View.mirrored(self) -> View {
@@ -142,8 +150,15 @@ fn Recording.of(events: [Event], kinds: Map<Text, Size>) -> Recording {
   recording
 }
 
-fn Recording.events_at(self, positions: [Size]) -> List<Event> {
-  positions.map(at => Event { time: @marks[at].time, kind: "{@marks[at].kind}" })
+// `kinds` has the new number of each kind.
+fn Recording.only(self, positions: [Size], kinds: Map<Size, Size>) -> Recording {
+  var recording = Recording.empty(kinds.size)
+  for at in positions {
+    mark = @marks[at]
+    recording.add(mark.time, kinds.get(mark.kind) else panic("every kind was numbered"))
+  }
+
+  recording
 }
 
 fn Recording.mirrored(self) -> Recording {

@@ -31,3 +31,9 @@ test "a mirrored view has the same events, with time running backward" {
   expect view.mirrored().times(view.mirror_pair(Pair { left: 1, right: 2 })) == (-1s, -4s)
   expect view.mirrored().mirrored() == view
 }
+
+test "a view of some events is the one that they'd have alone" {
+  events = List.filled_by(6, at => Event { time: at * 1s, kind: "{at % 4}" })
+  part = View.new(events, events).only(Selection { left: [3, 5], right: [1, 2] }, [])
+  expect part == View.new([events[3], events[5]], events[1..3])
+}
