@@ -39,15 +39,16 @@ If the lists don't match, `align` fails with `NoMatch`. If a time could be on ei
 
 ## What's proved
 
-The proofs show that a result is consistent, but not that it's the true one. These hold for any input:
+The proofs show that a result is consistent, but not that it's the true one. These hold for any input, whenever a call returns:
 
 - **The pairs are sound.** No event is paired twice, pairs are in the order of both lists, and an event is only paired with one of its own kind. The unmatched events are exactly those that are in no pair.
 - **Every pair agrees within the tolerance,** in both directions, when its segment converts it. The same goes for `to_right` and `to_left`, whenever they give an answer. Leaving out a drift that noise could explain never costs a pair.
-- **A conversion doesn't guess the side of a jump.** It fails exactly when several segments cover the time, or two that may hold it disagree by more than the tolerance. If they disagree, the failure names all that may hold it, in order. A time between two neighboring segments, or one that the clock could have shown on either side of a set-back between them, only converts if the two agree on it within the tolerance. An answer comes from the segment that covers the time, or else from a nearest one.
+- **A conversion doesn't choose between segments that disagree.** It fails exactly when several segments cover the time, or two that may hold it disagree by more than the tolerance. If they disagree, the failure names all that may hold it, in order. A time between two neighboring segments, or one that the clock could have shown on either side of a set-back between them, only converts if the two agree on it within the tolerance. An answer comes from the segment that covers the time, or else from a nearest one.
 - **A segment never reverses two times.** Converting there and back by it is off by at most a microsecond, unless that reaches the end of a Duration's range of 36,000 years.
 - **What you already know is never overruled.** If you give known pairs or a range of offsets, the result has every known pair, and no pair out of range. A range is refused exactly when its least is over its most. Known pairs are refused exactly when one is bad, and the failure names the first.
-- **The merged list loses nothing.** It keeps the order of both recordings, and has each of their events in exactly one entry, with its own kind and recorded time. Two events share an entry exactly when they're a pair. A missed time is worked out by the segment of the pair before it, or of the first pair if there's none, and is in doubt instead exactly when the next pair's segment disagrees by more than the tolerance. Lists are refused exactly when their lengths aren't the ones that were lined up.
-- **Every call ends,** though the proofs don't say how soon. `stet add` still counts loops that may not terminate, because it doesn't run the proofs. `stet prove deps` does.
+- **The merged list loses nothing.** Given the lists that were lined up, it keeps the order of both, and has each of their events in exactly one entry, with its own kind and recorded time. Two events share an entry exactly when they're a pair. A missed time is worked out by the segment of the pair before it, or of the first pair if there's none, and is in doubt instead exactly when the next pair's segment disagrees by more than the tolerance. Lists are refused exactly when their lengths aren't the ones that were lined up.
+
+It's also proved that lining up, merging and converting always end, though the proofs don't say how soon. `stet add` still counts loops that may not terminate, because it doesn't run the proofs. `stet prove deps` does.
 
 ## What's only tested
 
@@ -275,7 +276,7 @@ If a jump starts no segment, the times beyond it convert wrongly, with no failur
 - A range has to cover all drift and jumps. Events whose true offset is outside it are left unmatched, or among pulses may be paired whole pulses off with no mark.
 - A range only settles pulses if it leaves out the offsets a pulse away. If the clocks drift by a pulse or more, use a known pair.
 - In long lists, a match of a few events can be missed under a range that's over about 60 events wide.
-- A wrong known pair among pulses isn't noticed, since nothing contradicts it.
+- A wrong range or known pair among pulses isn't noticed, since nothing contradicts it.
 - A known pair may not settle pulses of which many were missed. None were marked where each recorder missed 10%, but 4% were at 20%, a fifth at 30% and most at half. A range settled all of those.
 
 ### The merged list is only as good as the pairs
