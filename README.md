@@ -302,10 +302,11 @@ These are for a million events on each side. The first five needed at most 1.5 G
 | A jump of one pulse | 14 |
 | Markers among noise | 29 |
 | A wandering drift, or known pairs in lists that are unrelated or drift too much | 45 |
-| A clock that's corrected 20,000 times, which is the slowest that was tried | 148 |
+| A clock that's corrected 20,000 times | 148 |
+| Timing errors near the tolerance, which is the slowest that was tried | 210 |
 | Merging | 0.04 |
 
-Timing errors near the tolerance took up to 12 seconds for 200,000 events. Known pairs can double the time, since the lists are also lined up without them, to look for a slip.
+Such timing errors cost more than in proportion to the length, since 200,000 events took at most 12 seconds. Known pairs can double the time, since the lists are also lined up without them, to look for a slip.
 
 ## The code
 
